@@ -1,0 +1,91 @@
+// What a mapper enters, and how it's read from JSON Lines.
+import json { Json }
+import unicode
+
+pub type Name = Text where not unicode.trim(it).is_empty(), "can't be blank"
+pub type Latitude = F64 where -90.0 <= it <= 90.0, "must be from -90 to 90"
+pub type Longitude = F64 where -180.0 <= it <= 180.0, "must be from -180 to 180"
+
+// A bridge or a tunnel is a road.
+pub type Kind = road | facility
+
+pub data Place { kind: Kind, name: Name? = none, latitude: Latitude, longitude: Longitude }
+
+// What a report says about its place.
+pub type Condition =
+  | open     // usable as normal
+  | blocked  // can't be passed or reached, for whatever reason
+  | damaged  // harmed, but still standing
+  | destroyed
+
+pub table contradicts(one: Condition, other: Condition) -> Bool {
+  :open      | :open      => false
+  :open      | _          => true
+  _          | :open      => true
+  :damaged   | :destroyed => true
+  :destroyed | :damaged   => true
+  _          | _          => false
+}
+
+claim every one: Condition, other: Condition { contradicts(one, other) == contradicts(other, one) }
+claim every condition: Condition { not contradicts(condition, condition) }
+
+// A source's reliability on the Admiralty scale, from A (reliable) to E (unreliable). F means that
+// it can't be judged.
+pub type Rating = a | b | c | d | e | f
+
+pub Rating is Json {
+  a as "A"
+  b as "B"
+  c as "C"
+  d as "D"
+  e as "E"
+  f as "F"
+}
+
+pub data Report {
+  id: Name,
+  source: Name,  // the person or organization that says it
+  rating: Rating,
+  place: Place,
+  observed_at: Moment,
+  condition: Condition,
+  // The ids of the reports that this one repeats, or links to messages that nobody has entered. It
+  // has no default, since leaving it out by mistake would turn a repost into a witness.
+  repeats: List<Name>,
+}
+
+pub Report is Json { condition as "claim" }
+
+pub fn Report.is_firsthand(self) -> Bool { @repeats.is_empty() }
+
+// Two spellings name the same source or place if they differ only in case and spacing.
+pub fn name_key(name: Str) -> Text {
+  var spaced = ""
+  for char in name.chars {
+    spaced.push_char(if char.is_space() { ' ' } else { char })
+  }
+
+  unicode.name_key(spaced.words().list().join(" "))
+}
+
+pub data BadLine { number: Int, error: json.Error }
+
+BadLine is Shown {
+  fn text(self) -> Text { "line {@number}: {@error}" }
+}
+
+// Reads one report from each line that isn't blank.
+pub fn parse(json_lines: Str) -> List<Report> fails BadLine {
+  var reports = List<Report>()
+  for index, line in json_lines.lines() {
+    if line.is_blank() { continue }
+    report = json.decode_strict<Report>(line) catch error {
+      fail BadLine { number: index + 1, error }
+    }
+
+    reports.push(report)
+  }
+
+  reports
+}
