@@ -1,10 +1,10 @@
 // Follows the links between reports back to where they began.
 import graph { Graph }
-import ./reports { Report }
+import ./reports { Report, name_key }
 
 // Somewhere that following links comes to an end.
 pub type Origin =
-  | report(Text)  // a firsthand report, by its id
+  | person(Text)  // someone who reported firsthand, however often, by the key of their name
   | link(Text)    // a message that nobody has entered
   | circle(Text)  // reports that cite only each other, by the id of the earliest
 
@@ -94,7 +94,8 @@ fn root_at(members: [u32], reports: [Report], unentered: [Root]) -> Root {
 
   report = reports[first]
   if report.is_firsthand() {
-    Root { origin: :report(report.id), firsthand: first, observed_at: report.observed_at }
+    origin = Origin.person(name_key(report.source))
+    Root { origin, firsthand: first, observed_at: report.observed_at }
   } else {
     Root { origin: :circle(report.id), firsthand: none, observed_at: report.observed_at }
   }

@@ -14,7 +14,7 @@ fn traces_only_to(reports: [Report], origin: Origin, at: Int) -> Bool {
 
 test "a chain of reposts leads to its witness, and keeps the witness's time" {
   chain = [seen("ana", 3), repost("b", 1, "ana"), repost("c", 9, "b")]
-  expect traces_only_to(chain, :report("ana"), 3)
+  expect traces_only_to(chain, :person("ana"), 3)
 }
 
 test "a message that nobody entered is as old as the first report that traces to it" {
@@ -30,11 +30,11 @@ test "a circle is one origin" {
 
 test "a circle that leads to a witness adds no origin of its own" {
   reports = [seen("ana", 1), repost("a", 5, "b ana"), repost("b", 2, "a")]
-  expect traces_only_to(reports, :report("ana"), 1)
+  expect traces_only_to(reports, :person("ana"), 1)
 }
 
 test "a roundup traces to each thing that it repeats" {
   reports = [seen("ana", 1), seen("ben", 2), repost("c", 5, "ana ben ben url")]
   expect origins_of_last(reports)
-    == Set.of([(Origin.report("ana"), 1), (Origin.report("ben"), 2), (Origin.link("url"), 5)])
+    == Set.of([(Origin.person("ana"), 1), (Origin.person("ben"), 2), (Origin.link("url"), 5)])
 }

@@ -1,0 +1,139 @@
+// Reduces the reports about one feature to one piece of evidence for each source of each claim.
+import ./criteria { Criteria }
+import ./reports { Condition, Rating, Report, contradicts, name_key }
+import ./tracing { Origin, Root, Traces }
+
+pub type Source =
+  | witness(Text)  // this person saw it
+  | link(Text)     // hearsay, from a message that nobody has entered
+  | circle(Text)   // hearsay, from reports that cite only each other, of which this is the earliest
+  | altered(Text)  // a retelling of this person's report, which gave another place or claim
+
+pub type Standing =
+  | current
+  | withdrawn  // the same witness has since seen the opposite
+  | expired    // older than the criteria allow
+  | overtaken  // enough witnesses to confirm the opposite have seen it since
+
+pub data Evidence {
+  condition: Condition,
+  source: Source,
+  rating: Rating,  // that of a witness's latest report, or else the best of those who passed it on
+  observed_at: Moment,
+  standing: Standing = :current,
+  reports: List<Text>,  // the ids of all the reports that were counted as this one source
+}
+
+pub fn Evidence.is_witness(self) -> Bool { @source is :witness(_) }
+
+// What a witness adds to a claim. Hearsay adds nothing, since any number of links may hide one
+// rumor.
+pub fn Evidence.weight(self, criteria: Criteria) -> u16 {
+  if @is_witness() { criteria.weight_of(@rating) } else { 0 }
+}
+
+// Whether this is enough by itself to dispute a claim. Hearsay can be, but not a retelling that's
+// known to differ from its original.
+pub fn Evidence.is_credible(self, criteria: Criteria) -> Bool {
+  @source is not :altered(_) and criteria.weight_of(@rating) >= criteria.credible_weight
+}
+
+// `members` are the positions of the feature's reports.
+pub fn gather(
+  members: [Size],
+  reports: [Report],
+  traces: Traces,
+  criteria: Criteria,
+) -> List<Evidence> {
+  var ledger = Ledger {}
+  for at in members {
+    if reports[at].is_firsthand() { ledger.add_witness(reports[at]) }
+  }
+
+  for at in members {
+    report = reports[at]
+    if report.is_firsthand() { continue }
+
+    root = traces.roots[ledger.likeliest_root(report.condition, traces.roots_of[at], traces.roots)]
+    ledger.add_repost(report, root, hearsay_from(root, reports), criteria)
+  }
+
+  ledger.entries.map((key, evidence) => {
+    Evidence {
+      ..evidence,
+      standing: if ledger.is_withdrawn(key.1, evidence) { :withdrawn } else { :current },
+    }
+  })
+}
+
+// The key allows a claim only one entry for each origin.
+type Ledger { entries: Map<(Condition, Origin), Evidence> = Map() }
+
+// Someone who looks again is still one witness, and their latest look counts.
+fn Ledger.add_witness(edit self, report: Report) {
+  sighting = Evidence {
+    condition: report.condition,
+    source: :witness(report.source),
+    rating: report.rating,
+    observed_at: report.observed_at,
+    reports: [],
+  }
+
+  edit entry =
+    @entries.get_or_insert((report.condition, :person(name_key(report.source))), sighting)
+  entry.reports.push(report.id)
+  if report.observed_at > entry.observed_at {
+    entry.observed_at = report.observed_at
+    entry.rating = report.rating
+  }
+}
+
+// `source` says what the repost is if it doesn't repeat one of its claim's witnesses.
+fn Ledger.add_repost(edit self, report: Report, root: Root, source: Source, criteria: Criteria) {
+  hearsay = Evidence {
+    condition: report.condition,
+    source,
+    rating: report.rating,
+    observed_at: root.observed_at,
+    reports: [],
+  }
+
+  edit entry = @entries.get_or_insert((report.condition, root.origin), hearsay)
+  entry.reports.push(report.id)
+  if entry.is_witness() { return }
+
+  entry.observed_at = min(entry.observed_at, min(root.observed_at, report.observed_at))
+  if criteria.weight_of(report.rating) > criteria.weight_of(entry.rating) {
+    entry.rating = report.rating
+  }
+}
+
+// A repost with several origins is counted under one of them, so that it can't be two sources or
+// merge two witnesses. The best is a witness who said the same, then hearsay that might have, and
+// last a witness who didn't. Among those, it's the oldest.
+fn Ledger.likeliest_root(self, condition: Condition, choices: [Size], roots: [Root]) -> Size {
+  likeliest = choices.min_by(at => {
+    root = roots[at]
+    said_the_same = @entries.get((condition, root.origin)) is some(entry) and entry.is_witness()
+    (not said_the_same, not said_the_same and root.firsthand is not none, root.observed_at, at)
+  })
+
+  likeliest else panic("every report has an origin")
+}
+
+fn Ledger.is_withdrawn(self, origin: Origin, evidence: Evidence) -> Bool {
+  evidence.is_witness() and Condition.all.any(other => {
+    later = @entries.get((other, origin)) else return false
+    later.is_witness()
+      and contradicts(other, evidence.condition)
+      and later.observed_at > evidence.observed_at
+  })
+}
+
+fn hearsay_from(root: Root, reports: [Report]) -> Source {
+  match root.origin {
+    :link(link) => :link(link)
+    :circle(id) => :circle(id)
+    :person(_) => :altered(reports[root.firsthand else panic("a person reported firsthand")].source)
+  }
+}
