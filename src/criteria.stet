@@ -60,3 +60,8 @@ pub fn Criteria.fresh_for(self, kind: Kind) -> Duration {
     :facility => 1h * @fresh_hours.facility
   }
 }
+
+// Whether this many witnesses, with this much weight between them, can confirm a claim.
+pub fn Criteria.is_enough(self, witnesses: Int, weight: Int) -> Bool {
+  witnesses >= @witnesses_to_confirm and weight >= @weight_to_confirm
+}

@@ -32,6 +32,11 @@ pub fn Evidence.weight(self, criteria: Criteria) -> u16 {
   if @is_witness() { criteria.weight_of(@rating) } else { 0 }
 }
 
+// Whether this counts as one of the witnesses that the condition needs.
+pub fn Evidence.vouches_for(self, condition: Condition, criteria: Criteria) -> Bool {
+  @condition == condition and @standing is :current and @weight(criteria) > 0
+}
+
 // Whether this is enough by itself to dispute a claim. Hearsay can be, but not a retelling that's
 // known to differ from its original.
 pub fn Evidence.is_credible(self, criteria: Criteria) -> Bool {

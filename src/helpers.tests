@@ -1,4 +1,5 @@
 // Short ways to write reports in tests.
+import ./evidence { Evidence }
 import ./reports { Condition, Place, Rating, Report }
 
 pub fn hour(n: Int) -> Moment { Moment.epoch() + 1h * n }
@@ -23,4 +24,12 @@ pub fn repost(
   rating: Rating = :b,
 ) -> Report {
   Report { ..seen(id, at, condition, rating), repeats: links.words().map(link => "{link}") }
+}
+
+pub fn witness(condition: Condition, at: Int, rating: Rating = :b) -> Evidence {
+  Evidence { condition, source: :witness("Ana"), rating, observed_at: hour(at), reports: ["r1"] }
+}
+
+pub fn hearsay(condition: Condition, at: Int, rating: Rating = :b) -> Evidence {
+  Evidence { ..witness(condition, at, rating), source: :link("url") }
 }

@@ -1,0 +1,39 @@
+import ./evidence { Standing }
+import ./helpers { hearsay, hour, witness }
+
+fn standings(take all: List<Evidence>, cutoff: Moment = hour(0)) -> List<Standing> {
+  age(edit all, cutoff, Criteria {})
+  all.map(piece => piece.standing)
+}
+
+test "evidence counts up to its age limit, and no longer" {
+  expect standings([witness(:open, 3)], hour(3)) == [:current]
+  expect standings([witness(:open, 3)], hour(3) + 1us) == [:expired]
+}
+
+test "enough later witnesses overtake what they contradict" {
+  expect standings([witness(:blocked, 1, :a), witness(:open, 2), witness(:open, 3)])
+    == [:overtaken, :current, :current]
+}
+
+test "a tie, hearsay, too little weight or a claim that agrees overtakes nothing" {
+  later = each(
+    [witness(:open, 1), witness(:open, 3)],
+    [hearsay(:open, 2, :a), witness(:open, 3, :a)],
+    [witness(:open, 2, :c), witness(:open, 3, :c)],
+    [witness(:destroyed, 2), witness(:destroyed, 3)],
+  )
+
+  expect standings([witness(:blocked, 1), later[0], later[1]]) == [:current, :current, :current]
+}
+
+test "what was overtaken stays so when the road changes again" {
+  all = [
+    witness(:open, 1),
+    witness(:blocked, 2),
+    witness(:blocked, 2),
+    witness(:open, 3),
+    witness(:open, 3),
+  ]
+  expect standings(all) == [:overtaken, :overtaken, :overtaken, :current, :current]
+}
