@@ -1,0 +1,49 @@
+import ./helpers { hour, repost, road, seen }
+import ./verdicts { Verdict }
+
+fn claims_at(now: Int, reports: [Report]) -> List<Claim> {
+  assess(reports, Criteria {}, hour(now)).features.flat_map(feature => feature.claims)
+}
+
+fn verdicts_at(now: Int, reports: [Report]) -> List<(Condition, Verdict)> {
+  claims_at(now, reports).map(judged => (judged.condition, judged.verdict))
+}
+
+test "twenty messages that began with one rumor are one source, as old as the rumor" {
+  first = each(seen("0", 0), repost("0", 0, "url"), repost("0", 0, "19"))
+  reports = List.filled_by(20, at => {
+    if at == 0 { first } else { repost("{at}", at / 2, "{at - 1}", rating: :a) }
+  })
+
+  [rumor] = claims_at(12, reports) else panic("there's one claim")
+  expect rumor.verdict == :likely
+  expect rumor.supporting.map(piece => (piece.observed_at, piece.reports.size)) == [(hour(0), 20)]
+  expect verdicts_at(13, reports) == [(:blocked, :stale)]
+}
+
+test "a road is reported blocked, confirmed, disputed, reopened and forgotten" {
+  reports = [seen("ana", 1), seen("ben", 2), seen("cy", 5, :open), seen("di", 6, :open)]
+  expect verdicts_at(1, reports[..1]) == [(:blocked, :likely)]
+  expect verdicts_at(2, reports[..2]) == [(:blocked, :confirmed)]
+  expect verdicts_at(5, reports[..3]) == [(:open, :disputed), (:blocked, :disputed)]
+  expect verdicts_at(6, reports) == [(:open, :confirmed), (:blocked, :stale)]
+  expect claims_at(6, reports)[0].contradicting.map(piece => piece.reports[0]) == ["ana", "ben"]
+  expect verdicts_at(19, reports) == [(:open, :stale), (:blocked, :stale)]
+}
+
+test "a facility's reports last longer than a road's" {
+  clinic = Place { ..road("Clinic"), kind: :facility }
+  reports = [seen("ana", 0), Report { ..seen("ben", 0, :damaged), place: clinic }]
+  expect verdicts_at(48, reports) == [(:damaged, :likely), (:blocked, :stale)]
+}
+
+test "a repost that moves a report to another place doesn't make it fresher" {
+  moved = Report { ..repost("ben", 20, "ana"), place: road("Rail Bridge", 5000) }
+  expect verdicts_at(20, [seen("ana", 0), moved]) == [(:blocked, :stale), (:blocked, :stale)]
+}
+
+test "a repeated id and a time in the future are refused, but no reports at all are fine" {
+  expect claims_at(5, [seen("a", 1), seen("b", 1), seen("a", 2)]) fails Refusal.duplicate_id("a")
+  expect claims_at(5, [seen("a", 5), seen("b", 6)]) fails Refusal.in_the_future("b")
+  expect claims_at(5, []).is_empty()
+}
