@@ -115,12 +115,14 @@ fn Ledger.add_repost(edit self, report: Report, root: Root, source: Source, crit
 
 // A repost with several origins is counted under one of them, so that it can't be two sources or
 // merge two witnesses. The best is a witness who said the same, then hearsay that might have, and
-// last a witness who didn't. Among those, it's the oldest.
+// last a witness who didn't. Among those, it's the oldest, and then the first by name.
 fn Ledger.likeliest_root(self, condition: Condition, choices: [Size], roots: [Root]) -> Size {
   likeliest = choices.min_by(at => {
     root = roots[at]
     said_the_same = @entries.get((condition, root.origin)) is some(entry) and entry.is_witness()
-    (not said_the_same, not said_the_same and root.firsthand is not none, root.observed_at, at)
+    rank = if said_the_same { 0 } else if root.firsthand is none { 1 } else { 2 }
+    :person(name) | :link(name) | :circle(name) = root.origin
+    (rank, root.observed_at, name[..])
   })
 
   likeliest else panic("every report has an origin")

@@ -1,4 +1,6 @@
 // Short ways to write reports in tests.
+import random
+import ./criteria { Criteria, FreshHours, Threshold }
 import ./evidence { Evidence }
 import ./reports { Condition, Place, Rating, Report }
 
@@ -32,4 +34,34 @@ pub fn witness(condition: Condition, at: Int, rating: Rating = :b) -> Evidence {
 
 pub fn hearsay(condition: Condition, at: Int, rating: Rating = :b) -> Evidence {
   Evidence { ..witness(condition, at, rating), source: :link("url") }
+}
+
+// Up to 14 reports by five people in hours 0 to 15, with few enough ids that links form chains,
+// circles and roundups, and sometimes name no report.
+pub fn random_reports(edit rng: random.Rng) -> List<Report> {
+  count = 1 + rng.below(14)
+  repost_percent = rng.below(100)
+  conditions = Condition.all.first_items(2 + rng.below(3))
+  List.filled_by(count, at => {
+    link_count = if rng.below(100) < repost_percent { 1 + rng.below(4) / 3 } else { 0 }
+    Report {
+      id: "r{at}",
+      source: "person {rng.below(5)}",
+      rating: Rating.all[rng.below(6)],
+      place: road("Mill Bridge"),
+      observed_at: hour(rng.below(16)),
+      condition: conditions[rng.below(conditions.size)],
+      repeats: List.filled_by(link_count, _ => "r{rng.below(count + 2)}"),
+    }
+  })
+}
+
+pub fn random_criteria(edit rng: random.Rng) -> Criteria {
+  credible_weight = Threshold(u16(1 + rng.below(4)))
+  Criteria {
+    fresh_hours: FreshHours { road: 6 + rng.below(12) },
+    witnesses_to_confirm: 2 + rng.below(4) / 3,
+    weight_to_confirm: credible_weight + u16(rng.below(3)),
+    credible_weight,
+  }
 }

@@ -1,0 +1,165 @@
+// A slow, plain version of the rules for one feature. It calls none of the library's logic.
+import random
+import ./confidence { assess }
+import ./criteria { Criteria }
+import ./helpers { hour, random_criteria, random_reports }
+import ./reports { Condition, Rating, Report }
+import ./verdicts { Verdict }
+
+type World { reports: List<Report>, criteria: Criteria, now: Moment }
+type Start { name: Text, is_person: Bool, time: Moment }
+
+// All the reports of one claim that are counted under one origin.
+type Pile {
+  condition: Condition,
+  name: Text,
+  is_witness: Bool,
+  is_altered: Bool,
+  weight: Int,
+  time: Moment,
+  ids: List<Text>,
+}
+
+fn clash(a: Condition, b: Condition) -> Bool {
+  a != b and (a == :open or b == :open or (a != :blocked and b != :blocked))
+}
+
+fn World.worth(self, rating: Rating) -> Int {
+  w = @criteria.weights
+  [w.a, w.b, w.c, w.d, w.e, w.f][Int(rating)]
+}
+
+// `id`, and every id that its links lead to.
+fn World.reach(self, id: Str) -> Set<Text> {
+  var found = Set<Text>()
+  found.add(id)
+  for _ in @reports {
+    for report in @reports {
+      if found.has(report.id) { found.extend(report.repeats) }
+    }
+  }
+
+  found
+}
+
+// An origin is somewhere that all the links which leave it come back to.
+fn World.starts(self, report: Report) -> List<Start> {
+  ends = @reach(report.id).filter(id => @reach(id).all(next => @reach(next).has(id)))
+  ends.map(id => {
+    circle = @reports.filter(other => @reach(id).has(other.id))
+    if circle is [only] and only.repeats.is_empty() {
+      return Start { name: only.source, is_person: true, time: only.observed_at }
+    }
+
+    times = @reports.filter(other => @reach(other.id).has(id)).map(other => other.observed_at)
+    name = circle.min_by(other => (other.observed_at, other.id[..]))?.id else id
+    Start { name, is_person: false, time: times.min() else panic("something traces to it") }
+  })
+}
+
+fn World.sightings(self, name: Str, condition: Condition) -> List<Report> {
+  @reports.filter(it => it.repeats.is_empty() and it.source == name and it.condition == condition)
+}
+
+fn World.start_of(self, report: Report) -> Start {
+  starts = @starts(report).sorted_by(start => (start.time, start.name[..]))
+  starts.first_where(start => not @sightings(start.name, report.condition).is_empty())
+    else starts.first_where(start => not start.is_person)
+    else starts[0]
+}
+
+fn World.piles(self) -> List<Pile> {
+  var piles = List<Pile>()
+  for (condition, name), group in @reports.group_by(it => (it.condition, @start_of(it).name)) {
+    own = @sightings(name, condition).sorted_by(it => (hour(0) - it.observed_at, it.id[..]))
+    times = group.map(it => min(it.observed_at, @start_of(it).time)).sorted()
+    worths = group.map(it => @worth(it.rating)).sorted().reversed()
+    piles.push(Pile {
+      condition,
+      name,
+      is_witness: not own.is_empty(),
+      is_altered: own.is_empty() and @start_of(group[0]).is_person,
+      weight: if own.is_empty() { worths[0] } else { @worth(own[0].rating) },
+      time: if own.is_empty() { times[0] } else { own[0].observed_at },
+      ids: group.map(it => it.id).sorted(),
+    })
+  }
+
+  piles
+}
+
+fn World.confirms(self, piles: [Pile]) -> Bool {
+  piles.count(it => it.is_witness and it.weight > 0) >= @criteria.witnesses_to_confirm
+    and witness_weight(piles) >= @criteria.weight_to_confirm
+}
+
+fn witness_weight(piles: [Pile]) -> Int { piles.filter(it => it.is_witness).sum(it => it.weight) }
+
+fn World.current(self, piles: [Pile]) -> List<Pile> {
+  standing = piles.filter(pile => {
+    is_withdrawn = pile.is_witness and piles.any(it => {
+      it.is_witness
+        and it.name == pile.name
+        and clash(it.condition, pile.condition)
+        and it.time > pile.time
+    })
+
+    not is_withdrawn and @now - pile.time <= 1h * @criteria.fresh_hours.road
+  })
+
+  standing.filter(pile => not Condition.all.any(other => {
+    clash(other, pile.condition)
+      and @confirms(standing.filter(it => it.condition == other and it.time > pile.time))
+  }))
+}
+
+fn World.verdict(self, condition: Condition, current: [Pile]) -> Verdict {
+  pro = current.filter(it => it.condition == condition)
+  con = current.filter(it => clash(it.condition, condition))
+  if pro.is_empty() { return :stale }
+  if con.any(it => not it.is_altered and it.weight >= @criteria.credible_weight) {
+    return :disputed
+  }
+
+  if not con.is_empty()
+      and witness_weight(con) >= min(witness_weight(pro), Int(@criteria.credible_weight)) {
+    return :disputed
+  }
+
+  if @confirms(pro) { :confirmed } else { :likely }
+}
+
+fn summary(piles: [Pile], current: [Pile]) -> List<(List<Text>, Moment, Bool)> {
+  piles.map(pile => (pile.ids, pile.time, current.has(pile))).sorted()
+}
+
+test "sources, times and verdicts match the model's" {
+  var rng = random.new(1), verdicts_seen = Map<Verdict, Int>()
+  for _ in 0..600 {
+    world = World {
+      reports: random_reports(edit rng),
+      criteria: random_criteria(edit rng),
+      now: hour(15),
+    }
+
+    piles = world.piles()
+    current = world.current(piles)
+    [feature] = assess(world.reports, world.criteria, world.now).features else panic("one feature")
+    expect Set.of(feature.claims.map(it => it.condition)) == Set.of(piles.map(it => it.condition))
+    for judged in feature.claims {
+      verdicts_seen.increment(judged.verdict)
+      expect judged.verdict == world.verdict(judged.condition, current)
+      for (shown, expected) in [
+        (judged.supporting, piles.filter(it => it.condition == judged.condition)),
+        (judged.contradicting, piles.filter(it => clash(it.condition, judged.condition))),
+      ] {
+        expect shown
+            .map(it => (it.reports.sorted(), it.observed_at, it.standing is :current))
+            .sorted()
+          == summary(expected, current)
+      }
+    }
+  }
+
+  expect Verdict.all.all(verdict => (verdicts_seen.get(verdict) else 0) >= 30)
+}
