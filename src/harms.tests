@@ -1,0 +1,125 @@
+// What must never happen to a mapper, tried on random reports about several places close together.
+import random
+import ./confidence { Assessment, assess }
+import ./criteria { Criteria }
+import ./helpers { hour, random_criteria, random_reports, road, seen }
+import ./reports { Condition, Place, Report }
+import ./verdicts { Claim }
+
+const now = Moment.epoch() + 16h
+
+type Case { reports: List<Report>, criteria: Criteria, assessment: Assessment }
+
+fn for_random_cases(try_case: fn(Case, edit random.Rng)) {
+  var rng = random.new(2)
+  for _ in 0..500 {
+    var reports = random_reports(edit rng)
+    for edit report in reports {
+      names: List<Text?> = ["Mill Bridge", "Rail Bridge", none]
+      if rng.below(3) == 0 { report.place = road(names[rng.below(3)], rng.below(6) * 70) }
+    }
+
+    criteria = random_criteria(edit rng)
+    try_case(Case { reports, criteria, assessment: assess(reports, criteria, now) }, edit rng)
+  }
+}
+
+fn all_claims(assessment: Assessment) -> List<Claim> {
+  assessment.features.flat_map(feature => feature.claims)
+}
+
+fn claim_of(id: Str, assessment: Assessment) -> Claim {
+  all_claims(assessment).first_where(it => it.supporting.any(piece => piece.reports.has(id)))
+    else panic("no report is lost")
+}
+
+fn ids_of(judged: Claim) -> List<Text> { judged.supporting.flat_map(piece => piece.reports) }
+
+test "every report is counted once, whatever the order of entry" {
+  for_random_cases((case, edit rng) => {
+    expect all_claims(case.assessment).flat_map(ids_of).sorted()
+      == case.reports.map(it => it.id).sorted()
+
+    var shuffled = copy case.reports
+    rng.shuffle(edit shuffled)
+    expect assess(shuffled, case.criteria, now) == case.assessment
+  })
+}
+
+test "a new repost of any report, by the best of sources, adds no source, weight or freshness" {
+  for_random_cases((case, edit rng) => {
+    original = case.reports[rng.below(case.reports.size)]
+    repost = Report {
+      ..original,
+      id: "x",
+      source: "x",
+      rating: :a,
+      observed_at: now,
+      repeats: [original.id],
+    }
+
+    before = claim_of(original.id, case.assessment)
+    after = claim_of(original.id, assess(case.reports + [repost], case.criteria, now))
+    expect after.supporting.map(it => (it.source, it.observed_at))
+      == before.supporting.map(it => (it.source, it.observed_at))
+    expect after.support == before.support
+    expect (after.verdict is :stale) == (before.verdict is :stale)
+    expect after.verdict is not :confirmed or before.verdict is :confirmed
+  })
+}
+
+test "what's confirmed was seen by two people lately, and is confirmed without any repost" {
+  for_random_cases((case, edit _) => {
+    firsthand = case.reports.filter(report => report.repeats.is_empty())
+    for judged in all_claims(case.assessment).filter(it => it.verdict is :confirmed) {
+      recent = firsthand.filter(report => {
+        ids_of(judged).has(report.id)
+          and now - report.observed_at <= 1h * case.criteria.fresh_hours.road
+      })
+
+      expect Set.of(recent.map(report => report.source)).size >= 2
+      expect claim_of(recent[0].id, assess(firsthand, case.criteria, now)).verdict == :confirmed
+    }
+  })
+}
+
+test "a place is never believed to be both open and not" {
+  for_random_cases((case, edit _) => {
+    for feature in case.assessment.features {
+      believed =
+        feature.claims.filter(it => it.verdict is :confirmed | :likely).map(it => it.condition)
+      expect not believed.has(:open) or believed.size == 1
+      expect not (believed.has(:damaged) and believed.has(:destroyed))
+    }
+  })
+}
+
+// Checks one claim's advice by following it with new witnesses of weight 1.
+fn follow_advice(case: Case, place: Place, judged: Claim) {
+  id = ids_of(judged)[0]
+  needs = match judged.next_check {
+    :recheck(recheck) => {
+      expect claim_of(id, assess(case.reports, case.criteria, recheck.before)).verdict == :confirmed
+      expect claim_of(id, assess(case.reports, case.criteria, recheck.before + 1us)).verdict
+        != :confirmed
+      return
+    }
+    :check_contradiction => return
+    :corroborate(needs) | :revisit(needs) => needs
+    :trace(trace) => trace.needs
+    :settle(settle) => settle.needs
+  }
+
+  sent = List.filled_by(max(needs.witnesses, needs.weight), at => {
+    Report { ..seen("sent {at}", 16, judged.condition, :f), place }
+  })
+
+  expect claim_of("sent 0", assess(case.reports + sent, case.criteria, now)).verdict == :confirmed
+}
+
+test "the next check is enough to confirm a claim, and a confirmation lapses when it says" {
+  for_random_cases((case, edit _) => {
+    [feature] = case.assessment.features else return
+    for judged in feature.claims { follow_advice(case, feature.place, judged) }
+  })
+}
