@@ -2,11 +2,11 @@
 // same assessment.
 import ./aging
 import ./criteria { Criteria }
-import ./evidence
-import ./features { group_by_feature }
+import ./evidence { Evidence }
+import ./features { group_by_feature, neighbors }
 import ./reports { Condition, Place, Report, name_key }
 import ./tracing { trace_origins }
-import ./verdicts { Claim }
+import ./verdicts { Claim, Nearby }
 
 pub data Assessment {
   as_of: Moment,
@@ -42,16 +42,33 @@ pub fn assess(entered: [Report], criteria: Criteria, now: Moment) -> Assessment 
   }
 
   traces = trace_origins(reports)
-  var features = List<Feature>()
-  for group in group_by_feature(reports, criteria.same_feature_meters) {
-    fresh_for = criteria.fresh_for(group.place.kind)
+  groups = group_by_feature(reports, criteria.same_feature_meters)
+  gathered = groups.map(group => {
     var all = evidence.gather(group.members, reports, traces, criteria)
-    aging.age(edit all, now - fresh_for, criteria)
-    claimed = Condition.all.filter(condition => all.any(piece => piece.condition == condition))
-    claims = claimed.map(condition => verdicts.judge(condition, all, fresh_for, criteria))
-    features.push(Feature { place: group.place, claims })
+    aging.age(edit all, now - criteria.fresh_for(group.place.kind), criteria)
+    all
+  })
+
+  var features = List<Feature>()
+  for at, others in neighbors(groups, criteria.same_feature_meters) {
+    around = others.flat_map(near => {
+      meters = near.meters.round().to_int() else panic("a distance is finite")
+      gathered[near.index].map(piece => Nearby {
+        place: groups[near.index].place,
+        meters,
+        evidence: piece,
+      })
+    })
+
+    features.push(grade(groups[at].place, gathered[at], around, criteria))
   }
 
   features.sort_by(feature => (feature.place.name is none, name_key(feature.place.name else "")))
   Assessment { as_of: now, features }
+}
+
+fn grade(place: Place, all: [Evidence], around: [Nearby], criteria: Criteria) -> Feature {
+  fresh_for = criteria.fresh_for(place.kind)
+  claimed = Condition.all.filter(condition => all.any(piece => piece.condition == condition))
+  Feature { place, claims: claimed.map(it => verdicts.judge(it, all, around, fresh_for, criteria)) }
 }

@@ -47,3 +47,20 @@ test "a repeated id and a time in the future are refused, but no reports at all 
   expect claims_at(5, [seen("a", 5), seen("b", 6)]) fails Refusal.in_the_future("b")
   expect claims_at(5, []).is_empty()
 }
+
+test "a credible contradiction under another spelling is shown, but not weighed" {
+  place = road("Old Mill Bridge", 40)
+  reports = [
+    seen("ana", 19, :open),
+    seen("ben", 19, :open),
+    Report { ..seen("credible", 20), place },
+    Report { ..seen("weak", 20, rating: :f), place },
+    Report { ..seen("expired", 1), place },
+    Report { ..seen("far", 20), place: road("Mill Bridge", -301) },
+    Report { ..seen("clinic", 20), place: Place { ..place, kind: :facility } },
+  ]
+
+  open = claims_at(20, reports).first_where(it => it.condition is :open) else panic("it's claimed")
+  expect open.verdict == :confirmed
+  expect open.nearby.map(it => (it.meters, it.evidence.reports[0])) == [(40, "credible")]
+}

@@ -1,5 +1,5 @@
 // Decides which reports are about the same stretch of road or the same facility.
-import ./globe { Grid, Point }
+import ./globe { Grid, Near, Point }
 import ./reports { Place, Report, name_key }
 
 pub data Group {
@@ -32,6 +32,22 @@ pub fn group_by_feature(reports: [Report], same_feature_meters: Int) -> List<Gro
   }
 
   groups
+}
+
+// For each group, the others that might really be the same feature, nearest first. Two reports that
+// are close enough to be grouped can still be parted, by a spelling or by the edge of a group. Each
+// is within the limit of where its group began, so those two places are within three times it.
+pub fn neighbors(groups: [Group], same_feature_meters: Int) -> List<List<Near>> {
+  require same_feature_meters >= 1
+
+  var grid = Grid.new(3.0 * F64(same_feature_meters))
+  for group in groups { grid.add(point_of(group.place)) }
+  List.filled_by(groups.size, at => {
+    place = groups[at].place
+    others = grid.near(point_of(place))
+      .filter(near => near.index != at and groups[near.index].place.kind == place.kind)
+    others.sorted_by(near => (near.meters, near.index))
+  })
 }
 
 // Witnesses go first, so that no repost can change which of them corroborate each other. Among

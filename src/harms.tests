@@ -123,3 +123,18 @@ test "the next check is enough to confirm a claim, and a confirmation lapses whe
     for judged in feature.claims { follow_advice(case, feature.place, judged) }
   })
 }
+
+test "no grouping hides a credible witness who saw the opposite close by" {
+  for_random_cases((case, edit rng) => {
+    report = case.reports[rng.below(case.reports.size)]
+    place = Place { ..road("Other Name"), longitude: report.place.longitude + 0.000_89 }  // 99 m
+    opposite = if report.condition is :open { Condition.destroyed } else { Condition.open }
+    judged = claim_of(
+      report.id,
+      assess(case.reports + [Report { ..seen("x", 16, opposite, :a), place }], case.criteria, now),
+    )
+
+    shown = judged.contradicting + judged.nearby.map(it => it.evidence)
+    expect shown.any(piece => piece.reports.has("x"))
+  })
+}

@@ -2,7 +2,7 @@
 import ./aging
 import ./criteria { Criteria }
 import ./evidence { Evidence, Source }
-import ./reports { Condition, contradicts }
+import ./reports { Condition, Place, contradicts }
 
 pub type Verdict = confirmed | likely | disputed | stale
 
@@ -27,16 +27,24 @@ pub data Claim {
   support: Tally,
   supporting: List<Evidence>,
   contradicting: List<Evidence>,  // all of it, whatever its age or rating
+  // What would be a credible, current contradiction if its place were really this one. That's for a
+  // person to decide, so it's shown but not weighed.
+  nearby: List<Nearby>,
   next_check: Check,
 }
+
+// Evidence about a neighboring feature.
+pub data Nearby { place: Place, meters: Int, evidence: Evidence }
 
 // The witnesses who count now, and their total weight.
 pub data Tally { witnesses: Int, weight: Int }
 
-// `all` is the evidence for every claim about the feature, already aged.
+// `all` is the evidence for every claim about the feature, and `around` is that of its neighbors.
+// Both are already aged.
 pub fn judge(
   condition: Condition,
   all: [Evidence],
+  around: [Nearby],
   fresh_for: Duration,
   criteria: Criteria,
 ) -> Claim {
@@ -47,6 +55,9 @@ pub fn judge(
     support: tally(condition, all, criteria),
     supporting: all.filter(piece => piece.condition == condition),
     contradicting: all.filter(piece => contradicts(piece.condition, condition)),
+    nearby: around.filter(
+      it => opposes(it.evidence, condition) and it.evidence.is_credible(criteria)
+    ),
     next_check: next_check(verdict, condition, all, fresh_for, criteria),
   }
 }

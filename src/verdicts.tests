@@ -1,7 +1,7 @@
 import ./helpers { hearsay, hour, witness }
 
 // The claim that the road is blocked.
-fn judged(all: [Evidence]) -> Claim { judge(:blocked, all, 12h, Criteria {}) }
+fn judged(all: [Evidence]) -> Claim { judge(:blocked, all, [], 12h, Criteria {}) }
 
 fn outcome(all: [Evidence]) -> (Verdict, Check) { (judged(all).verdict, judged(all).next_check) }
 
