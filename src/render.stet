@@ -1,0 +1,85 @@
+// Writes an assessment for people to read.
+import printf
+import time { Timestamp }
+import ./confidence { Assessment }
+import ./evidence { Evidence, Source }
+import ./reports { Place }
+import ./verdicts { Check, Claim, Shortfall }
+
+pub fn text(assessment: Assessment) -> Text {
+  var out = "As of {when(assessment.as_of)}\n"
+  if assessment.features.is_empty() { out.add("\nThere are no reports.\n") }
+  for feature in assessment.features {
+    place = feature.place
+    out.add("\n{name_of(place)} ({place.kind} at {place.latitude}, {place.longitude})\n")
+    for judged in feature.claims { add_claim(edit out, judged) }
+  }
+
+  out
+}
+
+fn add_claim(edit out: Text, judged: Claim) {
+  reports = judged.supporting.sum(piece => piece.reports.size).with_noun("report", "reports")
+  sources = judged.supporting.size.with_noun("source", "sources")
+  witnesses = judged.support.witnesses.with_noun("witness counts", "witnesses count")
+  out.add("  {judged.condition}: {judged.verdict.name.upper_ascii()}")
+  if judged.next_check is :trace(_) { out.add(", on hearsay alone") }
+  out.add(" ({reports}, {sources}; {witnesses}, weight {judged.support.weight})\n")
+
+  for piece in judged.supporting { out.add("    for      {describe(piece)}\n") }
+  for piece in judged.contradicting {
+    out.add("    against  {piece.condition}: {describe(piece)}\n")
+  }
+
+  for near in judged.nearby {
+    out.add("    nearby   {name_of(near.place)}, {near.meters} m away, ")
+    out.add("{near.evidence.condition}: {describe(near.evidence)}\n")
+  }
+
+  out.add("    next     {advice(judged.next_check)}\n")
+}
+
+fn describe(piece: Evidence) -> Text {
+  source = match piece.source {
+    :witness(name) => "seen by {safe(name)}"
+    :link(link) => "hearsay from {safe(link)}"
+    :circle(id) => "hearsay from a circle through {safe(id)}"
+    :altered(name) => "altered from what {safe(name)} saw"
+  }
+
+  standing = if piece.standing is :current { "" } else { ", {piece.standing}" }
+  ids = safe(piece.reports.join(", "))
+  relay = if piece.is_witness() { "" } else { "passed on by " }
+  "{source} ({relay}{piece.rating.name.upper_ascii()}), {when(piece.observed_at)}{standing} [{ids}]"
+}
+
+fn advice(check: Check) -> Text {
+  match check {
+    :recheck(recheck) => "Look again before {when(recheck.before)}."
+    :corroborate(needs) => "Find {wanted(needs)}."
+    :trace(trace) => "{lead(trace.source)}, and find {wanted(trace.needs)}."
+    :settle(settle) => "Find {wanted(settle.needs)}, who saw it after {when(settle.seen_after)}."
+    :revisit(needs) => "Send {wanted(needs)}, to look again."
+    :check_contradiction => "Check the claims against it, which are still current."
+  }
+}
+
+fn lead(source: Source) -> Text {
+  match source {
+    :link(link) => "Trace {safe(link)} to whoever saw it"
+    :circle(id) => "Ask the source of {safe(id)} who saw it"
+    :witness(name) | :altered(name) => "Ask {safe(name)} what they saw"
+  }
+}
+
+fn wanted(needs: Shortfall) -> Text {
+  witnesses = needs.witnesses.with_noun("more witness", "more witnesses")
+  "{witnesses}, with a total weight of at least {needs.weight}"
+}
+
+fn name_of(place: Place) -> Text { safe(place.name else "Unnamed") }
+
+fn when(moment: Moment) -> Text { Timestamp.of(moment).text() }
+
+// Reports quote strangers, whose line breaks or terminal codes could forge or erase a verdict.
+fn safe(untrusted: Str) -> Text { printf.replace_control_chars(untrusted) }
