@@ -1,5 +1,6 @@
 // The library's entry point. It reads no clock and no file, so the same arguments always give the
 // same assessment.
+import json { Json }
 import ./aging
 import ./criteria { Criteria }
 import ./evidence { Evidence }
@@ -12,6 +13,8 @@ pub data Assessment {
   as_of: Moment,
   features: List<Feature>,  // by name, and then the unnamed ones
 }
+
+pub Assessment is Json
 
 pub data Feature {
   place: Place,

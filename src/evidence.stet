@@ -1,4 +1,5 @@
 // Reduces the reports about one feature to one piece of evidence for each source of each claim.
+import json { Json }
 import ./criteria { Criteria }
 import ./reports { Condition, Rating, Report, contradicts, name_key }
 import ./tracing { Origin, Root, Traces }
@@ -23,6 +24,8 @@ pub data Evidence {
   standing: Standing = :current,
   reports: List<Text>,  // the ids of all the reports that were counted as this one source
 }
+
+pub Evidence is Json { condition as "claim" }
 
 pub fn Evidence.is_witness(self) -> Bool { @source is :witness(_) }
 

@@ -105,7 +105,7 @@ fn follow_advice(case: Case, place: Place, judged: Claim) {
       return
     }
     :check_contradiction => return
-    :corroborate(needs) | :revisit(needs) => needs
+    :corroborate(search) | :revisit(search) => search.needs
     :trace(trace) => trace.needs
     :settle(settle) => settle.needs
   }

@@ -1,6 +1,7 @@
 // The command. It reads the files and the clock, and leaves all else to the library.
 import cli
 import io
+import json
 import system
 import time { Timestamp }
 import ./confidence
@@ -13,6 +14,7 @@ data Options {
   file: cli.File?,      // the reports, one JSON object on each line (default: standard input)
   criteria: cli.File?,  // the community's criteria, as JSON
   at: Timestamp?,       // assess as of this time, such as 2027-01-08T12:00:00Z (default: now)
+  json: Bool,           // print JSON, for a map or another program
 }
 
 Options is cli.Cli {
@@ -41,7 +43,7 @@ fn run(options: Options) -> Text fails Failure {
   entered = reports.parse(text) catch e { fail :invalid("{e}") }
   now = options.at?.moment() else Clock.now()
   assessment = confidence.assess(entered, criteria, now) catch e { fail :invalid("{e}") }
-  render.text(assessment)
+  if options.json { json.encode(assessment) + "\n" } else { render.text(assessment) }
 }
 
 fn complain(exit_code: u8, message: Str) -> u8 {

@@ -1,4 +1,5 @@
 // These tests run the real main on a simulated machine.
+import json
 import server/scenarios { CommandResult, run_command, write_file }
 
 const flood: Str = embed "../examples/flood.jsonl"
@@ -92,7 +93,24 @@ test "the most extreme criteria and times still get an answer" with scenarios {
       flood.replace("2027-01-07T15:00:00Z", "0000-01-01T00:00:00Z"),
       flood.replace("2027-01-08", "9999-12-31"),
     )
-    result = run_command("--criteria huge --at 9999-12-31T23:59:59Z", input: input)
+    format = each("", " --json")
+    result = run_command("--criteria huge --at 9999-12-31T23:59:59Z{format}", input: input)
     expect result.exit_code == 0 and result.stdout.contains("Coast Road")
+  })
+}
+
+test "--json prints the whole assessment" with scenarios {
+  with_tool(() => {
+    stdout = run_command("flood {noon} --json").stdout
+    printed = json.decode_strict<confidence.Assessment>(stdout)
+    expect render.text(printed) == flood_output
+
+    ford = json.parse(stdout).at("features").item(3).at("claims").item(0)
+    expect ford.json()
+      == `{"claim":"blocked","verdict":"stale","support":{"witnesses":0,"weight":0},`
+        + `"supporting":[{"claim":"blocked","source":{"witness":"Ben"},"rating":"C",`
+        + `"observed_at":"2027-01-07T15:00:00.000Z","standing":"expired","reports":["f1","f2"]}],`
+        + `"contradicting":[],"nearby":[],`
+        + `"next_check":{"check":"revisit","needs":{"witnesses":2,"weight":5}}}`
   })
 }

@@ -56,10 +56,10 @@ fn describe(piece: Evidence) -> Text {
 fn advice(check: Check) -> Text {
   match check {
     :recheck(recheck) => "Look again before {when(recheck.before)}."
-    :corroborate(needs) => "Find {wanted(needs)}."
+    :corroborate(search) => "Find {wanted(search.needs)}."
     :trace(trace) => "{lead(trace.source)}, and find {wanted(trace.needs)}."
     :settle(settle) => "Find {wanted(settle.needs)}, who saw it after {when(settle.seen_after)}."
-    :revisit(needs) => "Send {wanted(needs)}, to look again."
+    :revisit(search) => "Send {wanted(search.needs)}, to look again."
     :check_contradiction => "Check the claims against it, which are still current."
   }
 }

@@ -1,4 +1,5 @@
 // Weighs the evidence about one feature, and says what to check next.
+import json { Json }
 import ./aging
 import ./criteria { Criteria }
 import ./evidence { Evidence, Source }
@@ -10,14 +11,17 @@ pub type Verdict = confirmed | likely | disputed | stale
 pub data Shortfall { witnesses: Int, weight: Int }
 
 pub type Check =
-  | recheck(Recheck)        // confirmed
-  | corroborate(Shortfall)  // likely
-  | trace(Trace)            // likely, on hearsay alone
-  | settle(Settle)          // disputed
-  | revisit(Shortfall)      // stale, and nothing current contradicts it
-  | check_contradiction     // stale, so the claims that contradict it are the ones to check
+  | recheck(Recheck)     // confirmed
+  | corroborate(Search)  // likely
+  | trace(Trace)         // likely, on hearsay alone
+  | settle(Settle)       // disputed
+  | revisit(Search)      // stale, and nothing current contradicts it
+  | check_contradiction  // stale, so the claims that contradict it are the ones to check
+
+pub Check is Json { tag = :member("check") }
 
 pub data Recheck { before: Moment }  // when the confirmation lapses
+pub data Search { needs: Shortfall }
 pub data Trace { source: Source, needs: Shortfall }
 pub data Settle { seen_after: Moment, needs: Shortfall }
 
@@ -32,6 +36,8 @@ pub data Claim {
   nearby: List<Nearby>,
   next_check: Check,
 }
+
+pub Claim is Json { condition as "claim" }
 
 // Evidence about a neighboring feature.
 pub data Nearby { place: Place, meters: Int, evidence: Evidence }
@@ -92,7 +98,7 @@ fn next_check(
     }
     :likely => {
       current = all.filter(piece => supports(piece, condition))
-      if current.any(piece => piece.is_witness()) { return :corroborate(needs) }
+      if current.any(piece => piece.is_witness()) { return :corroborate(Search { needs }) }
       latest = current.max_by(piece => piece.observed_at) else panic("it isn't stale")
       :trace(Trace { source: latest.source, needs })
     }
@@ -101,7 +107,7 @@ fn next_check(
       later = tally(condition, all.filter(piece => piece.observed_at > seen_after), criteria)
       :settle(Settle { seen_after, needs: shortfall(later, criteria) })
     }
-    :stale => if last_opposed is none { :revisit(needs) } else { :check_contradiction }
+    :stale => if last_opposed is none { :revisit(Search { needs }) } else { :check_contradiction }
   }
 }
 

@@ -16,9 +16,9 @@ test "enough witnesses confirm a claim, until the oldest that it needs expires" 
 
 test "too few witnesses or too little weight leave it likely" {
   expect outcome([witness(:blocked, 1, :a), witness(:blocked, 1, :e), hearsay(:blocked, 1, :a)])
-    == (:likely, :corroborate(needs(1, 1)))
+    == (:likely, :corroborate(Search { needs: needs(1, 1) }))
   expect outcome([witness(:blocked, 1, :d), witness(:blocked, 1, :f)])
-    == (:likely, :corroborate(needs(1, 3)))
+    == (:likely, :corroborate(Search { needs: needs(1, 3) }))
 }
 
 test "hearsay alone has to be traced" {
@@ -55,7 +55,8 @@ test "a contradiction that doesn't count is still shown" {
 }
 
 test "a claim with nothing current behind it is stale" {
-  expect outcome([expired(witness(:blocked, 1))]) == (:stale, :revisit(needs(2, 5)))
+  expect outcome([expired(witness(:blocked, 1))])
+    == (:stale, :revisit(Search { needs: needs(2, 5) }))
   expect outcome([expired(witness(:blocked, 1)), witness(:open, 20)])
     == (:stale, :check_contradiction)
 }
