@@ -4,7 +4,7 @@ import json { Json }
 import ./aging
 import ./criteria { Criteria }
 import ./evidence { Evidence }
-import ./features { group_by_feature, neighbors }
+import ./features { Neighbors, group_by_feature }
 import ./reports { Condition, Place, Report, name_key }
 import ./tracing { trace_origins }
 import ./verdicts { Claim, Nearby }
@@ -52,9 +52,10 @@ pub fn assess(entered: [Report], criteria: Criteria, now: Moment) -> Assessment 
     all
   })
 
+  neighbors = Neighbors.among(groups, criteria.same_feature_meters)
   var features = List<Feature>()
-  for at, others in neighbors(groups, criteria.same_feature_meters) {
-    around = others.flat_map(near => {
+  for at, group in groups {
+    around = neighbors.of(at).flat_map(near => {
       meters = near.meters.round().to_int() else panic("a distance is finite")
       gathered[near.index].map(piece => Nearby {
         place: groups[near.index].place,
@@ -63,7 +64,7 @@ pub fn assess(entered: [Report], criteria: Criteria, now: Moment) -> Assessment 
       })
     })
 
-    features.push(grade(groups[at].place, gathered[at], around, criteria))
+    features.push(grade(group.place, gathered[at], around, criteria))
   }
 
   features.sort_by(feature => (feature.place.name is none, name_key(feature.place.name else "")))

@@ -34,20 +34,25 @@ pub fn group_by_feature(reports: [Report], same_feature_meters: Int) -> List<Gro
   groups
 }
 
-// For each group, the others that might really be the same feature, nearest first. Two reports that
-// are close enough to be grouped can still be parted, by a spelling or by the edge of a group. Each
-// is within the limit of where its group began, so those two places are within three times it.
-pub fn neighbors(groups: [Group], same_feature_meters: Int) -> List<List<Near>> {
+// Finds the groups that might really be the same feature. Two reports that are close enough to be
+// grouped can still be parted, by a spelling or by the edge of a group. Each is within the limit of
+// where its group began, so those two places are within three times it.
+pub type Neighbors { groups: [Group], grid: Grid }
+
+pub fn Neighbors.among(groups: [Group], same_feature_meters: Int) -> Neighbors {
   require same_feature_meters >= 1
 
   var grid = Grid.new(3.0 * F64(same_feature_meters))
   for group in groups { grid.add(point_of(group.place)) }
-  List.filled_by(groups.size, at => {
-    place = groups[at].place
-    others = grid.near(point_of(place))
-      .filter(near => near.index != at and groups[near.index].place.kind == place.kind)
-    others.sorted_by(near => (near.meters, near.index))
-  })
+  Neighbors { groups, grid }
+}
+
+// The neighbors of the group at this position, nearest first.
+pub fn Neighbors.of(self, at: Size) -> List<Near> {
+  place = @groups[at].place
+  @grid.near(point_of(place))
+    .filter(near => near.index != at and @groups[near.index].place.kind == place.kind)
+    .sorted_by(near => (near.meters, near.index))
 }
 
 // Witnesses go first, so that no repost can change which of them corroborate each other. Among

@@ -1,0 +1,25 @@
+#!/bin/sh
+# Runs large inputs through the built program, $PROGRAM.
+set -eu
+
+# Prints 200,000 reports. `link` and `road` are awk expressions in the report's number, i.
+reports() {
+  link=$1 road=$2
+  awk "BEGIN { for (i = 0; i < 200000; i++) print i, $road, $link }" | awk '{
+    printf "{\"id\":\"%d\",\"source\":\"s%d\",\"rating\":\"A\",\"claim\":\"blocked\",", $1, $1
+    printf "\"observed_at\":\"2027-01-08T%02d:00:00Z\",\"repeats\":[%s],", $1 % 12, ($3 == "" ? "" : "\"" $3 "\"")
+    printf "\"place\":{\"kind\":\"road\",\"latitude\":%.3f,\"longitude\":0}}\n", $2 / 500
+  }'
+}
+
+grade_reports() { "$PROGRAM" --at 2027-01-08T12:00:00Z > out; }
+
+echo "one chain, and then one circle"
+reports '(i ? i - 1 : "")' 0 | grade_reports
+grep -qF 'LIKELY (200,000 reports, 1 source; 1 witness counts' out
+reports '(i + 1) % 200000' 0 | grade_reports
+grep -qF 'LIKELY, on hearsay alone (200,000 reports, 1 source; 0 witnesses count' out
+
+echo "20,000 roads, each with two witnesses and eight reposts"
+reports '(i % 10 < 2 ? "" : i - 2)' 'int(i / 10)' | grade_reports
+test "$(grep -cF 'CONFIRMED (10 reports, 2 sources; 2 witnesses count' out)" = 20000
