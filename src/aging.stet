@@ -6,6 +6,16 @@ import ./reports { Condition, contradicts }
 // Marks what was observed before `cutoff` as expired, and then what's been overtaken. Roads do
 // reopen, and without overtaking no number of new witnesses could end a dispute.
 pub fn age(edit all: List<Evidence>, cutoff: Moment, criteria: Criteria) {
+  // Nothing too old still counts, and nothing but a standing is changed.
+  claim every piece in all {
+    piece.standing is not :current or piece.observed_at >= cutoff
+  }
+
+  claim all.size == (old all).size
+  claim every at in 0..all.size {
+    all[at] == Evidence { ..(old all)[at], standing: all[at].standing }
+  }
+
   for edit piece in all {
     if piece.standing is :current and piece.observed_at < cutoff { piece.standing = :expired }
   }

@@ -53,12 +53,18 @@ pub fn gather(
   traces: Traces,
   criteria: Criteria,
 ) -> List<Evidence> {
+  claim every piece in result { is_from_sighting(piece, members, reports) }
+
   var ledger = Ledger {}
   for at in members {
+    invariant every _, piece in ledger.entries { is_from_sighting(piece, members, reports) }
+
     if reports[at].is_firsthand() { ledger.add_witness(reports[at]) }
   }
 
   for at in members {
+    invariant every _, piece in ledger.entries { is_from_sighting(piece, members, reports) }
+
     report = reports[at]
     if report.is_firsthand() { continue }
 
@@ -74,8 +80,20 @@ pub fn gather(
   })
 }
 
+// A witness's claim, time and rating are those of a firsthand report, and never of a repost.
+spec fn is_from_sighting(piece: Evidence, members: [Size], reports: [Report]) -> Bool {
+  piece.source is not :witness(_) or any at in members {
+    at < reports.size
+      and reports[at].repeats.size == 0
+      and reports[at].condition == piece.condition
+      and reports[at].observed_at == piece.observed_at
+      and reports[at].rating == piece.rating
+  }
+}
+
 // The key allows a claim only one entry for each origin.
 type Ledger { entries: Map<(Condition, Origin), Evidence> = Map() }
+  claim every key, piece in @entries { piece.condition == key.0 }
 
 // Someone who looks again is still one witness, and their latest look counts.
 fn Ledger.add_witness(edit self, report: Report) {
@@ -98,6 +116,26 @@ fn Ledger.add_witness(edit self, report: Report) {
 
 // `source` says what the repost is if it doesn't repeat one of its claim's witnesses.
 fn Ledger.add_repost(edit self, report: Report, root: Root, source: Source, criteria: Criteria) {
+  proved require source is not :witness(_)
+
+  // Nothing that was known gets fresher, and a witness keeps their time and rating.
+  claim every key, before in old @entries {
+    @entries.get(key) is some(after)
+      and after.source == before.source
+      and after.observed_at <= before.observed_at
+      and if before.source is :witness(_) {
+        after.observed_at == before.observed_at and after.rating == before.rating
+      }
+  }
+
+  // The only entry that can be new is hearsay from its origin, which is no fresher than that is.
+  claim every key, after in @entries {
+    (old @entries).has(key)
+      or (key == (report.condition, root.origin)
+        and after.source is not :witness(_)
+        and after.observed_at <= root.observed_at)
+  }
+
   hearsay = Evidence {
     condition: report.condition,
     source,

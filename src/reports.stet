@@ -29,6 +29,8 @@ pub table contradicts(one: Condition, other: Condition) -> Bool {
 
 claim every one: Condition, other: Condition { contradicts(one, other) == contradicts(other, one) }
 claim every condition: Condition { not contradicts(condition, condition) }
+claim every condition: Condition { contradicts(:open, condition) == (condition != :open) }
+claim contradicts(:damaged, :destroyed)
 
 // A source's reliability on the Admiralty scale, from A (reliable) to E (unreliable). F means that
 // it can't be judged.

@@ -54,6 +54,13 @@ pub fn judge(
   fresh_for: Duration,
   criteria: Criteria,
 ) -> Claim {
+  claim result.condition == condition and result.verdict == verdict_on(condition, all, criteria)
+
+  // No contradiction is left out.
+  claim every piece in all {
+    if contradicts(piece.condition, condition) { result.contradicting.has(piece) }
+  }
+
   verdict = verdict_on(condition, all, criteria)
   Claim {
     condition,
@@ -69,16 +76,64 @@ pub fn judge(
 }
 
 fn verdict_on(condition: Condition, all: [Evidence], criteria: Criteria) -> Verdict {
-  if not all.any(piece => supports(piece, condition)) { return :stale }
+  claim (result is :stale) == every piece in all {
+    piece.condition != condition or piece.standing is not :current
+  }
+
+  spec witnesses = all.count(piece => sighting_weight(piece, condition, criteria) > 0)
+  spec weight = all.sum(piece => sighting_weight(piece, condition, criteria))
+  spec has_enough =
+    witnesses >= criteria.witnesses_to_confirm and weight >= criteria.weight_to_confirm
+  spec is_unopposed = every piece in all { not contradicts(piece.condition, condition) }
+
+  // Only witnesses confirm a claim, however much hearsay there is.
+  claim if result is :confirmed { has_enough }
+  claim if has_enough and is_unopposed { result is :confirmed }
+
+  // Nothing is believed over a credible contradiction that still counts.
+  claim every piece in all {
+    if piece.standing is :current
+        and contradicts(piece.condition, condition)
+        and piece.source is not :altered(_)
+        and criteria.weight_of(piece.rating) >= criteria.credible_weight {
+      result is :disputed | :stale
+    }
+  }
+
+  if not all.any(piece => supports(piece, condition)) {
+    prove witnesses == 0
+    return :stale
+  }
 
   support = tally(condition, all, criteria)
   doubt = all.sum(piece => if opposes(piece, condition) { Int(piece.weight(criteria)) } else { 0 })
+  prove support.witnesses == witnesses and support.weight == weight
+  prove if is_unopposed { doubt == 0 }
   is_disputed = all.any(piece => opposes(piece, condition) and piece.is_credible(criteria))
     or doubt >= criteria.credible_weight
     or (doubt >= support.weight and all.any(piece => opposes(piece, condition)))
 
   if is_disputed { return :disputed }
   if criteria.is_enough(support.witnesses, support.weight) { :confirmed } else { :likely }
+}
+
+spec fn sighting_weight(piece: Evidence, condition: Condition, criteria: Criteria) -> Int {
+  counts =
+    piece.condition == condition and piece.standing is :current and piece.source is :witness(_)
+  if counts { criteria.weight_of(piece.rating) } else { 0 }
+}
+
+// Of two claims that contradict each other, at least one is disputed or stale.
+pub proof fn never_believes_both(
+  one: Condition,
+  other: Condition,
+  all: [Evidence],
+  criteria: Criteria,
+) {
+  require contradicts(one, other)
+
+  claim verdict_on(one, all, criteria) is :disputed | :stale
+    or verdict_on(other, all, criteria) is :disputed | :stale
 }
 
 fn next_check(
