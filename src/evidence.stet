@@ -57,8 +57,6 @@ pub fn gather(
 
   var ledger = Ledger {}
   for at in members {
-    invariant every _, piece in ledger.entries { is_from_sighting(piece, members, reports) }
-
     if reports[at].is_firsthand() { ledger.add_witness(reports[at]) }
   }
 

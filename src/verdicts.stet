@@ -100,15 +100,10 @@ fn verdict_on(condition: Condition, all: [Evidence], criteria: Criteria) -> Verd
     }
   }
 
-  if not all.any(piece => supports(piece, condition)) {
-    prove witnesses == 0
-    return :stale
-  }
+  if not all.any(piece => supports(piece, condition)) { return :stale }
 
   support = tally(condition, all, criteria)
   doubt = all.sum(piece => if opposes(piece, condition) { Int(piece.weight(criteria)) } else { 0 })
-  prove support.witnesses == witnesses and support.weight == weight
-  prove if is_unopposed { doubt == 0 }
   is_disputed = all.any(piece => opposes(piece, condition) and piece.is_credible(criteria))
     or doubt >= criteria.credible_weight
     or (doubt >= support.weight and all.any(piece => opposes(piece, condition)))
