@@ -17,3 +17,38 @@
 4. Nothing is confirmed unless at least two different people recently saw it for themselves.
 5. Two claims that contradict each other are never both called confirmed or likely.
 6. No report is lost, and the order in which reports were entered changes nothing.
+
+## Other rules
+Places
+- Reports are about one feature if they're of one kind, their names don't differ, and each is within
+  `same_feature_meters` of the report that began it. A report that fits several joins the nearest.
+- Firsthand reports begin features before reposts do, then named before unnamed, then the oldest.
+- Names of places and sources are compared without case or extra spaces. Ids and links are exact.
+- Credible, current contradictions at features of the same kind within three times that distance
+  are shown as `nearby`. They don't change the verdict.
+- Features are listed by name, with the unnamed ones last.
+
+Sources
+- `open` contradicts every other claim, and `damaged` contradicts `destroyed`. Claims that merely
+  agree, such as `blocked` and `destroyed`, don't corroborate each other.
+- A witness counts once for a claim, with the time and rating of their latest firsthand report of it.
+  One whose rating has no weight doesn't count toward `witnesses_to_confirm`.
+- A link that names no report is one origin, and so is a circle with no link out of it. It's dated
+  by the earliest report that traces to it, so a link should name a message and not a live page.
+- A repost whose origin is a witness who didn't make that claim about that feature is `altered`
+  hearsay. It's dated no later than the original, and is never credible.
+- A repost with several origins counts under one: a witness of the same claim, or else a link or a
+  circle, or else any witness. Among those it's the oldest, and then the first by name.
+
+Weighing
+- A contradiction is credible if its rating's weight reaches `credible_weight`. Hearsay takes the
+  best rating of those who passed it on. Weaker witnesses are credible together if their weights
+  add up to it.
+- Every contradiction at the feature is shown, even if it's weak or no longer current.
+- Evidence that's exactly `fresh_hours` old is still current. Withdrawing and overtaking need a
+  strictly later time.
+- Criteria are refused if they ask for fewer than two witnesses, or if `credible_weight` is above
+  `weight_to_confirm`.
+
+Input
+- An unknown field, a missing `repeats` or a repeated id stops the run, with no verdicts.
