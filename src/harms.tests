@@ -3,7 +3,7 @@ import random
 import ./confidence { Assessment, assess }
 import ./criteria { Criteria }
 import ./helpers { hour, random_criteria, random_reports, road, seen }
-import ./reports { Condition, Place, Report }
+import ./reports { Condition, Place, Rating, Report }
 import ./verdicts { Claim }
 
 const now = Moment.epoch() + 16h
@@ -137,4 +137,50 @@ test "no grouping hides a credible witness who saw the opposite close by" {
     shown = judged.contradicting + judged.nearby.map(it => it.evidence)
     expect shown.any(piece => piece.reports.has("x"))
   })
+}
+
+// An unrated caller who has just seen the opposite of `report`, within 99 m and under any name.
+fn call_against(report: Report, id: Str, edit rng: random.Rng) -> Report {
+  names: List<Text?> = [report.place.name, "Other Name", "Third Name", none]
+  longitude = report.place.longitude + F64(rng.below(3) - 1) * 0.000_89
+  opposite = if report.condition is :open {
+    Condition.all[1 + rng.below(3)]
+  } else {
+    Condition.open
+  }
+
+  Report { ..seen(id, 16, opposite, :f), place: Place { ..road(names[rng.below(4)]), longitude } }
+}
+
+test "no grouping hides callers who are only credible together" {
+  for_random_cases((case, edit rng) => {
+    report = case.reports[rng.below(case.reports.size)]
+    calls =
+      List.filled_by(case.criteria.credible_weight, at => call_against(report, "x{at}", edit rng))
+    judged = claim_of(report.id, assess(case.reports + calls, case.criteria, now))
+    shown = judged.contradicting + judged.nearby.map(it => it.evidence)
+    expect calls.all(call => shown.any(piece => piece.reports.has(call.id)))
+  })
+}
+
+test "one weak caller isn't shown from nearby, however often they call or are reposted" {
+  var rng = random.new(4)
+  for _ in 0..200 {
+    sighting = seen("ana", 15, Condition.all[rng.below(4)])
+    var reports: List<Report> = [sighting]
+    for at in 0..2 + rng.below(5) {
+      source = ["Cy Paul", "cy paul", " CY  PAUL"][rng.below(3)]
+      call = Report { ..call_against(sighting, "x{at}", edit rng), source }
+      reports.push(call)
+      reports.push(Report {
+        ..call,
+        id: "y{at}",
+        source: "y{at}",
+        rating: Rating.all[rng.below(6)],
+        repeats: [call.id],
+      })
+    }
+
+    expect claim_of("ana", assess(reports, Criteria {}, now)).nearby.is_empty()
+  }
 }

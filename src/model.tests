@@ -1,10 +1,12 @@
-// A slow, plain version of the rules for one feature. It calls none of the library's logic.
+// A slow, plain version of the rules for one feature, and for what's shown from its neighbors. It
+// calls none of the library's logic.
 import random
-import ./confidence { assess }
+import ./confidence { Feature, assess }
 import ./criteria { Criteria }
-import ./helpers { hour, random_criteria, random_reports }
+import ./evidence { Evidence }
+import ./helpers { hour, random_criteria, random_reports, road }
 import ./reports { Condition, Rating, Report }
-import ./verdicts { Verdict }
+import ./verdicts { Nearby, Verdict }
 
 type World { reports: List<Report>, criteria: Criteria, now: Moment }
 type Start { name: Text, is_person: Bool, time: Moment }
@@ -162,4 +164,86 @@ test "sources, times and verdicts match the model's" {
   }
 
   expect Verdict.all.all(verdict => (verdicts_seen.get(verdict) else 0) >= 30)
+}
+
+// The current contradictions at one feature.
+fn against(condition: Condition, feature: Feature) -> List<Evidence> {
+  feature.claims
+    .flat_map(judged => judged.supporting)
+    .filter(it => it.standing is :current and clash(it.condition, condition))
+}
+
+// The person, if this is a weaker witness.
+fn World.weaker(self, piece: Evidence) -> Text? {
+  :witness(name) = piece.source else return none
+  if 0 < @worth(piece.rating) < @criteria.credible_weight {
+    name.trim().lower_ascii()
+  } else {
+    none
+  }
+}
+
+fn World.nearby(self, condition: Condition, own: Feature, features: [Feature]) -> List<Nearby> {
+  var around = List<Nearby>()
+  for other in features {
+    degrees = (other.place.longitude - own.place.longitude).abs()  // along the equator
+    meters = (degrees * 111_195.0).round().to_int() else panic("it's finite")
+    if other == own or other.place.kind != own.place.kind { continue }
+    if meters > 3 * @criteria.same_feature_meters { continue }
+    for evidence in against(condition, other) {
+      around.push(Nearby { place: other.place, meters, evidence })
+    }
+  }
+
+  pieces = against(condition, own) + around.map(it => it.evidence)
+  var total = 0
+  for person, theirs in pieces.group_by(piece => @weaker(piece)) {
+    if person is none { continue }
+    total += theirs.map(it => @worth(it.rating)).max() else panic("no group is empty")
+  }
+
+  around.filter(it => if @weaker(it.evidence) is none {
+    it.evidence.source is not :altered(_)
+      and @worth(it.evidence.rating) >= @criteria.credible_weight
+  } else {
+    total >= @criteria.credible_weight
+  })
+}
+
+// Random reports under several names and up to 490 m apart, whose sources are spelled in two ways.
+fn scattered_reports(edit rng: random.Rng) -> List<Report> {
+  names: List<Text?> = ["Mill Bridge", "Mill Br.", none]
+  spots = 1 + rng.below(8)
+  var reports = random_reports(edit rng)
+  for edit report in reports {
+    report.place = road(names[rng.below(3)], rng.below(spots) * 70)
+    if rng.below(10) == 0 { report.place.kind = :facility }
+    if rng.below(3) == 0 { report.source = " {report.source.upper_ascii()}" }
+  }
+
+  reports
+}
+
+test "what's shown from nearby features matches the model's" {
+  var rng = random.new(3), shown_together = 0
+  for _ in 0..3000 {
+    world = World {
+      reports: scattered_reports(edit rng),
+      criteria: random_criteria(edit rng),
+      now: hour(15),
+    }
+
+    features = assess(world.reports, world.criteria, world.now).features
+    for feature in features {
+      for judged in feature.claims {
+        expected = world.nearby(judged.condition, feature, features)
+        if expected.any(it => world.weaker(it.evidence) is not none) { shown_together += 1 }
+        expect judged.nearby.map(it => it.meters).is_sorted()
+        expect judged.nearby.sorted_by(it => it.evidence.reports[0][..])
+          == expected.sorted_by(it => it.evidence.reports[0][..])
+      }
+    }
+  }
+
+  expect shown_together >= 100
 }

@@ -3,7 +3,7 @@ import json { Json }
 import ./aging
 import ./criteria { Criteria }
 import ./evidence { Evidence, Source }
-import ./reports { Condition, Place, contradicts }
+import ./reports { Condition, Place, contradicts, name_key }
 
 pub type Verdict = confirmed | likely | disputed | stale
 
@@ -61,6 +61,15 @@ pub fn judge(
     if contradicts(piece.condition, condition) { result.contradicting.has(piece) }
   }
 
+  // A neighbor's current contradiction is shown exactly when it's credible, alone or together.
+  spec weaker = all.filter(piece => is_weaker_doubt(piece, condition, criteria))
+    + around.filter(it => is_weaker_doubt(it.evidence, condition, criteria)).map(it => it.evidence)
+  spec add_up = joint_weight(weaker, criteria) >= criteria.credible_weight
+  claim identical(result.nearby, around.filter(it => {
+    is_credible_doubt(it.evidence, condition, criteria)
+      or (add_up and is_weaker_doubt(it.evidence, condition, criteria))
+  }))
+
   verdict = verdict_on(condition, all, criteria)
   Claim {
     condition,
@@ -72,6 +81,55 @@ pub fn judge(
       it => opposes(it.evidence, condition) and it.evidence.is_credible(criteria)
     ),
     next_check: next_check(verdict, condition, all, fresh_for, criteria),
+  }
+}
+
+spec fn is_credible_doubt(piece: Evidence, condition: Condition, criteria: Criteria) -> Bool {
+  piece.standing is :current
+    and contradicts(piece.condition, condition)
+    and piece.source is not :altered(_)
+    and criteria.weight_of(piece.rating) >= criteria.credible_weight
+}
+
+spec fn is_weaker_doubt(piece: Evidence, condition: Condition, criteria: Criteria) -> Bool {
+  piece.standing is :current
+    and contradicts(piece.condition, condition)
+    and piece.source is :witness(_)
+    and 0 < criteria.weight_of(piece.rating) < criteria.credible_weight
+}
+
+spec fn person_of(piece: Evidence) -> Text? {
+  if piece.source is :witness(name) { name_key(name) } else { none }
+}
+
+// The sum of each person's greatest weight. A sighting adds only what it raises that by.
+spec fn joint_weight(sightings: [Evidence], criteria: Criteria) -> Int {
+  last = sightings.last() else return 0
+  earlier = sightings[..sightings.size - 1]
+  joint_weight(earlier, criteria)
+    + max(criteria.weight_of(last.rating) - greatest_weight(person_of(last), earlier, criteria), 0)
+}
+
+spec fn greatest_weight(person: Text?, sightings: [Evidence], criteria: Criteria) -> Int {
+  last = sightings.last() else return 0
+  earlier = greatest_weight(person, sightings[..sightings.size - 1], criteria)
+  if person_of(last) == person { max(earlier, criteria.weight_of(last.rating)) } else { earlier }
+}
+
+// However often one weaker witness reports, their sightings don't add up to be credible.
+pub proof fn one_person_falls_short(person: Text, sightings: [Evidence], criteria: Criteria) {
+  require every piece in sightings {
+    piece.source is :witness(name)
+      and name_key(name) returns _
+      and name_key(name) == person
+      and criteria.weight_of(piece.rating) < criteria.credible_weight
+  }
+
+  claim joint_weight(sightings, criteria) == greatest_weight(person, sightings, criteria)
+  claim joint_weight(sightings, criteria) < criteria.credible_weight
+
+  if sightings.size > 0 {
+    one_person_falls_short(person, sightings[..sightings.size - 1], criteria)
   }
 }
 
