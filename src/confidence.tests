@@ -1,4 +1,5 @@
 import ./helpers { hour, repost, road, seen }
+import ./reports { Rating }
 import ./verdicts { Verdict }
 
 fn claims_at(now: Int, reports: [Report]) -> List<Claim> {
@@ -63,4 +64,23 @@ test "a credible contradiction under another spelling is shown, but not weighed"
   open = claims_at(20, reports).first_where(it => it.condition is :open) else panic("it's claimed")
   expect open.verdict == :confirmed
   expect open.nearby.map(it => (it.meters, it.evidence.reports[0])) == [(40, "credible")]
+}
+
+test "a weaker witness adds their greatest weak weight, and then all that they saw is shown" {
+  rating = each(Rating.f, :c, :a)
+  reports = [
+    seen("ana", 1, :open),
+    Report { ..seen("cy 1", 2, rating: :f), source: "Cy", place: road("One", 10) },
+    Report { ..seen("cy 2", 3, rating: rating), source: "CY", place: road("Two", 20) },
+    Report { ..seen("cy 3", 4, rating: :f), source: "cy", place: road("Three", 30) },
+    Report { ..seen("di", 5, rating: :f), place: road("Four", -299) },
+  ]
+
+  features = assess(reports, Criteria { credible_weight: 3 }, hour(5)).features
+  mill = features.first_where(it => it.place == road("Mill Bridge")) else panic("it's reported")
+  expect mill.claims[0].nearby.map(it => it.evidence.reports[0]).join(", ") == match rating {
+    :c => "cy 1, cy 2, cy 3, di"
+    :a => "cy 2"
+    else => ""
+  }
 }

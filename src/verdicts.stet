@@ -31,8 +31,8 @@ pub data Claim {
   support: Tally,
   supporting: List<Evidence>,
   contradicting: List<Evidence>,  // all of it, whatever its age or rating
-  // What would be a credible, current contradiction if its place were really this one. That's for a
-  // person to decide, so it's shown but not weighed.
+  // What would be a credible, current contradiction, alone or with other weaker witnesses, if its
+  // place were really this one. That's for a person to decide, so it's shown but not weighed.
   nearby: List<Nearby>,
   next_check: Check,
 }
@@ -77,11 +77,45 @@ pub fn judge(
     support: tally(condition, all, criteria),
     supporting: all.filter(piece => piece.condition == condition),
     contradicting: all.filter(piece => contradicts(piece.condition, condition)),
-    nearby: around.filter(
-      it => opposes(it.evidence, condition) and it.evidence.is_credible(criteria)
-    ),
+    nearby: nearby_contradictions(condition, all, around, criteria),
     next_check: next_check(verdict, condition, all, fresh_for, criteria),
   }
+}
+
+// Weaker witnesses are added up across the feature and all of its neighbors, since a spelling or
+// the edge of a group can part them from each other as well as from the claim.
+fn nearby_contradictions(
+  condition: Condition,
+  all: [Evidence],
+  around: [Nearby],
+  criteria: Criteria,
+) -> List<Nearby> {
+  weaker = all.filter(piece => weakly_opposes(piece, condition, criteria))
+    + around.filter(it => weakly_opposes(it.evidence, condition, criteria)).map(it => it.evidence)
+  add_up = are_credible_together(weaker, criteria)
+  around.filter(it => {
+    (opposes(it.evidence, condition) and it.evidence.is_credible(criteria))
+      or (add_up and weakly_opposes(it.evidence, condition, criteria))
+  })
+}
+
+// Each person counts once, with their greatest weight.
+fn are_credible_together(sightings: [Evidence], criteria: Criteria) -> Bool {
+  claim result == (joint_weight(sightings, criteria) >= criteria.credible_weight)
+
+  var greatest = Map<Text, Int>()
+  for at, piece in sightings {
+    invariant greatest.values().sum() == joint_weight(sightings[..at], criteria)
+    invariant every person: Text {
+      (greatest.get(person) else 0) == greatest_weight(person, sightings[..at], criteria)
+    }
+
+    :witness(name) = piece.source else panic("only a witness has a sighting")
+    edit weight = greatest.get_or_insert(name_key(name), 0)
+    weight = max(weight, piece.weight(criteria))
+  }
+
+  greatest.values().sum() >= criteria.credible_weight
 }
 
 spec fn is_credible_doubt(piece: Evidence, condition: Condition, criteria: Criteria) -> Bool {
@@ -225,6 +259,11 @@ fn supports(piece: Evidence, condition: Condition) -> Bool {
 
 fn opposes(piece: Evidence, condition: Condition) -> Bool {
   piece.standing is :current and contradicts(piece.condition, condition)
+}
+
+// Whether this is an opposing witness who has some weight, but too little to be credible alone.
+fn weakly_opposes(piece: Evidence, condition: Condition, criteria: Criteria) -> Bool {
+  opposes(piece, condition) and 0 < piece.weight(criteria) < criteria.credible_weight
 }
 
 fn tally(condition: Condition, all: [Evidence], criteria: Criteria) -> Tally {
