@@ -1,22 +1,23 @@
 # Notes
 
 ## Open questions
-- **What is a lone rumor that nobody contradicts?** The spec has four verdicts, and none means
-  "unverified". It gets `likely`, the lowest one for a current, uncontested claim. The verdict is
-  shown with its count of 0 witnesses, and the next check is to trace it. A fifth verdict would be
-  clearer.
-- **Should one report that's dated in the future stop the run?** It does, and the message names it.
-  Counting it would keep it fresh for too long, and skipping it could hide a contradiction.
-- **Are the default criteria right?** The spec gives no numbers, so they're our guesses.
+- **Should one weaker witness who makes two claims at a feature dispute it?** A caller rated F who
+  reports both `blocked` and `destroyed` is weighed twice in the verdict on `open` there, which
+  makes it disputed. That's at odds with rule 7, but the ticket that gave the rule also says that no
+  verdict changes. Counting them once could turn that `open` into confirmed, so it's left for the
+  owner. They count once toward what's shown as `nearby`.
 
 ## Rules that must always hold
 1. Reports that trace to one origin count as exactly one source, even when they cite each other in
    a circle.
 2. Reposting never makes an observation fresher.
-3. Credible contradicting evidence is always shown beside the verdict.
+3. Credible, current contradicting evidence is always shown beside the verdict, whether it's credible
+   alone or together, even where a spelling or a group's edge puts it under a nearby feature.
 4. Nothing is confirmed unless at least two different people recently saw it for themselves.
 5. Two claims that contradict each other are never both called confirmed or likely.
 6. No report is lost, and the order in which reports were entered changes nothing.
+7. Neither reposts nor one person's repeated reports make weaker witnesses credible together. The
+   open question has the one exception.
 
 ## Other rules
 Places
@@ -25,7 +26,11 @@ Places
 - Firsthand reports begin features before reposts do, then named before unnamed, then the oldest.
 - Names of places and sources are compared without case or extra spaces. Ids and links are exact.
 - Credible, current contradictions at features of the same kind within three times that distance
-  are shown as `nearby`. They don't change the verdict.
+  are shown as `nearby`. They don't change the verdict, its counts or the next check.
+- For `nearby`, the weaker witnesses with current evidence against a claim are added up across its
+  own feature and all of those. Each person counts once, with the greatest of those weights. Hearsay
+  and evidence that's credible alone add nothing. If they're credible together, all of that evidence
+  at the nearby features is shown.
 - Features are listed by name, with the unnamed ones last.
 
 Sources
@@ -41,9 +46,11 @@ Sources
   circle, or else any witness. Among those it's the oldest, and then the first by name.
 
 Weighing
+- There are four verdicts. A rumor that nobody contradicts is "likely, on hearsay alone".
+- The default criteria are those in README.md.
 - A contradiction is credible if its rating's weight reaches `credible_weight`. Hearsay takes the
-  best rating of those who passed it on. Weaker witnesses are credible together if their weights
-  add up to it.
+  best rating of those who passed it on. A *weaker witness* has a weight above 0 and below
+  `credible_weight`. Weaker witnesses are credible together if their weights add up to it.
 - Every contradiction at the feature is shown, even if it's weak or no longer current.
 - Evidence that's exactly `fresh_hours` old is still current. Withdrawing and overtaking need a
   strictly later time.
@@ -52,3 +59,4 @@ Weighing
 
 Input
 - An unknown field, a missing `repeats` or a repeated id stops the run, with no verdicts.
+- So does a report that's dated in the future, and the message names it.

@@ -45,6 +45,10 @@ enough witnesses to confirm the opposite see it later. The first row that fits g
 | confirmed | It has enough current witnesses, with enough weight |
 | likely | Otherwise. This includes a rumor that nobody contradicts, so read the count of witnesses |
 
+A spelling or the edge of a group can split one place into several features. So current
+contradictions at features close by are listed as `nearby`, without changing the verdict, if they're
+credible alone or come from weaker witnesses who are credible together.
+
 A community's criteria name only what they change from these defaults. Weights go up to 65,535.
 
     {"same_feature_meters": 100, "fresh_hours": {"road": 12, "facility": 48},
@@ -70,7 +74,8 @@ pub fn count_disputes(json_lines: Str, now: Moment) -> Int {
 
 A million reports take about 7 seconds and 900 MB. Two shapes cost the square of their size: many
 differently named places at one spot, and roundups that each cite the last and add a new origin.
-2,000 such places, or 10,000 such roundups, take up to 3 seconds and 400 MB.
+2,000 such places, or 10,000 such roundups, take up to 3 seconds and 400 MB. Each million `nearby` lines
+takes about 300 MB more.
 
 ## What's proved, and what's tested
 Proved, each for one step of the work on one feature:
@@ -83,10 +88,14 @@ Proved, each for one step of the work on one feature:
 - A claim with a credible, current contradiction is disputed or stale. Of two claims that contradict
   each other, at least one is disputed or stale.
 - A claim's result lists all of the feature's evidence that contradicts it.
+- Of the evidence that was found at nearby features, it lists exactly the current contradictions
+  that are credible alone or together. For that list, hearsay adds nothing to the weaker witnesses,
+  and one weaker witness is never enough, however often they report.
 
-Only tested: tracing and dating origins, counting each origin and each person once, grouping by
-place, nearby contradictions, withdrawing and overtaking, the next check, how the steps are joined,
-and reading and printing. The tests use examples, a plain model (src/model.tests) and random reports
-(src/harms.tests). Ranges of numbers, unique ids and times in the future are checked at run time.
+Only tested: tracing and dating origins, counting each origin and each person as one source, telling
+whether two names are the same, grouping by place, finding the nearby features, withdrawing and
+overtaking, the next check, how the steps are joined, and reading and printing. The tests use
+examples, a plain model (src/model.tests) and random reports (src/harms.tests). Ranges of numbers,
+unique ids and times in the future are checked at run time.
 
 Nothing can detect a repost that's entered as firsthand, or one person under two names.
