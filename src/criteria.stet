@@ -44,6 +44,9 @@ pub Criteria is Json
 pub fn Criteria.parse(text: Str) -> Criteria { json.decode_strict<Criteria>(text) }
 
 pub fn Criteria.weight_of(self, rating: Rating) -> Weight {
+  claim result
+    == [@weights.a, @weights.b, @weights.c, @weights.d, @weights.e, @weights.f][Int(rating)]
+
   match rating {
     :a => @weights.a
     :b => @weights.b

@@ -31,6 +31,7 @@ claim every one: Condition, other: Condition { contradicts(one, other) == contra
 claim every condition: Condition { not contradicts(condition, condition) }
 claim every condition: Condition { contradicts(:open, condition) == (condition != :open) }
 claim contradicts(:damaged, :destroyed)
+claim not contradicts(:blocked, :damaged) and not contradicts(:blocked, :destroyed)
 
 // A source's reliability on the Admiralty scale, from A (reliable) to E (unreliable). F means that
 // it can't be judged.

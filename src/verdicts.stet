@@ -61,14 +61,15 @@ pub fn judge(
     if contradicts(piece.condition, condition) { result.contradicting.has(piece) }
   }
 
+  claim identical(result.supporting, all.filter(piece => piece.condition == condition))
+  claim identical(
+    result.contradicting,
+    all.filter(piece => contradicts(piece.condition, condition)),
+  )
+  claim follows_from_evidence(result, criteria)
+
   // A neighbor's current contradiction is shown exactly when it's credible, alone or together.
-  spec weaker = all.filter(piece => is_weaker_doubt(piece, condition, criteria))
-    + around.filter(it => is_weaker_doubt(it.evidence, condition, criteria)).map(it => it.evidence)
-  spec add_up = joint_weight(weaker, criteria) >= criteria.credible_weight
-  claim identical(result.nearby, around.filter(it => {
-    is_credible_doubt(it.evidence, condition, criteria)
-      or (add_up and is_weaker_doubt(it.evidence, condition, criteria))
-  }))
+  claim identical(result.nearby, credible_nearby(condition, all, around, criteria))
 
   verdict = verdict_on(condition, all, criteria)
   Claim {
@@ -82,6 +83,42 @@ pub fn judge(
   }
 }
 
+// The counts and the verdict are those that a reader would work out from the evidence beside them.
+pub spec fn follows_from_evidence(judged: Claim, criteria: Criteria) -> Bool {
+  judged.support.witnesses == judged.supporting.count(it => counted_weight(it, criteria) > 0)
+    and judged.support.weight == judged.supporting.sum(it => counted_weight(it, criteria))
+    and judged.verdict == verdict_by_table(judged.supporting, judged.contradicting, criteria)
+}
+
+// The table in README.md.
+spec fn verdict_by_table(pro: [Evidence], con: [Evidence], criteria: Criteria) -> Verdict {
+  if not pro.any(it => it.standing is :current) { return :stale }
+
+  witnesses = pro.count(it => counted_weight(it, criteria) > 0)
+  weight = pro.sum(it => counted_weight(it, criteria))
+  doubt = con.sum(it => counted_weight(it, criteria))
+  is_disputed = any piece in con {
+    piece.standing is :current
+      and (has_credible_source(piece, criteria)
+        or doubt >= criteria.credible_weight
+        or doubt >= weight)
+  }
+
+  if is_disputed { return :disputed }
+
+  has_enough = witnesses >= criteria.witnesses_to_confirm and weight >= criteria.weight_to_confirm
+  if has_enough { :confirmed } else { :likely }
+}
+
+spec fn has_credible_source(piece: Evidence, criteria: Criteria) -> Bool {
+  piece.source is not :altered(_) and criteria.weight_of(piece.rating) >= criteria.credible_weight
+}
+
+pub spec fn counted_weight(piece: Evidence, criteria: Criteria) -> Int {
+  counts = piece.standing is :current and piece.source is :witness(_)
+  if counts { criteria.weight_of(piece.rating) } else { 0 }
+}
+
 // Weaker witnesses are added up across the feature and all of its neighbors, since a spelling or
 // the edge of a group can part them from each other as well as from the claim.
 fn nearby_contradictions(
@@ -90,6 +127,8 @@ fn nearby_contradictions(
   around: [Nearby],
   criteria: Criteria,
 ) -> List<Nearby> {
+  claim identical(result, credible_nearby(condition, all, around, criteria))
+
   weaker = all.filter(piece => weakly_opposes(piece, condition, criteria))
     + around.filter(it => weakly_opposes(it.evidence, condition, criteria)).map(it => it.evidence)
   add_up = are_credible_together(weaker, criteria)
@@ -116,6 +155,21 @@ fn are_credible_together(sightings: [Evidence], criteria: Criteria) -> Bool {
   }
 
   greatest.values().sum() >= criteria.credible_weight
+}
+
+pub spec fn credible_nearby(
+  condition: Condition,
+  all: [Evidence],
+  around: [Nearby],
+  criteria: Criteria,
+) -> [Nearby] {
+  weaker = all.filter(piece => is_weaker_doubt(piece, condition, criteria))
+    + around.filter(it => is_weaker_doubt(it.evidence, condition, criteria)).map(it => it.evidence)
+  add_up = joint_weight(weaker, criteria) >= criteria.credible_weight
+  around.filter(it => {
+    is_credible_doubt(it.evidence, condition, criteria)
+      or (add_up and is_weaker_doubt(it.evidence, condition, criteria))
+  })
 }
 
 spec fn is_credible_doubt(piece: Evidence, condition: Condition, criteria: Criteria) -> Bool {
@@ -168,6 +222,10 @@ pub proof fn one_person_falls_short(person: Text, sightings: [Evidence], criteri
 }
 
 fn verdict_on(condition: Condition, all: [Evidence], criteria: Criteria) -> Verdict {
+  spec pro = all.filter(piece => piece.condition == condition)
+  spec con = all.filter(piece => contradicts(piece.condition, condition))
+  claim result == verdict_by_table(pro, con, criteria)
+
   claim (result is :stale) == every piece in all {
     piece.condition != condition or piece.standing is not :current
   }
@@ -176,11 +234,22 @@ fn verdict_on(condition: Condition, all: [Evidence], criteria: Criteria) -> Verd
   spec weight = all.sum(piece => sighting_weight(piece, condition, criteria))
   spec has_enough =
     witnesses >= criteria.witnesses_to_confirm and weight >= criteria.weight_to_confirm
-  spec is_unopposed = every piece in all { not contradicts(piece.condition, condition) }
+  spec is_unopposed = every piece in all {
+    piece.standing is not :current or not contradicts(piece.condition, condition)
+  }
 
   // Only witnesses confirm a claim, however much hearsay there is.
   claim if result is :confirmed { has_enough }
+
+  // A contradiction that's no longer current disputes nothing.
+  claim if is_unopposed { result is not :disputed }
   claim if has_enough and is_unopposed { result is :confirmed }
+
+  // Nothing is believed over weaker witnesses who are credible together.
+  spec weaker = all.filter(piece => is_weaker_doubt(piece, condition, criteria))
+  claim if weaker.sum(it => counted_weight(it, criteria)) >= criteria.credible_weight {
+    result is :disputed | :stale
+  }
 
   // Nothing is believed over a credible contradiction that still counts.
   claim every piece in all {
@@ -195,7 +264,24 @@ fn verdict_on(condition: Condition, all: [Evidence], criteria: Criteria) -> Verd
   if not all.any(piece => supports(piece, condition)) { return :stale }
 
   support = tally(condition, all, criteria)
+  prove support.witnesses == witnesses and support.weight == weight
   doubt = all.sum(piece => if opposes(piece, condition) { Int(piece.weight(criteria)) } else { 0 })
+  prove doubt == con.sum(it => counted_weight(it, criteria)) by {
+    filter_sum(
+      all,
+      piece => contradicts(piece.condition, condition),
+      it => counted_weight(it, criteria),
+    )
+  }
+
+  prove doubt >= weaker.sum(it => counted_weight(it, criteria)) by {
+    filter_sum(
+      all,
+      piece => is_weaker_doubt(piece, condition, criteria),
+      it => counted_weight(it, criteria),
+    )
+  }
+
   is_disputed = all.any(piece => opposes(piece, condition) and piece.is_credible(criteria))
     or doubt >= criteria.credible_weight
     or (doubt >= support.weight and all.any(piece => opposes(piece, condition)))
@@ -221,6 +307,21 @@ pub proof fn never_believes_both(
 
   claim verdict_on(one, all, criteria) is :disputed | :stale
     or verdict_on(other, all, criteria) is :disputed | :stale
+
+  support_is_doubt(one, other, all, criteria)
+  support_is_doubt(other, one, all, criteria)
+}
+
+// The weight that's for one claim is all counted against any that it contradicts.
+proof fn support_is_doubt(one: Condition, other: Condition, all: [Evidence], criteria: Criteria) {
+  require contradicts(one, other)
+
+  spec pro = all.filter(piece => piece.condition == one)
+  spec con = all.filter(piece => contradicts(piece.condition, other))
+  claim pro.sum(it => counted_weight(it, criteria)) <= con.sum(it => counted_weight(it, criteria))
+
+  filter_sum(all, piece => piece.condition == one, it => counted_weight(it, criteria))
+  filter_sum(all, piece => contradicts(piece.condition, other), it => counted_weight(it, criteria))
 }
 
 fn next_check(
@@ -267,6 +368,12 @@ fn weakly_opposes(piece: Evidence, condition: Condition, criteria: Criteria) -> 
 }
 
 fn tally(condition: Condition, all: [Evidence], criteria: Criteria) -> Tally {
+  spec pro = all.filter(piece => piece.condition == condition)
+  claim result.witnesses == pro.count(it => counted_weight(it, criteria) > 0)
+  claim result.weight == pro.sum(it => counted_weight(it, criteria)) by {
+    filter_sum(all, piece => piece.condition == condition, it => counted_weight(it, criteria))
+  }
+
   Tally {
     witnesses: all.count(piece => piece.vouches_for(condition, criteria)),
     weight: all.sum(piece => if supports(piece, condition) {
