@@ -1,7 +1,9 @@
 // Works out which of a feature's evidence still counts.
-import ./criteria { Criteria }
-import ./evidence { Evidence }
+import ./criteria { Criteria, Weight }
+import ./evidence { Evidence, Standing }
 import ./reports { Condition, contradicts }
+
+part proofs/aging
 
 // Marks what was observed before `cutoff` as expired, and then what's been overtaken. Roads do
 // reopen, and without overtaking no number of new witnesses could end a dispute.
@@ -16,14 +18,37 @@ pub fn age(edit all: List<Evidence>, cutoff: Moment, criteria: Criteria) {
     all[at] == Evidence { ..(old all)[at], standing: all[at].standing }
   }
 
+  // Evidence stops counting only for the reason that it's marked with.
+  claim every at, piece in old all {
+    all[at].standing == standing_after(piece, old all, cutoff, criteria)
+  }
+
+  spec before = all
   for edit piece in all {
     if piece.standing is :current and piece.observed_at < cutoff { piece.standing = :expired }
+  }
+
+  // What has expired is too old to overtake anything that hasn't.
+  prove every time: Moment, other: Condition {
+    if time >= cutoff {
+      is_seen_after(time, other, all, criteria) == is_seen_after(time, other, before, criteria)
+    }
+  } by {
+    same_witnesses_after(time, other, all, before, criteria)
   }
 
   // These are all found first, so that it doesn't matter which condition is marked first.
   confirmations =
     Condition.all.map(condition => (condition, confirmed_since(condition, all, criteria)))
-  for edit piece in all {
+  spec unexpired = all
+  for at, edit piece in all {
+    invariant every i in 0..at {
+      all[i]
+        == Evidence { ..before[i], standing: standing_after(before[i], before, cutoff, criteria) }
+    }
+
+    invariant all.size == unexpired.size and every i in at..all.size { all[i] == unexpired[i] }
+
     is_overtaken = confirmations.any(((condition, since)) => {
       contradicts(condition, piece.condition) and since is some(time) and piece.observed_at < time
     })
@@ -32,22 +57,92 @@ pub fn age(edit all: List<Evidence>, cutoff: Moment, criteria: Criteria) {
   }
 }
 
+pub spec fn standing_after(
+  piece: Evidence,
+  all: [Evidence],
+  cutoff: Moment,
+  criteria: Criteria,
+) -> Standing {
+  if piece.standing is not :current { return piece.standing }
+  if piece.observed_at < cutoff { return :expired }
+
+  is_overtaken = any other: Condition {
+    contradicts(other, piece.condition) and is_seen_after(piece.observed_at, other, all, criteria)
+  }
+
+  if is_overtaken { :overtaken } else { :current }
+}
+
+// Whether the witnesses who saw it later than `time` are enough to confirm the condition.
+pub spec fn is_seen_after(
+  time: Moment,
+  condition: Condition,
+  all: [Evidence],
+  criteria: Criteria,
+) -> Bool {
+  all.count(it => weight_after(time, condition, it, criteria) > 0) >= criteria.witnesses_to_confirm
+    and all.sum(it => weight_after(time, condition, it, criteria)) >= criteria.weight_to_confirm
+}
+
+spec fn weight_after(
+  time: Moment,
+  condition: Condition,
+  piece: Evidence,
+  criteria: Criteria,
+) -> Int {
+  counts = piece.source is :witness(_)
+    and piece.standing is :current
+    and piece.condition == condition
+    and piece.observed_at > time
+  if counts { criteria.weight_of(piece.rating) } else { 0 }
+}
+
 // The latest time such that the witnesses from then on are enough to confirm the condition.
 pub fn confirmed_since(condition: Condition, all: [Evidence], criteria: Criteria) -> Moment? {
-  sightings = all.filter_map(piece => {
-    if piece.vouches_for(condition, criteria) {
-      (piece.observed_at, piece.weight(criteria))
-    } else {
-      none
-    }
-  })
+  claim every time: Moment {
+    (result is some(since) and time < since) == is_seen_after(time, condition, all, criteria)
+  }
+
+  sightings = all.filter_map(piece => sighting_of(piece, condition, criteria)).sorted()
+  prove every time: Moment {
+    is_seen_after(time, condition, all, criteria) == are_enough_after(time, sightings, criteria)
+  } by {
+    spec unsorted = all.filter_map(piece => sighting_of(piece, condition, criteria))
+    sightings_add_up(time, condition, all, criteria)
+    permutation_sum(sightings, unsorted, it => Int(it.0 > time))
+    permutation_sum(sightings, unsorted, it => if it.0 > time { Int(it.1) } else { 0 })
+  }
 
   var witnesses = 0, total = 0
-  for (observed_at, weight) in reverse sightings.sorted() {
+  for at, (observed_at, weight) in reverse sightings {
+    invariant witnesses == sightings.size - at and total == sightings[at..].sum(it => Int(it.1))
+    invariant not criteria.is_enough(witnesses, total)
+
     witnesses += 1
     total += weight
-    if criteria.is_enough(witnesses, total) { return observed_at }
+    if criteria.is_enough(witnesses, total) {
+      prove every time: Moment {
+        (time < observed_at) == are_enough_after(time, sightings, criteria)
+      } by {
+        later_ones(time, sightings, at)
+        later_ones(time, sightings, at + 1)
+      }
+
+      return observed_at
+    }
+  }
+
+  prove every time: Moment { not are_enough_after(time, sightings, criteria) } by {
+    later_ones(time, sightings, 0)
   }
 
   none
+}
+
+fn sighting_of(piece: Evidence, condition: Condition, criteria: Criteria) -> (Moment, Weight)? {
+  if piece.vouches_for(condition, criteria) {
+    (piece.observed_at, piece.weight(criteria))
+  } else {
+    none
+  }
 }
