@@ -1,5 +1,6 @@
 // Follows the links between reports back to where they began.
 import graph { Graph }
+import ./circles { find_circles }
 import ./reports { Report, name_key }
 
 // Somewhere that following links comes to an end.
@@ -25,7 +26,7 @@ pub data Traces {
 // No two reports may have the same id.
 pub fn trace_origins(reports: [Report]) -> Traces {
   (links, unentered) = link_graph(reports)
-  circles = links.strongly_connected_components()
+  circles = find_circles(links)
 
   // A component comes after all that it links to, so their roots are known by then.
   var roots = List<Root>(), reached = List<Frozen<List<Size>>>()
