@@ -2,6 +2,7 @@
 // same assessment.
 import json { Json }
 import ./aging
+import ./chains { have_unique_ids }
 import ./criteria { Criteria }
 import ./evidence { Evidence }
 import ./features { Neighbors, group_by_feature }
@@ -37,13 +38,7 @@ Refusal is Shown {
 
 // Grades every claim that the reports make, as of `now`.
 pub fn assess(entered: [Report], criteria: Criteria, now: Moment) -> Assessment fails Refusal {
-  // Sorting means that no tie is ever broken by the order of entry.
-  reports = entered.sorted_by(report => report.id[..])
-  for at, report in reports {
-    if at > 0 and reports[at - 1].id == report.id { fail :duplicate_id(report.id) }
-    if report.observed_at > now { fail :in_the_future(report.id) }
-  }
-
+  reports = in_id_order(entered, now)
   traces = trace_origins(reports)
   groups = group_by_feature(reports, criteria.same_feature_meters)
   gathered = groups.map(group => {
@@ -69,6 +64,26 @@ pub fn assess(entered: [Report], criteria: Criteria, now: Moment) -> Assessment 
 
   features.sort_by(feature => (feature.place.name is none, name_key(feature.place.name else "")))
   Assessment { as_of: now, features }
+}
+
+// Sorting means that no tie is ever broken by the order of entry.
+fn in_id_order(entered: [Report], now: Moment) -> List<Report> fails Refusal {
+  claim succeeds
+    == (have_unique_ids(entered) and every report in entered { report.observed_at <= now })
+  claim if succeeds { is_permutation(result, entered) and have_unique_ids(result) }
+
+  reports = entered.sorted_by(report => report.id[..])
+  proof permutation_distinct(reports, entered, report => report.id)
+  for at, report in reports {
+    invariant every later in 0..at {
+      every earlier in 0..later { reports[earlier].id < reports[later].id }
+    }
+
+    if at > 0 and reports[at - 1].id == report.id { fail :duplicate_id(report.id) }
+    if report.observed_at > now { fail :in_the_future(report.id) }
+  }
+
+  reports
 }
 
 fn grade(place: Place, all: [Evidence], around: [Nearby], criteria: Criteria) -> Feature {
