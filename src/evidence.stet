@@ -1,8 +1,13 @@
 // Reduces the reports about one feature to one piece of evidence for each source of each claim.
 import json { Json }
+import ./chains { have_unique_ids, leads_to, leads_to_itself }
 import ./criteria { Criteria }
 import ./reports { Condition, Rating, Report, contradicts, name_key }
-import ./tracing { Origin, Root, Traces }
+import ./tracing {
+  Origin, Root, Traces, are_earliest, are_traced, begins, id_of, is_dated, is_origin, person_key,
+}
+
+part proofs/evidence
 
 pub type Source =
   | witness(Text)  // this person saw it
@@ -53,29 +58,99 @@ pub fn gather(
   traces: Traces,
   criteria: Criteria,
 ) -> List<Evidence> {
-  claim every piece in result { is_from_sighting(piece, members, reports) }
+  proved require have_unique_ids(reports),
+    are_traced(traces, reports),
+    are_earliest(traces.roots, reports)
 
-  var ledger = Ledger {}
-  for at in members {
-    if reports[at].is_firsthand() { ledger.add_witness(reports[at]) }
+  claim every piece in result { is_from_sighting(piece, members, reports) }
+  claim every piece in result { is_faithful(piece, reports, criteria) }
+
+  // A claim has only one piece of evidence from each person, link or circle.
+  claim result.all_distinct(piece => (piece.condition, origin_of(piece)))
+
+  // Each of the feature's reports is counted once, and no other is.
+  claim every at in members {
+    at < reports.size and any piece in result { piece.reports.has(reports[at].id) }
   }
 
-  for at in members {
+  claim every piece in result { lists_only(members, piece, reports) }
+  claim result.sum(piece => piece.reports.size) == members.size
+
+  claim every piece in result {
+    piece.standing == if is_taken_back(piece, result) { :withdrawn } else { :current }
+  }
+
+  var ledger = Ledger {}
+  for count, at in members {
+    invariant every _, piece in ledger.entries {
+      piece.source is :witness(_) and is_from_sighting(piece, members, reports)
+    }
+
+    invariant ledger.is_faithful(reports, criteria)
+    invariant every _, piece in ledger.entries { lists_only(members, piece, reports) }
+    invariant every done in members[..count] {
+      done < reports.size
+        and if reports[done].repeats.size == 0 { ledger.has_counted(reports[done]) }
+    }
+
+    invariant ledger.report_count() == members[..count].count(done => is_sighting(done, reports))
+
+    if reports[at].is_firsthand() {
+      spec before = ledger
+      ledger.add_witness(reports[at])
+      proof witness_is_faithful(before, ledger, at, reports, criteria)
+    }
+  }
+
+  for count, at in members {
     invariant every _, piece in ledger.entries { is_from_sighting(piece, members, reports) }
+    invariant ledger.is_faithful(reports, criteria)
+    invariant every _, piece in ledger.entries { lists_only(members, piece, reports) }
+    invariant every i, done in members {
+      done < reports.size
+        and if i < count or reports[done].repeats.size == 0 { ledger.has_counted(reports[done]) }
+    }
+
+    invariant ledger.report_count()
+      == count + members[count..].count(done => is_sighting(done, reports))
 
     report = reports[at]
     if report.is_firsthand() { continue }
 
     root = traces.roots[ledger.likeliest_root(report.condition, traces.roots_of[at], traces.roots)]
-    ledger.add_repost(report, root, hearsay_from(root, reports), criteria)
+    spec before = ledger
+    source = hearsay_from(root, reports)
+    ledger.add_repost(report, root, source, criteria)
+    proof repost_is_faithful(before, ledger, at, root, source, reports, criteria)
   }
 
-  ledger.entries.map((key, evidence) => {
+  all = ledger.entries.map((key, evidence) => {
     Evidence {
       ..evidence,
       standing: if ledger.is_withdrawn(key.1, evidence) { :withdrawn } else { :current },
     }
   })
+
+  prove every at, entry in ledger.entries.entry_list() {
+    origin_of(all[at]) == entry.key.1
+      and all[at] == Evidence { ..entry.value, standing: all[at].standing }
+  }
+
+  prove every at, entry in ledger.entries.entry_list() {
+    is_faithful(all[at], reports, criteria)
+  } by {
+    standing_is_ignored(entry.value, all[at], reports, criteria)
+  }
+
+  prove every piece in all {
+    if piece.standing is :withdrawn { is_taken_back(piece, all) }
+  }
+
+  prove every piece in all {
+    if is_taken_back(piece, all) { piece.standing is :withdrawn }
+  }
+
+  all
 }
 
 // A witness's claim, time and rating are those of a firsthand report, and never of a repost.
@@ -95,6 +170,9 @@ type Ledger { entries: Map<(Condition, Origin), Evidence> = Map() }
 
 // Someone who looks again is still one witness, and their latest look counts.
 fn Ledger.add_witness(edit self, report: Report) {
+  claim adds_witness(old self, self, report)
+  claim @report_count() == (old self).report_count() + 1
+
   sighting = Evidence {
     condition: report.condition,
     source: :witness(report.source),
@@ -134,6 +212,9 @@ fn Ledger.add_repost(edit self, report: Report, root: Root, source: Source, crit
         and after.observed_at <= root.observed_at)
   }
 
+  claim adds_repost(old self, self, report, root, source, criteria)
+  claim @report_count() == (old self).report_count() + 1
+
   hearsay = Evidence {
     condition: report.condition,
     source,
@@ -156,6 +237,8 @@ fn Ledger.add_repost(edit self, report: Report, root: Root, source: Source, crit
 // merge two witnesses. The best is a witness who said the same, then hearsay that might have, and
 // last a witness who didn't. Among those, it's the oldest, and then the first by name.
 fn Ledger.likeliest_root(self, condition: Condition, choices: [Size], roots: [Root]) -> Size {
+  claim choices.has(result)
+
   likeliest = choices.min_by(at => {
     root = roots[at]
     said_the_same = @entries.get((condition, root.origin)) is some(entry) and entry.is_witness()
@@ -168,6 +251,14 @@ fn Ledger.likeliest_root(self, condition: Condition, choices: [Size], roots: [Ro
 }
 
 fn Ledger.is_withdrawn(self, origin: Origin, evidence: Evidence) -> Bool {
+  claim result
+    == (evidence.source is :witness(_) and any key, later in @entries {
+      key.1 == origin
+        and later.source is :witness(_)
+        and contradicts(later.condition, evidence.condition)
+        and later.observed_at > evidence.observed_at
+    })
+
   evidence.is_witness() and Condition.all.any(other => {
     later = @entries.get((other, origin)) else return false
     later.is_witness()
@@ -177,9 +268,119 @@ fn Ledger.is_withdrawn(self, origin: Origin, evidence: Evidence) -> Bool {
 }
 
 fn hearsay_from(root: Root, reports: [Report]) -> Source {
+  claim result is not :witness(_)
+  claim if is_origin(root, reports) { origin_behind(result) == root.origin }
+
   match root.origin {
     :link(link) => :link(link)
     :circle(id) => :circle(id)
     :person(_) => :altered(reports[root.firsthand else panic("a person reported firsthand")].source)
+  }
+}
+
+pub spec fn lists_only(members: [Size], piece: Evidence, reports: [Report]) -> Bool {
+  every id in piece.reports {
+    any at in members { at < reports.size and reports[at].id == id }
+  }
+}
+
+pub spec fn origin_of(piece: Evidence) -> Origin? { origin_behind(piece.source) }
+
+pub spec fn origin_behind(source: Source) -> Origin? {
+  match source {
+    :witness(name) | :altered(name) => Origin.person(try person_key(name))
+    :link(link) => Origin.link(link)
+    :circle(id) => Origin.circle(id)
+  }
+}
+
+pub spec fn traces_to(report: Report, origin: Origin?, reports: [Report]) -> Bool {
+  origin is some(known) and any id: Text {
+    leads_to(report.id, id, reports) and begins(known, id, reports)
+  }
+}
+
+// Whether the evidence says just what the reports that it lists do.
+pub spec fn is_faithful(piece: Evidence, reports: [Report], criteria: Criteria) -> Bool {
+  opaque
+
+  (every id in piece.reports {
+    any report in reports {
+      report.id == id and belongs_in(report, piece, reports, criteria)
+    }
+  })
+    and if piece.source is :witness(_) {
+      is_sighted(piece, reports)
+    } else {
+      is_heard(piece, reports)
+    }
+}
+
+// A report is counted under an origin that it traces to. A witness is as of their latest look.
+// Hearsay is no fresher than the original, or than anything that traces to its link or its circle.
+pub spec fn belongs_in(
+  report: Report,
+  piece: Evidence,
+  reports: [Report],
+  criteria: Criteria,
+) -> Bool {
+  opaque
+
+  report.condition == piece.condition
+    and traces_to(report, origin_of(piece), reports)
+    and if piece.source is :witness(_) {
+      report.repeats.size > 0 or report.observed_at <= piece.observed_at
+    } else {
+      report.repeats.size > 0
+        and criteria.weight_of(report.rating) <= criteria.weight_of(piece.rating)
+        and piece.observed_at <= report.observed_at
+        and if piece.source is :altered(name) {
+          any original in reports {
+            is_seen_by(name, original)
+              and leads_to(report.id, original.id, reports)
+              and piece.observed_at <= original.observed_at
+          }
+        } else {
+          every other in reports {
+            if traces_to(other, origin_of(piece), reports) {
+              piece.observed_at <= other.observed_at
+            }
+          }
+        }
+    }
+}
+
+pub spec fn is_seen_by(name: Text, report: Report) -> Bool {
+  report.repeats.size == 0 and person_key(name) is some(key) and person_key(report.source) == key
+}
+
+// A witness has the time and the rating of one of their own firsthand reports.
+pub spec fn is_sighted(piece: Evidence, reports: [Report]) -> Bool {
+  piece.source is :witness(name) and any report in reports {
+    piece.reports.has(report.id)
+      and is_seen_by(name, report)
+      and report.condition == piece.condition
+      and report.observed_at == piece.observed_at
+      and report.rating == piece.rating
+  }
+}
+
+// Hearsay has the rating of someone who passed it on, and the time of a report from its origin.
+pub spec fn is_heard(piece: Evidence, reports: [Report]) -> Bool {
+  (any report in reports {
+    piece.reports.has(report.id) and report.rating == piece.rating
+  })
+    and any report in reports {
+      traces_to(report, origin_of(piece), reports) and report.observed_at == piece.observed_at
+    }
+}
+
+// Whether this is a witness who has since seen the opposite.
+pub spec fn is_taken_back(piece: Evidence, all: [Evidence]) -> Bool {
+  piece.source is :witness(_) and any later in all {
+    later.source is :witness(_)
+      and origin_of(later) == origin_of(piece)
+      and contradicts(later.condition, piece.condition)
+      and later.observed_at > piece.observed_at
   }
 }

@@ -321,7 +321,7 @@ pub spec fn is_no_older(one: Report, other: Report) -> Bool {
 }
 
 // A proof can't suppose that `name_key` returns, so this is none if it doesn't.
-pub spec fn person_key(name: Text) -> Text? { name_key(name) }
+pub fn person_key(name: Str) -> Text? { name_key(name) }
 
 // The id of the report or the link that the root stands for.
 pub spec fn id_of(root: Root, reports: [Report]) -> Text {
