@@ -2,9 +2,9 @@
 import json { Json }
 import ./chains { have_unique_ids, leads_to, leads_to_itself }
 import ./criteria { Criteria }
-import ./reports { Condition, Rating, Report, contradicts, name_key }
+import ./reports { Condition, Rating, Report, contradicts, key_of, name_key }
 import ./tracing {
-  Origin, Root, Traces, are_earliest, are_traced, begins, id_of, is_dated, is_origin, person_key,
+  Origin, Root, Traces, are_earliest, are_traced, begins, id_of, is_dated, is_origin,
 }
 
 part proofs/evidence
@@ -288,7 +288,7 @@ pub spec fn origin_of(piece: Evidence) -> Origin? { origin_behind(piece.source) 
 
 pub spec fn origin_behind(source: Source) -> Origin? {
   match source {
-    :witness(name) | :altered(name) => Origin.person(try person_key(name))
+    :witness(name) | :altered(name) => Origin.person(try key_of(name))
     :link(link) => Origin.link(link)
     :circle(id) => Origin.circle(id)
   }
@@ -351,7 +351,7 @@ pub spec fn belongs_in(
 }
 
 pub spec fn is_seen_by(name: Text, report: Report) -> Bool {
-  report.repeats.size == 0 and person_key(name) is some(key) and person_key(report.source) == key
+  report.repeats.size == 0 and key_of(name) is some(key) and key_of(report.source) == key
 }
 
 // A witness has the time and the rating of one of their own firsthand reports.

@@ -72,6 +72,9 @@ pub fn name_key(name: Str) -> Text {
   unicode.name_key(spaced.words().list().join(" "))
 }
 
+// `name_key`, for claims. A proof can't suppose that it returns, so this is none if it doesn't.
+pub fn key_of(name: Str) -> Text? { name_key(name) }
+
 pub data BadLine { number: Int, error: json.Error }
 
 BadLine is Shown {

@@ -4,7 +4,7 @@ import ./chains {
   follows_links, have_unique_ids, leads_in_one_step, leads_onward, leads_to, leads_to_itself,
 }
 import ./circles { are_circles, find_circles, is_closed, is_in_order, reaches }
-import ./reports { Report, name_key }
+import ./reports { Report, key_of, name_key }
 
 part proofs/tracing
 
@@ -294,7 +294,7 @@ fn union_of(cited: [Size], reached: [Frozen<List<Size>>]) -> Frozen<List<Size>> 
 pub spec fn begins(origin: Origin, id: Text, reports: [Report]) -> Bool {
   match origin {
     :person(key) => any report in reports {
-      report.id == id and report.repeats.size == 0 and person_key(report.source) == key
+      report.id == id and report.repeats.size == 0 and key_of(report.source) == key
     }
     :link(link) => link == id and every report in reports { report.id != id }
     :circle(earliest) => earliest == id and any report in reports {
@@ -320,9 +320,6 @@ pub spec fn is_no_older(one: Report, other: Report) -> Bool {
   (one.observed_at, one.id[..]) >= (other.observed_at, other.id[..])
 }
 
-// A proof can't suppose that `name_key` returns, so this is none if it doesn't.
-pub fn person_key(name: Str) -> Text? { name_key(name) }
-
 // The id of the report or the link that the root stands for.
 pub spec fn id_of(root: Root, reports: [Report]) -> Text {
   :person(name) | :link(name) | :circle(name) = root.origin
@@ -335,7 +332,7 @@ pub spec fn is_origin(root: Root, reports: [Report]) -> Bool {
     root.firsthand is some(at)
       and at < reports.size
       and reports[at].repeats.size == 0
-      and person_key(reports[at].source) == key
+      and key_of(reports[at].source) == key
       and reports[at].observed_at == root.observed_at
   } else {
     root.firsthand is none and begins(root.origin, id_of(root, reports), reports)

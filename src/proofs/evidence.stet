@@ -23,7 +23,7 @@ spec fn changes_only(key: (Condition, Origin), before: Ledger, after: Ledger) ->
 }
 
 spec fn adds_witness(before: Ledger, after: Ledger, report: Report) -> Bool {
-  person = person_key(report.source) else return false
+  person = key_of(report.source) else return false
   key = (report.condition, Origin.person(person))
   changes_only(key, before, after)
     and after.entries.get(key) is some(piece)
@@ -90,7 +90,7 @@ proof fn witness_is_faithful(
   claim after.is_faithful(reports, criteria)
 
   spec report = reports[at]
-  if person_key(report.source) is some(person)
+  if key_of(report.source) is some(person)
       and after.entries.get((report.condition, Origin.person(person))) is some(piece) {
     leads_to_itself(report.id, reports)
     prove begins(Origin.person(person), report.id, reports)
