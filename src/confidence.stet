@@ -75,11 +75,12 @@ fn in_id_order(entered: [Report], now: Moment) -> List<Report> fails Refusal {
   reports = entered.sorted_by(report => report.id[..])
   proof permutation_distinct(reports, entered, report => report.id)
   for at, report in reports {
-    invariant every later in 0..at {
+    invariant every later in 0..min(at + 1, reports.size) {
       every earlier in 0..later { reports[earlier].id < reports[later].id }
     }
 
-    if at > 0 and reports[at - 1].id == report.id { fail :duplicate_id(report.id) }
+    // This looks ahead, or which of two reports with one id came first could choose the refusal.
+    if at + 1 < reports.size and reports[at + 1].id == report.id { fail :duplicate_id(report.id) }
     if report.observed_at > now { fail :in_the_future(report.id) }
   }
 

@@ -49,6 +49,11 @@ test "a repeated id and a time in the future are refused, but no reports at all 
   expect claims_at(5, []).is_empty()
 }
 
+test "the order of entry doesn't change why reports are refused" {
+  reports = each([seen("a", 9), seen("a", 1)], [seen("a", 1), seen("a", 9)])
+  expect claims_at(5, reports) fails Refusal.duplicate_id("a")
+}
+
 test "a credible contradiction under another spelling is shown, but not weighed" {
   place = road("Old Mill Bridge", 40)
   reports = [
