@@ -84,7 +84,7 @@ pub spec fn is_seen_after(
     and all.sum(it => weight_after(time, condition, it, criteria)) >= criteria.weight_to_confirm
 }
 
-spec fn weight_after(
+pub spec fn weight_after(
   time: Moment,
   condition: Condition,
   piece: Evidence,

@@ -116,3 +116,39 @@ pub proof fn leads_onward(from: Text, via: Text, to: Text, reports: [Report]) {
 
   follows_links(id => not leads_to(id, to, reports), from, via, reports)
 }
+
+pub spec fn are_same_reports(one: [Report], other: [Report]) -> Bool {
+  (every report in one {
+    any same in other { identical(report, same) }
+  })
+    and every report in other {
+      any same in one { identical(report, same) }
+    }
+}
+
+pub proof fn leads_in_any_order(one: [Report], other: [Report]) {
+  require are_same_reports(one, other)
+
+  claim every from: Text, to: Text { leads_to(from, to, one) == leads_to(from, to, other) }
+
+  prove every steps: Steps, from: Text, to: Text {
+    leads_within(steps.count, from, to, one) == leads_within(steps.count, from, to, other)
+  } by {
+    steps_in_any_order(steps.count, from, to, one, other)
+  }
+}
+
+proof fn steps_in_any_order(steps: Int, from: Text, to: Text, one: [Report], other: [Report]) {
+  require are_same_reports(one, other)
+  decreases max(steps, 0)
+
+  claim leads_within(steps, from, to, one) == leads_within(steps, from, to, other)
+
+  if steps > 0 {
+    prove every link: Text {
+      leads_within(steps - 1, link, to, one) == leads_within(steps - 1, link, to, other)
+    } by {
+      steps_in_any_order(steps - 1, link, to, one, other)
+    }
+  }
+}

@@ -2,13 +2,23 @@
 // same assessment.
 import json { Json }
 import ./aging
-import ./chains { have_unique_ids }
+import ./chains { are_same_reports, leads_in_any_order, have_unique_ids, leads_to }
 import ./criteria { Criteria }
-import ./evidence { Evidence }
-import ./features { Neighbors, group_by_feature }
-import ./reports { Condition, Place, Report, name_key }
-import ./tracing { trace_origins }
-import ./verdicts { Claim, Nearby }
+import ./evidence {
+  faithful_in_any_order, listed_id_traces, Evidence, is_faithful, is_seen_by, is_sighted,
+  is_taken_back, origin_of, standing_is_ignored,
+}
+import ./features { Group, Neighbors, fits_all, group_by_feature }
+import ./reports { Condition, Kind, Place, Report, contradicts, name_key }
+import ./rules {
+  comes_only_from, counts_origins_once, has_evidence, has_true_evidence, is_about,
+  is_confirmed_after, is_consistent, is_recent, is_recent_sighting, later_weight, lists,
+  lists_each_once, report_count, share_origin, shows_contradictions, standing_of, two_people_saw,
+}
+import ./tracing { Traces, are_earliest, are_traced, begins, origins_never_meet, trace_origins }
+import ./verdicts { Claim, Nearby, counted_weight, follows_from_evidence }
+
+part proofs/confidence
 
 pub data Assessment {
   as_of: Moment,
@@ -38,32 +48,80 @@ Refusal is Shown {
 
 // Grades every claim that the reports make, as of `now`.
 pub fn assess(entered: [Report], criteria: Criteria, now: Moment) -> Assessment fails Refusal {
-  reports = in_id_order(entered, now)
-  traces = trace_origins(reports)
-  groups = group_by_feature(reports, criteria.same_feature_meters)
-  gathered = groups.map(group => {
-    var all = evidence.gather(group.members, reports, traces, criteria)
-    aging.age(edit all, now - criteria.fresh_for(group.place.kind), criteria)
-    all
-  })
+  // Reports are refused only for a repeated id or a time in the future.
+  claim succeeds
+    == (have_unique_ids(entered) and every report in entered { report.observed_at <= now })
 
-  neighbors = Neighbors.among(groups, criteria.same_feature_meters)
-  var features = List<Feature>()
-  for at, group in groups {
-    around = neighbors.of(at).flat_map(near => {
-      meters = near.meters.round().to_int() else panic("a distance is finite")
-      gathered[near.index].map(piece => Nearby {
-        place: groups[near.index].place,
-        meters,
-        evidence: piece,
-      })
-    })
-
-    features.push(grade(group.place, gathered[at], around, criteria))
+  // No report is lost or counted twice.
+  claim if succeeds {
+    result.as_of == now and lists_each_once(result.features, entered)
   }
 
-  features.sort_by(feature => (feature.place.name is none, name_key(feature.place.name else "")))
+  // One origin is one source, even in a circle.
+  claim if succeeds {
+    every feature in result.features {
+      every judged in feature.claims { counts_origins_once(judged, entered) }
+    }
+  }
+
+  // Reposting makes nothing fresher, and evidence stops counting only when it should.
+  claim if succeeds {
+    every feature in result.features {
+      every judged in feature.claims {
+        has_true_evidence(judged, feature.place, entered, criteria, now)
+      }
+    }
+  }
+
+  // Every contradiction at a feature is shown, and a verdict follows from what's shown.
+  claim if succeeds {
+    every feature in result.features {
+      every judged in feature.claims {
+        shows_contradictions(judged, feature) and follows_from_evidence(judged, criteria)
+      }
+    }
+  }
+
+  // Nothing is confirmed unless two different people recently saw it for themselves.
+  claim if succeeds {
+    every feature in result.features {
+      every judged in feature.claims {
+        if judged.verdict is :confirmed {
+          two_people_saw(judged.condition, feature.place, entered, criteria, now)
+        }
+      }
+    }
+  }
+
+  // Opposites are never both believed.
+  claim if succeeds {
+    every feature in result.features { is_consistent(feature) }
+  }
+
+  reports = in_id_order(entered, now)
+  features = grade_all(reports, criteria, now)
+  prove are_same_reports(reports, entered)
+  prove every feature in features { keeps_rules(feature, entered, criteria, now) } by {
+    rules_in_any_order(feature, reports, entered, criteria, now)
+  }
+
   Assessment { as_of: now, features }
+}
+
+// The order of entry changes nothing.
+pub proof fn order_is_ignored(one: [Report], other: [Report], criteria: Criteria, now: Moment) {
+  require is_permutation(one, other)
+
+  claim if assess(one, criteria, now) returns first
+      and assess(other, criteria, now) returns second {
+    identical(first, second)
+  }
+
+  if in_id_order(one, now) returns first and in_id_order(other, now) returns second {
+    prove is_permutation(first, second)
+    permutation_sorted(first, second, (a, b) => a.id < b.id)
+    prove identical(first, second)
+  }
 }
 
 // Sorting means that no tie is ever broken by the order of entry.
@@ -71,6 +129,11 @@ fn in_id_order(entered: [Report], now: Moment) -> List<Report> fails Refusal {
   claim succeeds
     == (have_unique_ids(entered) and every report in entered { report.observed_at <= now })
   claim if succeeds { is_permutation(result, entered) and have_unique_ids(result) }
+  claim if succeeds {
+    every later in 0..result.size {
+      every earlier in 0..later { result[earlier].id < result[later].id }
+    }
+  }
 
   reports = entered.sorted_by(report => report.id[..])
   proof permutation_distinct(reports, entered, report => report.id)
@@ -87,8 +150,130 @@ fn in_id_order(entered: [Report], now: Moment) -> List<Report> fails Refusal {
   reports
 }
 
+fn grade_all(reports: [Report], criteria: Criteria, now: Moment) -> List<Feature> {
+  proved require have_unique_ids(reports)
+
+  claim every feature in result { keeps_rules(feature, reports, criteria, now) }
+  claim lists_each_once(result, reports)
+
+  groups = group_by_feature(reports, criteria.same_feature_meters)
+  gathered = gather_all(groups, reports, criteria, now)
+  neighbors = Neighbors.among(groups, criteria.same_feature_meters)
+  var features = List<Feature>()
+  for at, group in groups {
+    invariant features.size == at and every done, feature in features {
+      identical(feature.place, groups[done].place) and is_graded(feature, gathered[done], criteria)
+    }
+
+    features.push(
+      grade(group.place, gathered[at], evidence_around(at, neighbors, gathered), criteria)
+    )
+  }
+
+  prove every at, feature in features {
+    keeps_rules(feature, reports, criteria, now) and lists_group(feature, groups[at], reports)
+  } by {
+    group_is_graded(feature, groups[at], gathered[at], reports, criteria, now)
+  }
+
+  proof none_is_lost(features, groups, reports)
+
+  spec unsorted = features
+  features.sort_by(feature => (feature.place.name is none, name_key(feature.place.name else "")))
+  proof permutation_all(features, unsorted, feature => keeps_rules(feature, reports, criteria, now))
+  features
+}
+
+fn gather_all(
+  groups: [Group],
+  reports: [Report],
+  criteria: Criteria,
+  now: Moment,
+) -> List<List<Evidence>> {
+  proved require have_unique_ids(reports)
+  proved require every group in groups { fits_all(group, reports, criteria.same_feature_meters) }
+
+  claim result.size == groups.size
+    and every at in 0..groups.size { is_gathered(result[at], groups[at], reports, criteria, now) }
+
+  traces = trace_origins(reports)
+  groups.map(group => evidence_of(group, reports, traces, criteria, now))
+}
+
+fn evidence_of(
+  group: Group,
+  reports: [Report],
+  traces: Traces,
+  criteria: Criteria,
+  now: Moment,
+) -> List<Evidence> {
+  proved require have_unique_ids(reports),
+    are_traced(traces, reports),
+    are_earliest(traces.roots, reports)
+  proved require fits_all(group, reports, criteria.same_feature_meters)
+
+  claim is_gathered(result, group, reports, criteria, now)
+
+  var all = evidence.gather(group.members, reports, traces, criteria)
+  cutoff = cutoff_for(group.place.kind, criteria, now)
+  spec before = all
+  prove every piece in before { is_about(group.place, piece, reports, criteria) }
+  aging.age(edit all, cutoff, criteria)
+  prove every at, piece in all {
+    origin_of(piece) == origin_of(before[at]) and piece.reports == before[at].reports
+  }
+
+  prove all.sum(piece => piece.reports.size) == before.sum(piece => piece.reports.size)
+  prove every at, piece in all { is_faithful(piece, reports, criteria) } by {
+    standing_is_ignored(before[at], piece, reports, criteria)
+  }
+
+  prove every at, piece in all {
+    piece.standing == standing_of(piece, all, group.place.kind, criteria, now)
+  } by {
+    aged_by_rule(at, before, all, cutoff, group.place.kind, criteria, now)
+  }
+
+  all
+}
+
+fn cutoff_for(kind: Kind, criteria: Criteria, now: Moment) -> Moment {
+  claim every time: Moment { (time >= result) == is_recent(time, kind, criteria, now) }
+
+  now - criteria.fresh_for(kind)
+}
+
+// All the evidence at the neighbors of the feature at this position.
+fn evidence_around(at: Size, neighbors: Neighbors, gathered: [List<Evidence>]) -> List<Nearby> {
+  neighbors.of(at).flat_map(near => {
+    meters = near.meters.round().to_int() else panic("a distance is finite")
+    gathered[near.index].map(piece => Nearby {
+      place: neighbors.groups[near.index].place,
+      meters,
+      evidence: piece,
+    })
+  })
+}
+
 fn grade(place: Place, all: [Evidence], around: [Nearby], criteria: Criteria) -> Feature {
+  claim identical(result.place, place) and is_graded(result, all, criteria)
+
   fresh_for = criteria.fresh_for(place.kind)
   claimed = Condition.all.filter(condition => all.any(piece => piece.condition == condition))
-  Feature { place, claims: claimed.map(it => verdicts.judge(it, all, around, fresh_for, criteria)) }
+  claims = claimed.map(it => verdicts.judge(it, all, around, fresh_for, criteria))
+  prove every at, judged in claims {
+    judged.condition == claimed[at] and is_judged(judged, all, criteria)
+  }
+
+  prove every one in claims, other in claims {
+    if contradicts(one.condition, other.condition) {
+      one.verdict is :disputed | :stale or other.verdict is :disputed | :stale
+    }
+  } by {
+    verdicts.never_believes_both(one.condition, other.condition, all, criteria)
+  }
+
+  prove claimed.all_distinct(it => it)
+  proof counts_add_up(claims, all, criteria)
+  Feature { place, claims }
 }

@@ -1,10 +1,11 @@
 // Reduces the reports about one feature to one piece of evidence for each source of each claim.
 import json { Json }
-import ./chains { have_unique_ids, leads_to, leads_to_itself }
+import ./chains { are_same_reports, leads_in_any_order, have_unique_ids, leads_to, leads_to_itself }
 import ./criteria { Criteria }
 import ./reports { Condition, Rating, Report, contradicts, key_of, name_key }
 import ./tracing {
-  Origin, Root, Traces, are_earliest, are_traced, begins, id_of, is_dated, is_origin,
+  begins_in_any_order, Origin, Root, Traces, are_earliest, are_traced, begins, id_of, is_dated,
+  is_origin,
 }
 
 part proofs/evidence
@@ -294,26 +295,32 @@ pub spec fn origin_behind(source: Source) -> Origin? {
   }
 }
 
-pub spec fn traces_to(report: Report, origin: Origin?, reports: [Report]) -> Bool {
-  origin is some(known) and any id: Text {
-    leads_to(report.id, id, reports) and begins(known, id, reports)
-  }
+pub spec fn traces_to(from: Text, origin: Origin?, reports: [Report]) -> Bool {
+  origin is some(known)
+    and any id: Text { leads_to(from, id, reports) and begins(known, id, reports) }
 }
 
 // Whether the evidence says just what the reports that it lists do.
 pub spec fn is_faithful(piece: Evidence, reports: [Report], criteria: Criteria) -> Bool {
   opaque
 
-  (every id in piece.reports {
-    any report in reports {
-      report.id == id and belongs_in(report, piece, reports, criteria)
-    }
-  })
+  (every id in piece.reports { is_counted_in(piece, id, reports, criteria) })
     and if piece.source is :witness(_) {
       is_sighted(piece, reports)
     } else {
       is_heard(piece, reports)
     }
+}
+
+pub spec fn is_counted_in(
+  piece: Evidence,
+  id: Text,
+  reports: [Report],
+  criteria: Criteria,
+) -> Bool {
+  any report in reports {
+    report.id == id and belongs_in(report, piece, reports, criteria)
+  }
 }
 
 // A report is counted under an origin that it traces to. A witness is as of their latest look.
@@ -327,7 +334,7 @@ pub spec fn belongs_in(
   opaque
 
   report.condition == piece.condition
-    and traces_to(report, origin_of(piece), reports)
+    and traces_to(report.id, origin_of(piece), reports)
     and if piece.source is :witness(_) {
       report.repeats.size > 0 or report.observed_at <= piece.observed_at
     } else {
@@ -342,7 +349,7 @@ pub spec fn belongs_in(
           }
         } else {
           every other in reports {
-            if traces_to(other, origin_of(piece), reports) {
+            if traces_to(other.id, origin_of(piece), reports) {
               piece.observed_at <= other.observed_at
             }
           }
@@ -371,7 +378,7 @@ pub spec fn is_heard(piece: Evidence, reports: [Report]) -> Bool {
     piece.reports.has(report.id) and report.rating == piece.rating
   })
     and any report in reports {
-      traces_to(report, origin_of(piece), reports) and report.observed_at == piece.observed_at
+      traces_to(report.id, origin_of(piece), reports) and report.observed_at == piece.observed_at
     }
 }
 

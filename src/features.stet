@@ -1,5 +1,5 @@
 // Decides which reports are about the same stretch of road or the same facility.
-import ./globe { Grid, Near, Point, is_at_itself }
+import ./globe { Grid, Near, Point, Position, distance, is_at_itself, position_at }
 import ./reports { Place, Report, key_of, name_key }
 
 pub data Group {
@@ -165,14 +165,13 @@ fn names_agree(one: Text?, other: Text?) -> Bool { one is none or other is none 
 
 fn point_of(place: Place) -> Point { Point.at(place.latitude, place.longitude) }
 
-// For claims, to which it's none if it doesn't return.
-pub fn meters_between(one: Place, other: Place) -> F64? { point_of(one).meters_to(point_of(other)) }
+pub spec fn position_of(place: Place) -> Position { position_at(place.latitude, place.longitude) }
 
 // Whether the places are of one kind, and no further apart than this.
 pub spec fn are_within(limit: F64, one: Place, other: Place) -> Bool {
   opaque
 
-  one.kind == other.kind and meters_between(one, other) is some(meters) and meters <= limit
+  one.kind == other.kind and distance(position_of(one), position_of(other)) <= limit
 }
 
 // Whether a report about `place` may join a feature that began at `start`.
@@ -196,11 +195,9 @@ pub spec fn fits_all(group: Group, reports: [Report], same_feature_meters: Int) 
   }
 }
 
-fn known_point(place: Place) -> Point? { point_of(place) }
-
 spec fn holds_places(grid: Grid, groups: [Group]) -> Bool {
   grid.points.size == groups.size and every at, group in groups {
-    known_point(group.place) is some(point) and identical(point, grid.points[at])
+    identical(grid.points[at].position(), position_of(group.place))
   }
 }
 

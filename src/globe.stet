@@ -9,6 +9,8 @@ type Coordinate = F64 where -7e6 <= it <= 7e6
 pub type Reach = F64 where 1.0 <= it <= 1e20
 
 pub fn Point.at(latitude: F64, longitude: F64) -> Point {
+  claim identical(result.position(), position_at(latitude, longitude))
+
   north = latitude.to_radians()
   east = longitude.to_radians()
   Point {
@@ -20,7 +22,28 @@ pub fn Point.at(latitude: F64, longitude: F64) -> Point {
 
 // The straight distance, which is within a millimeter of that over the ground up to 10 km.
 pub fn Point.meters_to(self, other: Point) -> F64 {
+  claim identical(result, distance(@position(), other.position()))
+
   ((@x - other.x).powi(2) + (@y - other.y).powi(2) + (@z - other.z).powi(2)).sqrt()
+}
+
+// Claims use these in place of a Point, whose range is checked as it's made.
+pub type Position = (F64, F64, F64)
+
+pub spec fn Point.position(self) -> Position { (@x, @y, @z) }
+
+pub spec fn position_at(latitude: F64, longitude: F64) -> Position {
+  opaque
+
+  from_axis = earth_radius_meters * latitude.to_radians().cos()
+  height = earth_radius_meters * latitude.to_radians().sin()
+  (from_axis * longitude.to_radians().cos(), from_axis * longitude.to_radians().sin(), height)
+}
+
+pub spec fn distance(one: Position, other: Position) -> F64 {
+  opaque
+
+  ((one.0 - other.0).powi(2) + (one.1 - other.1).powi(2) + (one.2 - other.2).powi(2)).sqrt()
 }
 
 // Points are numbered from 0, in the order that they're added.

@@ -1,7 +1,8 @@
 // Follows the links between reports back to where they began.
 import graph { Components, Graph }
 import ./chains {
-  follows_links, have_unique_ids, leads_in_one_step, leads_onward, leads_to, leads_to_itself,
+  are_same_reports, leads_in_any_order, follows_links, have_unique_ids, leads_in_one_step,
+  leads_onward, leads_to, leads_to_itself,
 }
 import ./circles { are_circles, find_circles, is_closed, is_in_order, reaches }
 import ./reports { Report, key_of, name_key }

@@ -142,7 +142,7 @@ proof fn repost_is_faithful(
     prove origin_of(piece) == root.origin
     prove every other in reports {
       if leads_to(other.id, id_of(root, reports), reports) {
-        traces_to(other, origin_of(piece), reports)
+        traces_to(other.id, origin_of(piece), reports)
       }
     } by {
       traces_to_root(other, root, reports)
@@ -215,7 +215,7 @@ proof fn traces_to_root(report: Report, root: Root, reports: [Report]) {
   require is_origin(root, reports)
 
   claim if leads_to(report.id, id_of(root, reports), reports) {
-    traces_to(report, root.origin, reports)
+    traces_to(report.id, root.origin, reports)
   }
 
   prove begins(root.origin, id_of(root, reports), reports)
@@ -234,4 +234,42 @@ pub proof fn standing_is_ignored(
   prove every report in reports {
     if belongs_in(report, was, reports, criteria) { belongs_in(report, piece, reports, criteria) }
   }
+}
+
+pub proof fn listed_id_traces(piece: Evidence, id: Text, reports: [Report], criteria: Criteria) {
+  require is_faithful(piece, reports, criteria), piece.reports.has(id)
+
+  claim traces_to(id, origin_of(piece), reports)
+
+  prove is_counted_in(piece, id, reports, criteria)
+  prove every report in reports {
+    if belongs_in(report, piece, reports, criteria) {
+      traces_to(report.id, origin_of(piece), reports)
+    }
+  }
+}
+
+pub proof fn faithful_in_any_order(
+  piece: Evidence,
+  one: [Report],
+  other: [Report],
+  criteria: Criteria,
+) {
+  require are_same_reports(one, other), is_faithful(piece, one, criteria)
+
+  claim is_faithful(piece, other, criteria)
+
+  leads_in_any_order(one, other)
+  prove every report in one {
+    traces_to(report.id, origin_of(piece), one) == traces_to(report.id, origin_of(piece), other)
+  } by {
+    if origin_of(piece) is some(origin) { begins_in_any_order(origin, one, other) }
+  }
+
+  prove every report in one {
+    if belongs_in(report, piece, one, criteria) { belongs_in(report, piece, other, criteria) }
+  }
+
+  prove if piece.source is :witness(_) { is_sighted(piece, other) }
+  prove if piece.source is not :witness(_) { is_heard(piece, other) }
 }

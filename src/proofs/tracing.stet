@@ -245,3 +245,43 @@ spec fn reach_what_they_cite(
     }
   }
 }
+
+// Two origins that lead to the same place are one origin.
+pub proof fn origins_never_meet(
+  one: Origin,
+  from: Text,
+  other: Origin,
+  other_from: Text,
+  to: Text,
+  reports: [Report],
+) {
+  require have_unique_ids(reports), begins(one, from, reports), begins(other, other_from, reports)
+  require leads_to(from, to, reports), leads_to(other_from, to, reports)
+
+  claim one == other
+
+  leads_back(one, from, to, reports)
+  leads_back(other, other_from, to, reports)
+  leads_onward(from, to, other_from, reports)
+  leads_onward(other_from, to, from, reports)
+  leads_back(one, from, other_from, reports)
+  leads_back(other, other_from, from, reports)
+  prove from == other_from
+}
+
+proof fn leads_back(origin: Origin, from: Text, to: Text, reports: [Report]) {
+  require have_unique_ids(reports), begins(origin, from, reports), leads_to(from, to, reports)
+
+  claim leads_to(to, from, reports) and (origin is :circle(_) or to == from)
+
+  if origin is not :circle(_) { follows_links(id => id == from, from, to, reports) }
+}
+
+pub proof fn begins_in_any_order(origin: Origin, one: [Report], other: [Report]) {
+  require are_same_reports(one, other)
+
+  claim every id: Text { begins(origin, id, one) == begins(origin, id, other) }
+
+  leads_in_any_order(one, other)
+  prove every report in one { heads_circle(report, one) == heads_circle(report, other) }
+}

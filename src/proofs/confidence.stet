@@ -1,0 +1,422 @@
+// What each step of an assessment leaves, and why the rules follow from that.
+part of confidence
+
+// One feature's evidence, after aging.
+spec fn is_gathered(
+  all: [Evidence],
+  group: Group,
+  reports: [Report],
+  criteria: Criteria,
+  now: Moment,
+) -> Bool {
+  opaque
+
+  is_sound(all, group.place, reports, criteria, now)
+    and all.sum(piece => piece.reports.size) == group.members.size
+    and every at in group.members {
+      at < reports.size and any piece in all { piece.reports.has(reports[at].id) }
+    }
+}
+
+spec fn is_sound(
+  all: [Evidence],
+  place: Place,
+  reports: [Report],
+  criteria: Criteria,
+  now: Moment,
+) -> Bool {
+  opaque
+
+  all.all_distinct(piece => (piece.condition, origin_of(piece))) and every piece in all {
+    is_faithful(piece, reports, criteria)
+      and is_about(place, piece, reports, criteria)
+      and piece.standing == standing_of(piece, all, place.kind, criteria, now)
+  }
+}
+
+proof fn aged_by_rule(
+  at: Int,
+  before: [Evidence],
+  all: [Evidence],
+  cutoff: Moment,
+  kind: Kind,
+  criteria: Criteria,
+  now: Moment,
+) {
+  require 0 <= at < all.size, all.size == before.size
+  require every time: Moment { (time >= cutoff) == is_recent(time, kind, criteria, now) }
+  require every piece in before {
+    piece.standing == if is_taken_back(piece, before) { :withdrawn } else { :current }
+  }
+
+  require every i, piece in before {
+    all[i] == Evidence { ..piece, standing: aging.standing_after(piece, before, cutoff, criteria) }
+  }
+
+  claim all[at].standing == standing_of(all[at], all, kind, criteria, now)
+
+  spec time = all[at].observed_at
+  prove every i, piece in before { origin_of(all[i]) == origin_of(piece) }
+  prove is_taken_back(all[at], all) == is_taken_back(before[at], before)
+  prove every other: Condition {
+    if time >= cutoff {
+      is_confirmed_after(time, other, all, criteria)
+        == aging.is_seen_after(time, other, before, criteria)
+    }
+  } by {
+    prove every i, piece in before {
+      later_weight(time, other, all[i], criteria)
+        == aging.weight_after(time, other, piece, criteria)
+    }
+
+    prove all.sum(it => later_weight(time, other, it, criteria))
+      == before.sum(it => aging.weight_after(time, other, it, criteria))
+    prove all.count(it => later_weight(time, other, it, criteria) > 0)
+      == before.count(it => aging.weight_after(time, other, it, criteria) > 0)
+  }
+}
+
+// The feature has a claim for each condition in `all`, as `judge` makes it.
+spec fn is_graded(feature: Feature, all: [Evidence], criteria: Criteria) -> Bool {
+  opaque
+
+  is_consistent(feature)
+    and report_count(feature) == all.sum(piece => piece.reports.size)
+    and (every piece in all {
+      any judged in feature.claims { judged.condition == piece.condition }
+    })
+    and every judged in feature.claims { is_judged(judged, all, criteria) }
+}
+
+spec fn is_judged(judged: Claim, all: [Evidence], criteria: Criteria) -> Bool {
+  identical(judged.supporting, all.filter(piece => piece.condition == judged.condition))
+    and identical(
+      judged.contradicting,
+      all.filter(piece => contradicts(piece.condition, judged.condition)),
+    )
+    and follows_from_evidence(judged, criteria)
+}
+
+spec fn keeps_rules(feature: Feature, entered: [Report], criteria: Criteria, now: Moment) -> Bool {
+  opaque
+
+  is_consistent(feature) and every judged in feature.claims {
+    counts_origins_once(judged, entered)
+      and has_true_evidence(judged, feature.place, entered, criteria, now)
+      and shows_contradictions(judged, feature)
+      and follows_from_evidence(judged, criteria)
+      and if judged.verdict is :confirmed {
+        two_people_saw(judged.condition, feature.place, entered, criteria, now)
+      }
+  }
+}
+
+proof fn rules_follow(
+  feature: Feature,
+  all: [Evidence],
+  entered: [Report],
+  criteria: Criteria,
+  now: Moment,
+) {
+  require have_unique_ids(entered),
+    is_graded(feature, all, criteria),
+    is_sound(all, feature.place, entered, criteria, now)
+
+  claim keeps_rules(feature, entered, criteria, now)
+
+  has_all_evidence(feature, all, criteria)
+  prove every judged in feature.claims { shows_contradictions(judged, feature) }
+  prove every judged in feature.claims {
+    counts_origins_once(judged, entered)
+      and has_true_evidence(judged, feature.place, entered, criteria, now)
+      and if judged.verdict is :confirmed {
+        two_people_saw(judged.condition, feature.place, entered, criteria, now)
+      }
+  } by {
+    rules_follow_for(judged, all, feature.place, entered, criteria, now)
+  }
+}
+
+proof fn rules_follow_for(
+  judged: Claim,
+  all: [Evidence],
+  place: Place,
+  entered: [Report],
+  criteria: Criteria,
+  now: Moment,
+) {
+  require have_unique_ids(entered),
+    is_judged(judged, all, criteria),
+    is_sound(all, place, entered, criteria, now)
+
+  claim counts_origins_once(judged, entered)
+    and has_true_evidence(judged, place, entered, criteria, now)
+  claim if judged.verdict is :confirmed {
+    two_people_saw(judged.condition, place, entered, criteria, now)
+  }
+
+  evidence_is_true(judged, all, place, entered, criteria, now)
+  origins_are_counted_once(judged, entered, criteria)
+  confirmed_by_two(judged, place, entered, criteria, now)
+}
+
+proof fn has_all_evidence(feature: Feature, all: [Evidence], criteria: Criteria) {
+  require is_graded(feature, all, criteria)
+
+  claim every piece: Evidence { has_evidence(feature, piece) == all.has(piece) }
+}
+
+proof fn evidence_is_true(
+  judged: Claim,
+  all: [Evidence],
+  place: Place,
+  entered: [Report],
+  criteria: Criteria,
+  now: Moment,
+) {
+  require is_judged(judged, all, criteria), is_sound(all, place, entered, criteria, now)
+
+  claim has_true_evidence(judged, place, entered, criteria, now)
+  claim judged.supporting.all_distinct(piece => origin_of(piece))
+
+  prove every piece in judged.supporting {
+    standing_of(piece, judged.contradicting, place.kind, criteria, now)
+      == standing_of(piece, all, place.kind, criteria, now)
+  } by {
+    only_contradictions_matter(piece, all, place.kind, criteria, now)
+  }
+
+  prove every piece in judged.supporting {
+    is_faithful(piece, entered, criteria) and is_about(place, piece, entered, criteria)
+  }
+}
+
+proof fn only_contradictions_matter(
+  piece: Evidence,
+  all: [Evidence],
+  kind: Kind,
+  criteria: Criteria,
+  now: Moment,
+) {
+  spec against = all.filter(it => contradicts(it.condition, piece.condition))
+  claim standing_of(piece, against, kind, criteria, now)
+    == standing_of(piece, all, kind, criteria, now)
+
+  spec time = piece.observed_at
+  prove is_taken_back(piece, against) == is_taken_back(piece, all)
+  prove every other: Condition {
+    if contradicts(other, piece.condition) {
+      is_confirmed_after(time, other, against, criteria)
+        == is_confirmed_after(time, other, all, criteria)
+    }
+  } by {
+    filter_sum(
+      all,
+      it => contradicts(it.condition, piece.condition),
+      it => later_weight(time, other, it, criteria),
+    )
+    prove against.sum(it => later_weight(time, other, it, criteria))
+      == all.sum(it => later_weight(time, other, it, criteria))
+    prove against.count(it => later_weight(time, other, it, criteria) > 0)
+      == all.count(it => later_weight(time, other, it, criteria) > 0)
+  }
+}
+
+proof fn origins_are_counted_once(judged: Claim, entered: [Report], criteria: Criteria) {
+  require have_unique_ids(entered), judged.supporting.all_distinct(piece => origin_of(piece))
+  require every piece in judged.supporting { is_faithful(piece, entered, criteria) }
+
+  claim counts_origins_once(judged, entered)
+
+  prove every one in judged.supporting, other in judged.supporting {
+    if share_origin(one, other, entered) { origin_of(one) == origin_of(other) }
+  } by {
+    shared_origin_is_theirs(one, other, entered, criteria)
+  }
+}
+
+proof fn shared_origin_is_theirs(
+  one: Evidence,
+  other: Evidence,
+  entered: [Report],
+  criteria: Criteria,
+) {
+  require have_unique_ids(entered),
+    is_faithful(one, entered, criteria),
+    is_faithful(other, entered, criteria)
+
+  claim if share_origin(one, other, entered) { origin_of(one) == origin_of(other) }
+
+  prove every first in one.reports, second in other.reports, origin: Text {
+    if comes_only_from(first, origin, entered) and comes_only_from(second, origin, entered) {
+      origin_of(one) == origin_of(other)
+    }
+  } by {
+    listed_id_traces(one, first, entered, criteria)
+    listed_id_traces(other, second, entered, criteria)
+    if origin_of(one) is some(ones) and origin_of(other) is some(others) {
+      prove every from: Text, other_from: Text {
+        if begins(ones, from, entered)
+            and begins(others, other_from, entered)
+            and leads_to(first, from, entered)
+            and leads_to(second, other_from, entered) {
+          ones == others
+        }
+      } by {
+        origins_never_meet(ones, from, others, other_from, origin, entered)
+      }
+    }
+  }
+}
+
+proof fn confirmed_by_two(
+  judged: Claim,
+  place: Place,
+  entered: [Report],
+  criteria: Criteria,
+  now: Moment,
+) {
+  require have_unique_ids(entered), follows_from_evidence(judged, criteria)
+  require has_true_evidence(judged, place, entered, criteria, now),
+    judged.supporting.all_distinct(piece => origin_of(piece))
+
+  claim if judged.verdict is :confirmed {
+    two_people_saw(judged.condition, place, entered, criteria, now)
+  }
+
+  spec counted = judged.supporting.filter(it => counted_weight(it, criteria) > 0)
+  if judged.verdict is :confirmed {
+    prove counted.size >= 2
+    prove origin_of(counted[0]) != origin_of(counted[1])
+    prove every piece in counted {
+      piece.source is :witness(name) and any report in entered {
+        is_seen_by(name, report)
+          and is_recent_sighting(report, judged.condition, place, criteria, now)
+      }
+    } by {
+      prove is_sighted(piece, entered) and is_about(place, piece, entered, criteria)
+      prove is_recent(piece.observed_at, place.kind, criteria, now)
+    }
+  }
+}
+
+// Claims for different conditions share out the evidence for those conditions.
+proof fn counts_add_up(claims: [Claim], all: [Evidence], criteria: Criteria) {
+  require claims.all_distinct(judged => judged.condition),
+    every judged in claims { is_judged(judged, all, criteria) }
+
+  claim claims.sum(judged => judged.supporting.sum(piece => piece.reports.size))
+    == all.sum(piece => count_if_claimed(piece, claims))
+
+  if claims.last() is some(last) {
+    spec earlier = claims[..claims.size - 1]
+    counts_add_up(earlier, all, criteria)
+    filter_sum(all, piece => piece.condition == last.condition, piece => piece.reports.size)
+    prove every piece in all {
+      count_if_claimed(piece, claims)
+        == count_if_claimed(piece, earlier)
+          + if piece.condition == last.condition { piece.reports.size } else { 0 }
+    }
+  }
+}
+
+spec fn count_if_claimed(piece: Evidence, claims: [Claim]) -> Int {
+  if any judged in claims { judged.condition == piece.condition } { piece.reports.size } else { 0 }
+}
+
+spec fn lists_group(feature: Feature, group: Group, reports: [Report]) -> Bool {
+  report_count(feature) == group.members.size
+    and every at in group.members { at < reports.size and lists(feature, reports[at].id) }
+}
+
+proof fn group_is_graded(
+  feature: Feature,
+  group: Group,
+  all: [Evidence],
+  reports: [Report],
+  criteria: Criteria,
+  now: Moment,
+) {
+  require have_unique_ids(reports), identical(feature.place, group.place)
+  require is_gathered(all, group, reports, criteria, now), is_graded(feature, all, criteria)
+
+  claim keeps_rules(feature, reports, criteria, now)
+  claim lists_group(feature, group, reports)
+
+  rules_follow(feature, all, reports, criteria, now)
+  has_all_evidence(feature, all, criteria)
+  prove every piece in all { has_evidence(feature, piece) }
+  prove every piece in all, report in reports {
+    if piece.reports.has(report.id) { lists(feature, report.id) }
+  }
+}
+
+proof fn none_is_lost(features: [Feature], groups: [Group], reports: [Report]) {
+  require features.size == groups.size,
+    every at, feature in features { lists_group(feature, groups[at], reports) }
+  require every at in 0..reports.size {
+    any group in groups { group.members.has(at) }
+  }
+
+  require groups.sum(group => group.members.size) == reports.size
+
+  claim lists_each_once(features, reports)
+
+  prove features.sum(feature => report_count(feature)) == groups.sum(group => group.members.size)
+  prove every index, group in groups {
+    every at in group.members { at < reports.size and lists(features[index], reports[at].id) }
+  }
+}
+
+proof fn about_in_any_order(
+  place: Place,
+  piece: Evidence,
+  sorted: [Report],
+  entered: [Report],
+  criteria: Criteria,
+) {
+  require are_same_reports(sorted, entered), is_about(place, piece, sorted, criteria)
+
+  claim is_about(place, piece, entered, criteria)
+}
+
+proof fn rules_in_any_order(
+  feature: Feature,
+  sorted: [Report],
+  entered: [Report],
+  criteria: Criteria,
+  now: Moment,
+) {
+  require are_same_reports(sorted, entered), keeps_rules(feature, sorted, criteria, now)
+
+  claim keeps_rules(feature, entered, criteria, now)
+
+  prove every judged in feature.claims { counts_origins_once(judged, entered) } by {
+    leads_in_any_order(sorted, entered)
+    prove every id: Text, origin: Text {
+      comes_only_from(id, origin, sorted) == comes_only_from(id, origin, entered)
+    }
+  }
+
+  prove every judged in feature.claims {
+    every piece in judged.supporting { is_faithful(piece, entered, criteria) }
+  } by {
+    faithful_in_any_order(piece, sorted, entered, criteria)
+  }
+
+  prove every judged in feature.claims {
+    every piece in judged.supporting { is_about(feature.place, piece, entered, criteria) }
+  } by {
+    about_in_any_order(feature.place, piece, sorted, entered, criteria)
+  }
+
+  prove every judged in feature.claims {
+    has_true_evidence(judged, feature.place, entered, criteria, now)
+  }
+
+  prove every judged in feature.claims {
+    if judged.verdict is :confirmed {
+      two_people_saw(judged.condition, feature.place, entered, criteria, now)
+    }
+  }
+}

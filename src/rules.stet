@@ -1,0 +1,190 @@
+// The rules in NOTES.md, as `assess` claims them of what it returns. They speak only of the reports
+// that were entered and of what a reader sees. None of this runs.
+import ./chains { leads_to }
+import ./confidence { Feature }
+import ./criteria { Criteria }
+import ./evidence { Evidence, Standing, is_faithful, is_taken_back, origin_of }
+import ./features { fits }
+import ./reports { Condition, Kind, Place, Report, contradicts, key_of }
+import ./verdicts { Claim }
+
+// ## One origin is one source
+
+// A claim lists each person, link or circle once, and reports that all come down to one message are
+// listed together.
+pub spec fn counts_origins_once(judged: Claim, entered: [Report]) -> Bool {
+  opaque
+
+  judged.supporting.all_distinct(piece => origin_of(piece))
+    and every one in 0..judged.supporting.size, other in 0..judged.supporting.size {
+      if share_origin(judged.supporting[one], judged.supporting[other], entered) { one == other }
+    }
+}
+
+pub spec fn share_origin(one: Evidence, other: Evidence, entered: [Report]) -> Bool {
+  any first in one.reports, second in other.reports, origin: Text {
+    comes_only_from(first, origin, entered) and comes_only_from(second, origin, entered)
+  }
+}
+
+// Wherever its links are followed to, they lead on to `origin`, which may be part of a circle.
+pub spec fn comes_only_from(id: Text, origin: Text, entered: [Report]) -> Bool {
+  every next: Text {
+    if leads_to(id, next, entered) { leads_to(next, origin, entered) }
+  }
+}
+
+// ## Reposting makes nothing fresher
+
+// Each piece of evidence stands for reports about this place, is dated as `is_faithful` says, and
+// counts for just as long as it should.
+pub spec fn has_true_evidence(
+  judged: Claim,
+  place: Place,
+  entered: [Report],
+  criteria: Criteria,
+  now: Moment,
+) -> Bool {
+  opaque
+
+  every piece in judged.supporting {
+    piece.condition == judged.condition
+      and is_faithful(piece, entered, criteria)
+      and is_about(place, piece, entered, criteria)
+      and piece.standing == standing_of(piece, judged.contradicting, place.kind, criteria, now)
+  }
+}
+
+pub spec fn is_about(place: Place, piece: Evidence, entered: [Report], criteria: Criteria) -> Bool {
+  opaque
+
+  every id in piece.reports {
+    any report in entered {
+      report.id == id and fits(report.place, place, criteria.same_feature_meters)
+    }
+  }
+}
+
+pub spec fn standing_of(
+  piece: Evidence,
+  against: [Evidence],
+  kind: Kind,
+  criteria: Criteria,
+  now: Moment,
+) -> Standing {
+  opaque
+
+  if is_taken_back(piece, against) { return :withdrawn }
+  if not is_recent(piece.observed_at, kind, criteria, now) { return :expired }
+
+  is_overtaken = any other: Condition {
+    contradicts(other, piece.condition)
+      and is_confirmed_after(piece.observed_at, other, against, criteria)
+  }
+
+  if is_overtaken { :overtaken } else { :current }
+}
+
+pub spec fn is_recent(time: Moment, kind: Kind, criteria: Criteria, now: Moment) -> Bool {
+  hours = if kind is :road { criteria.fresh_hours.road } else { criteria.fresh_hours.facility }
+  now.micros() - time.micros() <= hours * 3_600_000_000
+}
+
+pub spec fn is_confirmed_after(
+  time: Moment,
+  condition: Condition,
+  all: [Evidence],
+  criteria: Criteria,
+) -> Bool {
+  all.count(it => later_weight(time, condition, it, criteria) > 0) >= criteria.witnesses_to_confirm
+    and all.sum(it => later_weight(time, condition, it, criteria)) >= criteria.weight_to_confirm
+}
+
+// A witness who has been overtaken in turn still counts here.
+pub spec fn later_weight(
+  time: Moment,
+  condition: Condition,
+  piece: Evidence,
+  criteria: Criteria,
+) -> Int {
+  counts = piece.source is :witness(_)
+    and piece.standing is not :withdrawn
+    and piece.condition == condition
+    and piece.observed_at > time
+  if counts { criteria.weight_of(piece.rating) } else { 0 }
+}
+
+// ## Contradictions are shown
+
+pub spec fn has_evidence(feature: Feature, piece: Evidence) -> Bool {
+  any judged in feature.claims { judged.supporting.has(piece) }
+}
+
+// What's listed against a claim is exactly the feature's evidence that contradicts it.
+pub spec fn shows_contradictions(judged: Claim, feature: Feature) -> Bool {
+  every piece: Evidence {
+    judged.contradicting.has(piece)
+      == (has_evidence(feature, piece) and contradicts(piece.condition, judged.condition))
+  }
+}
+
+// ## Confirmation takes two people
+
+pub spec fn two_people_saw(
+  condition: Condition,
+  place: Place,
+  entered: [Report],
+  criteria: Criteria,
+  now: Moment,
+) -> Bool {
+  opaque
+
+  any one in entered, other in entered {
+    key_of(one.source) != key_of(other.source)
+      and is_recent_sighting(one, condition, place, criteria, now)
+      and is_recent_sighting(other, condition, place, criteria, now)
+  }
+}
+
+pub spec fn is_recent_sighting(
+  report: Report,
+  condition: Condition,
+  place: Place,
+  criteria: Criteria,
+  now: Moment,
+) -> Bool {
+  report.repeats.size == 0
+    and report.condition == condition
+    and fits(report.place, place, criteria.same_feature_meters)
+    and is_recent(report.observed_at, place.kind, criteria, now)
+}
+
+// ## Opposites aren't both believed
+
+pub spec fn is_consistent(feature: Feature) -> Bool {
+  feature.claims.all_distinct(judged => judged.condition)
+    and every one in feature.claims, other in feature.claims {
+      if contradicts(one.condition, other.condition) {
+        one.verdict is :disputed | :stale or other.verdict is :disputed | :stale
+      }
+    }
+}
+
+// ## No report is lost
+
+// Every report is listed, and no more ids are listed than there are reports.
+pub spec fn lists_each_once(features: [Feature], entered: [Report]) -> Bool {
+  features.sum(feature => report_count(feature)) == entered.size and every report in entered {
+    any feature in features { lists(feature, report.id) }
+  }
+}
+
+pub spec fn report_count(feature: Feature) -> Int {
+  feature.claims.sum(judged => judged.supporting.sum(piece => piece.reports.size))
+}
+
+pub spec fn lists(feature: Feature, id: Text) -> Bool {
+  any judged in feature.claims {
+    any piece in judged.supporting { piece.reports.has(id) }
+  }
+}
