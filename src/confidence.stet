@@ -8,17 +8,22 @@ import ./evidence {
   faithful_in_any_order, listed_id_traces, Evidence, is_faithful, is_seen_by, is_sighted,
   is_taken_back, origin_of, standing_is_ignored,
 }
-import ./features { Group, Neighbors, fits_all, group_by_feature }
+import ./features { are_within, Group, Neighbors, fits_all, group_by_feature }
 import ./reports { Condition, Kind, Place, Report, contradicts, name_key }
 import ./rules {
+  are_close, is_at_or_near, is_seconded, shows_nearby, shows_no_more, weaker_add_up,
   comes_only_from, counts_origins_once, has_evidence, has_true_evidence, is_about,
   is_confirmed_after, is_consistent, is_recent, is_recent_sighting, later_weight, lists,
   lists_each_once, report_count, share_origin, shows_contradictions, standing_of, two_people_saw,
 }
 import ./tracing { Traces, are_earliest, are_traced, begins, origins_never_meet, trace_origins }
-import ./verdicts { Claim, Nearby, counted_weight, follows_from_evidence }
+import ./verdicts {
+  are_different_people, credible_nearby, is_credible_doubt, is_weaker_doubt, joint_weight,
+  joint_weight_covers, one_person_falls_short, person_of, weaker_doubts, Claim, Nearby,
+  counted_weight, follows_from_evidence,
+}
 
-part proofs/confidence
+part proofs/confidence, proofs/nearby
 
 pub data Assessment {
   as_of: Moment,
@@ -78,6 +83,16 @@ pub fn assess(entered: [Report], criteria: Criteria, now: Moment) -> Assessment 
     every feature in result.features {
       every judged in feature.claims {
         shows_contradictions(judged, feature) and follows_from_evidence(judged, criteria)
+      }
+    }
+  }
+
+  // So is every credible contradiction close by, and one person's reports don't add up to one.
+  claim if succeeds {
+    every feature in result.features {
+      every judged in feature.claims {
+        shows_nearby(judged, feature, result.features, criteria)
+          and shows_no_more(judged, feature, result.features, criteria)
       }
     }
   }
@@ -154,6 +169,7 @@ fn grade_all(reports: [Report], criteria: Criteria, now: Moment) -> List<Feature
   proved require have_unique_ids(reports)
 
   claim every feature in result { keeps_rules(feature, reports, criteria, now) }
+  claim every feature in result { shows_neighbors(feature, result, criteria) }
   claim lists_each_once(result, reports)
 
   groups = group_by_feature(reports, criteria.same_feature_meters)
@@ -162,12 +178,15 @@ fn grade_all(reports: [Report], criteria: Criteria, now: Moment) -> List<Feature
   var features = List<Feature>()
   for at, group in groups {
     invariant features.size == at and every done, feature in features {
-      identical(feature.place, groups[done].place) and is_graded(feature, gathered[done], criteria)
+      identical(feature.place, groups[done].place)
+        and is_graded(feature, gathered[done], criteria)
+        and was_given_neighbors(feature, done, groups, gathered, criteria)
     }
 
-    features.push(
-      grade(group.place, gathered[at], evidence_around(at, neighbors, gathered), criteria)
-    )
+    around = evidence_around(at, neighbors, gathered)
+    feature = grade(group.place, gathered[at], around, criteria)
+    proof given_neighbors(feature, around, at, groups, gathered, criteria)
+    features.push(feature)
   }
 
   prove every at, feature in features {
@@ -181,6 +200,18 @@ fn grade_all(reports: [Report], criteria: Criteria, now: Moment) -> List<Feature
   spec unsorted = features
   features.sort_by(feature => (feature.place.name is none, name_key(feature.place.name else "")))
   proof permutation_all(features, unsorted, feature => keeps_rules(feature, reports, criteria, now))
+  prove every at, feature in unsorted { shows_neighbors(feature, features, criteria) } by {
+    prove every around: List<Nearby> {
+      if surrounds(around, at, groups, gathered, 3.0 * F64(criteria.same_feature_meters))
+          and has_nearby(feature, gathered[at], around, criteria) {
+        shows_neighbors(feature, features, criteria)
+      }
+    } by {
+      neighbors_are_shown(at, unsorted, features, around, groups, gathered, criteria)
+    }
+  }
+
+  proof permutation_all(features, unsorted, feature => shows_neighbors(feature, features, criteria))
   features
 }
 
@@ -245,6 +276,10 @@ fn cutoff_for(kind: Kind, criteria: Criteria, now: Moment) -> Moment {
 
 // All the evidence at the neighbors of the feature at this position.
 fn evidence_around(at: Size, neighbors: Neighbors, gathered: [List<Evidence>]) -> List<Nearby> {
+  proved require gathered.size == neighbors.groups.size
+
+  claim surrounds(result, at, neighbors.groups, gathered, neighbors.grid.reach)
+
   neighbors.of(at).flat_map(near => {
     meters = near.meters.round().to_int() else panic("a distance is finite")
     gathered[near.index].map(piece => Nearby {
@@ -257,6 +292,7 @@ fn evidence_around(at: Size, neighbors: Neighbors, gathered: [List<Evidence>]) -
 
 fn grade(place: Place, all: [Evidence], around: [Nearby], criteria: Criteria) -> Feature {
   claim identical(result.place, place) and is_graded(result, all, criteria)
+  claim has_nearby(result, all, around, criteria)
 
   fresh_for = criteria.fresh_for(place.kind)
   claimed = Condition.all.filter(condition => all.any(piece => piece.condition == condition))

@@ -4,9 +4,9 @@ import ./chains { leads_to }
 import ./confidence { Feature }
 import ./criteria { Criteria }
 import ./evidence { Evidence, Standing, is_faithful, is_taken_back, origin_of }
-import ./features { fits }
+import ./features { are_within, fits }
 import ./reports { Condition, Kind, Place, Report, contradicts, key_of }
-import ./verdicts { Claim }
+import ./verdicts { are_different_people, Claim, is_credible_doubt, is_weaker_doubt, person_of }
 
 // ## One origin is one source
 
@@ -126,6 +126,95 @@ pub spec fn shows_contradictions(judged: Claim, feature: Feature) -> Bool {
     judged.contradicting.has(piece)
       == (has_evidence(feature, piece) and contradicts(piece.condition, judged.condition))
   }
+}
+
+pub spec fn are_close(one: Feature, other: Feature, criteria: Criteria) -> Bool {
+  opaque
+
+  are_within(3.0 * F64(criteria.same_feature_meters), one.place, other.place)
+}
+
+// A neighbor's current contradiction is shown if it's credible, or if it's from a weaker witness
+// and those are credible together.
+pub spec fn shows_nearby(
+  judged: Claim,
+  feature: Feature,
+  features: [Feature],
+  criteria: Criteria,
+) -> Bool {
+  opaque
+
+  every other in features, piece: Evidence {
+    must_show = is_credible_doubt(piece, judged.condition, criteria)
+      or (is_weaker_doubt(piece, judged.condition, criteria)
+        and weaker_add_up(judged.condition, feature, features, criteria))
+    if must_show
+        and not identical(other, feature)
+        and are_close(feature, other, criteria)
+        and has_evidence(other, piece) {
+      any near in judged.nearby {
+        near.evidence == piece and identical(near.place, other.place)
+      }
+    }
+  }
+}
+
+// Whether some different people, at the feature or close to it, have enough weight between them.
+pub spec fn weaker_add_up(
+  condition: Condition,
+  feature: Feature,
+  features: [Feature],
+  criteria: Criteria,
+) -> Bool {
+  opaque
+
+  any callers: List<Evidence> {
+    are_different_people(callers)
+      and callers.sum(piece => Int(criteria.weight_of(piece.rating))) >= criteria.credible_weight
+      and every piece in callers {
+        is_weaker_doubt(piece, condition, criteria)
+          and is_at_or_near(piece, feature, features, criteria)
+      }
+  }
+}
+
+pub spec fn is_at_or_near(
+  piece: Evidence,
+  feature: Feature,
+  features: [Feature],
+  criteria: Criteria,
+) -> Bool {
+  opaque
+
+  has_evidence(feature, piece) or any other in features {
+    are_close(feature, other, criteria) and has_evidence(other, piece)
+  }
+}
+
+// All that's shown as nearby is a current contradiction from close by. A weaker witness is shown
+// only if another person's firsthand report is shown too.
+pub spec fn shows_no_more(
+  judged: Claim,
+  feature: Feature,
+  features: [Feature],
+  criteria: Criteria,
+) -> Bool {
+  opaque
+
+  every near in judged.nearby {
+    is_at_or_near(near.evidence, feature, features, criteria)
+      and (is_credible_doubt(near.evidence, judged.condition, criteria)
+        or is_seconded(near.evidence, judged, criteria))
+  }
+}
+
+pub spec fn is_seconded(piece: Evidence, judged: Claim, criteria: Criteria) -> Bool {
+  opaque
+
+  is_weaker_doubt(piece, judged.condition, criteria)
+    and any other in judged.contradicting + judged.nearby.map(it => it.evidence) {
+      is_weaker_doubt(other, judged.condition, criteria) and person_of(other) != person_of(piece)
+    }
 }
 
 // ## Confirmation takes two people

@@ -3,7 +3,9 @@ import json { Json }
 import ./aging
 import ./criteria { Criteria }
 import ./evidence { Evidence, Source }
-import ./reports { Condition, Place, contradicts, name_key }
+import ./reports { Condition, Place, contradicts, key_of, name_key }
+
+part proofs/verdicts
 
 pub type Verdict = confirmed | likely | disputed | stale
 
@@ -163,8 +165,7 @@ pub spec fn credible_nearby(
   around: [Nearby],
   criteria: Criteria,
 ) -> [Nearby] {
-  weaker = all.filter(piece => is_weaker_doubt(piece, condition, criteria))
-    + around.filter(it => is_weaker_doubt(it.evidence, condition, criteria)).map(it => it.evidence)
+  weaker = weaker_doubts(condition, all, around, criteria)
   add_up = joint_weight(weaker, criteria) >= criteria.credible_weight
   around.filter(it => {
     is_credible_doubt(it.evidence, condition, criteria)
@@ -172,26 +173,40 @@ pub spec fn credible_nearby(
   })
 }
 
-spec fn is_credible_doubt(piece: Evidence, condition: Condition, criteria: Criteria) -> Bool {
+pub spec fn weaker_doubts(
+  condition: Condition,
+  all: [Evidence],
+  around: [Nearby],
+  criteria: Criteria,
+) -> [Evidence] {
+  all.filter(piece => is_weaker_doubt(piece, condition, criteria))
+    + around.filter(it => is_weaker_doubt(it.evidence, condition, criteria)).map(it => it.evidence)
+}
+
+pub spec fn is_credible_doubt(piece: Evidence, condition: Condition, criteria: Criteria) -> Bool {
   piece.standing is :current
     and contradicts(piece.condition, condition)
     and piece.source is not :altered(_)
     and criteria.weight_of(piece.rating) >= criteria.credible_weight
 }
 
-spec fn is_weaker_doubt(piece: Evidence, condition: Condition, criteria: Criteria) -> Bool {
+pub spec fn is_weaker_doubt(piece: Evidence, condition: Condition, criteria: Criteria) -> Bool {
   piece.standing is :current
     and contradicts(piece.condition, condition)
     and piece.source is :witness(_)
     and 0 < criteria.weight_of(piece.rating) < criteria.credible_weight
 }
 
-spec fn person_of(piece: Evidence) -> Text? {
-  if piece.source is :witness(name) { name_key(name) } else { none }
+pub spec fn person_of(piece: Evidence) -> Text? {
+  if piece.source is :witness(name) { key_of(name) } else { none }
+}
+
+pub spec fn are_different_people(sightings: [Evidence]) -> Bool {
+  sightings.all_distinct(piece => person_of(piece))
 }
 
 // The sum of each person's greatest weight. A sighting adds only what it raises that by.
-spec fn joint_weight(sightings: [Evidence], criteria: Criteria) -> Int {
+pub spec fn joint_weight(sightings: [Evidence], criteria: Criteria) -> Int {
   last = sightings.last() else return 0
   earlier = sightings[..sightings.size - 1]
   joint_weight(earlier, criteria)
@@ -205,12 +220,9 @@ spec fn greatest_weight(person: Text?, sightings: [Evidence], criteria: Criteria
 }
 
 // However often one weaker witness reports, their sightings don't add up to be credible.
-pub proof fn one_person_falls_short(person: Text, sightings: [Evidence], criteria: Criteria) {
+pub proof fn one_person_falls_short(person: Text?, sightings: [Evidence], criteria: Criteria) {
   require every piece in sightings {
-    piece.source is :witness(name)
-      and name_key(name) returns _
-      and name_key(name) == person
-      and criteria.weight_of(piece.rating) < criteria.credible_weight
+    person_of(piece) == person and criteria.weight_of(piece.rating) < criteria.credible_weight
   }
 
   claim joint_weight(sightings, criteria) == greatest_weight(person, sightings, criteria)
@@ -310,18 +322,6 @@ pub proof fn never_believes_both(
 
   support_is_doubt(one, other, all, criteria)
   support_is_doubt(other, one, all, criteria)
-}
-
-// The weight that's for one claim is all counted against any that it contradicts.
-proof fn support_is_doubt(one: Condition, other: Condition, all: [Evidence], criteria: Criteria) {
-  require contradicts(one, other)
-
-  spec pro = all.filter(piece => piece.condition == one)
-  spec con = all.filter(piece => contradicts(piece.condition, other))
-  claim pro.sum(it => counted_weight(it, criteria)) <= con.sum(it => counted_weight(it, criteria))
-
-  filter_sum(all, piece => piece.condition == one, it => counted_weight(it, criteria))
-  filter_sum(all, piece => contradicts(piece.condition, other), it => counted_weight(it, criteria))
 }
 
 fn next_check(

@@ -1,0 +1,272 @@
+// Why a claim that's judged with all of its neighbors' evidence shows what the rules say it must.
+part of confidence
+
+spec fn shows_neighbors(feature: Feature, features: [Feature], criteria: Criteria) -> Bool {
+  opaque
+
+  every judged in feature.claims {
+    shows_nearby(judged, feature, features, criteria)
+      and shows_no_more(judged, feature, features, criteria)
+  }
+}
+
+spec fn is_neighbor(index: Int, at: Int, groups: [Group], reach: F64) -> Bool {
+  0 <= index < groups.size
+    and 0 <= at < groups.size
+    and index != at
+    and are_within(reach, groups[at].place, groups[index].place)
+}
+
+// `around` has the evidence of each neighbor of the group at this position, and no other.
+spec fn surrounds(
+  around: [Nearby],
+  at: Int,
+  groups: [Group],
+  gathered: [List<Evidence>],
+  reach: F64,
+) -> Bool {
+  opaque
+
+  gathered.size == groups.size
+    and (every index, all in gathered {
+      every piece in all {
+        if is_neighbor(index, at, groups, reach) {
+          is_listed_at(groups[index].place, piece, around)
+        }
+      }
+    })
+    and every near in around { is_from_neighbor(near.evidence, at, groups, gathered, reach) }
+}
+
+spec fn is_from_neighbor(
+  piece: Evidence,
+  at: Int,
+  groups: [Group],
+  gathered: [List<Evidence>],
+  reach: F64,
+) -> Bool {
+  any index, all in gathered { is_neighbor(index, at, groups, reach) and all.has(piece) }
+}
+
+spec fn is_listed_at(place: Place, piece: Evidence, around: [Nearby]) -> Bool {
+  any near in around { near.evidence == piece and identical(near.place, place) }
+}
+
+spec fn has_nearby(
+  feature: Feature,
+  all: [Evidence],
+  around: [Nearby],
+  criteria: Criteria,
+) -> Bool {
+  opaque
+
+  every judged in feature.claims {
+    identical(judged.nearby, credible_nearby(judged.condition, all, around, criteria))
+  }
+}
+
+spec fn was_given_neighbors(
+  feature: Feature,
+  at: Int,
+  groups: [Group],
+  gathered: [List<Evidence>],
+  criteria: Criteria,
+) -> Bool {
+  opaque
+
+  0 <= at < gathered.size and any around: List<Nearby> {
+    surrounds(around, at, groups, gathered, 3.0 * F64(criteria.same_feature_meters))
+      and has_nearby(feature, gathered[at], around, criteria)
+  }
+}
+
+proof fn given_neighbors(
+  feature: Feature,
+  around: [Nearby],
+  at: Int,
+  groups: [Group],
+  gathered: [List<Evidence>],
+  criteria: Criteria,
+) {
+  require 0 <= at < gathered.size, around.size <= Size.max_items()
+  require surrounds(around, at, groups, gathered, 3.0 * F64(criteria.same_feature_meters)),
+    has_nearby(feature, gathered[at], around, criteria)
+
+  claim was_given_neighbors(feature, at, groups, gathered, criteria)
+}
+
+// The same as `surrounds`, in terms of the finished features.
+spec fn is_all_around(
+  around: [Nearby],
+  feature: Feature,
+  features: [Feature],
+  criteria: Criteria,
+) -> Bool {
+  opaque
+
+  (every other in features, piece: Evidence {
+    if not identical(other, feature)
+        and are_close(feature, other, criteria)
+        and has_evidence(other, piece) {
+      is_listed_at(other.place, piece, around)
+    }
+  }) and every near in around { is_at_or_near(near.evidence, feature, features, criteria) }
+}
+
+proof fn neighbors_are_shown(
+  at: Int,
+  features: [Feature],
+  sorted: [Feature],
+  around: [Nearby],
+  groups: [Group],
+  gathered: [List<Evidence>],
+  criteria: Criteria,
+) {
+  require 0 <= at < features.size,
+    features.size == groups.size,
+    gathered.size == groups.size,
+    is_permutation(sorted, features)
+  require every index, feature in features {
+    identical(feature.place, groups[index].place) and is_graded(feature, gathered[index], criteria)
+  }
+
+  require surrounds(around, at, groups, gathered, 3.0 * F64(criteria.same_feature_meters)),
+    has_nearby(features[at], gathered[at], around, criteria)
+
+  claim shows_neighbors(features[at], sorted, criteria)
+
+  spec feature = features[at]
+  prove every index, other in features {
+    every piece: Evidence { has_evidence(other, piece) == gathered[index].has(piece) }
+  } by {
+    has_all_evidence(other, gathered[index], criteria)
+  }
+
+  all_are_around(at, features, sorted, around, groups, gathered, criteria)
+  prove every judged in feature.claims { is_judged(judged, gathered[at], criteria) }
+  prove every judged in feature.claims {
+    shows_nearby(judged, feature, sorted, criteria)
+      and shows_no_more(judged, feature, sorted, criteria)
+  } by {
+    enough_is_shown(judged, feature, sorted, gathered[at], around, criteria)
+    no_more_is_shown(judged, feature, sorted, gathered[at], around, criteria)
+  }
+}
+
+proof fn all_are_around(
+  at: Int,
+  features: [Feature],
+  sorted: [Feature],
+  around: [Nearby],
+  groups: [Group],
+  gathered: [List<Evidence>],
+  criteria: Criteria,
+) {
+  require 0 <= at < features.size,
+    features.size == groups.size,
+    gathered.size == groups.size,
+    is_permutation(sorted, features)
+  require every index, feature in features { identical(feature.place, groups[index].place) }
+  require every index, other in features {
+    every piece: Evidence { has_evidence(other, piece) == gathered[index].has(piece) }
+  }
+
+  require surrounds(around, at, groups, gathered, 3.0 * F64(criteria.same_feature_meters))
+
+  claim is_all_around(around, features[at], sorted, criteria)
+
+  spec feature = features[at]
+  spec reach = 3.0 * F64(criteria.same_feature_meters)
+  prove every index, other in features {
+    is_neighbor(index, at, groups, reach) == (index != at and are_close(feature, other, criteria))
+  }
+
+  prove every other in features, piece: Evidence {
+    if not identical(other, feature)
+        and are_close(feature, other, criteria)
+        and has_evidence(other, piece) {
+      is_listed_at(other.place, piece, around)
+    }
+  }
+
+  prove every other in sorted {
+    any same in features { identical(same, other) }
+  }
+
+  prove every other in features {
+    any same in sorted { identical(same, other) }
+  }
+
+  prove every near in around { is_at_or_near(near.evidence, feature, features, criteria) }
+  prove every near in around { is_at_or_near(near.evidence, feature, sorted, criteria) }
+}
+
+proof fn enough_is_shown(
+  judged: Claim,
+  feature: Feature,
+  features: [Feature],
+  all: [Evidence],
+  around: [Nearby],
+  criteria: Criteria,
+) {
+  require is_all_around(around, feature, features, criteria),
+    every piece: Evidence { has_evidence(feature, piece) == all.has(piece) }
+  require identical(judged.nearby, credible_nearby(judged.condition, all, around, criteria))
+
+  claim shows_nearby(judged, feature, features, criteria)
+
+  spec weaker = weaker_doubts(judged.condition, all, around, criteria)
+  prove every piece: Evidence {
+    if is_weaker_doubt(piece, judged.condition, criteria)
+        and is_at_or_near(piece, feature, features, criteria) {
+      weaker.has(piece)
+    }
+  } by {
+    prove all.has(piece) or any near in around { near.evidence == piece }
+  }
+
+  prove every callers: List<Evidence> {
+    if are_different_people(callers) and every piece in callers { weaker.has(piece) } {
+      callers.sum(piece => Int(criteria.weight_of(piece.rating))) <= joint_weight(weaker, criteria)
+    }
+  } by {
+    joint_weight_covers(callers, weaker, criteria)
+  }
+
+  prove if weaker_add_up(judged.condition, feature, features, criteria) {
+    joint_weight(weaker, criteria) >= criteria.credible_weight
+  }
+}
+
+proof fn no_more_is_shown(
+  judged: Claim,
+  feature: Feature,
+  features: [Feature],
+  all: [Evidence],
+  around: [Nearby],
+  criteria: Criteria,
+) {
+  require is_all_around(around, feature, features, criteria), is_judged(judged, all, criteria)
+  require identical(judged.nearby, credible_nearby(judged.condition, all, around, criteria))
+
+  claim shows_no_more(judged, feature, features, criteria)
+
+  spec weaker = weaker_doubts(judged.condition, all, around, criteria)
+  spec shown = judged.contradicting + judged.nearby.map(it => it.evidence)
+  prove every near in judged.nearby { is_at_or_near(near.evidence, feature, features, criteria) }
+  if joint_weight(weaker, criteria) >= criteria.credible_weight {
+    prove every piece in weaker {
+      is_weaker_doubt(piece, judged.condition, criteria) and shown.has(piece)
+    }
+
+    prove every near in judged.nearby {
+      if is_weaker_doubt(near.evidence, judged.condition, criteria) {
+        is_seconded(near.evidence, judged, criteria)
+      }
+    } by {
+      if every piece in weaker { person_of(piece) == person_of(near.evidence) } {
+        one_person_falls_short(person_of(near.evidence), weaker, criteria)
+      }
+    }
+  }
+}

@@ -1,0 +1,76 @@
+// Lemmas about adding up the weights of witnesses.
+part of verdicts
+
+// The weight that's for one claim is all counted against any that it contradicts.
+proof fn support_is_doubt(one: Condition, other: Condition, all: [Evidence], criteria: Criteria) {
+  require contradicts(one, other)
+
+  spec pro = all.filter(piece => piece.condition == one)
+  spec con = all.filter(piece => contradicts(piece.condition, other))
+  claim pro.sum(it => counted_weight(it, criteria)) <= con.sum(it => counted_weight(it, criteria))
+
+  filter_sum(all, piece => piece.condition == one, it => counted_weight(it, criteria))
+  filter_sum(all, piece => contradicts(piece.condition, other), it => counted_weight(it, criteria))
+}
+
+// The joint weight is at least that of any choice of different people.
+pub proof fn joint_weight_covers(callers: [Evidence], sightings: [Evidence], criteria: Criteria) {
+  require are_different_people(callers)
+
+  claim if every piece in callers { sightings.has(piece) } {
+    callers.sum(piece => Int(criteria.weight_of(piece.rating))) <= joint_weight(sightings, criteria)
+  }
+
+  prove every piece in callers {
+    if sightings.has(piece) {
+      criteria.weight_of(piece.rating) <= greatest_weight(person_of(piece), sightings, criteria)
+    }
+  } by {
+    greatest_is_greatest(piece, sightings, criteria)
+  }
+
+  greatest_add_up(callers, sightings, criteria)
+  if every piece in callers { sightings.has(piece) } {
+    sum_le(
+      callers,
+      piece => Int(criteria.weight_of(piece.rating)),
+      piece => greatest_weight(person_of(piece), sightings, criteria),
+    )
+  }
+}
+
+proof fn greatest_is_greatest(piece: Evidence, sightings: [Evidence], criteria: Criteria) {
+  claim if sightings.has(piece) {
+    criteria.weight_of(piece.rating) <= greatest_weight(person_of(piece), sightings, criteria)
+  }
+
+  if sightings.size > 0 {
+    greatest_is_greatest(piece, sightings[..sightings.size - 1], criteria)
+  }
+}
+
+proof fn greatest_add_up(callers: [Evidence], sightings: [Evidence], criteria: Criteria) {
+  require are_different_people(callers)
+
+  claim callers.sum(piece => greatest_weight(person_of(piece), sightings, criteria))
+    <= joint_weight(sightings, criteria)
+
+  if sightings.last() is some(last) {
+    spec earlier = sightings[..sightings.size - 1]
+    greatest_add_up(callers, earlier, criteria)
+    if callers.find_where(piece => person_of(piece) == person_of(last)) is some(at) {
+      sum_differs_at(
+        callers,
+        at,
+        piece => greatest_weight(person_of(piece), sightings, criteria),
+        piece => greatest_weight(person_of(piece), earlier, criteria),
+      )
+    } else {
+      sum_same(
+        callers,
+        piece => greatest_weight(person_of(piece), sightings, criteria),
+        piece => greatest_weight(person_of(piece), earlier, criteria),
+      )
+    }
+  }
+}
