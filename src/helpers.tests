@@ -56,6 +56,20 @@ pub fn random_reports(edit rng: random.Rng) -> List<Report> {
   })
 }
 
+// Random reports under several names and up to 490 m apart, whose sources are spelled in two ways.
+pub fn scattered_reports(edit rng: random.Rng) -> List<Report> {
+  names: List<Text?> = ["Mill Bridge", "Mill Br.", none]
+  spots = 1 + rng.below(8)
+  var reports = random_reports(edit rng)
+  for edit report in reports {
+    report.place = road(names[rng.below(3)], rng.below(spots) * 70)
+    if rng.below(10) == 0 { report.place.kind = :facility }
+    if rng.below(3) == 0 { report.source = " {report.source.upper_ascii()}" }
+  }
+
+  reports
+}
+
 pub fn random_criteria(edit rng: random.Rng) -> Criteria {
   credible_weight = Threshold(u16(1 + rng.below(4)))
   Criteria {

@@ -1,10 +1,10 @@
-// A slow, plain version of the rules for one feature, and for what's shown from its neighbors. It
-// calls none of the library's logic.
+// A slow, plain version of the rules for one feature, for what's shown from its neighbors, and for
+// grouping. It calls none of the library's logic.
 import random
 import ./confidence { Feature, assess }
 import ./criteria { Criteria }
 import ./evidence { Evidence }
-import ./helpers { hour, random_criteria, random_reports, road }
+import ./helpers { hour, random_criteria, random_reports, scattered_reports }
 import ./reports { Condition, Rating, Report }
 import ./verdicts { Nearby, Verdict }
 
@@ -210,20 +210,6 @@ fn World.nearby(self, condition: Condition, own: Feature, features: [Feature]) -
   })
 }
 
-// Random reports under several names and up to 490 m apart, whose sources are spelled in two ways.
-fn scattered_reports(edit rng: random.Rng) -> List<Report> {
-  names: List<Text?> = ["Mill Bridge", "Mill Br.", none]
-  spots = 1 + rng.below(8)
-  var reports = random_reports(edit rng)
-  for edit report in reports {
-    report.place = road(names[rng.below(3)], rng.below(spots) * 70)
-    if rng.below(10) == 0 { report.place.kind = :facility }
-    if rng.below(3) == 0 { report.source = " {report.source.upper_ascii()}" }
-  }
-
-  reports
-}
-
 test "what's shown from nearby features matches the model's" {
   var rng = random.new(3), shown_together = 0
   for _ in 0..3000 {
@@ -246,4 +232,50 @@ test "what's shown from nearby features matches the model's" {
   }
 
   expect shown_together >= 100
+}
+
+// The reports of each feature, beginning with the one that began it. All are on the equator.
+fn plain_groups(reports: [Report], limit: Int) -> List<List<Report>> {
+  var groups = List<List<Report>>()
+  for report in reports.sorted_by(
+    it => (it.repeats.size > 0, it.place.name is none, it.observed_at, it.id[..])
+  ) {
+    place = report.place
+    var best: (F64, Int)? = none
+    for at, group in groups {
+      start = group[0].place
+      meters = (start.longitude - place.longitude).abs() * 111_195.0
+      names_differ = start.name is some(one) and place.name is some(other) and one != other
+      if start.kind != place.kind or names_differ or meters > F64(limit) { continue }
+      if best is some((least, _)) and least <= meters { continue }
+      best = (meters, at)
+    }
+
+    if best is some((_, at)) { groups[at].push(report) } else { groups.push([report]) }
+  }
+
+  groups
+}
+
+test "features, their places and their order match the model's" {
+  var rng = random.new(5)
+  for _ in 0..1000 {
+    // Each spot is moved a little, since rounding would choose between two that were equally near.
+    var reports = scattered_reports(edit rng)
+    for edit report in reports { report.place.longitude += rng.float() / 10_000.0 }
+    limit = 20 + rng.below(300)
+
+    features = assess(reports, Criteria { same_feature_meters: limit }, hour(15)).features
+    found = features.map(feature => {
+      (
+        feature.place,
+        feature.claims.flat_map(it => it.supporting).flat_map(it => it.reports).sorted(),
+      )
+    })
+
+    expect found
+      == plain_groups(reports, limit)
+        .map(group => (group[0].place, group.map(it => "{it.id}").sorted()))
+        .sorted_by(((place, _)) => (place.name is none, (place.name else "").lower_ascii()))
+  }
 }

@@ -1,5 +1,5 @@
 #!/bin/sh
-# Runs the built program, $PROGRAM, on the example and on a file that's missing.
+# Runs the built program, $PROGRAM, on the example, on a file that's missing and on a full disk.
 set -eu
 
 examples=$(dirname "$0")/../examples
@@ -10,3 +10,11 @@ code=0
 "$PROGRAM" missing 2> err || code=$?
 test "$code" = 2
 grep -q 'no such file or folder' err
+
+# Output that can't be written mustn't pass for a whole assessment.
+if [ -w /dev/full ]; then
+  code=0
+  "$PROGRAM" --at 2027-01-08T12:00:00Z < "$examples/flood.jsonl" > /dev/full 2> err || code=$?
+  test "$code" = 3
+  grep -q 'the output is incomplete' err
+fi

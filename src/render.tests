@@ -1,0 +1,58 @@
+import random
+import ./confidence { assess }
+import ./helpers { hour, random_criteria, scattered_reports }
+
+// Checks that the line is about this evidence, and says whether it still counts.
+fn expect_line(line: Str, label: Str, piece: Evidence) {
+  standing = if piece.standing is :current { "" } else { ", {piece.standing.name}" }
+  expect line.starts_with("    {label}")
+  expect line.ends_with("{Timestamp.of(piece.observed_at)}{standing} [{piece.reports.join(", ")}]")
+  expect line.contains("seen by ") == (piece.source is :witness(_))
+  expect line.contains("{piece.rating.name.upper_ascii()}), ")
+}
+
+// Checks the lines of one claim, and removes them from the end of the list.
+fn expect_claim(edit lines: List<Str>, judged: Claim) {
+  heading = next_line(edit lines)
+  expect heading.starts_with("  {judged.condition.name}: {judged.verdict.name.upper_ascii()}")
+  expect heading.contains(", {judged.supporting.size} source")
+  expect heading.contains("; {judged.support.witnesses} witness")
+  expect heading.ends_with(", weight {judged.support.weight})")
+
+  is_seen = judged.supporting.any(it => it.source is :witness(_) and it.standing is :current)
+  expect heading.contains("on hearsay alone") == (judged.verdict is :likely and not is_seen)
+
+  for piece in judged.supporting { expect_line(next_line(edit lines), "for  ", piece) }
+  for piece in judged.contradicting {
+    expect_line(next_line(edit lines), "against  {piece.condition.name}: ", piece)
+  }
+
+  for near in judged.nearby {
+    where_it_is = "{near.place.name else "Unnamed"}, {near.meters} m away"
+    expect_line(
+      next_line(edit lines),
+      "nearby   {where_it_is}, {near.evidence.condition.name}: ",
+      near.evidence,
+    )
+  }
+
+  expect next_line(edit lines).starts_with("    next ")
+}
+
+fn next_line(edit lines: List<Str>) -> Text { lines.pop() else panic("the text goes on") }
+
+test "the text has each verdict, with all of its evidence beside it and nothing else" {
+  var rng = random.new(6)
+  for _ in 0..500 {
+    assessment = assess(scattered_reports(edit rng), random_criteria(edit rng), hour(16))
+    printed = text(assessment)
+    var lines = printed.lines()[1..].filter(line => not line.is_empty()).reversed()
+    for feature in assessment.features {
+      expect next_line(edit lines)
+        .starts_with("{feature.place.name else "Unnamed"} ({feature.place.kind.name} at ")
+      for judged in feature.claims { expect_claim(edit lines, judged) }
+    }
+
+    expect lines.is_empty()
+  }
+}
