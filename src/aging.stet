@@ -33,21 +33,16 @@ pub fn age(edit all: List<Evidence>, cutoff: Moment, criteria: Criteria) {
     if time >= cutoff {
       is_seen_after(time, other, all, criteria) == is_seen_after(time, other, before, criteria)
     }
-  } by {
-    same_witnesses_after(time, other, all, before, criteria)
   }
 
   // These are all found first, so that it doesn't matter which condition is marked first.
   confirmations =
     Condition.all.map(condition => (condition, confirmed_since(condition, all, criteria)))
-  spec unexpired = all
   for at, edit piece in all {
     invariant every i in 0..at {
       all[i]
         == Evidence { ..before[i], standing: standing_after(before[i], before, cutoff, criteria) }
     }
-
-    invariant all.size == unexpired.size and every i in at..all.size { all[i] == unexpired[i] }
 
     is_overtaken = confirmations.any(((condition, since)) => {
       contradicts(condition, piece.condition) and since is some(time) and piece.observed_at < time

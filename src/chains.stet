@@ -24,12 +24,7 @@ pub spec fn have_unique_ids(reports: [Report]) -> Bool {
   }
 }
 
-pub proof fn leads_to_itself(id: Text, reports: [Report]) {
-  claim leads_to(id, id, reports)
-
-  spec none_at_all = Steps { count: 0 }
-  prove leads_within(none_at_all.count, id, id, reports)
-}
+pub proof fn leads_to_itself(id: Text, reports: [Report]) { claim leads_to(id, id, reports) }
 
 proof fn leads_in_steps(steps: Steps, from: Text, to: Text, reports: [Report]) {
   require leads_within(steps.count, from, to, reports)
@@ -53,7 +48,6 @@ pub proof fn leads_in_one_step(at: Int, link: Text, reports: [Report]) {
 
   claim leads_to(reports[at].id, link, reports)
 
-  leads_to_itself(link, reports)
   leads_through(at, link, link, reports)
 }
 

@@ -94,16 +94,11 @@ fn heads_lead_to_all(heads: [Int], circles: Components, links: Graph) -> Bool {
     invariant are_reached(is_reached, is_seen, heads, circles, links)
 
     members = circles.members(label)
-    for at, member in reverse members {
-      invariant every i in at..members.size { labels[members[i]] == label }
-      invariant are_reached(is_reached, is_seen, heads, circles, links)
-
+    for member in reverse members {
       if labels[member] != label { return false }
       if member != heads[label] and not is_reached[member] { return false }
       is_seen[member] = true
       for target in links.successors(member) {
-        invariant are_reached(is_reached, is_seen, heads, circles, links)
-
         if labels[target] == label { is_reached[target] = true }
       }
     }
@@ -147,7 +142,6 @@ fn all_lead_to_heads(heads: [Int], labels: [u32], links: Graph) -> Bool {
 
   var leads_back = List.filled(labels.size, false)
   for node in order {
-    invariant leads_back.size == labels.size
     invariant every other, label in labels {
       if leads_back[other] { reaches(other, heads[label], links) }
     }

@@ -115,7 +115,6 @@ pub fn assess(entered: [Report], criteria: Criteria, now: Moment) -> Assessment 
 
   reports = in_id_order(entered, now)
   features = grade_all(reports, criteria, now)
-  prove are_same_reports(reports, entered)
   prove every feature in features { keeps_rules(feature, entered, criteria, now) } by {
     rules_in_any_order(feature, reports, entered, criteria, now)
   }
@@ -133,9 +132,7 @@ pub proof fn order_is_ignored(one: [Report], other: [Report], criteria: Criteria
   }
 
   if in_id_order(one, now) returns first and in_id_order(other, now) returns second {
-    prove is_permutation(first, second)
     permutation_sorted(first, second, (a, b) => a.id < b.id)
-    prove identical(first, second)
   }
 }
 
@@ -151,7 +148,6 @@ fn in_id_order(entered: [Report], now: Moment) -> List<Report> fails Refusal {
   }
 
   reports = entered.sorted_by(report => report.id[..])
-  proof permutation_distinct(reports, entered, report => report.id)
   for at, report in reports {
     invariant every later in 0..min(at + 1, reports.size) {
       every earlier in 0..later { reports[earlier].id < reports[later].id }
@@ -248,13 +244,8 @@ fn evidence_of(
   var all = evidence.gather(group.members, reports, traces, criteria)
   cutoff = cutoff_for(group.place.kind, criteria, now)
   spec before = all
-  prove every piece in before { is_about(group.place, piece, reports, criteria) }
   aging.age(edit all, cutoff, criteria)
-  prove every at, piece in all {
-    origin_of(piece) == origin_of(before[at]) and piece.reports == before[at].reports
-  }
 
-  prove all.sum(piece => piece.reports.size) == before.sum(piece => piece.reports.size)
   prove every at, piece in all { is_faithful(piece, reports, criteria) } by {
     standing_is_ignored(before[at], piece, reports, criteria)
   }

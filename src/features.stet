@@ -31,25 +31,18 @@ pub fn group_by_feature(reports: [Report], same_feature_meters: Int) -> List<Gro
   var groups = List<Group>(), keys = List<Text?>(), grid = Grid.new(F64(same_feature_meters))
   order = placing_order(reports)
   for count, at in order {
-    invariant identical(grid.reach, F64(same_feature_meters)) and holds_places(grid, groups)
-    invariant are_keys_of(keys, groups)
+    // The grid and the keys have an item for each group, at the same position.
+    invariant holds_places(grid, groups) and are_keys_of(keys, groups)
     invariant every done in order[..count] {
       any group in groups { group.members.has(done) }
     }
 
     invariant groups.sum(group => group.members.size) == count
-    invariant every group in groups { fits_all(group, reports, same_feature_meters) }
-    invariant every later, group in groups {
-      every earlier in 0..later {
-        not fits(group.place, groups[earlier].place, same_feature_meters)
-      }
-    }
 
     place = reports[at].place
     key = place.name.map(name => name_key(name))
     if nearest_fitting(place, key, groups, keys, grid) is some(nearest) {
       groups[nearest].members.push(at)
-      prove fits_all(groups[nearest], reports, same_feature_meters)
     } else {
       point = point_of(place)
       proof is_at_itself(point)
@@ -77,12 +70,7 @@ pub fn Neighbors.among(groups: [Group], same_feature_meters: Int) -> Neighbors {
     and identical(result.grid.reach, 3.0 * F64(same_feature_meters))
 
   var grid = Grid.new(3.0 * F64(same_feature_meters))
-  for at, group in groups {
-    invariant identical(grid.reach, 3.0 * F64(same_feature_meters))
-      and holds_places(grid, groups[..at])
-
-    grid.add(point_of(group.place))
-  }
+  for group in groups { grid.add(point_of(group.place)) }
 
   Neighbors { groups, grid }
 }
@@ -120,10 +108,6 @@ fn nearest_fitting(place: Place, key: Text?, groups: [Group], keys: [Text?], gri
     every group in groups {
       not (are_within(grid.reach, place, group.place) and may_share_name(place, group.place))
     }
-  }
-
-  prove every index, group in groups {
-    names_agree(keys[index], key) == may_share_name(place, group.place)
   }
 
   fitting = groups_near(place, groups, grid).filter(near => names_agree(keys[near.index], key))

@@ -120,12 +120,6 @@ pub fn Grid.near(self, point: Point) -> List<Near> {
     }
   }
 
-  prove every other in @points {
-    if point.meters_to(other) <= @reach { step_between(point, other, @reach) < 27 }
-  } by {
-    cells_touch(point, other, @reach)
-  }
-
   found
 }
 
@@ -168,10 +162,4 @@ proof fn slots_touch(one: Coordinate, other: Coordinate, meters: F64, reach: Rea
   prove (one / (reach * 1.001) - other / (reach * 1.001)).abs() <= 0.9999
 }
 
-pub proof fn is_at_itself(point: Point) {
-  claim point.meters_to(point) <= 1.0
-
-  prove (point.x - point.x).abs() <= 1e-6
-  prove (point.y - point.y).abs() <= 1e-6
-  prove (point.z - point.z).abs() <= 1e-6
-}
+pub proof fn is_at_itself(point: Point) { claim point.meters_to(point) <= 1.0 }

@@ -42,18 +42,15 @@ pub fn trace_origins(reports: [Report]) -> Traces {
   var roots = undated
   spec found = roots
   for at, report in reports {
-    invariant are_redated(roots, found, reports)
     invariant every done in 0..at {
       every position in roots_of[done] { is_no_later(roots[position], reports[done]) }
     }
 
-    for count, position in roots_of[at] {
+    for position in roots_of[at] {
       invariant are_redated(roots, found, reports)
       invariant every done in 0..at {
         every other in roots_of[done] { is_no_later(roots[other], reports[done]) }
       }
-
-      invariant every done in 0..count { is_no_later(roots[roots_of[at][done]], report) }
 
       edit root = roots[position]
       if root.firsthand is none { root.observed_at = min(root.observed_at, report.observed_at) }

@@ -39,25 +39,3 @@ proof fn later_ones(time: Moment, sightings: [(Moment, Weight)], from: Int) {
 
   if sightings.size > 0 { later_ones(time, sightings[1..], max(from - 1, 0)) }
 }
-
-pub proof fn same_witnesses_after(
-  time: Moment,
-  condition: Condition,
-  one: [Evidence],
-  other: [Evidence],
-  criteria: Criteria,
-) {
-  require one.size == other.size
-  require every at in 0..one.size {
-    weight_after(time, condition, one[at], criteria)
-      == weight_after(time, condition, other[at], criteria)
-  }
-
-  claim is_seen_after(time, condition, one, criteria)
-    == is_seen_after(time, condition, other, criteria)
-
-  prove one.sum(it => weight_after(time, condition, it, criteria))
-    == other.sum(it => weight_after(time, condition, it, criteria))
-  prove one.count(it => weight_after(time, condition, it, criteria) > 0)
-    == other.count(it => weight_after(time, condition, it, criteria) > 0)
-}

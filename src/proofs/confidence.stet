@@ -125,7 +125,6 @@ proof fn rules_follow(
   claim keeps_rules(feature, entered, criteria, now)
 
   has_all_evidence(feature, all, criteria)
-  prove every judged in feature.claims { shows_contradictions(judged, feature) }
   prove every judged in feature.claims {
     counts_origins_once(judged, entered)
       and has_true_evidence(judged, feature.place, entered, criteria, now)
@@ -311,7 +310,6 @@ proof fn counts_add_up(claims: [Claim], all: [Evidence], criteria: Criteria) {
   if claims.last() is some(last) {
     spec earlier = claims[..claims.size - 1]
     counts_add_up(earlier, all, criteria)
-    filter_sum(all, piece => piece.condition == last.condition, piece => piece.reports.size)
     prove every piece in all {
       count_if_claimed(piece, claims)
         == count_if_claimed(piece, earlier)
@@ -344,11 +342,7 @@ proof fn group_is_graded(
   claim lists_group(feature, group, reports)
 
   rules_follow(feature, all, reports, criteria, now)
-  has_all_evidence(feature, all, criteria)
   prove every piece in all { has_evidence(feature, piece) }
-  prove every piece in all, report in reports {
-    if piece.reports.has(report.id) { lists(feature, report.id) }
-  }
 }
 
 proof fn none_is_lost(features: [Feature], groups: [Group], reports: [Report]) {
@@ -361,11 +355,6 @@ proof fn none_is_lost(features: [Feature], groups: [Group], reports: [Report]) {
   require groups.sum(group => group.members.size) == reports.size
 
   claim lists_each_once(features, reports)
-
-  prove features.sum(feature => report_count(feature)) == groups.sum(group => group.members.size)
-  prove every index, group in groups {
-    every at in group.members { at < reports.size and lists(features[index], reports[at].id) }
-  }
 }
 
 proof fn about_in_any_order(
@@ -408,15 +397,5 @@ proof fn rules_in_any_order(
     every piece in judged.supporting { is_about(feature.place, piece, entered, criteria) }
   } by {
     about_in_any_order(feature.place, piece, sorted, entered, criteria)
-  }
-
-  prove every judged in feature.claims {
-    has_true_evidence(judged, feature.place, entered, criteria, now)
-  }
-
-  prove every judged in feature.claims {
-    if judged.verdict is :confirmed {
-      two_people_saw(judged.condition, feature.place, entered, criteria, now)
-    }
   }
 }

@@ -93,11 +93,7 @@ proof fn witness_is_faithful(
   if key_of(report.source) is some(person)
       and after.entries.get((report.condition, Origin.person(person))) is some(piece) {
     leads_to_itself(report.id, reports)
-    prove begins(Origin.person(person), report.id, reports)
-    prove origin_of(piece) == Origin.person(person)
-    prove belongs_in(report, piece, reports, criteria)
     spec key = (report.condition, Origin.person(person))
-    prove is_sighted(piece, reports)
     if before.entries.get(key) is some(was) {
       prove every other in reports {
         if belongs_in(other, was, reports, criteria) { belongs_in(other, piece, reports, criteria) }
@@ -217,8 +213,6 @@ proof fn traces_to_root(report: Report, root: Root, reports: [Report]) {
   claim if leads_to(report.id, id_of(root, reports), reports) {
     traces_to(report.id, root.origin, reports)
   }
-
-  prove begins(root.origin, id_of(root, reports), reports)
 }
 
 pub proof fn standing_is_ignored(
@@ -230,23 +224,12 @@ pub proof fn standing_is_ignored(
   require piece == Evidence { ..was, standing: piece.standing }, is_faithful(was, reports, criteria)
 
   claim is_faithful(piece, reports, criteria)
-
-  prove every report in reports {
-    if belongs_in(report, was, reports, criteria) { belongs_in(report, piece, reports, criteria) }
-  }
 }
 
 pub proof fn listed_id_traces(piece: Evidence, id: Text, reports: [Report], criteria: Criteria) {
   require is_faithful(piece, reports, criteria), piece.reports.has(id)
 
   claim traces_to(id, origin_of(piece), reports)
-
-  prove is_counted_in(piece, id, reports, criteria)
-  prove every report in reports {
-    if belongs_in(report, piece, reports, criteria) {
-      traces_to(report.id, origin_of(piece), reports)
-    }
-  }
 }
 
 pub proof fn faithful_in_any_order(

@@ -143,7 +143,6 @@ proof fn neighbors_are_shown(
   }
 
   all_are_around(at, features, sorted, around, groups, gathered, criteria)
-  prove every judged in feature.claims { is_judged(judged, gathered[at], criteria) }
   prove every judged in feature.claims {
     shows_nearby(judged, feature, sorted, criteria)
       and shows_no_more(judged, feature, sorted, criteria)
@@ -176,10 +175,6 @@ proof fn all_are_around(
   claim is_all_around(around, features[at], sorted, criteria)
 
   spec feature = features[at]
-  spec reach = 3.0 * F64(criteria.same_feature_meters)
-  prove every index, other in features {
-    is_neighbor(index, at, groups, reach) == (index != at and are_close(feature, other, criteria))
-  }
 
   prove every other in features, piece: Evidence {
     if not identical(other, feature)
@@ -189,16 +184,7 @@ proof fn all_are_around(
     }
   }
 
-  prove every other in sorted {
-    any same in features { identical(same, other) }
-  }
-
-  prove every other in features {
-    any same in sorted { identical(same, other) }
-  }
-
   prove every near in around { is_at_or_near(near.evidence, feature, features, criteria) }
-  prove every near in around { is_at_or_near(near.evidence, feature, sorted, criteria) }
 }
 
 proof fn enough_is_shown(
@@ -253,7 +239,6 @@ proof fn no_more_is_shown(
 
   spec weaker = weaker_doubts(judged.condition, all, around, criteria)
   spec shown = judged.contradicting + judged.nearby.map(it => it.evidence)
-  prove every near in judged.nearby { is_at_or_near(near.evidence, feature, features, criteria) }
   if joint_weight(weaker, criteria) >= criteria.credible_weight {
     prove every piece in weaker {
       is_weaker_doubt(piece, judged.condition, criteria) and shown.has(piece)

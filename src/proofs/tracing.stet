@@ -43,15 +43,6 @@ proof fn stays_inside(
     is_named_inside(to, is_inside, names)
   }
 
-  prove every node, report in reports {
-    every at, link in report.repeats {
-      if is_named_inside(report.id, is_inside, names) { is_named_inside(link, is_inside, names) }
-    }
-  } by {
-    prove is_inside[node]
-    prove is_inside[links.successors(node)[at]]
-  }
-
   follows_links(id => is_named_inside(id, is_inside, names), names[from], to, reports)
 }
 
@@ -90,11 +81,6 @@ proof fn circle_leads(
     edge_leads(node, target, links, names, reports)
     leads_onward(names[from], names[node], names[target], reports)
   }
-
-  prove is_closed(is_inside, links)
-  leads_to_itself(names[from], reports)
-  prove reaches(from, to, links)
-  prove is_inside.get(from) == true
 }
 
 // A member of a circle leads wherever any of its members' links do.
@@ -120,7 +106,6 @@ proof fn leads_out(
   circle_leads(from, member, circles, links, names, reports)
   edge_leads(member, cited, links, names, reports)
   leads_onward(names[member], names[cited], to, reports)
-  leads_onward(names[from], names[member], to, reports)
 }
 
 // The earliest member of a component that no link leaves.
@@ -142,7 +127,6 @@ proof fn closed_circle(
   claim if first < reports.size { heads_circle(reports[first], reports) }
 
   spec is_inside = circles.labels.map(label => label == circles.labels[first])
-  prove is_closed(is_inside, links)
   prove every next: Text {
     if leads_to(names[first], next, reports) { is_named_inside(next, is_inside, names) }
   } by {
@@ -260,21 +244,7 @@ pub proof fn origins_never_meet(
 
   claim one == other
 
-  leads_back(one, from, to, reports)
-  leads_back(other, other_from, to, reports)
   leads_onward(from, to, other_from, reports)
-  leads_onward(other_from, to, from, reports)
-  leads_back(one, from, other_from, reports)
-  leads_back(other, other_from, from, reports)
-  prove from == other_from
-}
-
-proof fn leads_back(origin: Origin, from: Text, to: Text, reports: [Report]) {
-  require have_unique_ids(reports), begins(origin, from, reports), leads_to(from, to, reports)
-
-  claim leads_to(to, from, reports) and (origin is :circle(_) or to == from)
-
-  if origin is not :circle(_) { follows_links(id => id == from, from, to, reports) }
 }
 
 pub proof fn begins_in_any_order(origin: Origin, one: [Report], other: [Report]) {
@@ -283,5 +253,4 @@ pub proof fn begins_in_any_order(origin: Origin, one: [Report], other: [Report])
   claim every id: Text { begins(origin, id, one) == begins(origin, id, other) }
 
   leads_in_any_order(one, other)
-  prove every report in one { heads_circle(report, one) == heads_circle(report, other) }
 }

@@ -8,9 +8,6 @@ proof fn support_is_doubt(one: Condition, other: Condition, all: [Evidence], cri
   spec pro = all.filter(piece => piece.condition == one)
   spec con = all.filter(piece => contradicts(piece.condition, other))
   claim pro.sum(it => counted_weight(it, criteria)) <= con.sum(it => counted_weight(it, criteria))
-
-  filter_sum(all, piece => piece.condition == one, it => counted_weight(it, criteria))
-  filter_sum(all, piece => contradicts(piece.condition, other), it => counted_weight(it, criteria))
 }
 
 // The joint weight is at least that of any choice of different people.
@@ -62,12 +59,6 @@ proof fn greatest_add_up(callers: [Evidence], sightings: [Evidence], criteria: C
       sum_differs_at(
         callers,
         at,
-        piece => greatest_weight(person_of(piece), sightings, criteria),
-        piece => greatest_weight(person_of(piece), earlier, criteria),
-      )
-    } else {
-      sum_same(
-        callers,
         piece => greatest_weight(person_of(piece), sightings, criteria),
         piece => greatest_weight(person_of(piece), earlier, criteria),
       )
