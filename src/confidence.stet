@@ -2,25 +2,25 @@
 // same assessment.
 import json { Json }
 import ./aging
-import ./chains { are_same_reports, leads_in_any_order, have_unique_ids, leads_to }
+import ./chains { are_same_reports, have_unique_ids, leads_in_any_order, leads_to }
 import ./criteria { Criteria }
 import ./evidence {
-  faithful_in_any_order, listed_id_traces, Evidence, is_faithful, is_seen_by, is_sighted,
-  is_taken_back, origin_of, standing_is_ignored,
+  Evidence, faithful_in_any_order, is_faithful, is_seen_by, is_sighted, is_taken_back,
+  listed_id_traces, origin_of, standing_is_ignored,
 }
-import ./features { are_within, Group, Neighbors, fits_all, group_by_feature }
+import ./features { Group, Neighbors, are_within, fits_all, group_by_feature }
 import ./reports { Condition, Kind, Place, Report, contradicts, name_key }
 import ./rules {
-  are_close, is_at_or_near, is_seconded, shows_nearby, shows_no_more, weaker_add_up,
-  comes_only_from, counts_origins_once, has_evidence, has_true_evidence, is_about,
-  is_confirmed_after, is_consistent, is_recent, is_recent_sighting, later_weight, lists,
-  lists_each_once, report_count, share_origin, shows_contradictions, standing_of, two_people_saw,
+  are_close, comes_only_from, counts_origins_once, has_evidence, has_true_evidence, is_about,
+  is_at_or_near, is_confirmed_after, is_consistent, is_recent, is_recent_sighting, is_seconded,
+  later_weight, lists, lists_each_once, report_count, share_origin, shows_contradictions,
+  shows_nearby, shows_no_more, standing_of, two_people_saw, weaker_add_up,
 }
 import ./tracing { Traces, are_earliest, are_traced, begins, origins_never_meet, trace_origins }
 import ./verdicts {
-  are_different_people, credible_nearby, is_credible_doubt, is_weaker_doubt, joint_weight,
-  joint_weight_covers, one_person_falls_short, person_of, weaker_doubts, Claim, Nearby,
-  counted_weight, follows_from_evidence,
+  Claim, Nearby, are_different_people, counted_weight, credible_nearby, follows_from_evidence,
+  is_credible_doubt, is_weaker_doubt, joint_weight, joint_weight_covers, one_person_falls_short,
+  person_of, weaker_doubts,
 }
 
 part proofs/confidence, proofs/nearby
@@ -51,7 +51,7 @@ Refusal is Shown {
   }
 }
 
-// Grades every claim that the reports make, as of `now`.
+// Grades every claim that the reports make, as of `now`. rules.stet defines its claims' terms.
 pub fn assess(entered: [Report], criteria: Criteria, now: Moment) -> Assessment fails Refusal {
   // Reports are refused only for a repeated id or a time in the future.
   claim succeeds
@@ -197,14 +197,7 @@ fn grade_all(reports: [Report], criteria: Criteria, now: Moment) -> List<Feature
   features.sort_by(feature => (feature.place.name is none, name_key(feature.place.name else "")))
   proof permutation_all(features, unsorted, feature => keeps_rules(feature, reports, criteria, now))
   prove every at, feature in unsorted { shows_neighbors(feature, features, criteria) } by {
-    prove every around: List<Nearby> {
-      if surrounds(around, at, groups, gathered, 3.0 * F64(criteria.same_feature_meters))
-          and has_nearby(feature, gathered[at], around, criteria) {
-        shows_neighbors(feature, features, criteria)
-      }
-    } by {
-      neighbors_are_shown(at, unsorted, features, around, groups, gathered, criteria)
-    }
+    neighbors_are_shown(at, unsorted, features, groups, gathered, criteria)
   }
 
   proof permutation_all(features, unsorted, feature => shows_neighbors(feature, features, criteria))
@@ -245,7 +238,6 @@ fn evidence_of(
   cutoff = cutoff_for(group.place.kind, criteria, now)
   spec before = all
   aging.age(edit all, cutoff, criteria)
-
   prove every at, piece in all { is_faithful(piece, reports, criteria) } by {
     standing_is_ignored(before[at], piece, reports, criteria)
   }

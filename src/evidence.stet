@@ -1,10 +1,10 @@
 // Reduces the reports about one feature to one piece of evidence for each source of each claim.
 import json { Json }
-import ./chains { are_same_reports, leads_in_any_order, have_unique_ids, leads_to, leads_to_itself }
+import ./chains { are_same_reports, have_unique_ids, leads_in_any_order, leads_to, leads_to_itself }
 import ./criteria { Criteria }
 import ./reports { Condition, Rating, Report, contradicts, key_of, name_key }
 import ./tracing {
-  begins_in_any_order, Origin, Root, Traces, are_earliest, are_traced, begins, id_of, is_dated,
+  Origin, Root, Traces, are_earliest, are_traced, begins, begins_in_any_order, id_of, is_dated,
   is_origin,
 }
 

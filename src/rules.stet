@@ -6,7 +6,7 @@ import ./criteria { Criteria }
 import ./evidence { Evidence, Standing, is_faithful, is_taken_back, origin_of }
 import ./features { are_within, fits }
 import ./reports { Condition, Kind, Place, Report, contradicts, key_of }
-import ./verdicts { are_different_people, Claim, is_credible_doubt, is_weaker_doubt, person_of }
+import ./verdicts { Claim, are_different_people, is_credible_doubt, is_weaker_doubt, person_of }
 
 // ## One origin is one source
 

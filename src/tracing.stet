@@ -1,7 +1,7 @@
 // Follows the links between reports back to where they began.
 import graph { Components, Graph }
 import ./chains {
-  are_same_reports, leads_in_any_order, follows_links, have_unique_ids, leads_in_one_step,
+  are_same_reports, follows_links, have_unique_ids, leads_in_any_order, leads_in_one_step,
   leads_onward, leads_to, leads_to_itself,
 }
 import ./circles { are_circles, find_circles, is_closed, is_in_order, reaches }
@@ -97,33 +97,7 @@ fn find_roots(reports: [Report]) -> Traces {
       roots.push(root_at(first, reports, unentered))
       spec homes = homes + [first]
     } else {
-      prove every member in members, label in cited {
-        label < component and every position in reached[label] {
-          leads_to(names[member], id_of(roots[position], reports), reports)
-        }
-      } by {
-        prove every other in members {
-          every target in links.successors(other) {
-            every position in reached[label] {
-              if circles.labels[target] == label {
-                leads_to(names[member], id_of(roots[position], reports), reports)
-              }
-            }
-          }
-        } by {
-          leads_out(
-            member,
-            other,
-            target,
-            id_of(roots[position], reports),
-            circles,
-            links,
-            names,
-            reports,
-          )
-        }
-      }
-
+      proof inherits_origins(component, cited, reached, roots, circles, links, names, reports)
       reached.push(union_of(cited, reached))
     }
   }

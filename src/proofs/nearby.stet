@@ -117,6 +117,36 @@ proof fn neighbors_are_shown(
   at: Int,
   features: [Feature],
   sorted: [Feature],
+  groups: [Group],
+  gathered: [List<Evidence>],
+  criteria: Criteria,
+) {
+  require 0 <= at < features.size,
+    features.size == groups.size,
+    gathered.size == groups.size,
+    is_permutation(sorted, features)
+  require every index, feature in features {
+    identical(feature.place, groups[index].place) and is_graded(feature, gathered[index], criteria)
+  }
+
+  require was_given_neighbors(features[at], at, groups, gathered, criteria)
+
+  claim shows_neighbors(features[at], sorted, criteria)
+
+  prove every around: List<Nearby> {
+    if surrounds(around, at, groups, gathered, 3.0 * F64(criteria.same_feature_meters))
+        and has_nearby(features[at], gathered[at], around, criteria) {
+      shows_neighbors(features[at], sorted, criteria)
+    }
+  } by {
+    given_are_shown(at, features, sorted, around, groups, gathered, criteria)
+  }
+}
+
+proof fn given_are_shown(
+  at: Int,
+  features: [Feature],
+  sorted: [Feature],
   around: [Nearby],
   groups: [Group],
   gathered: [List<Evidence>],

@@ -108,6 +108,49 @@ proof fn leads_out(
   leads_onward(names[member], names[cited], to, reports)
 }
 
+// A component's members lead to all the origins of the components that any of them cites.
+proof fn inherits_origins(
+  component: Size,
+  cited: [Size],
+  reached: [Frozen<List<Size>>],
+  roots: [Root],
+  circles: Components,
+  links: Graph,
+  names: [Text],
+  reports: [Report],
+) {
+  require mirrors(links, names, reports), are_circles(circles, links)
+  require component < circles.count,
+    reached.size == component,
+    only_reach_origins(reached, roots, circles, names, reports)
+  require every label in cited {
+    label != component and any member in circles.members(component) {
+      any target in links.successors(member) { circles.labels[target] == label }
+    }
+  }
+
+  spec members = circles.members(component)
+  claim every member in members, label in cited {
+    label < component and every position in reached[label] {
+      position < roots.size and leads_to(names[member], id_of(roots[position], reports), reports)
+    }
+  } by {
+    prove every other in members {
+      every target in links.successors(other) {
+        every position in reached[label] {
+          if circles.labels[target] == label {
+            position < roots.size
+              and leads_to(names[member], id_of(roots[position], reports), reports)
+          }
+        }
+      }
+    } by {
+      spec origin = id_of(roots[position], reports)
+      leads_out(member, other, target, origin, circles, links, names, reports)
+    }
+  }
+}
+
 // The earliest member of a component that no link leaves.
 proof fn closed_circle(
   first: Int,
