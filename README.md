@@ -78,24 +78,45 @@ differently named places at one spot, and roundups that each cite the last and a
 takes about 300 MB more.
 
 ## What's proved, and what's tested
-Proved, each for one step of the work on one feature:
-- A witness's claim, time and rating are those of a firsthand report, never of a repost.
-- Counting a repost makes no evidence fresher. It can only add one piece of hearsay, dated no later
-  than the origin that it was traced to.
-- After aging, nothing from before the cutoff is current.
-- A claim is confirmed only if its current witnesses meet the criteria, and always is if they do
-  and nothing contradicts it. It's stale exactly when nothing current supports it.
-- A claim with a credible, current contradiction is disputed or stale. Of two claims that contradict
-  each other, at least one is disputed or stale.
-- A claim's result lists all of the feature's evidence that contradicts it.
-- Of the evidence that was found at nearby features, it lists exactly the current contradictions
-  that are credible alone or together. For that list, hearsay adds nothing to the weaker witnesses,
-  and one weaker witness is never enough, however often they report.
+These are proved of what `assess` returns, for all reports, criteria and times. The claims are at the
+top of `assess`, and [src/rules.stet](src/rules.stet) defines their terms.
+- **One origin is one source.** A claim lists each person, link or circle once. Its reports whose
+  links all come down to one message or one circle are listed as one source. Each report is listed
+  under an origin that its links really lead to.
+- **Reposting makes nothing fresher.** A witness has the time and rating of their latest firsthand
+  report of that claim there. A link or a circle has the time of the earliest report that leads to
+  it, at any place. An altered retelling is no later than its original.
+- **Evidence stops counting exactly when it should:** when it's withdrawn, expired or overtaken.
+- **Contradictions are shown.** A claim lists exactly its feature's evidence that contradicts it. It
+  also lists every current contradiction at a feature of its kind within three times
+  `same_feature_meters`, if that's credible alone or from weaker witnesses who are credible together.
+  Hearsay has the best rating of those who passed it on.
+- **One weaker witness is never enough for `nearby`,** however often they report or are reposted.
+- **The verdict and the `support` counts** follow from the evidence beside them, by the table above.
+  That adds up sightings, so one person who contradicts a claim in two ways is weighed twice, which
+  is the open question in NOTES.md.
+- **Nothing is confirmed** unless two different people recently saw it for themselves.
+- **Opposites aren't both believed.** At one feature, at least one of them is disputed or stale.
+- **No report is lost.** Each supports exactly one claim, the one that it made, at a feature that
+  fits its kind, name and position. The order of entry doesn't change the assessment.
+- **Reports are refused** exactly when an id is repeated or a time is in the future.
 
-Only tested: tracing and dating origins, counting each origin and each person as one source, telling
-whether two names are the same, grouping by place, finding the nearby features, withdrawing and
-overtaking, the next check, how the steps are joined, and reading and printing. The tests use
-examples, a plain model (src/model.tests) and random reports (src/harms.tests). Ranges of numbers,
-unique ids and times in the future are checked at run time.
+It's also proved, of the grouping step, that no report begins a feature if it fits an earlier one.
+
+Where the proofs stop:
+- They cover calls that return, and don't rule out a panic or running out of memory.
+- The graph library's search for circles isn't proved. Its answer is checked on every call, by a
+  proved check, and the program would panic if it were wrong. Ranges of numbers are checked at run
+  time too.
+- Two names are the same, for a proof, if `name_key` says so, and a distance is what its formula
+  gives. That those are right is only tested. So is the reason for "three times": that two reports
+  which are close enough to be grouped always end up in one feature or in neighbors.
+
+Also only tested: which origin a roundup of several is counted under, which feature a report joins
+if several fit, the order of features, the meters and the order of `nearby` lines, that weaker
+witnesses who fall short together are left out of them (which is proved only of the step that
+chooses among the neighbors' evidence), which report a refusal names, the next check, and all
+reading and printing. The tests use examples, a plain model (src/model.tests) and random reports
+(src/harms.tests and src/render.tests).
 
 Nothing can detect a repost that's entered as firsthand, or one person under two names.
