@@ -101,7 +101,8 @@ top of `assess`, and [src/rules.stet](src/rules.stet) defines their terms.
   fits its kind, name and position. The order of entry doesn't change the assessment.
 - **Reports are refused** exactly when an id is repeated or a time is in the future.
 
-It's also proved, of the grouping step, that no report begins a feature if it fits an earlier one.
+Two more are proved of single steps, and only tested of `assess`. No report begins a feature if it
+fits an earlier one, and several weaker witnesses who fall short together are left out of `nearby`.
 
 Where the proofs stop:
 - They cover calls that return, and don't rule out a panic or running out of memory.
@@ -113,10 +114,8 @@ Where the proofs stop:
   which are close enough to be grouped always end up in one feature or in neighbors.
 
 Also only tested: which origin a roundup of several is counted under, which feature a report joins
-if several fit, the order of features, the meters and the order of `nearby` lines, that weaker
-witnesses who fall short together are left out of them (which is proved only of the step that
-chooses among the neighbors' evidence), which report a refusal names, the next check, and all
-reading and printing. The tests use examples, a plain model (src/model.tests) and random reports
-(src/harms.tests and src/render.tests).
+if several fit, the order of features, the meters and the order of `nearby` lines, which report a
+refusal names, the next check, and all reading and printing. The tests use examples, a plain model
+(src/model.tests) and random reports (src/harms.tests and src/render.tests).
 
 Nothing can detect a repost that's entered as firsthand, or one person under two names.
