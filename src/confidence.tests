@@ -89,3 +89,14 @@ test "a weaker witness adds their greatest weak weight, and then all that they s
     else => ""
   }
 }
+
+test "one person can't confirm a claim by a pasted or a capitalized copy of their name" {
+  (one, other) = each(
+    ("Ana", "Ana\u{200b}"),
+    ("+509 555 0101", "\u{202a}+509 555 0101\u{202c}"),
+    ("Ali Yılmaz", "ALİ YILMAZ"),
+  )
+
+  reports = [Report { ..seen("1", 1), source: one }, Report { ..seen("2", 2), source: other }]
+  expect verdicts_at(2, reports) == [(:blocked, :likely)]
+}
