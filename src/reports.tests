@@ -1,3 +1,5 @@
+import random
+
 const line = `{"id": "r1", "source": "Ana", "rating": "B", "claim": "blocked", "repeats": ["r0"],`
   + ` "observed_at": "1970-01-01T03:00:00+02:00",`
   + ` "place": {"kind": "road", "name": "Mill Bridge", "latitude": 18.5, "longitude": -72}}`
@@ -44,6 +46,66 @@ test "a mistake is refused with its line and its field" {
 test "names are compared without their case and spacing" {
   expect name_key(" ANA \t\u{a0}Pérez ") == name_key("ana pe\u{301}rez")
   expect name_key("Ana Perez") != name_key("Ana Pérez")
+}
+
+// Each is a small letter and its capital, in some language. Turkish pairs i with İ, and ı with I.
+const letters: List<(Text, Text)> = [
+  ("a", "A"),
+  ("e", "E"),
+  ("é", "É"),
+  ("i", "I"),
+  ("i", "İ"),
+  ("ı", "I"),
+  ("ş", "Ş"),
+  ("ß", "SS"),
+  ("ς", "Σ"),
+  ("ж", "Ж"),
+  ("ب", "ب"),
+]
+
+// A soft hyphen, a space and a joiner with no width, marks of direction, a byte-order mark and an
+// emoji's selector.
+const unseen = "\u{ad}\u{200b}\u{200d}\u{200e}\u{202a}\u{202c}\u{2066}\u{feff}\u{fe0f}"
+
+// One way to type or paste a name. Each word is a list of positions in `letters`.
+fn typed(words: [List<Int>], edit rng: random.Rng) -> Text {
+  var name = " ".repeat(rng.below(2))
+  for word in words {
+    for at in word {
+      letter = if rng.below(2) == 0 { letters[at].0 } else { letters[at].1 }
+      name.add(if rng.below(2) == 0 { unicode.nfd(letter) } else { letter })
+    }
+
+    name.add([" ", "  ", "\t", "\u{a0}"][rng.below(4)])
+  }
+
+  var pasted = ""
+  for char in name.chars {
+    if rng.below(8) == 0 {
+      pasted.push_char(unseen.char_list()[rng.below(unseen.char_count())])
+    }
+
+    pasted.push_char(char)
+  }
+
+  pasted
+}
+
+test "a name is the same however it's typed or pasted, but not with another letter or word" {
+  var rng = random.new(7)
+  for _ in 0..2000 {
+    words = List.filled_by(1 + rng.below(3), _ => {
+      List.filled_by(1 + rng.below(4), _ => Int(rng.below(letters.size)))
+    })
+
+    key = name_key(typed(words, edit rng))
+    expect name_key(typed(words, edit rng)) == key
+
+    var longer = copy words
+    longer[0].push(rng.below(letters.size))
+    expect name_key(typed(longer, edit rng)) != key
+    expect name_key(typed([words[0]] + words, edit rng)) != key
+  }
 }
 
 test "a blocked place may also be damaged or destroyed" {
