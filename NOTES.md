@@ -24,7 +24,8 @@ Places
 - Reports are about one feature if they're of one kind, their names don't differ, and each is within
   `same_feature_meters` of the report that began it. A report that fits several joins the nearest.
 - Firsthand reports begin features before reposts do, then named before unnamed, then the oldest.
-- Names of places and sources are compared without case or extra spaces. Ids and links are exact.
+- Names of places and sources are compared without case, extra spaces or invisible characters.
+  Accents and punctuation count, but Turkish i, ı, İ and I are one letter. Ids and links are exact.
 - Credible, current contradictions at features of the same kind within three times that distance
   are shown as `nearby`. They don't change the verdict, its counts or the next check.
 - For `nearby`, the weaker witnesses with current evidence against a claim are added up across its

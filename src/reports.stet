@@ -62,14 +62,19 @@ pub Report is Json { condition as "claim" }
 
 pub fn Report.is_firsthand(self) -> Bool { @repeats.is_empty() }
 
-// Two spellings name the same source or place if they differ only in case and spacing.
+// Two spellings name the same source or place if they differ only in case, spacing and invisible
+// characters.
 pub fn name_key(name: Str) -> Text {
-  var spaced = ""
+  var visible = ""
   for char in name.chars {
-    spaced.push_char(if char.is_space() { ' ' } else { char })
+    if unicode.is_default_ignorable(char) { continue }
+    visible.push_char(if char.is_space() { ' ' } else { char })
   }
 
-  unicode.name_key(spaced.words().list().join(" "))
+  key = unicode.name_key(visible.words().list().join(" "))
+
+  // Turkish pairs I with ı and İ with i, and other languages pair I with i, so all four are one.
+  if key.is_ascii() { key } else { key.replace("ı", "i").replace("i\u{307}", "i") }
 }
 
 // `name_key`, for claims. A proof can't suppose that it returns, so this is none if it doesn't.
