@@ -100,3 +100,16 @@ test "one person can't confirm a claim by a pasted or a capitalized copy of thei
   reports = [Report { ..seen("1", 1), source: one }, Report { ..seen("2", 2), source: other }]
   expect verdicts_at(2, reports) == [(:blocked, :likely)]
 }
+
+test "one weak caller who makes two claims disputes no more than if they'd made one" {
+  reports = [
+    seen("ana", 1, :open),
+    seen("ben", 1, :open),
+    Report { ..seen("cy 1", 2, :blocked, :f), source: "Cy" },
+    Report { ..seen("cy 2", 3, :destroyed, :f), source: "Cy" },
+  ]
+
+  open = claims_at(3, reports)[0]
+  expect open.verdict == :confirmed
+  expect open.contradicting.map(piece => piece.reports[0]) == ["cy 1", "cy 2"]
+}
