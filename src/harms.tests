@@ -184,3 +184,27 @@ test "one weak caller isn't shown from nearby, however often they call or are re
     expect claim_of("ana", assess(reports, Criteria {}, now)).nearby.is_empty()
   }
 }
+
+test "a witness who adds another way in which a place isn't open changes no verdict on open" {
+  for_random_cases((case, edit rng) => {
+    open = case.reports.first_where(it => it.condition is :open) else return
+    call = Report {
+      ..seen("x1", 16, :blocked, Rating.all[rng.below(6)]),
+      source: "Cy Paul",
+      place: open.place,
+    }
+
+    again = Report {
+      ..call,
+      id: "x2",
+      source: "cy paul",
+      condition: Condition.all[2 + rng.below(2)],
+    }
+
+    once = claim_of(open.id, assess(case.reports + [call], case.criteria, now))
+    twice = claim_of(open.id, assess(case.reports + [call, again], case.criteria, now))
+
+    // Seeing something new can also help to overtake the claim, as a second witness of it.
+    if once.supporting == twice.supporting { expect twice.verdict == once.verdict }
+  })
+}

@@ -123,8 +123,12 @@ fn World.verdict(self, condition: Condition, current: [Pile]) -> Verdict {
     return :disputed
   }
 
-  if not con.is_empty()
-      and witness_weight(con) >= min(witness_weight(pro), Int(@criteria.credible_weight)) {
+  var doubt = 0
+  for _, theirs in con.filter(it => it.is_witness).group_by(it => it.name) {
+    doubt += theirs.map(it => it.weight).max() else panic("no group is empty")
+  }
+
+  if not con.is_empty() and doubt >= min(witness_weight(pro), Int(@criteria.credible_weight)) {
     return :disputed
   }
 

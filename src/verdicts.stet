@@ -98,7 +98,7 @@ spec fn verdict_by_table(pro: [Evidence], con: [Evidence], criteria: Criteria) -
 
   witnesses = pro.count(it => counted_weight(it, criteria) > 0)
   weight = pro.sum(it => counted_weight(it, criteria))
-  doubt = con.sum(it => counted_weight(it, criteria))
+  doubt = joint_weight(con.filter(it => is_current_witness(it)), criteria)
   is_disputed = any piece in con {
     piece.standing is :current
       and (has_credible_source(piece, criteria)
@@ -114,6 +114,10 @@ spec fn verdict_by_table(pro: [Evidence], con: [Evidence], criteria: Criteria) -
 
 spec fn has_credible_source(piece: Evidence, criteria: Criteria) -> Bool {
   piece.source is not :altered(_) and criteria.weight_of(piece.rating) >= criteria.credible_weight
+}
+
+spec fn is_current_witness(piece: Evidence) -> Bool {
+  piece.standing is :current and piece.source is :witness(_)
 }
 
 pub spec fn counted_weight(piece: Evidence, criteria: Criteria) -> Int {
@@ -231,6 +235,26 @@ pub proof fn one_person_falls_short(person: Text?, sightings: [Evidence], criter
   if sightings.size > 0 {
     one_person_falls_short(person, sightings[..sightings.size - 1], criteria)
   }
+}
+
+// Whatever one weaker witness reports, they can't stop a claim that has enough witnesses from being
+// confirmed. `assess` claims `follows_from_evidence` of every claim that it returns.
+pub proof fn one_caller_cannot_dispute(person: Text?, judged: Claim, criteria: Criteria) {
+  require follows_from_evidence(judged, criteria)
+  require criteria.is_enough(judged.support.witnesses, judged.support.weight)
+  require every piece in judged.contradicting {
+    if piece.standing is :current {
+      person_of(piece) == person and criteria.weight_of(piece.rating) < criteria.credible_weight
+    }
+  }
+
+  claim judged.verdict is :confirmed
+
+  one_person_falls_short(
+    person,
+    judged.contradicting.filter(it => is_current_witness(it)),
+    criteria,
+  )
 }
 
 fn verdict_on(condition: Condition, all: [Evidence], criteria: Criteria) -> Verdict {

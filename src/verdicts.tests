@@ -38,8 +38,9 @@ test "a credible contradiction disputes any claim, and only later witnesses can 
 
 test "weak contradictions dispute a claim only if they add up, or it's as weak" {
   weak = witness(:open, 2, :f)
+  another = Evidence { ..weak, source: :witness("Ben") }
   expect judged([witness(:blocked, 1), witness(:blocked, 1), weak]).verdict == :confirmed
-  expect judged([witness(:blocked, 1), witness(:blocked, 1), weak, weak]).verdict == :disputed
+  expect judged([witness(:blocked, 1), witness(:blocked, 1), weak, another]).verdict == :disputed
   expect judged([witness(:blocked, 1, :f), weak]).verdict == :disputed
   expect judged([hearsay(:blocked, 1, :a), hearsay(:open, 1, :e)]).verdict == :disputed
 }
