@@ -1,11 +1,7 @@
 # Notes
 
 ## Open questions
-- **Should one weaker witness who makes two claims at a feature dispute it?** A caller rated F who
-  reports both `blocked` and `destroyed` is weighed twice in the verdict on `open` there, which
-  makes it disputed. That's at odds with rule 7, but the ticket that gave the rule also says that no
-  verdict changes. Counting them once could turn that `open` into confirmed, so it's left for the
-  owner. They count once toward what's shown as `nearby`.
+None.
 
 ## Rules that must always hold
 1. Reports that trace to one origin count as exactly one source, even when they cite each other in
@@ -16,8 +12,7 @@
 4. Nothing is confirmed unless at least two different people recently saw it for themselves.
 5. Two claims that contradict each other are never both called confirmed or likely.
 6. No report is lost, and the order in which reports were entered changes nothing.
-7. Neither reposts nor one person's repeated reports make weaker witnesses credible together. The
-   open question has the one exception.
+7. Neither reposts nor one person's repeated reports make weaker witnesses credible together.
 
 ## Other rules
 Places
@@ -52,6 +47,7 @@ Weighing
 - A contradiction is credible if its rating's weight reaches `credible_weight`. Hearsay takes the
   best rating of those who passed it on. A *weaker witness* has a weight above 0 and below
   `credible_weight`. Weaker witnesses are credible together if their weights add up to it.
+- A witness who contradicts a claim in several ways is weighed once, with the greatest weight.
 - Every contradiction at the feature is shown, even if it's weak or no longer current.
 - Evidence that's exactly `fresh_hours` old is still current. Withdrawing and overtaking need a
   strictly later time.

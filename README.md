@@ -92,9 +92,9 @@ top of `assess`, and [src/rules.stet](src/rules.stet) defines their terms.
   `same_feature_meters`, if that's credible alone or from weaker witnesses who are credible together.
   Hearsay has the best rating of those who passed it on.
 - **One weaker witness is never enough for `nearby`,** however often they report or are reposted.
+  Nor can their reports alone stop a claim that has enough witnesses from being confirmed.
 - **The verdict and the `support` counts** follow from the evidence beside them, by the table above.
-  That adds up sightings, so one person who contradicts a claim in two ways is weighed twice, which
-  is the open question in NOTES.md.
+  Each person who contradicts a claim is weighed once.
 - **Nothing is confirmed** unless two different people recently saw it for themselves.
 - **Opposites aren't both believed.** At one feature, at least one of them is disputed or stale.
 - **No report is lost.** Each supports exactly one claim, the one that it made, at a feature that

@@ -274,6 +274,8 @@ fn evidence_around(at: Size, neighbors: Neighbors, gathered: [List<Evidence>]) -
 }
 
 fn grade(place: Place, all: [Evidence], around: [Nearby], criteria: Criteria) -> Feature {
+  proved require all.all_distinct(piece => (piece.condition, origin_of(piece)))
+
   claim identical(result.place, place) and is_graded(result, all, criteria)
   claim has_nearby(result, all, around, criteria)
 

@@ -2,7 +2,7 @@
 import json { Json }
 import ./aging
 import ./criteria { Criteria }
-import ./evidence { Evidence, Source }
+import ./evidence { Evidence, Source, origin_of }
 import ./reports { Condition, Place, contradicts, key_of, name_key }
 
 part proofs/verdicts
@@ -137,7 +137,7 @@ fn nearby_contradictions(
 
   weaker = all.filter(piece => weakly_opposes(piece, condition, criteria))
     + around.filter(it => weakly_opposes(it.evidence, condition, criteria)).map(it => it.evidence)
-  add_up = are_credible_together(weaker, criteria)
+  add_up = weight_together(weaker, criteria) >= criteria.credible_weight
   around.filter(it => {
     (opposes(it.evidence, condition) and it.evidence.is_credible(criteria))
       or (add_up and weakly_opposes(it.evidence, condition, criteria))
@@ -145,8 +145,8 @@ fn nearby_contradictions(
 }
 
 // Each person counts once, with their greatest weight.
-fn are_credible_together(sightings: [Evidence], criteria: Criteria) -> Bool {
-  claim result == (joint_weight(sightings, criteria) >= criteria.credible_weight)
+fn weight_together(sightings: [Evidence], criteria: Criteria) -> Int {
+  claim result == joint_weight(sightings, criteria)
 
   var greatest = Map<Text, Int>()
   for at, piece in sightings {
@@ -160,7 +160,7 @@ fn are_credible_together(sightings: [Evidence], criteria: Criteria) -> Bool {
     weight = max(weight, piece.weight(criteria))
   }
 
-  greatest.values().sum() >= criteria.credible_weight
+  greatest.values().sum()
 }
 
 pub spec fn credible_nearby(
@@ -282,9 +282,14 @@ fn verdict_on(condition: Condition, all: [Evidence], criteria: Criteria) -> Verd
   claim if has_enough and is_unopposed { result is :confirmed }
 
   // Nothing is believed over weaker witnesses who are credible together.
-  spec weaker = all.filter(piece => is_weaker_doubt(piece, condition, criteria))
-  claim if weaker.sum(it => counted_weight(it, criteria)) >= criteria.credible_weight {
-    result is :disputed | :stale
+  claim every callers: List<Evidence> {
+    if are_different_people(callers)
+        and callers.sum(piece => Int(criteria.weight_of(piece.rating))) >= criteria.credible_weight
+        and every piece in callers {
+          all.has(piece) and is_weaker_doubt(piece, condition, criteria)
+        } {
+      result is :disputed | :stale
+    }
   }
 
   // Nothing is believed over a credible contradiction that still counts.
@@ -301,21 +306,18 @@ fn verdict_on(condition: Condition, all: [Evidence], criteria: Criteria) -> Verd
 
   support = tally(condition, all, criteria)
   prove support.witnesses == witnesses and support.weight == weight
-  doubt = all.sum(piece => if opposes(piece, condition) { Int(piece.weight(criteria)) } else { 0 })
-  prove doubt == con.sum(it => counted_weight(it, criteria)) by {
-    filter_sum(
-      all,
-      piece => contradicts(piece.condition, condition),
-      it => counted_weight(it, criteria),
-    )
+  opposing = all.filter(piece => opposes(piece, condition) and piece.is_witness())
+  doubt = weight_together(opposing, criteria)
+  prove identical(opposing, con.filter(it => is_current_witness(it))) by {
+    opposing_witnesses(condition, all)
   }
 
-  prove doubt >= weaker.sum(it => counted_weight(it, criteria)) by {
-    filter_sum(
-      all,
-      piece => is_weaker_doubt(piece, condition, criteria),
-      it => counted_weight(it, criteria),
-    )
+  prove every callers: List<Evidence> {
+    if are_different_people(callers) and every piece in callers { opposing.has(piece) } {
+      callers.sum(piece => Int(criteria.weight_of(piece.rating))) <= doubt
+    }
+  } by {
+    joint_weight_covers(callers, opposing, criteria)
   }
 
   is_disputed = all.any(piece => opposes(piece, condition) and piece.is_credible(criteria))
@@ -339,7 +341,7 @@ pub proof fn never_believes_both(
   all: [Evidence],
   criteria: Criteria,
 ) {
-  require contradicts(one, other)
+  require contradicts(one, other), all.all_distinct(piece => (piece.condition, origin_of(piece)))
 
   claim verdict_on(one, all, criteria) is :disputed | :stale
     or verdict_on(other, all, criteria) is :disputed | :stale
