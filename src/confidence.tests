@@ -113,3 +113,22 @@ test "one weak caller who makes two claims disputes no more than if they'd made 
   expect open.verdict == :confirmed
   expect open.contradicting.map(piece => piece.reports[0]) == ["cy 1", "cy 2"]
 }
+
+test "a repost beside a disputed claim doesn't confirm it by drawing the dispute away" {
+  (rumor_place, repost_place) = each(
+    (road("Mill Bridge", 90), road("Mill Bridge", 110)),
+    (road(none, 30), road("Mill Br.", 40)),
+  )
+
+  reports = [
+    seen("ana", 1, :open),
+    seen("ben", 1, :open),
+    Report { ..repost("radio", 5, "url", :destroyed, :a), place: rumor_place },
+    Report { ..repost("cy", 2, "ana", :open, :e), place: repost_place },
+  ]
+
+  for count in [3, 4] {
+    open = claims_at(5, reports[..count]).first_where(it => it.support.witnesses == 2)
+    expect open?.verdict == :disputed
+  }
+}
