@@ -2,7 +2,7 @@
 import random
 import ./confidence { Assessment, assess }
 import ./criteria { Criteria }
-import ./helpers { hour, random_criteria, random_reports, road, seen }
+import ./helpers { hour, random_criteria, random_reports, road, scattered_reports, seen }
 import ./reports { Condition, Place, Rating, Report }
 import ./verdicts { Claim }
 
@@ -66,6 +66,36 @@ test "a new repost of any report, by the best of sources, adds no source, weight
     expect (after.verdict is :stale) == (before.verdict is :stale)
     expect after.verdict is not :confirmed or before.verdict is :confirmed
   })
+}
+
+fn ids_against(judged: Claim) -> List<Text> {
+  judged.contradicting.flat_map(piece => piece.reports)
+}
+
+// It's no older than what it repeats, since an older one would show that a rumor began earlier.
+test "a new repost, whatever its place and claim, takes no doubt away from what someone saw" {
+  var rng = random.new(8)
+  for _ in 0..3000 {
+    reports = scattered_reports(edit rng)
+    criteria = random_criteria(edit rng)
+    original = reports[rng.below(reports.size)]
+    repost = Report {
+      ..scattered_reports(edit rng)[0],
+      id: "x",
+      observed_at: original.observed_at,
+      repeats: [original.id],
+    }
+
+    without = assess(reports, criteria, now)
+    with_repost = assess(reports + [repost], criteria, now)
+    for sighting in reports.filter(it => it.repeats.is_empty()) {
+      before = claim_of(sighting.id, without)
+      after = claim_of(sighting.id, with_repost)
+      expect ids_against(before).all(id => ids_against(after).has(id))
+      expect after.support == before.support
+      expect after.verdict is not :confirmed or before.verdict is :confirmed
+    }
+  }
 }
 
 test "what's confirmed was seen by two people lately, and is confirmed without any repost" {
