@@ -17,8 +17,9 @@ None.
 ## Other rules
 Places
 - Reports are about one feature if they're of one kind, their names don't differ, and each is within
-  `same_feature_meters` of the report that began it. A report that fits several joins the nearest.
-- Firsthand reports begin features before reposts do, then named before unnamed, then the oldest.
+  `same_feature_meters` of the report that began it.
+- Firsthand reports are placed before reposts, then named before unnamed, then the oldest. One that
+  fits several of the features so far joins the nearest that a witness began, or else the nearest.
 - Names of places and sources are compared without case, extra spaces or invisible characters.
   Accents and punctuation count, but Turkish i, ı, İ and I are one letter. Ids and links are exact.
 - Credible, current contradictions at features of the same kind within three times that distance

@@ -4,12 +4,12 @@ import ./reports { Place, Report, key_of, name_key }
 
 pub data Group {
   place: Place,         // that of the report that began the group
+  is_witnessed: Bool,   // whether that report is firsthand
   members: List<Size>,  // positions among the reports
 }
 
-// Each report joins the nearest group that fits it, or else begins one. It's compared with where
-// the group began and not with the other members, or a string of reports would join up a whole
-// road.
+// Each report joins the best group that fits it, or else begins one. It's compared with where the
+// group began and not with the other members, or a string of reports would join up a whole road.
 pub fn group_by_feature(reports: [Report], same_feature_meters: Int) -> List<Group> {
   require same_feature_meters >= 1
 
@@ -41,14 +41,15 @@ pub fn group_by_feature(reports: [Report], same_feature_meters: Int) -> List<Gro
 
     place = reports[at].place
     key = place.name.map(name => name_key(name))
-    if nearest_fitting(place, key, groups, keys, grid) is some(nearest) {
-      groups[nearest].members.push(at)
+    if best_fitting(place, key, groups, keys, grid) is some(best) {
+      groups[best].members.push(at)
     } else {
+      begun = Group { place, is_witnessed: reports[at].is_firsthand(), members: [at] }
       point = point_of(place)
       proof is_at_itself(point)
       prove fits(place, place, same_feature_meters)
-      prove fits_all(Group { place, members: [at] }, reports, same_feature_meters)
-      groups.push(Group { place, members: [at] })
+      prove fits_all(begun, reports, same_feature_meters)
+      groups.push(begun)
       keys.push(key)
       grid.add(point)
     }
@@ -96,8 +97,10 @@ pub fn Neighbors.of(self, at: Size) -> List<Near> {
     .sorted_by(near => (near.meters, near.index))
 }
 
+// A witnessed group comes before a nearer one that a repost began, or that repost could draw a
+// contradiction away from the witnesses, and so confirm their claim.
 // `key` is that of the place's name, and `keys` are those of the groups' names.
-fn nearest_fitting(place: Place, key: Text?, groups: [Group], keys: [Text?], grid: Grid) -> Size? {
+fn best_fitting(place: Place, key: Text?, groups: [Group], keys: [Text?], grid: Grid) -> Size? {
   proved require is_key_of(key, place), are_keys_of(keys, groups), holds_places(grid, groups)
 
   claim if result is some(index) {
@@ -111,7 +114,7 @@ fn nearest_fitting(place: Place, key: Text?, groups: [Group], keys: [Text?], gri
   }
 
   fitting = groups_near(place, groups, grid).filter(near => names_agree(keys[near.index], key))
-  fitting.min_by(near => (near.meters, near.index))?.index
+  fitting.min_by(near => (not groups[near.index].is_witnessed, near.meters, near.index))?.index
 }
 
 // The groups of the place's kind that began within the grid's reach of it.

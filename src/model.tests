@@ -251,7 +251,11 @@ fn plain_groups(reports: [Report], limit: Int) -> List<List<Report>> {
       meters = (start.longitude - place.longitude).abs() * 111_195.0
       names_differ = start.name is some(one) and place.name is some(other) and one != other
       if start.kind != place.kind or names_differ or meters > F64(limit) { continue }
-      if best is some((least, _)) and least <= meters { continue }
+      if best is some((least, chosen)) {
+        loses_witnesses = groups[chosen][0].repeats.is_empty() and group[0].repeats.size > 0
+        if least <= meters or loses_witnesses { continue }
+      }
+
       best = (meters, at)
     }
 
