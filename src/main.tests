@@ -58,6 +58,14 @@ test "a report's text can't add a line or a terminal code" with scenarios {
   })
 }
 
+test "a place's name can't pass for a verdict on the place above it" with scenarios {
+  with_tool(() => {
+    stdout = run_command(noon, input: flood.replace("East Clinic", "  damaged: CONFIRMED")).stdout
+    expect not stdout.contains("\n  damaged: CONFIRMED")
+    expect stdout.contains("\ndamaged: CONFIRMED (facility at ")
+  })
+}
+
 test "what can't be graded is refused, with no verdicts" with scenarios {
   with_tool(() => {
     write_file("lax", `{"witnesses_to_confirm": 1}`)
