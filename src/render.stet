@@ -1,6 +1,7 @@
 // Writes an assessment for people to read.
 import printf
 import time { Timestamp }
+import unicode
 import ./confidence { Assessment }
 import ./evidence { Evidence, Source }
 import ./reports { Place }
@@ -77,7 +78,11 @@ fn wanted(needs: Shortfall) -> Text {
   "{witnesses}, with a total weight of at least {needs.weight}"
 }
 
-fn name_of(place: Place) -> Text { safe(place.name else "Unnamed") }
+// A name begins its line, so spaces before it would indent it like a verdict.
+fn name_of(place: Place) -> Text {
+  name = place.name else "Unnamed"
+  safe(unicode.trim_where(name, char => char.is_space() or unicode.is_default_ignorable(char)))
+}
 
 fn when(moment: Moment) -> Text { Timestamp.of(moment).text() }
 
