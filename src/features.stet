@@ -47,8 +47,6 @@ pub fn group_by_feature(reports: [Report], same_feature_meters: Int) -> List<Gro
       begun = Group { place, is_witnessed: reports[at].is_firsthand(), members: [at] }
       point = point_of(place)
       proof is_at_itself(point)
-      prove fits(place, place, same_feature_meters)
-      prove fits_all(begun, reports, same_feature_meters)
       groups.push(begun)
       keys.push(key)
       grid.add(point)

@@ -48,9 +48,6 @@ pub fn trace_origins(reports: [Report]) -> Traces {
 
     for position in roots_of[at] {
       invariant are_redated(roots, found, reports)
-      invariant every done in 0..at {
-        every other in roots_of[done] { is_no_later(roots[other], reports[done]) }
-      }
 
       edit root = roots[position]
       if root.firsthand is none { root.observed_at = min(root.observed_at, report.observed_at) }

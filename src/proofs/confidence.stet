@@ -251,7 +251,10 @@ proof fn shared_origin_is_theirs(
       origin_of(one) == origin_of(other)
     }
   } by {
+    // The first report traces to the origin that it's listed under,
     listed_id_traces(one, first, entered, criteria)
+
+    // and so does the second.
     listed_id_traces(other, second, entered, criteria)
     if origin_of(one) is some(ones) and origin_of(other) is some(others) {
       prove every from: Text, other_from: Text {

@@ -94,16 +94,9 @@ proof fn witness_is_faithful(
       and after.entries.get((report.condition, Origin.person(person))) is some(piece) {
     leads_to_itself(report.id, reports)
     spec key = (report.condition, Origin.person(person))
-    if before.entries.get(key) is some(was) {
-      prove every other in reports {
-        if belongs_in(other, was, reports, criteria) { belongs_in(other, piece, reports, criteria) }
-      }
-
-      lists_one_more(was, piece, at, reports, criteria)
-    }
+    if before.entries.get(key) is some(was) { lists_one_more(was, piece, at, reports, criteria) }
 
     prove is_faithful(piece, reports, criteria)
-    one_entry_changed(key, piece, before, after, reports, criteria)
   }
 }
 
