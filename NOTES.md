@@ -1,7 +1,21 @@
 # Notes
 
 ## Open questions
-None.
+- **Should a witness's later report lower their rating?** Cy, rated A, sees a bridge destroyed, and
+  is then entered again as F. Today F counts, so `open` can go from disputed to confirmed, and under
+  another spelling Cy isn't shown at all. The alternative is their best rating among current reports.
+- **Should a roundup of an old sighting and a new link be current?** A station rated A cites
+  yesterday's sighting and today's police message. Today it's counted under the sighting, so it has
+  expired and disputes nothing. Counting it under the link could let a repost freshen old news.
+- **Should a sighting with no name gather hearsay about differently named places?** Today rumors
+  about "East Clinic" and "Central School" can both join it and dispute each other, and neither name
+  is printed. If the first name kept others out, a repost with another spelling could end a dispute.
+- **Should links be compared as loosely as names?** Today `"m1 "` doesn't name the report `m1`, so a
+  repost with that slip is a second source, with its own fresh time. A link that's only a space or an
+  invisible character away from an id could be matched to it, or refused.
+- **Should `nearby` be summed up where features are dense?** 10,000 named buildings in 5 km², half
+  damaged and half destroyed, print 2.5 million `nearby` lines. The alternative is the nearest few
+  and a count, which would change rule 3.
 
 ## Rules that must always hold
 1. Reports that trace to one origin count as exactly one source, even when they cite each other in
@@ -10,14 +24,14 @@ None.
 3. Credible, current contradicting evidence is always shown beside the verdict, whether it's credible
    alone or together, even where a spelling or a group's edge puts it under a nearby feature.
 4. Nothing is confirmed unless at least two different people recently saw it for themselves.
-5. Two claims that contradict each other are never both called confirmed or likely.
+5. Two claims about one feature that contradict each other are never both confirmed or likely.
 6. No report is lost, and the order in which reports were entered changes nothing.
 7. Neither reposts nor one person's repeated reports make weaker witnesses credible together.
 
 ## Other rules
 Places
-- Reports are about one feature if they're of one kind, their names don't differ, and each is within
-  `same_feature_meters` of the report that began it.
+- A report fits a feature if it's of the same kind as the report that began it, is within
+  `same_feature_meters` of that report, and has the same name or one of the two has none.
 - Firsthand reports are placed before reposts, then named before unnamed, then the oldest. One that
   fits several of the features so far joins the nearest that a witness began, or else the nearest.
 - Names of places and sources are compared without case, extra spaces or invisible characters.
@@ -34,7 +48,8 @@ Sources
 - `open` contradicts every other claim, and `damaged` contradicts `destroyed`. Claims that merely
   agree, such as `blocked` and `destroyed`, don't corroborate each other.
 - A witness counts once for a claim, with the time and rating of their latest firsthand report of it.
-  One whose rating has no weight doesn't count toward `witnesses_to_confirm`.
+  If two are equally late, one that names its place counts before one that doesn't, and then the
+  first by id. A witness whose rating has no weight doesn't count toward `witnesses_to_confirm`.
 - A link that names no report is one origin, and so is a circle with no link out of it. It's dated
   by the earliest report that traces to it, so a link should name a message and not a live page.
 - A repost whose origin is a witness who didn't make that claim about that feature is `altered`

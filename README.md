@@ -76,6 +76,7 @@ A million reports take about 7 seconds and 900 MB. Two shapes cost the square of
 differently named places at one spot, and roundups that each cite the last and add a new origin.
 2,000 such places, or 10,000 such roundups, take up to 3 seconds and 400 MB. Each million `nearby` lines
 takes about 300 MB more.
+Dense places are slow too: 50,000 named buildings in 25 km² take 12 seconds.
 
 ## What's proved, and what's tested
 These are proved of what `assess` returns, for all reports, criteria and times. The claims are at the
@@ -113,9 +114,12 @@ Where the proofs stop:
   gives. That those are right is only tested. So is the reason for "three times": that two reports
   which are close enough to be grouped always end up in one feature or in neighbors.
 
-Also only tested: which origin a roundup of several is counted under, which feature a report joins
-if several fit, the order of features, the meters and the order of `nearby` lines, which report a
-refusal names, the next check, and all reading and printing. The tests use examples, a plain model
-(src/model.tests) and random reports (src/harms.tests and src/render.tests).
+Also only tested: that a repost can't draw a contradiction away from a witness's feature, which
+origin a roundup of several is counted under, which feature a report joins if several fit, the order
+of features, the meters and the order of `nearby` lines, which report a refusal names, the next
+check, and all reading and printing. The tests use examples, a plain model (src/model.tests) and
+random reports (src/harms.tests and src/render.tests).
 
-Nothing can detect a repost that's entered as firsthand, or one person under two names.
+Nothing can detect a repost that's entered as firsthand, or one person under two names. Even a curly
+apostrophe in place of a straight one makes another name. One repost with a mistaken, early date
+makes its whole rumor that old.
