@@ -11,10 +11,10 @@ import ./evidence {
 import ./features { Group, Neighbors, are_within, fits_all, group_by_feature }
 import ./reports { Condition, Kind, Place, Report, contradicts, name_key }
 import ./rules {
-  are_close, comes_only_from, counts_origins_once, has_evidence, has_true_evidence, is_about,
-  is_at_or_near, is_confirmed_after, is_consistent, is_recent, is_recent_sighting, is_seconded,
-  later_weight, lists, lists_each_once, report_count, share_origin, shows_contradictions,
-  shows_nearby, shows_no_more, standing_of, two_people_saw, weaker_add_up,
+  are_close, comes_only_from, counts_origins_once, has_evidence, has_true_evidence,
+  has_true_ratings, is_about, is_at_or_near, is_confirmed_after, is_consistent, is_recent,
+  is_recent_sighting, is_seconded, later_weight, lists, lists_each_once, report_count, share_origin,
+  shows_contradictions, shows_nearby, shows_no_more, standing_of, two_people_saw, weaker_add_up,
 }
 import ./tracing { Traces, are_earliest, are_traced, begins, origins_never_meet, trace_origins }
 import ./verdicts {
@@ -76,6 +76,11 @@ pub fn assess(entered: [Report], criteria: Criteria, now: Moment) -> Assessment 
         has_true_evidence(judged, feature.place, entered, criteria, now)
       }
     }
+  }
+
+  // A report that's rated F takes away no rating that's known for that witness at that feature.
+  claim if succeeds {
+    every feature in result.features { has_true_ratings(feature, entered) }
   }
 
   // Every contradiction at a feature is shown, and a verdict follows from what's shown.

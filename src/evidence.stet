@@ -372,6 +372,42 @@ pub spec fn is_sighted(piece: Evidence, reports: [Report]) -> Bool {
   }
 }
 
+// A witness has the rating of the sighting that dates them, or if that's F, their last known one.
+// `here` has all of the feature's reports.
+pub spec fn is_rated(piece: Evidence, here: [Report]) -> Bool {
+  opaque
+
+  :witness(name) = piece.source else return true
+  any sighting in here {
+    is_seen_by(name, sighting)
+      and sighting.condition == piece.condition
+      and sighting.observed_at == piece.observed_at
+      and if sighting.rating is :f {
+        is_last_known(piece.rating, name, here)
+      } else {
+        piece.rating == sighting.rating
+      }
+  }
+}
+
+// It's F only if all of the person's firsthand reports are. Otherwise it's that of the latest one
+// that isn't, whatever its claim.
+pub spec fn is_last_known(rating: Rating, name: Text, here: [Report]) -> Bool {
+  if rating is :f {
+    return every report in here { not rates(report, name) }
+  }
+
+  any latest in here {
+    rates(latest, name) and latest.rating == rating and every other in here {
+      if rates(other, name) { other.observed_at <= latest.observed_at }
+    }
+  }
+}
+
+pub spec fn rates(report: Report, name: Text) -> Bool {
+  is_seen_by(name, report) and report.rating is not :f
+}
+
 // Hearsay has the rating of someone who passed it on, and the time of a report from its origin.
 pub spec fn is_heard(piece: Evidence, reports: [Report]) -> Bool {
   (any report in reports {

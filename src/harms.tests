@@ -238,3 +238,23 @@ test "a witness who adds another way in which a place isn't open changes no verd
     if once.supporting == twice.supporting { expect twice.verdict == once.verdict }
   })
 }
+
+test "a witness who calls again is graded alike, whether or not their rating is entered" {
+  for_random_cases((case, edit rng) => {
+    first = Report {
+      ..seen("x1", rng.below(16), Condition.all[rng.below(4)], Rating.all[rng.below(5)]),
+      source: "Cy Paul",
+    }
+
+    again = Report {
+      ..first,
+      id: "x2",
+      source: "cy paul",
+      observed_at: hour(rng.below(17)),
+      condition: Condition.all[rng.below(4)],
+    }
+
+    expect assess(case.reports + [first, Report { ..again, rating: :f }], case.criteria, now)
+      == assess(case.reports + [first, again], case.criteria, now)
+  })
+}

@@ -63,6 +63,21 @@ fn World.sightings(self, name: Str, condition: Condition) -> List<Report> {
   @reports.filter(it => it.repeats.is_empty() and it.source == name and it.condition == condition)
 }
 
+fn latest(reports: [Report]) -> Report? {
+  reports.min_by(it => (hour(0) - it.observed_at, it.place.name is none, it.id[..]))
+}
+
+// The rating of a witness of this condition. `here` has all of the feature's reports.
+fn plain_rating(name: Str, condition: Condition, here: [Report]) -> Rating {
+  theirs = here.filter(it => {
+    it.repeats.is_empty() and it.source.trim().lower_ascii() == name.trim().lower_ascii()
+  })
+
+  sighting = latest(theirs.filter(it => it.condition == condition)) else panic("they saw it")
+  if sighting.rating != :f { return sighting.rating }
+  latest(theirs.filter(it => it.rating != :f))?.rating else :f
+}
+
 fn World.start_of(self, report: Report) -> Start {
   starts = @starts(report).sorted_by(start => (start.time, start.name[..]))
   starts.first_where(start => not @sightings(start.name, report.condition).is_empty())
@@ -81,7 +96,11 @@ fn World.piles(self) -> List<Pile> {
       name,
       is_witness: not own.is_empty(),
       is_altered: own.is_empty() and @start_of(group[0]).is_person,
-      weight: if own.is_empty() { worths[0] } else { @worth(own[0].rating) },
+      weight: if own.is_empty() {
+        worths[0]
+      } else {
+        @worth(plain_rating(name, condition, @reports))
+      },
       time: if own.is_empty() { times[0] } else { own[0].observed_at },
       ids: group.map(it => it.id).sorted(),
     })
@@ -168,6 +187,31 @@ test "sources, times and verdicts match the model's" {
   }
 
   expect Verdict.all.all(verdict => (verdicts_seen.get(verdict) else 0) >= 30)
+}
+
+test "each witness's rating matches the model's, among several features and with many ties" {
+  var rng = random.new(9), borrowed = 0
+  for _ in 0..3000 {
+    var reports = scattered_reports(edit rng)
+    for edit report in reports {
+      report.observed_at = hour(rng.below(3) * 7)
+      if rng.below(3) == 0 { report.rating = :f }
+    }
+
+    for feature in assess(reports, random_criteria(edit rng), hour(15)).features {
+      pieces = feature.claims.flat_map(judged => judged.supporting)
+      here = reports.filter(report => pieces.any(piece => piece.reports.has(report.id)))
+      for piece in pieces {
+        :witness(name) = piece.source else continue
+        expect piece.rating == plain_rating(name, piece.condition, here)
+        if not here.any(it => piece.reports.has(it.id) and it.rating == piece.rating) {
+          borrowed += 1
+        }
+      }
+    }
+  }
+
+  expect borrowed >= 100
 }
 
 // The current contradictions at one feature.

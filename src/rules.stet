@@ -3,7 +3,7 @@
 import ./chains { leads_to }
 import ./confidence { Feature }
 import ./criteria { Criteria }
-import ./evidence { Evidence, Standing, is_faithful, is_taken_back, origin_of }
+import ./evidence { Evidence, Standing, is_faithful, is_rated, is_taken_back, origin_of }
 import ./features { are_within, fits }
 import ./reports { Condition, Kind, Place, Report, contradicts, key_of }
 import ./verdicts { Claim, are_different_people, is_credible_doubt, is_weaker_doubt, person_of }
@@ -112,6 +112,18 @@ pub spec fn later_weight(
     and piece.condition == condition
     and piece.observed_at > time
   if counts { criteria.weight_of(piece.rating) } else { 0 }
+}
+
+// ## F takes no known rating away
+
+// Each witness is rated as `is_rated` says, by the reports that are listed at this feature.
+pub spec fn has_true_ratings(feature: Feature, entered: [Report]) -> Bool {
+  opaque
+
+  here = entered.filter(report => lists(feature, report.id))
+  every judged in feature.claims {
+    every piece in judged.supporting { is_rated(piece, here) }
+  }
 }
 
 // ## Contradictions are shown
