@@ -1,9 +1,6 @@
 # Notes
 
 ## Open questions
-- **Should a witness's later report lower their rating?** Cy, rated A, sees a bridge destroyed, and
-  is then entered again as F. Today F counts, so `open` can go from disputed to confirmed, and under
-  another spelling Cy isn't shown at all. The alternative is their best rating among current reports.
 - **Should a roundup of an old sighting and a new link be current?** A station rated A cites
   yesterday's sighting and today's police message. Today it's counted under the sighting, so it has
   expired and disputes nothing. Counting it under the link could let a repost freshen old news.
@@ -27,6 +24,7 @@
 5. Two claims about one feature that contradict each other are never both confirmed or likely.
 6. No report is lost, and the order in which reports were entered changes nothing.
 7. Neither reposts nor one person's repeated reports make weaker witnesses credible together.
+8. A report rated F never takes away a rating that's known for that witness at that feature.
 
 ## Other rules
 Places
@@ -50,6 +48,9 @@ Sources
 - A witness counts once for a claim, with the time and rating of their latest firsthand report of it.
   If two are equally late, one that names its place counts before one that doesn't, and then the
   first by id. A witness whose rating has no weight doesn't count toward `witnesses_to_confirm`.
+- If that rating is F, they take the rating of their latest firsthand report at that feature that's
+  rated A to E, whatever its claim or age, and even if it weighs less than F. Ties are broken in the
+  same way, and their time doesn't change. Reposts, and reports at other features, lend no rating.
 - A link that names no report is one origin, and so is a circle with no link out of it. It's dated
   by the earliest report that traces to it, so a link should name a message and not a live page.
 - A repost whose origin is a witness who didn't make that claim about that feature is `altered`

@@ -31,7 +31,8 @@ Write one JSON object on each line.
 | `claim` | `open`, `blocked`, `damaged` or `destroyed` |
 | `repeats` | The ids or links of whatever it repeats, or `[]` if the source saw it |
 
-If someone both saw it and passes on another's message, enter two reports.
+If someone both saw it and passes on another's message, enter two reports. A witness who is entered
+as F takes their latest rating from A to E among their firsthand reports at that feature, if any.
 
 ## Verdicts
 A *witness* is a person with a firsthand report. All else is *hearsay*, which has no weight, though
@@ -84,9 +85,11 @@ top of `assess`, and [src/rules.stet](src/rules.stet) defines their terms.
 - **One origin is one source.** A claim lists each person, link or circle once. Its reports whose
   links all come down to one message or one circle are listed as one source. Each report is listed
   under an origin that its links really lead to.
-- **Reposting makes nothing fresher.** A witness has the time and rating of their latest firsthand
-  report of that claim there. A link or a circle has the time of the earliest report that leads to
-  it, at any place. An altered retelling is no later than its original.
+- **Reposting makes nothing fresher.** A witness has the time of their latest firsthand report of
+  that claim there. A link or a circle has the time of the earliest report that leads to it, at any
+  place. An altered retelling is no later than its original.
+- **F takes no known rating away.** A witness has the rating of that report, or if it's F, of their
+  latest firsthand report at that feature that's rated A to E. They stay F only if there's none.
 - **Evidence stops counting exactly when it should:** when it's withdrawn, expired or overtaken.
 - **Contradictions are shown.** A claim lists exactly its feature's evidence that contradicts it. It
   also lists every current contradiction at a feature of its kind within three times
@@ -115,10 +118,11 @@ Where the proofs stop:
   which are close enough to be grouped always end up in one feature or in neighbors.
 
 Also only tested: that a repost can't draw a contradiction away from a witness's feature, which
-origin a roundup of several is counted under, which feature a report joins if several fit, the order
-of features, the meters and the order of `nearby` lines, which report a refusal names, the next
-check, and all reading and printing. The tests use examples, a plain model (src/model.tests) and
-random reports (src/harms.tests and src/render.tests).
+origin a roundup of several is counted under, which of two equally late reports gives a rating,
+which feature a report joins if several fit, the order of features, the meters and the order of
+`nearby` lines, which report a refusal names, the next check, and all reading and printing. The
+tests use examples, a plain model (src/model.tests) and random reports (src/harms.tests and
+src/render.tests).
 
 Nothing can detect a repost that's entered as firsthand, or one person under two names. Even a curly
 apostrophe in place of a straight one makes another name. One repost with a mistaken, early date

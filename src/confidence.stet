@@ -5,8 +5,8 @@ import ./aging
 import ./chains { are_same_reports, have_unique_ids, leads_in_any_order, leads_to }
 import ./criteria { Criteria }
 import ./evidence {
-  Evidence, faithful_in_any_order, is_faithful, is_seen_by, is_sighted, is_taken_back,
-  listed_id_traces, origin_of, standing_is_ignored,
+  Evidence, faithful_in_any_order, is_faithful, is_rated, is_seen_by, is_sighted, is_taken_back,
+  listed_id_traces, lists_only, origin_of, reports_at, stays_faithful, stays_rated,
 }
 import ./features { Group, Neighbors, are_within, fits_all, group_by_feature }
 import ./reports { Condition, Kind, Place, Report, contradicts, name_key }
@@ -244,7 +244,12 @@ fn evidence_of(
   spec before = all
   aging.age(edit all, cutoff, criteria)
   prove every at, piece in all { is_faithful(piece, reports, criteria) } by {
-    standing_is_ignored(before[at], piece, reports, criteria)
+    stays_faithful(before[at], piece, reports, criteria)
+  }
+
+  spec here = reports_at(group.members, reports)
+  prove every at, piece in all { is_rated(piece, here) } by {
+    stays_rated(before[at], piece, here, here)
   }
 
   prove every at, piece in all {

@@ -25,7 +25,7 @@ pub type Standing =
 pub data Evidence {
   condition: Condition,
   source: Source,
-  rating: Rating,  // that of a witness's latest report, or else the best of those who passed it on
+  rating: Rating,  // as `is_rated` says for a witness, or else the best of those who passed it on
   observed_at: Moment,
   standing: Standing = :current,
   reports: List<Text>,  // the ids of all the reports that were counted as this one source
@@ -63,7 +63,7 @@ pub fn gather(
     are_traced(traces, reports),
     are_earliest(traces.roots, reports)
 
-  claim every piece in result { is_from_sighting(piece, members, reports) }
+  claim every piece in result { is_rated(piece, reports_at(members, reports)) }
   claim every piece in result { is_faithful(piece, reports, criteria) }
 
   // A claim has only one piece of evidence from each person, link or circle.
@@ -125,22 +125,31 @@ pub fn gather(
     proof repost_is_faithful(before, ledger, at, root, source, reports, criteria)
   }
 
+  known = known_ratings(members, reports)
   all = ledger.entries.map((key, evidence) => {
     Evidence {
       ..evidence,
+      rating: rating_of(key.1, evidence, known),
       standing: if ledger.is_withdrawn(key.1, evidence) { :withdrawn } else { :current },
     }
   })
 
   prove every at, entry in ledger.entries.entry_list() {
     origin_of(all[at]) == entry.key.1
-      and all[at] == Evidence { ..entry.value, standing: all[at].standing }
+      and all[at] == Evidence { ..entry.value, rating: all[at].rating, standing: all[at].standing }
+      and all[at].rating == rating_of(entry.key.1, entry.value, known)
   }
 
   prove every at, entry in ledger.entries.entry_list() {
     is_faithful(all[at], reports, criteria)
   } by {
-    standing_is_ignored(entry.value, all[at], reports, criteria)
+    stays_faithful(entry.value, all[at], reports, criteria)
+  }
+
+  prove every at, entry in ledger.entries.entry_list() {
+    is_rated(all[at], reports_at(members, reports))
+  } by {
+    takes_known_rating(entry.key.1, entry.value, all[at], known, members, reports)
   }
 
   prove every piece in all {
@@ -154,14 +163,46 @@ pub fn gather(
   all
 }
 
-// A witness's claim, time and rating are those of a firsthand report, and never of a repost.
+// In a ledger, a witness's claim, time and rating are those of one of their firsthand reports.
 spec fn is_from_sighting(piece: Evidence, members: [Size], reports: [Report]) -> Bool {
-  piece.source is not :witness(_) or any at in members {
+  :witness(name) = piece.source else return true
+  any at in members {
     at < reports.size
-      and reports[at].repeats.size == 0
+      and is_seen_by(name, reports[at])
       and reports[at].condition == piece.condition
       and reports[at].observed_at == piece.observed_at
       and reports[at].rating == piece.rating
+  }
+}
+
+// The time and rating of each person's latest firsthand report that's rated A to E.
+type KnownRatings = Map<Origin, (Moment, Rating)>
+
+// Of two reports that are equally late, the first among the members counts, as for a sighting.
+fn known_ratings(members: [Size], reports: [Report]) -> KnownRatings {
+  claim are_known(result, members, reports)
+
+  var known = KnownRatings()
+  for count, at in members {
+    invariant are_known(known, members[..count], reports)
+
+    report = reports[at]
+    if not report.is_firsthand() or report.rating is :f { continue }
+
+    rated = (report.observed_at, report.rating)
+    edit latest = known.get_or_insert(:person(name_key(report.source)), rated)
+    if report.observed_at > latest.0 { latest = rated }
+  }
+
+  known
+}
+
+// F only means that whoever entered a sighting didn't know the witness's rating.
+fn rating_of(origin: Origin, evidence: Evidence, known: KnownRatings) -> Rating {
+  if evidence.is_witness() and evidence.rating is :f and known.get(origin) is some((_, rating)) {
+    rating
+  } else {
+    evidence.rating
   }
 }
 
@@ -279,6 +320,10 @@ fn hearsay_from(root: Root, reports: [Report]) -> Source {
   }
 }
 
+pub spec fn reports_at(members: [Size], reports: [Report]) -> [Report] {
+  members.filter(at => at < reports.size).map(at => reports[at])
+}
+
 pub spec fn lists_only(members: [Size], piece: Evidence, reports: [Report]) -> Bool {
   every id in piece.reports {
     any at in members { at < reports.size and reports[at].id == id }
@@ -361,14 +406,14 @@ pub spec fn is_seen_by(name: Text, report: Report) -> Bool {
   report.repeats.size == 0 and key_of(name) is some(key) and key_of(report.source) == key
 }
 
-// A witness has the time and the rating of one of their own firsthand reports.
+// A witness has the time of one of their own firsthand reports, and its rating unless that's F.
 pub spec fn is_sighted(piece: Evidence, reports: [Report]) -> Bool {
   piece.source is :witness(name) and any report in reports {
     piece.reports.has(report.id)
       and is_seen_by(name, report)
       and report.condition == piece.condition
       and report.observed_at == piece.observed_at
-      and report.rating == piece.rating
+      and (report.rating == piece.rating or report.rating is :f)
   }
 }
 

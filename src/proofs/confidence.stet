@@ -13,6 +13,10 @@ spec fn is_gathered(
 
   is_sound(all, group.place, reports, criteria, now)
     and all.sum(piece => piece.reports.size) == group.members.size
+    and (every piece in all {
+      lists_only(group.members, piece, reports)
+        and is_rated(piece, reports_at(group.members, reports))
+    })
     and every at in group.members {
       at < reports.size and any piece in all { piece.reports.has(reports[at].id) }
     }
@@ -100,7 +104,7 @@ spec fn is_judged(judged: Claim, all: [Evidence], criteria: Criteria) -> Bool {
 spec fn keeps_rules(feature: Feature, entered: [Report], criteria: Criteria, now: Moment) -> Bool {
   opaque
 
-  is_consistent(feature) and every judged in feature.claims {
+  is_consistent(feature) and has_true_ratings(feature, entered) and every judged in feature.claims {
     counts_origins_once(judged, entered)
       and has_true_evidence(judged, feature.place, entered, criteria, now)
       and shows_contradictions(judged, feature)
@@ -120,7 +124,8 @@ proof fn rules_follow(
 ) {
   require have_unique_ids(entered),
     is_graded(feature, all, criteria),
-    is_sound(all, feature.place, entered, criteria, now)
+    is_sound(all, feature.place, entered, criteria, now),
+    has_true_ratings(feature, entered)
 
   claim keeps_rules(feature, entered, criteria, now)
 
@@ -344,8 +349,47 @@ proof fn group_is_graded(
   claim keeps_rules(feature, reports, criteria, now)
   claim lists_group(feature, group, reports)
 
+  ratings_are_true(feature, group, all, reports, criteria, now)
   rules_follow(feature, all, reports, criteria, now)
   prove every piece in all { has_evidence(feature, piece) }
+}
+
+// The reports that a feature lists are just those of its group.
+proof fn ratings_are_true(
+  feature: Feature,
+  group: Group,
+  all: [Evidence],
+  reports: [Report],
+  criteria: Criteria,
+  now: Moment,
+) {
+  require have_unique_ids(reports)
+  require is_gathered(all, group, reports, criteria, now), is_graded(feature, all, criteria)
+
+  claim has_true_ratings(feature, reports)
+
+  has_all_evidence(feature, all, criteria)
+  prove every at, report in reports { lists(feature, report.id) == group.members.has(at) }
+  spec here = reports.filter(report => lists(feature, report.id))
+  prove are_same_reports(reports_at(group.members, reports), here)
+  prove every piece in all { is_rated(piece, here) } by {
+    stays_rated(piece, piece, reports_at(group.members, reports), here)
+  }
+}
+
+proof fn ratings_in_any_order(feature: Feature, sorted: [Report], entered: [Report]) {
+  require are_same_reports(sorted, entered), has_true_ratings(feature, sorted)
+
+  claim has_true_ratings(feature, entered)
+
+  spec one = sorted.filter(report => lists(feature, report.id))
+  spec other = entered.filter(report => lists(feature, report.id))
+  prove are_same_reports(one, other)
+  prove every judged in feature.claims {
+    every piece in judged.supporting { is_rated(piece, other) }
+  } by {
+    stays_rated(piece, piece, one, other)
+  }
 }
 
 proof fn none_is_lost(features: [Feature], groups: [Group], reports: [Report]) {
@@ -383,6 +427,7 @@ proof fn rules_in_any_order(
 
   claim keeps_rules(feature, entered, criteria, now)
 
+  ratings_in_any_order(feature, sorted, entered)
   prove every judged in feature.claims { counts_origins_once(judged, entered) } by {
     leads_in_any_order(sorted, entered)
     prove every id: Text, origin: Text {

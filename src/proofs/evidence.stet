@@ -208,15 +208,68 @@ proof fn traces_to_root(report: Report, root: Root, reports: [Report]) {
   }
 }
 
-pub proof fn standing_is_ignored(
-  was: Evidence,
-  piece: Evidence,
-  reports: [Report],
-  criteria: Criteria,
-) {
-  require piece == Evidence { ..was, standing: piece.standing }, is_faithful(was, reports, criteria)
+// Evidence may be given another standing, and an unrated witness another rating.
+pub proof fn stays_faithful(was: Evidence, piece: Evidence, reports: [Report], criteria: Criteria) {
+  require piece == Evidence { ..was, rating: piece.rating, standing: piece.standing }
+  require piece.rating == was.rating or (was.source is :witness(_) and was.rating is :f)
+  require is_faithful(was, reports, criteria)
 
   claim is_faithful(piece, reports, criteria)
+}
+
+spec fn is_rated_sighting(at: Size, reports: [Report]) -> Bool {
+  is_sighting(at, reports) and reports[at].rating is not :f
+}
+
+spec fn are_known(known: KnownRatings, members: [Size], reports: [Report]) -> Bool {
+  (every origin, latest in known {
+    any at in members {
+      is_rated_sighting(at, reports)
+        and origin_behind(:witness(reports[at].source)) == origin
+        and latest == (reports[at].observed_at, reports[at].rating)
+    }
+  })
+    and every at in members {
+      if is_rated_sighting(at, reports) {
+        key_of(reports[at].source) is some(key)
+          and known.get(Origin.person(key)) is some(latest)
+          and reports[at].observed_at <= latest.0
+      }
+    }
+}
+
+proof fn takes_known_rating(
+  origin: Origin,
+  was: Evidence,
+  piece: Evidence,
+  known: KnownRatings,
+  members: [Size],
+  reports: [Report],
+) {
+  require origin_of(was) == origin, is_from_sighting(was, members, reports)
+  require are_known(known, members, reports)
+  require piece
+    == Evidence { ..was, rating: rating_of(origin, was, known), standing: piece.standing }
+
+  claim is_rated(piece, reports_at(members, reports))
+
+  spec here = reports_at(members, reports)
+  prove every at in members {
+    if at < reports.size {
+      any report in here { identical(report, reports[at]) }
+    }
+  }
+
+  if was.source is :witness(name) and was.rating is :f {
+    prove is_last_known(piece.rating, name, here)
+  }
+}
+
+pub proof fn stays_rated(was: Evidence, piece: Evidence, one: [Report], other: [Report]) {
+  require piece == Evidence { ..was, standing: piece.standing }
+  require are_same_reports(one, other), is_rated(was, one)
+
+  claim is_rated(piece, other)
 }
 
 pub proof fn listed_id_traces(piece: Evidence, id: Text, reports: [Report], criteria: Criteria) {
