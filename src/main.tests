@@ -463,3 +463,55 @@ test "a repost, or a report at another feature, lends no rating" with scenarios 
 
   expect_graded(input, expected)
 }
+
+test "a stray space in a link doesn't make old news fresh" with scenarios {
+  input = entry("m1", "Di", "C", "destroyed", "07T09:00", "Mill Bridge")
+    + entry("r", "Radio Sud", "A", "destroyed", "08T11:00", "Mill Bridge", repeats: `["m1 "]`)
+
+  expected = """
+    Mill Bridge (road at 18.5412, -72.3361)
+      destroyed: STALE (2 reports, 1 source; 0 witnesses count, weight 0)
+        for      seen by Di (C), 2027-01-07T09:00:00Z, expired [m1, r]
+        next     Send 2 more witnesses, with a total weight of at least 5, to look again.
+    """
+
+  expect_graded(input, expected)
+}
+
+test "ids and links are printed without what's stray, but their case counts" with scenarios {
+  input = entry(" p", "Di", "C", "blocked", "07T09:00", "Mill Bridge", repeats: `["\u200bsms-1"]`)
+    + entry(
+      "q",
+      "Radio Sud",
+      "A",
+      "blocked",
+      "08T11:00",
+      "Mill Bridge",
+      repeats: `[" sms\u200e-1"]`,
+    )
+    + entry("s", "Flo", "D", "blocked", "08T11:30", "Mill Bridge", repeats: `["SMS-1"]`)
+
+  expected = """
+    Mill Bridge (road at 18.5412, -72.3361)
+      blocked: LIKELY, on hearsay alone (3 reports, 2 sources; 0 witnesses count, weight 0)
+        for      hearsay from sms-1 (passed on by A), 2027-01-07T09:00:00Z, expired [p, q]
+        for      hearsay from SMS-1 (passed on by D), 2027-01-08T11:30:00Z [s]
+        next     Trace SMS-1 to whoever saw it, and find 2 more witnesses, with a total weight of at least 5.
+    """
+
+  expect_graded(input, expected)
+}
+
+test "an id is refused if it's repeated or blank without what's stray" with scenarios {
+  first = entry("m1", "Ana", "B", "open", "08T08:00", "Mill Bridge")
+  (id, repeats, message) = each(
+    ("m1 ", "[]", "two reports have the id m1"),
+    (` \u200b`, "[]", `line 2: "id": can't be blank`),
+    ("m2", `["m1", "\ufeff"]`, `line 2: "repeats[1]": can't be blank`),
+  )
+
+  second = entry(id, "Ben", "C", "open", "08T08:30", "Mill Bridge", repeats: repeats)
+  with_tool(() => {
+    expect run_command(noon, input: first + second) == refusal(1, message)
+  })
+}
