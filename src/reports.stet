@@ -6,6 +6,16 @@ pub type Name = Text where not unicode.trim(it).is_empty(), "can't be blank"
 pub type Latitude = F64 where -90.0 <= it <= 90.0, "must be from -90 to 90"
 pub type Longitude = F64 where -180.0 <= it <= 180.0, "must be from -180 to 180"
 
+// A report's id, or a link. These are compared exactly, so a stray character would make one origin
+// two, and date the second by its repost.
+pub type Id = Name
+  where has_nothing_stray(it), "can't have invisible characters, or spaces around it"
+
+fn has_nothing_stray(id: Str) -> Bool {
+  unicode.trim(id).size == id.size
+    and (id.is_ascii() or not id.chars.any(unicode.is_default_ignorable))
+}
+
 // A bridge or a tunnel is a road.
 pub type Kind = road | facility
 
@@ -47,7 +57,7 @@ pub Rating is Json {
 }
 
 pub data Report {
-  id: Name,
+  id: Id,
   source: Name,  // the person or organization that says it
   rating: Rating,
   place: Place,
@@ -55,7 +65,7 @@ pub data Report {
   condition: Condition,
   // The ids of the reports that this one repeats, or links to messages that nobody has entered. It
   // has no default, since leaving it out by mistake would turn a repost into a witness.
-  repeats: List<Name>,
+  repeats: List<Id>,
 }
 
 pub Report is Json { condition as "claim" }

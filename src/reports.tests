@@ -1,4 +1,5 @@
 import random
+import ./helpers { random_reports }
 
 const line = `{"id": "r1", "source": "Ana", "rating": "B", "claim": "blocked", "repeats": ["r0"],`
   + ` "observed_at": "1970-01-01T03:00:00+02:00",`
@@ -79,8 +80,12 @@ fn typed(words: [List<Int>], edit rng: random.Rng) -> Text {
     name.add([" ", "  ", "\t", "\u{a0}"][rng.below(4)])
   }
 
+  with_unseen(name, edit rng)
+}
+
+fn with_unseen(text: Str, edit rng: random.Rng) -> Text {
   var pasted = ""
-  for char in name.chars {
+  for char in text.chars {
     if rng.below(8) == 0 {
       pasted.push_char(unseen.char_list()[rng.below(unseen.char_count())])
     }
@@ -105,6 +110,55 @@ test "a name is the same however it's typed or pasted, but not with another lett
     longer[0].push(rng.below(letters.size))
     expect name_key(typed(longer, edit rng)) != key
     expect name_key(typed([words[0]] + words, edit rng)) != key
+  }
+}
+
+// Any run of spaces and invisible characters, or none.
+fn margin(edit rng: random.Rng) -> Text {
+  strays = " \t\n\u{a0}\u{3000}{unseen}".char_list()
+  List.filled_by(rng.below(4), _ => "{strays[rng.below(strays.size)]}").join("")
+}
+
+fn pasted_id(id: Str, edit rng: random.Rng) -> Text {
+  margin(edit rng) + with_unseen(id, edit rng) + margin(edit rng)
+}
+
+// The report as a line of input, with each id and link pasted in its own way.
+fn pasted_line(report: Report, edit rng: random.Rng) -> Text {
+  id = json.encode(pasted_id(report.id, edit rng))
+  repeats = json.encode(report.repeats.map(link => pasted_id(link, edit rng)))
+  json.encode(report)
+    .replace(`"id":` + json.encode(report.id), `"id":` + id)
+    .replace(`"repeats":` + json.encode(report.repeats), `"repeats":` + repeats)
+}
+
+test "reports are read alike however their ids and links were pasted" {
+  var rng = random.new(10)
+  for _ in 0..500 {
+    // Case, accents, apostrophes and inner spaces all have to survive.
+    prefix = ["", "SMS ", "a  b\u{a0}", "Ée\u{301}’", "https://example.org/"][rng.below(5)]
+    reports = random_reports(edit rng).map(report => Report {
+      ..report,
+      id: prefix + report.id,
+      repeats: report.repeats.map(link => prefix + link),
+    })
+
+    expect parse(reports.map(report => pasted_line(report, edit rng)).join("\n")) == reports
+    expect complaint(line.replace(`"r0"`, json.encode(margin(edit rng))))
+      == `line 1: "repeats[0]": can't be blank`
+  }
+}
+
+test "a program can't hand over an id or a link that has anything stray" {
+  var rng = random.new(11)
+  for _ in 0..500 {
+    pasted = pasted_id("sms 1", edit rng)
+    expect (Id.of(pasted) is none) == (pasted != "sms 1")
+    expect Id.of(margin(edit rng)) is none
+
+    report = random_reports(edit rng)[0]
+    handed = json.try_decode<Report>(pasted_line(report, edit rng))
+    expect handed is none or handed == report
   }
 }
 
