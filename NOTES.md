@@ -7,9 +7,6 @@
 - **Should a sighting with no name gather hearsay about differently named places?** Today rumors
   about "East Clinic" and "Central School" can both join it and dispute each other, and neither name
   is printed. If the first name kept others out, a repost with another spelling could end a dispute.
-- **Should links be compared as loosely as names?** Today `"m1 "` doesn't name the report `m1`, so a
-  repost with that slip is a second source, with its own fresh time. A link that's only a space or an
-  invisible character away from an id could be matched to it, or refused.
 - **Should `nearby` be summed up where features are dense?** 10,000 named buildings in 5 km², half
   damaged and half destroyed, print 2.5 million `nearby` lines. The alternative is the nearest few
   and a count, which would change rule 3.
@@ -25,6 +22,8 @@
 6. No report is lost, and the order in which reports were entered changes nothing.
 7. Neither reposts nor one person's repeated reports make weaker witnesses credible together.
 8. A report rated F never takes away a rating that's known for that witness at that feature.
+9. Spaces around an id or a link, or invisible characters in it, never make one origin two, or an
+   observation fresher.
 
 ## Other rules
 Places
@@ -33,7 +32,7 @@ Places
 - Firsthand reports are placed before reposts, then named before unnamed, then the oldest. One that
   fits several of the features so far joins the nearest that a witness began, or else the nearest.
 - Names of places and sources are compared without case, extra spaces or invisible characters.
-  Accents and punctuation count, but Turkish i, ı, İ and I are one letter. Ids and links are exact.
+  Accents and punctuation count, but Turkish i, ı, İ and I are one letter.
 - Credible, current contradictions at features of the same kind within three times that distance
   are shown as `nearby`. They don't change the verdict, its counts or the next check.
 - For `nearby`, the weaker witnesses with current evidence against a claim are added up across its
@@ -73,4 +72,5 @@ Weighing
 
 Input
 - An unknown field, a missing `repeats` or a repeated id stops the run, with no verdicts.
+- So does an id or a link that has only spaces and invisible characters, which is refused as blank.
 - So does a report that's dated in the future, and the message names it.

@@ -31,6 +31,9 @@ Write one JSON object on each line.
 | `claim` | `open`, `blocked`, `damaged` or `destroyed` |
 | `repeats` | The ids or links of whatever it repeats, or `[]` if the source saw it |
 
+Ids and links lose any spaces at either end, and invisible characters anywhere. They're compared,
+ordered and printed that way, so `"m1 "` is `m1`. Case and inner spaces count.
+
 If someone both saw it and passes on another's message, enter two reports. A witness who is entered
 as F takes their latest rating from A to E among their firsthand reports at that feature, if any.
 
@@ -73,6 +76,10 @@ pub fn count_disputes(json_lines: Str, now: Moment) -> Int {
 }
 ```
 
+A program that builds a `Report` itself should pass each id and link through `reports.to_id`, which
+tidies it as `parse` does, or returns none if it's blank. The type `Id` refuses one that has anything
+stray, with a panic where the report is built, or an error from `json.decode`.
+
 A million reports take about 7 seconds and 900 MB. Two shapes cost the square of their size: many
 differently named places at one spot, and roundups that each cite the last and add a new origin.
 2,000 such places, or 10,000 such roundups, take up to 3 seconds and 400 MB. Each million `nearby` lines
@@ -113,6 +120,8 @@ Where the proofs stop:
 - The graph library's search for circles isn't proved. Its answer is checked on every call, by a
   proved check, and the program would panic if it were wrong. Ranges of numbers are checked at run
   time too.
+- Ids and links are exact text, for a proof. That they have nothing stray is checked whenever a
+  report is made. Tidying them is only tested.
 - Two names are the same, for a proof, if `name_key` says so, and a distance is what its formula
   gives. That those are right is only tested. So is the reason for "three times": that two reports
   which are close enough to be grouped always end up in one feature or in neighbors.

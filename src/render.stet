@@ -4,7 +4,7 @@ import time { Timestamp }
 import unicode
 import ./confidence { Assessment }
 import ./evidence { Evidence, Source }
-import ./reports { Place }
+import ./reports { Place, is_unseen }
 import ./verdicts { Check, Claim, Shortfall }
 
 pub fn text(assessment: Assessment) -> Text {
@@ -81,7 +81,7 @@ fn wanted(needs: Shortfall) -> Text {
 // A name begins its line, so spaces before it would indent it like a verdict.
 fn name_of(place: Place) -> Text {
   name = place.name else "Unnamed"
-  safe(unicode.trim_where(name, char => char.is_space() or unicode.is_default_ignorable(char)))
+  safe(unicode.trim_where(name, is_unseen))
 }
 
 fn when(moment: Moment) -> Text { Timestamp.of(moment).text() }

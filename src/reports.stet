@@ -16,6 +16,23 @@ fn has_nothing_stray(id: Str) -> Bool {
     and (id.is_ascii() or not id.chars.any(unicode.is_default_ignorable))
 }
 
+// The id that someone meant by what they typed or pasted, or none if that's blank.
+pub fn to_id(typed: Str) -> Id? { Id.of(unicode.trim(visible(typed))) }
+
+fn visible(text: Str) -> Text {
+  if text.is_ascii() { return text }
+
+  var kept = ""
+  for char in text.chars {
+    if not unicode.is_default_ignorable(char) { kept.push_char(char) }
+  }
+
+  kept
+}
+
+// Whether it's a space or an invisible character.
+pub fn is_unseen(char: Char) -> Bool { char.is_space() or unicode.is_default_ignorable(char) }
+
 // A bridge or a tunnel is a road.
 pub type Kind = road | facility
 
@@ -75,13 +92,12 @@ pub fn Report.is_firsthand(self) -> Bool { @repeats.is_empty() }
 // Two spellings name the same source or place if they differ only in case, spacing and invisible
 // characters.
 pub fn name_key(name: Str) -> Text {
-  var visible = ""
-  for char in name.chars {
-    if unicode.is_default_ignorable(char) { continue }
-    visible.push_char(if char.is_space() { ' ' } else { char })
+  var plain = ""
+  for char in visible(name).chars {
+    plain.push_char(if char.is_space() { ' ' } else { char })
   }
 
-  key = unicode.name_key(visible.words().list().join(" "))
+  key = unicode.name_key(plain.words().list().join(" "))
 
   // Turkish pairs I with ı and İ with i, and other languages pair I with i, so all four are one.
   if key.is_ascii() { key } else { key.replace("ı", "i").replace("i\u{307}", "i") }
@@ -89,6 +105,28 @@ pub fn name_key(name: Str) -> Text {
 
 // `name_key`, for claims. A proof can't suppose that it returns, so this is none if it doesn't.
 pub fn key_of(name: Str) -> Text? { name_key(name) }
+
+// A report as it's typed. A blank link is refused, since dropping it could make a repost a witness.
+data Entry {
+  id: TypedId,
+  source: Name,
+  rating: Rating,
+  place: Place,
+  observed_at: Moment,
+  condition: Condition,
+  repeats: List<TypedId>,
+}
+
+type TypedId = Text where not it.chars.all(is_unseen), "can't be blank"
+
+Entry is Json { condition as "claim" }
+
+fn Entry.report(take self) -> Report {
+  Entry { id, source, rating, place, observed_at, condition, repeats } = take self
+  Report { id: tidy(id), source, rating, place, observed_at, condition, repeats: repeats.map(tidy) }
+}
+
+fn tidy(typed: TypedId) -> Id { to_id(typed) else panic("it isn't blank") }
 
 pub data BadLine { number: Int, error: json.Error }
 
@@ -101,11 +139,11 @@ pub fn parse(json_lines: Str) -> List<Report> fails BadLine {
   var reports = List<Report>()
   for index, line in json_lines.lines() {
     if line.is_blank() { continue }
-    report = json.decode_strict<Report>(line) catch error {
+    entry = json.decode_strict<Entry>(line) catch error {
       fail BadLine { number: index + 1, error }
     }
 
-    reports.push(report)
+    reports.push(entry.report())
   }
 
   reports
