@@ -515,3 +515,18 @@ test "an id is refused if it's repeated or blank without what's stray" with scen
     expect run_command(noon, input: first + second) == refusal(1, message)
   })
 }
+
+test "a phone's apostrophe makes no second witness or place" with scenarios {
+  input = entry("a", "Jean D'Or", "B", "open", "08T08:00", "Pont d'Ennery")
+    + entry("b", "Jean D’Or", "B", "open", "08T09:00", "Pont d'Ennery")
+    + entry("c", "Jean D‘Or", "B", "open", "08T09:30", "Pont d’Ennery")
+
+  expected = """
+    Pont d'Ennery (road at 18.5412, -72.3361)
+      open: LIKELY (3 reports, 1 source; 1 witness counts, weight 3)
+        for      seen by Jean D'Or (B), 2027-01-08T09:30:00Z [a, b, c]
+        next     Find 1 more witness, with a total weight of at least 2.
+    """
+
+  expect_graded(input, expected)
+}
