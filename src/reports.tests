@@ -50,6 +50,7 @@ test "names are compared without their case and spacing" {
 }
 
 // Each is a small letter and its capital, in some language. Turkish pairs i with İ, and ı with I.
+// The last three are an apostrophe, as keyboards and phones write it.
 const letters: List<(Text, Text)> = [
   ("a", "A"),
   ("e", "E"),
@@ -62,6 +63,9 @@ const letters: List<(Text, Text)> = [
   ("ς", "Σ"),
   ("ж", "Ж"),
   ("ب", "ب"),
+  ("'", "’"),
+  ("'", "‘"),
+  ("‘", "’"),
 ]
 
 // A soft hyphen, a space and a joiner with no width, marks of direction, a byte-order mark and an
@@ -110,6 +114,18 @@ test "a name is the same however it's typed or pasted, but not with another lett
     longer[0].push(rng.below(letters.size))
     expect name_key(typed(longer, edit rng)) != key
     expect name_key(typed([words[0]] + words, edit rng)) != key
+  }
+}
+
+test "the three apostrophes are one character, and no other punctuation is" {
+  marks = "'‘’`´ʼ′‚‛\"“”-‐–.,".char_list()
+  for one in marks {
+    for other in marks {
+      are_one = one == other or (one is '\'' | '‘' | '’' and other is '\'' | '‘' | '’')
+      expect (name_key("D{one}Or") == name_key("D{other}Or")) == are_one
+    }
+
+    expect name_key("D{one}Or") != name_key("DOr") and name_key("D{one}Or") != name_key("D Or")
   }
 }
 
