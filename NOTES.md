@@ -32,7 +32,7 @@ Places
 - Firsthand reports are placed before reposts, then named before unnamed, then the oldest. One that
   fits several of the features so far joins the nearest that a witness began, or else the nearest.
 - Names of places and sources are compared without case, extra spaces or invisible characters.
-  Accents and punctuation count, but Turkish i, ı, İ and I are one letter.
+  Accents and punctuation count, but ', ‘ and ’ are one character, as are Turkish i, ı, İ and I.
 - Credible, current contradictions at features of the same kind within three times that distance
   are shown as `nearby`. They don't change the verdict, its counts or the next check.
 - For `nearby`, the weaker witnesses with current evidence against a claim are added up across its

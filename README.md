@@ -133,6 +133,6 @@ which feature a report joins if several fit, the order of features, the meters a
 tests use examples, a plain model (src/model.tests) and random reports (src/harms.tests and
 src/render.tests).
 
-Nothing can detect a repost that's entered as firsthand, or one person under two names. Even a curly
-apostrophe in place of a straight one makes another name. One repost with a mistaken, early date
-makes its whole rumor that old.
+Nothing can detect a repost that's entered as firsthand, or one person under two names. Accents and
+punctuation make another name, though ', ‘ and ’ are one character. One repost with a mistaken,
+early date makes its whole rumor that old.

@@ -89,12 +89,12 @@ pub Report is Json { condition as "claim" }
 
 pub fn Report.is_firsthand(self) -> Bool { @repeats.is_empty() }
 
-// Two spellings name the same source or place if they differ only in case, spacing and invisible
-// characters.
+// Two spellings name the same source or place if they differ only in case, spacing, invisible
+// characters and whether an apostrophe is curled.
 pub fn name_key(name: Str) -> Text {
   var plain = ""
   for char in visible(name).chars {
-    plain.push_char(if char.is_space() { ' ' } else { char })
+    plain.push_char(if char.is_space() { ' ' } else if char is '‘' | '’' { '\'' } else { char })
   }
 
   key = unicode.name_key(plain.words().list().join(" "))
