@@ -1,16 +1,5 @@
 # Notes
 
-## Open questions
-- **Should a roundup of an old sighting and a new link be current?** A station rated A cites
-  yesterday's sighting and today's police message. Today it's counted under the sighting, so it has
-  expired and disputes nothing. Counting it under the link could let a repost freshen old news.
-- **Should a sighting with no name gather hearsay about differently named places?** Today rumors
-  about "East Clinic" and "Central School" can both join it and dispute each other, and neither name
-  is printed. If the first name kept others out, a repost with another spelling could end a dispute.
-- **Should `nearby` be summed up where features are dense?** 10,000 named buildings in 5 km², half
-  damaged and half destroyed, print 2.5 million `nearby` lines. The alternative is the nearest few
-  and a count, which would change rule 3.
-
 ## Rules that must always hold
 1. Reports that trace to one origin count as exactly one source, even when they cite each other in
    a circle.

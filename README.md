@@ -80,11 +80,22 @@ A program that builds a `Report` itself should pass each id and link through `re
 tidies it as `parse` does, or returns none if it's blank. The type `Id` refuses one that has anything
 stray, with a panic where the report is built, or an error from `json.decode`.
 
-A million reports take about 7 seconds and 900 MB. Two shapes cost the square of their size: many
-differently named places at one spot, and roundups that each cite the last and add a new origin.
-2,000 such places, or 10,000 such roundups, take up to 3 seconds and 400 MB. Each million `nearby` lines
-takes about 300 MB more.
-Dense places are slow too: 50,000 named buildings in 25 km² take 12 seconds.
+## Limits
+- **Nothing can detect** a repost that's entered as firsthand, or one person under two names. Accents
+  and punctuation make another name, though ', ‘ and ’ are one character.
+- **A caller who contradicts a claim in two ways is weighed once.** So `open` can be confirmed with
+  one weak caller's `blocked` and `destroyed` both listed against it.
+- **A roundup counts under one origin, even an expired one,** since its new link may only retell the
+  old sighting. When the messages that it cites are separate news, enter one report for each.
+- **A sighting with no name gathers hearsay about differently named places.** Those rumors can then
+  dispute each other, and neither name is printed. So name the place.
+- **One repost with a mistaken, early date** makes its whole rumor that old.
+- **`nearby` is complete, however dense the features are.** 10,000 named buildings in 5 km² can print
+  2.5 million of those lines, and each million takes about 300 MB.
+- **Two shapes cost the square of their size:** many differently named places at one spot, and
+  roundups that each cite the last and add a new origin. 2,000 such places, or 10,000 such roundups,
+  take up to 3 seconds and 400 MB. Dense places are slow too: 50,000 named buildings in 25 km² take
+  12 seconds. Otherwise a million reports take about 7 seconds and 900 MB.
 
 ## What's proved, and what's tested
 These are proved of what `assess` returns, for all reports, criteria and times. The claims are at the
@@ -132,7 +143,3 @@ which feature a report joins if several fit, the order of features, the meters a
 `nearby` lines, which report a refusal names, the next check, and all reading and printing. The
 tests use examples, a plain model (src/model.tests) and random reports (src/harms.tests and
 src/render.tests).
-
-Nothing can detect a repost that's entered as firsthand, or one person under two names. Accents and
-punctuation make another name, though ', ‘ and ’ are one character. One repost with a mistaken,
-early date makes its whole rumor that old.
