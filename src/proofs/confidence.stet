@@ -371,7 +371,6 @@ proof fn ratings_are_true(
   has_all_evidence(feature, all, criteria)
   prove every at, report in reports { lists(feature, report.id) == group.members.has(at) }
   spec here = reports.filter(report => lists(feature, report.id))
-  prove are_same_reports(reports_at(group.members, reports), here)
   prove every piece in all { is_rated(piece, here) } by {
     stays_rated(piece, piece, reports_at(group.members, reports), here)
   }
@@ -384,7 +383,6 @@ proof fn ratings_in_any_order(feature: Feature, sorted: [Report], entered: [Repo
 
   spec one = sorted.filter(report => lists(feature, report.id))
   spec other = entered.filter(report => lists(feature, report.id))
-  prove are_same_reports(one, other)
   prove every judged in feature.claims {
     every piece in judged.supporting { is_rated(piece, other) }
   } by {
