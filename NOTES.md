@@ -1,5 +1,10 @@
 # Notes
 
+## Open questions
+- A report with no name can be exactly as near to a found place as to a feature that a witness
+  began. Does "ties go to the first by name" cover that tie too? For now it does.
+- Can a finding about a person leave out `also`? For now it can't, but the list may be empty.
+
 ## Rules that must always hold
 1. Reports that trace to one origin count as exactly one source, even when they cite each other in
    a circle.
@@ -13,6 +18,10 @@
 8. A report rated F never takes away a rating that's known for that witness at that feature.
 9. Spaces around an id or a link, or invisible characters in it, never make one origin two, or an
    observation fresher.
+10. Nothing retracted, and no repost of it, ever counts for or against a claim, and each is still
+    listed.
+11. No finding makes a link or a circle fresher, or lets one person confirm a claim alone.
+12. The order of findings never changes an assessment.
 
 ## Other rules
 Places
@@ -22,13 +31,19 @@ Places
   fits several of the features so far joins the nearest that a witness began, or else the nearest.
 - Names of places and sources are compared without case, extra spaces or invisible characters.
   Accents and punctuation count, but ', ‘ and ’ are one character, as are Turkish i, ı, İ and I.
-- Credible, current contradictions at features of the same kind within three times that distance
-  are shown as `nearby`. They don't change the verdict, its counts or the next check.
+- A *found place* is one that a finding gives. A named report that fits any joins the nearest of
+  them, before any other feature. An unnamed one treats them as features that witnesses began.
+- A tie that includes a found place goes to the first by name, with the unnamed last. Among found
+  places of one name it goes to the southernmost, and then the westernmost.
+- Credible, current contradictions at features of the same kind within three times
+  `same_feature_meters` are shown as `nearby`. They don't change the verdict, its counts or the next
+  check. That distance grows by as much as each feature's reach exceeds `same_feature_meters`, and a
+  smaller reach doesn't shrink it.
 - For `nearby`, the weaker witnesses with current evidence against a claim are added up across its
   own feature and all of those. Each person counts once, with the greatest of those weights. Hearsay
   and evidence that's credible alone add nothing. If they're credible together, all of that evidence
   at the nearby features is shown.
-- Features are listed by name, with the unnamed ones last.
+- Features are listed by name, with the unnamed ones last. Of one name, found places come first.
 
 Sources
 - `open` contradicts every other claim, and `damaged` contradicts `destroyed`. Claims that merely
@@ -45,6 +60,9 @@ Sources
   hearsay. It's dated no later than the original, and is never credible.
 - A repost with several origins counts under one: a witness of the same claim, or else a link or a
   circle, or else any witness. Among those it's the oldest, and then the first by name.
+- A fallen report begins no feature, and supports, contradicts, withdraws and rates nothing. It
+  still dates the links and circles that it leads to.
+- A fallen report is listed with its own place, and with its source as the findings name them.
 
 Weighing
 - There are four verdicts. A rumor that nobody contradicts is "likely, on hearsay alone".
@@ -63,3 +81,8 @@ Input
 - An unknown field, a missing `repeats` or a repeated id stops the run, with no verdicts.
 - So does an id or a link that has only spaces and invisible characters, which is refused as blank.
 - So does a report that's dated in the future, and the message names it.
+- Findings are refused for an unknown, missing or invalid field, two kinds of finding on one line, a
+  blank name, id or reason, a name in two findings about people, two places of the same kind, name
+  and position, an id that's retracted twice, or one that no report has or cites.
+- A name may be repeated within one finding, and different places may share a name.
+- Reports are refused in the same way whether or not they've fallen.
