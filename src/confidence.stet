@@ -9,6 +9,7 @@ import ./evidence {
   listed_id_traces, lists_only, origin_of, reports_at, stays_faithful, stays_rated,
 }
 import ./features { Group, Neighbors, are_within, fits_all, group_by_feature }
+import ./findings { Findings }
 import ./reports { Condition, Kind, Place, Report, contradicts, name_key }
 import ./rules {
   are_close, comes_only_from, counts_origins_once, has_evidence, has_true_evidence,
@@ -52,7 +53,12 @@ Refusal is Shown {
 }
 
 // Grades every claim that the reports make, as of `now`. rules.stet defines its claims' terms.
-pub fn assess(entered: [Report], criteria: Criteria, now: Moment) -> Assessment fails Refusal {
+pub fn assess(
+  entered: [Report],
+  criteria: Criteria,
+  now: Moment,
+  findings: Findings = Findings.empty(),
+) -> Assessment fails Refusal {
   // Reports are refused only for a repeated id or a time in the future.
   claim succeeds
     == (have_unique_ids(entered) and every report in entered { report.observed_at <= now })
@@ -118,7 +124,8 @@ pub fn assess(entered: [Report], criteria: Criteria, now: Moment) -> Assessment 
     every feature in result.features { is_consistent(feature) }
   }
 
-  reports = in_id_order(entered, now)
+  var reports = in_id_order(entered, now)
+  findings.rename_sources(edit reports)
   features = grade_all(reports, criteria, now)
   prove every feature in features { keeps_rules(feature, entered, criteria, now) } by {
     rules_in_any_order(feature, reports, entered, criteria, now)

@@ -6,6 +6,7 @@ import system
 import time { Timestamp }
 import ./confidence
 import ./criteria { Criteria }
+import ./findings { Findings }
 import ./render
 import ./reports
 
@@ -13,6 +14,7 @@ import ./reports
 data Options {
   file: cli.File?,      // the reports, one JSON object on each line (default: standard input)
   criteria: cli.File?,  // the community's criteria, as JSON
+  findings: cli.File?,  // what checks have found, one JSON object on each line
   at: Timestamp?,       // assess as of this time, such as 2027-01-08T12:00:00Z (default: now)
   json: Bool,           // print JSON, for a map or another program
 }
@@ -20,6 +22,7 @@ data Options {
 Options is cli.Cli {
   file as "FILE"
   criteria as "--criteria FILE"
+  findings as "--findings FILE"
   at as "--at TIME"
 }
 
@@ -37,12 +40,19 @@ fn read_criteria(file: cli.File?) -> Criteria fails Failure {
   Criteria.parse(text) catch e { fail :invalid("criteria: {e}") }
 }
 
+fn read_findings(file: cli.File?) -> Findings fails Failure {
+  if file is none { return Findings.empty() }
+  text = read_text(file) catch :invalid(message) { fail :invalid("findings: {message}") }
+  findings.parse(text) catch e { fail :invalid("findings: {e}") }
+}
+
 fn run(options: Options) -> Text fails Failure {
   criteria = read_criteria(options.criteria)
+  findings = read_findings(options.findings)
   text = read_text(options.file)
   entered = reports.parse(text) catch e { fail :invalid("{e}") }
   now = options.at?.moment() else Clock.now()
-  assessment = confidence.assess(entered, criteria, now) catch e { fail :invalid("{e}") }
+  assessment = confidence.assess(entered, criteria, now, findings) catch e { fail :invalid("{e}") }
   if options.json { json.encode(assessment) + "\n" } else { render.text(assessment) }
 }
 

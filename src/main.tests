@@ -130,12 +130,13 @@ fn entry(
   rating: Str,
   condition: Str,
   at: Str,
-  name: Str = "Mill Br.",
+  name: Str? = "Mill Br.",
   latitude: F64 = 18.5412,
   repeats: Str = "[]",
 ) -> Text {
+  named = if name is some(given) { ", \"name\": \"{given}\"" } else { "" }
   place = """
-    \{"kind": "road", "latitude": {latitude}, "longitude": -72.3361, "name": "{name}"}
+    \{"kind": "road", "latitude": {latitude}, "longitude": -72.3361{named}}
     """
 
   fields = """
@@ -156,10 +157,11 @@ fn expect_after_calls(calls: [Text], expected: Str, criteria: Str = `{}`) {
 }
 
 // Checks both the text and the JSON.
-fn expect_graded(input: Str, expected: Str, criteria: Str = `{}`) {
+fn expect_graded(input: Str, expected: Str, criteria: Str = `{}`, findings: [Str] = []) {
   with_tool(() => {
     write_file("criteria", criteria)
-    command = "{noon} --criteria criteria"
+    write_file("findings", findings.join("\n"))
+    command = "{noon} --criteria criteria --findings findings"
     stdout = "As of 2027-01-08T12:00:00Z\n\n{expected}\n"
     expect run_command(command, input: input) == CommandResult { stdout }
 
@@ -529,4 +531,54 @@ test "a phone's apostrophe makes no second witness or place" with scenarios {
     """
 
   expect_graded(input, expected)
+}
+
+test "one person under several names is one witness, who can withdraw and lend a rating"
+    with scenarios {
+  findings = [
+    `{"source": "José", "also": ["Jose", "J. Pierre"]}`,
+    `{"source": "Marie", "also": ["Mari"]}`,
+  ]
+
+  input = entry("a1", "José", "B", "open", "08T08:00", "Mill Bridge")
+    + entry("a2", "jose", "C", "open", "08T09:00", "Mill Bridge")
+    + entry("b1", "J. Pierre", "A", "blocked", "08T07:00", "Coast Road", 18.5592)
+    + entry("b2", "Jose", "F", "open", "08T10:00", "Coast Road", 18.5592)
+
+  expected = """
+    Coast Road (road at 18.5592, -72.3361)
+      open: LIKELY (1 report, 1 source; 1 witness counts, weight 4)
+        for      seen by José (A), 2027-01-08T10:00:00Z [b2]
+        against  blocked: seen by José (A), 2027-01-08T07:00:00Z, withdrawn [b1]
+        next     Find 1 more witness, with a total weight of at least 1.
+      blocked: STALE (1 report, 1 source; 0 witnesses count, weight 0)
+        for      seen by José (A), 2027-01-08T07:00:00Z, withdrawn [b1]
+        against  open: seen by José (A), 2027-01-08T10:00:00Z [b2]
+        next     Check the claims against it, which are still current.
+
+    Mill Bridge (road at 18.5412, -72.3361)
+      open: LIKELY (2 reports, 1 source; 1 witness counts, weight 2)
+        for      seen by José (C), 2027-01-08T09:00:00Z [a1, a2]
+        next     Find 1 more witness, with a total weight of at least 3.
+    """
+
+  expect_graded(input, expected, findings: findings)
+}
+
+test "findings that can't be used are refused, with no verdicts" with scenarios {
+  with_tool(() => {
+    write_file("blank", "\n" + `{"source": "Ana", "also": [" "]}`)
+    write_file(
+      "twice",
+      `{"source": "Ana", "also": []}` + "\n" + `{"source": "Ben", "also": ["ana"]}`,
+    )
+    write_file("latin1", [u8(0xe9)])
+    command = "flood {noon} --findings"
+    expect run_command("{command} blank")
+      == refusal(1, `findings: line 2: "also[0]": can't be blank`)
+    expect run_command("{command} twice")
+      == refusal(1, "findings: two findings about people have the name ana")
+    expect run_command("{command} latin1") == refusal(1, "findings: latin1 isn't UTF-8")
+    expect run_command("{command} missing") == refusal(2, `"missing": no such file or folder`)
+  })
 }

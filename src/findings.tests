@@ -1,0 +1,48 @@
+import ./helpers { seen }
+
+fn complaint(lines: [Str]) -> Text {
+  _ = parse(lines.join("\n")) catch e { return "{e}" }
+  "accepted"
+}
+
+const jose = `{"source": "José", "also": ["Jose", "J. Pierre"]}`
+
+test "a report from any of a person's names, however it's typed, is read as from the first" {
+  findings = parse("{jose}\r\n \n")
+  (typed, expected) =
+    each(("JOSÉ", "José"), (" j.  pierre\u{200b}", "José"), ("J Pierre", "J Pierre"))
+
+  var reports: List<Report> = [Report { ..seen("a", 1), source: typed }]
+  findings.rename_sources(edit reports)
+  expect reports == [Report { ..seen("a", 1), source: expected }]
+}
+
+test "a mistake is refused with its line and its field" {
+  (line, message) = each(
+    (`{"source": "Ana"}`, `"also": is needed`),
+    (`{"source": "Ana", "also": null}`, `"also"`),
+    (`{"source": "Ana", "also": "Anna"}`, `"also"`),
+    (`{"source": "Ana", "also": [], "note": ""}`, "line 3: the name at column 31 isn't allowed"),
+    (`{"source": "Ana", "source": "Ben", "also": []}`, `"source"`),
+    (`{"source": " \u200b", "also": []}`, `"source": can't be blank`),
+    (`{"source": "Ana", "also": ["Anna", "\ufeff"]}`, `"also[1]": can't be blank`),
+    (`{"source": "Ana", "also": []`, ""),
+  )
+
+  refusal = complaint([jose, "", line])
+  expect refusal.starts_with("line 3: ") and refusal.contains(message)
+}
+
+test "a name may be repeated in one finding about a person, but not in two" {
+  expect complaint([`{"source": "Ana", "also": ["ANA", "Anna", "anna"]}`]) == "accepted"
+
+  (other, name) = each(
+    (jose, "José"),
+    (`{"source": "Pierre", "also": ["JOSE "]}`, "JOSE "),
+    (`{"source": "jose", "also": []}`, "jose"),
+    (`{"source": "Pierre", "also": ["josé"]}`, "josé"),
+  )
+
+  expect complaint(each([jose, other], [other, jose]))
+    == "two findings about people have the name {name}"
+}
