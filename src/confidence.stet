@@ -11,6 +11,7 @@ import ./evidence {
 import ./features { Group, Neighbors, are_within, fits_all, group_by_feature }
 import ./findings { Findings }
 import ./reports { Condition, Kind, Place, Report, contradicts, name_key }
+import ./retractions { Retracted, sift }
 import ./rules {
   are_close, comes_only_from, counts_origins_once, has_evidence, has_true_evidence,
   has_true_ratings, is_about, is_at_or_near, is_confirmed_after, is_consistent, is_recent,
@@ -28,26 +29,29 @@ part proofs/confidence, proofs/nearby
 
 pub data Assessment {
   as_of: Moment,
-  features: List<Feature>,  // by name, and then the unnamed ones
+  features: List<Feature>,          // by name, and then the unnamed ones
+  retracted: List<Retracted> = [],  // in order of id
 }
 
-pub Assessment is Json
+pub Assessment is Json { omits_defaults = true }
 
 pub data Feature {
   place: Place,
   claims: List<Claim>,  // one for each condition that anyone reported
 }
 
-// Each case holds a report's id.
+// Each case holds an id.
 pub type Refusal =
   | duplicate_id(Text)   // a link to it could mean either report
   | in_the_future(Text)  // it would stay fresh for too long, and no witness could overtake it
+  | unknown_id(Text)     // it's retracted, but may be a typo that leaves the story standing
 
 Refusal is Shown {
   fn text(self) -> Text {
     match self {
       :duplicate_id(id) => "two reports have the id {id}"
       :in_the_future(id) => "report {id} was observed after the time of the assessment"
+      :unknown_id(id) => "findings: {id} is retracted, but no report has or cites it"
     }
   }
 }
@@ -126,12 +130,13 @@ pub fn assess(
 
   var reports = in_id_order(entered, now)
   findings.rename_sources(edit reports)
-  features = grade_all(reports, criteria, now)
+  sifted = sift(reports, findings.retractions) catch e { fail :unknown_id(e.id) }
+  features = grade_all(reports, sifted.standing, criteria, now)
   prove every feature in features { keeps_rules(feature, entered, criteria, now) } by {
     rules_in_any_order(feature, reports, entered, criteria, now)
   }
 
-  Assessment { as_of: now, features }
+  Assessment { as_of: now, features, retracted: take sifted.retracted }
 }
 
 // The order of entry changes nothing.
@@ -173,14 +178,20 @@ fn in_id_order(entered: [Report], now: Moment) -> List<Report> fails Refusal {
   reports
 }
 
-fn grade_all(reports: [Report], criteria: Criteria, now: Moment) -> List<Feature> {
+// Only the reports at the positions in `standing` are graded, but the others still date origins.
+fn grade_all(
+  reports: [Report],
+  standing: [Size],
+  criteria: Criteria,
+  now: Moment,
+) -> List<Feature> {
   proved require have_unique_ids(reports)
 
   claim every feature in result { keeps_rules(feature, reports, criteria, now) }
   claim every feature in result { shows_neighbors(feature, result, criteria) }
   claim lists_each_once(result, reports)
 
-  groups = group_by_feature(reports, criteria.same_feature_meters)
+  groups = group_by_feature(reports, standing, criteria.same_feature_meters)
   gathered = gather_all(groups, reports, criteria, now)
   neighbors = Neighbors.among(groups, criteria.same_feature_meters)
   var features = List<Feature>()

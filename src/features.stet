@@ -10,15 +10,20 @@ pub data Group {
 
 // Each report joins the best group that fits it, or else begins one. It's compared with where the
 // group began and not with the other members, or a string of reports would join up a whole road.
-pub fn group_by_feature(reports: [Report], same_feature_meters: Int) -> List<Group> {
+// `standing` has the positions of the reports to place.
+pub fn group_by_feature(
+  reports: [Report],
+  standing: [Size],
+  same_feature_meters: Int,
+) -> List<Group> {
   require same_feature_meters >= 1
 
-  // Each report is in one group, whose place it fits.
-  claim every at in 0..reports.size {
+  // Each of those is in one group, whose place it fits.
+  claim every at in standing {
     any group in result { group.members.has(at) }
   }
 
-  claim result.sum(group => group.members.size) == reports.size
+  claim result.sum(group => group.members.size) == standing.size
   claim every group in result { fits_all(group, reports, same_feature_meters) }
 
   // No group was begun by a report that could have joined an earlier one.
@@ -29,7 +34,7 @@ pub fn group_by_feature(reports: [Report], same_feature_meters: Int) -> List<Gro
   }
 
   var groups = List<Group>(), keys = List<Text?>(), grid = Grid.new(F64(same_feature_meters))
-  order = placing_order(reports)
+  order = placing_order(reports, standing)
   for count, at in order {
     // The grid and the keys have an item for each group, at the same position.
     invariant holds_places(grid, groups) and are_keys_of(keys, groups)
@@ -134,10 +139,10 @@ fn groups_near(place: Place, groups: [Group], grid: Grid) -> List<Near> {
 
 // Witnesses go first, so that no repost can change which of them corroborate each other. Among
 // them, named places go first, so that an unnamed one can't join two different names.
-fn placing_order(reports: [Report]) -> List<Int> {
-  claim is_permutation(result, range_list(0, reports.size))
+fn placing_order(reports: [Report], standing: [Size]) -> List<Size> {
+  claim is_permutation(result, standing)
 
-  var order = List.filled_by(reports.size, at => at)
+  var order = copy standing
   order.sort_by(at => {
     report = reports[at]
     (not report.is_firsthand(), report.place.name is none, report.observed_at, report.id[..])

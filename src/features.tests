@@ -3,7 +3,12 @@ import ./helpers { repost, road, seen }
 // Each report's id is its position, and each is an hour after the last.
 fn groups_at(places: [Place]) -> List<List<Size>> {
   reports = List.filled_by(places.size, at => Report { ..seen("{at}", at), place: places[at] })
-  group_by_feature(reports, 100).map(group => group.members)
+  groups_of(reports)
+}
+
+fn groups_of(reports: [Report]) -> List<List<Size>> {
+  standing = List<Size>.filled_by(reports.size, at => at)
+  group_by_feature(reports, standing, 100).map(group => group.members)
 }
 
 test "reports are about one feature if they're close, of one kind, and not named differently" {
@@ -30,5 +35,5 @@ test "an early repost between two witnesses doesn't bring them together" {
     Report { ..seen("ben", 2), place: road("Route 9", 160) },
   ]
 
-  expect group_by_feature(reports, 100).map(group => group.members) == [[1, 0], [2]]
+  expect groups_of(reports) == [[1, 0], [2]]
 }

@@ -1,46 +1,63 @@
 // What checks have found out about the reports, and how it's read from JSON Lines.
 import json { Json }
-import ./reports { Name, Report, is_unseen, name_key }
+import ./reports { Id, Name, Report, TypedId, is_unseen, name_key, tidy }
 
-pub type Finding = person(Person)
+pub type Finding = person(Person) | retraction(Retraction)
 
 // All of these names are one person's, who is called `source`.
 pub data Person { source: Legible, also: List<Legible> }
 
 pub Person is Json
 
+// The report or the link with this id is false.
+pub data Retraction { id: Id, reason: Legible }
+
 pub type Legible = Name where not it.chars.all(is_unseen), "can't be blank"
 
 // Findings that don't conflict. They're kept in order, so that the order of entry breaks no tie.
 pub type Findings {
   pub readonly people: List<Person>,
+  pub readonly retractions: List<Retraction>,  // in order of id
   person_named: Map<Text, Size>,  // positions in `people`, by the key of each of their names
 }
 
-// Each case holds a name.
-pub type Conflict = two_people(Text)
+// Each case holds a name or an id.
+pub type Conflict = two_people(Text) | retracted_twice(Text)
 
 Conflict is Shown {
   fn text(self) -> Text {
     match self {
       :two_people(name) => "two findings about people have the name {name}"
+      :retracted_twice(id) => "{id} is retracted twice"
     }
   }
 }
 
-pub fn Findings.empty() -> Findings { Findings { people: [], person_named: Map() } }
+pub fn Findings.empty() -> Findings {
+  Findings { people: [], retractions: [], person_named: Map() }
+}
 
 pub fn Findings.of(entered: [Finding]) -> Findings fails Conflict {
-  var people = List<Person>()
+  var people = List<Person>(), retractions = List<Retraction>()
   for finding in entered {
     match finding {
       :person(person) => people.push(person)
+      :retraction(retraction) => retractions.push(retraction)
     }
   }
 
   people.sort_by(person => (person.source[..], person.also[..]))
   person_named = index_names(people)
-  Findings { people, person_named }
+  Findings { people, retractions: in_id_order(retractions), person_named }
+}
+
+fn in_id_order(entered: [Retraction]) -> List<Retraction> fails Conflict {
+  retractions = entered.sorted_by(retraction => retraction.id[..])
+  for at in 1..retractions.size {
+    if retractions[at - 1].id == retractions[at].id { fail :retracted_twice(retractions[at].id) }
+  }
+
+  retractions
 }
 
 fn index_names(people: [Person]) -> Map<Text, Size> fails Conflict {
@@ -79,10 +96,29 @@ pub fn parse(json_lines: Str) -> Findings fails BadLine | Conflict {
       fail BadLine { number: index + 1, reason: "{e}".trim_prefix("line 1: ") }
     }
 
-    entered.push(finding)
+    entered.push(finding else fail BadLine {
+      number: index + 1,
+      reason: `must have exactly one of "source" and "retract"`,
+    })
   }
 
   Findings.of(entered)
 }
 
-fn parse_line(line: Str) -> Finding { :person(json.decode_strict<Person>(line)) }
+// It's none unless the line has just one kind of finding.
+fn parse_line(line: Str) -> Finding? {
+  fields = json.parse(line)
+  kinds = ["source", "retract"].filter(name => fields.root().get(name) is not none)
+  match kinds[..] {
+    ["source"] => Finding.person(json.decode_strict<Person>(line))
+    ["retract"] => {
+      typed = json.decode_strict<TypedRetraction>(line)
+      Finding.retraction(Retraction { id: tidy(typed.retract), reason: typed.reason })
+    }
+    else => none
+  }
+}
+
+data TypedRetraction { retract: TypedId, reason: Legible }
+
+TypedRetraction is Json

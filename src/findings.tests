@@ -23,10 +23,18 @@ test "a mistake is refused with its line and its field" {
     (`{"source": "Ana", "also": null}`, `"also"`),
     (`{"source": "Ana", "also": "Anna"}`, `"also"`),
     (`{"source": "Ana", "also": [], "note": ""}`, "line 3: the name at column 31 isn't allowed"),
-    (`{"source": "Ana", "source": "Ben", "also": []}`, `"source"`),
+    (`{"source": "Ana", "source": "Ben", "also": []}`, "duplicate"),
     (`{"source": " \u200b", "also": []}`, `"source": can't be blank`),
     (`{"source": "Ana", "also": ["Anna", "\ufeff"]}`, `"also[1]": can't be blank`),
-    (`{"source": "Ana", "also": []`, ""),
+    (`{"source": "Ana", "also": []`, "JSON"),
+    (`{"retract": "m1"}`, `"reason": is needed`),
+    (`{"retract": 1, "reason": "false"}`, `"retract"`),
+    (`{"retract": "\u200b ", "reason": "false"}`, `"retract": can't be blank`),
+    (`{"retract": "m1", "reason": "\u00a0\u2060"}`, `"reason": can't be blank`),
+    (`{"retract": "m1", "reason": "false", "also": []}`, "isn't allowed"),
+    (`{"retract": "m1", "reason": "false", "source": "Ana", "also": []}`, "exactly one of"),
+    (`{"reason": "false"}`, "exactly one of"),
+    (`["retract"]`, "exactly one of"),
   )
 
   refusal = complaint([jose, "", line])
@@ -45,4 +53,12 @@ test "a name may be repeated in one finding about a person, but not in two" {
 
   expect complaint(each([jose, other], [other, jose]))
     == "two findings about people have the name {name}"
+}
+
+test "retractions are tidied and put in order, and none may be repeated" {
+  lines = [`{"retract": "m2", "reason": "A prank"}`, `{"retract": " m\u200b1", "reason": "Old"}`]
+  expect parse(lines.join("\n")).retractions
+    == [Retraction { id: "m1", reason: "Old" }, Retraction { id: "m2", reason: "A prank" }]
+  expect complaint([`{"retract": "m1 ", "reason": "Old"}`, lines[0], lines[1]])
+    == "m1 is retracted twice"
 }

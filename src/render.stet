@@ -5,18 +5,31 @@ import unicode
 import ./confidence { Assessment }
 import ./evidence { Evidence, Source }
 import ./reports { Place, is_unseen }
+import ./retractions { Retracted }
 import ./verdicts { Check, Claim, Shortfall }
 
 pub fn text(assessment: Assessment) -> Text {
   var out = "As of {when(assessment.as_of)}\n"
-  if assessment.features.is_empty() { out.add("\nThere are no reports.\n") }
+  if assessment.features.is_empty() and assessment.retracted.is_empty() {
+    out.add("\nThere are no reports.\n")
+  }
+
   for feature in assessment.features {
     place = feature.place
     out.add("\n{name_of(place)} ({place.kind} at {place.latitude}, {place.longitude})\n")
     for judged in feature.claims { add_claim(edit out, judged) }
   }
 
+  for retracted in assessment.retracted { add_retracted(edit out, retracted) }
   out
+}
+
+fn add_retracted(edit out: Text, retracted: Retracted) {
+  out.add("\nRetracted {safe(retracted.id)}: {safe(retracted.reason)}\n")
+  for report in retracted.reports {
+    out.add("  {report.condition} at {name_of(report.place)}, ")
+    out.add("from {safe(report.source)} [{safe(report.id)}]\n")
+  }
 }
 
 fn add_claim(edit out: Text, judged: Claim) {

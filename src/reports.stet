@@ -117,7 +117,7 @@ data Entry {
   repeats: List<TypedId>,
 }
 
-type TypedId = Text where not it.chars.all(is_unseen), "can't be blank"
+pub type TypedId = Text where not it.chars.all(is_unseen), "can't be blank"
 
 Entry is Json { condition as "claim" }
 
@@ -126,7 +126,7 @@ fn Entry.report(take self) -> Report {
   Report { id: tidy(id), source, rating, place, observed_at, condition, repeats: repeats.map(tidy) }
 }
 
-fn tidy(typed: TypedId) -> Id { to_id(typed) else panic("it isn't blank") }
+pub fn tidy(typed: TypedId) -> Id { to_id(typed) else panic("it isn't blank") }
 
 pub data BadLine { number: Int, error: json.Error }
 
