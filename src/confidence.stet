@@ -9,7 +9,7 @@ import ./evidence {
   listed_id_traces, lists_only, origin_of, reports_at, stays_faithful, stays_rated,
 }
 import ./features { Group, Neighbors, are_within, fits_all, group_by_feature }
-import ./findings { Findings }
+import ./findings { Findings, Legible, Meters, Site }
 import ./reports { Condition, Kind, Place, Report, contradicts, name_key }
 import ./retractions { Retracted, sift }
 import ./rules {
@@ -37,8 +37,17 @@ pub Assessment is Json { omits_defaults = true }
 
 pub data Feature {
   place: Place,
-  claims: List<Claim>,  // one for each condition that anyone reported
+  claims: List<Claim>,       // one for each condition that anyone reported
+  also: List<Legible> = [],  // a found place's other names
+  meters: Meters? = none,    // a found place's reach, if it gives one
 }
+
+pub Feature is Json {
+  skip also
+  skip meters
+}
+
+pub spec fn Feature.site(self) -> Site { Site { place: @place, also: @also, meters: @meters } }
 
 // Each case holds an id.
 pub type Refusal =
@@ -83,7 +92,7 @@ pub fn assess(
   claim if succeeds {
     every feature in result.features {
       every judged in feature.claims {
-        has_true_evidence(judged, feature.place, entered, criteria, now)
+        has_true_evidence(judged, feature.site(), entered, criteria, now)
       }
     }
   }
@@ -117,7 +126,7 @@ pub fn assess(
     every feature in result.features {
       every judged in feature.claims {
         if judged.verdict is :confirmed {
-          two_people_saw(judged.condition, feature.place, entered, criteria, now)
+          two_people_saw(judged.condition, feature.site(), entered, criteria, now)
         }
       }
     }
@@ -131,7 +140,7 @@ pub fn assess(
   var reports = in_id_order(entered, now)
   findings.rename_sources(edit reports)
   sifted = sift(reports, findings.retractions) catch e { fail :unknown_id(e.id) }
-  features = grade_all(reports, sifted.standing, criteria, now)
+  features = grade_all(reports, sifted.standing, findings.places, criteria, now)
   prove every feature in features { keeps_rules(feature, entered, criteria, now) } by {
     rules_in_any_order(feature, reports, entered, criteria, now)
   }
@@ -182,6 +191,7 @@ fn in_id_order(entered: [Report], now: Moment) -> List<Report> fails Refusal {
 fn grade_all(
   reports: [Report],
   standing: [Size],
+  places: [Site],
   criteria: Criteria,
   now: Moment,
 ) -> List<Feature> {
@@ -191,19 +201,19 @@ fn grade_all(
   claim every feature in result { shows_neighbors(feature, result, criteria) }
   claim lists_each_once(result, reports)
 
-  groups = group_by_feature(reports, standing, criteria.same_feature_meters)
+  groups = group_by_feature(reports, standing, places, criteria.same_feature_meters)
   gathered = gather_all(groups, reports, criteria, now)
   neighbors = Neighbors.among(groups, criteria.same_feature_meters)
   var features = List<Feature>()
   for at, group in groups {
     invariant features.size == at and every done, feature in features {
-      identical(feature.place, groups[done].place)
+      identical(feature.site(), groups[done].site)
         and is_graded(feature, gathered[done], criteria)
         and was_given_neighbors(feature, done, groups, gathered, criteria)
     }
 
     around = evidence_around(at, neighbors, gathered)
-    feature = grade(group.place, gathered[at], around, criteria)
+    feature = grade(group.site, gathered[at], around, criteria)
     proof given_neighbors(feature, around, at, groups, gathered, criteria)
     features.push(feature)
   }
@@ -258,7 +268,7 @@ fn evidence_of(
   claim is_gathered(result, group, reports, criteria, now)
 
   var all = evidence.gather(group.members, reports, traces, criteria)
-  cutoff = cutoff_for(group.place.kind, criteria, now)
+  cutoff = cutoff_for(group.site.place.kind, criteria, now)
   spec before = all
   aging.age(edit all, cutoff, criteria)
   prove every at, piece in all { is_faithful(piece, reports, criteria) } by {
@@ -271,9 +281,9 @@ fn evidence_of(
   }
 
   prove every at, piece in all {
-    piece.standing == standing_of(piece, all, group.place.kind, criteria, now)
+    piece.standing == standing_of(piece, all, group.site.place.kind, criteria, now)
   } by {
-    aged_by_rule(at, before, all, cutoff, group.place.kind, criteria, now)
+    aged_by_rule(at, before, all, cutoff, group.site.place.kind, criteria, now)
   }
 
   all
@@ -294,20 +304,20 @@ fn evidence_around(at: Size, neighbors: Neighbors, gathered: [List<Evidence>]) -
   neighbors.of(at).flat_map(near => {
     meters = near.meters.round().to_int() else panic("a distance is finite")
     gathered[near.index].map(piece => Nearby {
-      place: neighbors.groups[near.index].place,
+      place: neighbors.groups[near.index].site.place,
       meters,
       evidence: piece,
     })
   })
 }
 
-fn grade(place: Place, all: [Evidence], around: [Nearby], criteria: Criteria) -> Feature {
+fn grade(site: Site, all: [Evidence], around: [Nearby], criteria: Criteria) -> Feature {
   proved require all.all_distinct(piece => (piece.condition, origin_of(piece)))
 
-  claim identical(result.place, place) and is_graded(result, all, criteria)
+  claim identical(result.site(), site) and is_graded(result, all, criteria)
   claim has_nearby(result, all, around, criteria)
 
-  fresh_for = criteria.fresh_for(place.kind)
+  fresh_for = criteria.fresh_for(site.place.kind)
   claimed = Condition.all.filter(condition => all.any(piece => piece.condition == condition))
   claims = claimed.map(it => verdicts.judge(it, all, around, fresh_for, criteria))
   prove every at, judged in claims {
@@ -324,5 +334,5 @@ fn grade(place: Place, all: [Evidence], around: [Nearby], criteria: Criteria) ->
 
   prove claimed.all_distinct(it => it)
   proof counts_add_up(claims, all, criteria)
-  Feature { place, claims }
+  Feature { place: site.place, claims, also: site.also, meters: site.meters }
 }

@@ -1,24 +1,29 @@
 // Decides which reports are about the same stretch of road or the same facility.
+import ./findings { Site }
+import ./gazetteer { Gazetteer }
 import ./globe { Grid, Near, Point, Position, distance, is_at_itself, position_at }
 import ./reports { Place, Report, key_of, name_key }
 
 pub data Group {
-  place: Place,         // that of the report that began the group
-  is_witnessed: Bool,   // whether that report is firsthand
+  site: Site,  // a found place, or else that of the report that began the group
+  begun_by: Start,
   members: List<Size>,  // positions among the reports
 }
 
+pub type Start = finding | witness | repost
+
 // Each report joins the best group that fits it, or else begins one. It's compared with where the
 // group began and not with the other members, or a string of reports would join up a whole road.
-// `standing` has the positions of the reports to place.
+// `standing` has the positions of the reports to place, and `places` are the found ones, by name.
 pub fn group_by_feature(
   reports: [Report],
   standing: [Size],
+  places: [Site],
   same_feature_meters: Int,
 ) -> List<Group> {
   require same_feature_meters >= 1
 
-  // Each of those is in one group, whose place it fits.
+  // Each of those reports is in one group, whose site it fits.
   claim every at in standing {
     any group in result { group.members.has(at) }
   }
@@ -28,12 +33,17 @@ pub fn group_by_feature(
 
   // No group was begun by a report that could have joined an earlier one.
   claim every later, group in result {
-    every earlier in 0..later {
-      not fits(group.place, result[earlier].place, same_feature_meters)
+    group.begun_by is :finding or every earlier in 0..later {
+      not fits(group.site.place, result[earlier].site, same_feature_meters)
     }
   }
 
-  var groups = List<Group>(), keys = List<Text?>(), grid = Grid.new(F64(same_feature_meters))
+  gazetteer = Gazetteer.of(places, same_feature_meters)
+  var groups = places.map(site => Group { site, begun_by: :finding, members: [] })
+  var keys = places.map(site => site.place.name.map(name => name_key(name)))
+  var grid = Grid.new(F64(same_feature_meters))
+  for site in places { grid.add(point_of(site.place)) }
+
   order = placing_order(reports, standing)
   for count, at in order {
     // The grid and the keys have an item for each group, at the same position.
@@ -46,18 +56,19 @@ pub fn group_by_feature(
 
     place = reports[at].place
     key = place.name.map(name => name_key(name))
-    if best_fitting(place, key, groups, keys, grid) is some(best) {
+    if best_fitting(place, key, gazetteer.nearest(place, key), groups, keys, grid) is some(best) {
       groups[best].members.push(at)
     } else {
-      begun = Group { place, is_witnessed: reports[at].is_firsthand(), members: [at] }
+      begun_by = if reports[at].is_firsthand() { Start.witness } else { Start.repost }
       point = point_of(place)
       proof is_at_itself(point)
-      groups.push(begun)
+      groups.push(Group { site: Site { place }, begun_by, members: [at] })
       keys.push(key)
       grid.add(point)
     }
   }
 
+  groups.retain(group => not group.members.is_empty())
   groups
 }
 
@@ -74,7 +85,7 @@ pub fn Neighbors.among(groups: [Group], same_feature_meters: Int) -> Neighbors {
     and identical(result.grid.reach, 3.0 * F64(same_feature_meters))
 
   var grid = Grid.new(3.0 * F64(same_feature_meters))
-  for group in groups { grid.add(point_of(group.place)) }
+  for group in groups { grid.add(point_of(group.site.place)) }
 
   Neighbors { groups, grid }
 }
@@ -84,7 +95,7 @@ pub fn Neighbors.of(self, at: Size) -> List<Near> {
   require at < @groups.size
 
   claim every index, other in @groups {
-    if index != at and are_within(@grid.reach, @groups[at].place, other.place) {
+    if index != at and are_within(@grid.reach, @groups[at].site.place, other.site.place) {
       any near in result { near.index == index }
     }
   }
@@ -92,32 +103,49 @@ pub fn Neighbors.of(self, at: Size) -> List<Near> {
   claim every near in result {
     near.index != at
       and near.index < @groups.size
-      and are_within(@grid.reach, @groups[at].place, @groups[near.index].place)
+      and are_within(@grid.reach, @groups[at].site.place, @groups[near.index].site.place)
   }
 
-  groups_near(@groups[at].place, @groups, @grid)
+  groups_near(@groups[at].site.place, @groups, @grid)
     .filter(near => near.index != at)
     .sorted_by(near => (near.meters, near.index))
 }
 
 // A witnessed group comes before a nearer one that a repost began, or that repost could draw a
 // contradiction away from the witnesses, and so confirm their claim.
-// `key` is that of the place's name, and `keys` are those of the groups' names.
-fn best_fitting(place: Place, key: Text?, groups: [Group], keys: [Text?], grid: Grid) -> Size? {
+// `key` is that of the place's name, and `keys` are those of the groups' names. `found` is the
+// nearest found place that it fits.
+fn best_fitting(
+  place: Place,
+  key: Text?,
+  found: Near?,
+  groups: [Group],
+  keys: [Text?],
+  grid: Grid,
+) -> Size? {
   proved require is_key_of(key, place), are_keys_of(keys, groups), holds_places(grid, groups)
 
   claim if result is some(index) {
-    index < groups.size
-      and are_within(grid.reach, place, groups[index].place)
-      and may_share_name(place, groups[index].place)
+    found?.index == index or (index < groups.size and may_join(place, groups[index], grid.reach))
   } else {
-    every group in groups {
-      not (are_within(grid.reach, place, group.place) and may_share_name(place, group.place))
-    }
+    found is none and every group in groups { not may_join(place, group, grid.reach) }
   }
 
-  fitting = groups_near(place, groups, grid).filter(near => names_agree(keys[near.index], key))
-  fitting.min_by(near => (not groups[near.index].is_witnessed, near.meters, near.index))?.index
+  if key is not none and found is some(near) { return near.index }
+
+  var fitting = groups_near(place, groups, grid).filter(
+    near => groups[near.index].begun_by is not :finding and names_agree(keys[near.index], key)
+  )
+  if found is some(near) { fitting.push(near) }
+  best =
+    try fitting.min_by(near => (groups[near.index].begun_by is :repost, near.meters, near.index))
+  if groups[best.index].begun_by is not :finding { return best.index }
+
+  // Found places are the first groups, so this is any tie that includes one.
+  tied = fitting.filter(
+    near => near.meters == best.meters and groups[near.index].begun_by is not :repost
+  )
+  tied.min_by(near => (keys[near.index] is none, keys[near.index] else "", near.index))?.index
 }
 
 // The groups of the place's kind that began within the grid's reach of it.
@@ -125,16 +153,16 @@ fn groups_near(place: Place, groups: [Group], grid: Grid) -> List<Near> {
   proved require holds_places(grid, groups)
 
   claim every index, group in groups {
-    if are_within(grid.reach, place, group.place) {
+    if are_within(grid.reach, place, group.site.place) {
       any near in result { near.index == index }
     }
   }
 
   claim every near in result {
-    near.index < groups.size and are_within(grid.reach, place, groups[near.index].place)
+    near.index < groups.size and are_within(grid.reach, place, groups[near.index].site.place)
   }
 
-  grid.near(point_of(place)).filter(near => groups[near.index].place.kind == place.kind)
+  grid.near(point_of(place)).filter(near => groups[near.index].site.place.kind == place.kind)
 }
 
 // Witnesses go first, so that no repost can change which of them corroborate each other. Among
@@ -164,30 +192,38 @@ pub spec fn are_within(limit: F64, one: Place, other: Place) -> Bool {
   one.kind == other.kind and distance(position_of(one), position_of(other)) <= limit
 }
 
-// Whether a report about `place` may join a feature that began at `start`.
-pub spec fn fits(place: Place, start: Place, same_feature_meters: Int) -> Bool {
-  are_within(F64(same_feature_meters), place, start) and may_share_name(place, start)
+// Whether a report about `place` may join a feature with this site.
+pub spec fn fits(place: Place, site: Site, same_feature_meters: Int) -> Bool {
+  are_within(F64(site.meters else same_feature_meters), place, site.place)
+    and may_share_name(place, site)
 }
 
-pub spec fn may_share_name(place: Place, start: Place) -> Bool {
+pub spec fn may_share_name(place: Place, site: Site) -> Bool {
   opaque
 
-  if place.name is some(one) and start.name is some(other) {
-    key_of(one) == key_of(other)
+  if place.name is some(one) and site.place.name is some(other) {
+    key_of(one) == key_of(other) or any name in site.also { key_of(one) == key_of(name) }
   } else {
     true
   }
 }
 
+// The same as `fits`, but only for a group that a report began.
+spec fn may_join(place: Place, group: Group, reach: F64) -> Bool {
+  group.begun_by is not :finding
+    and are_within(reach, place, group.site.place)
+    and may_share_name(place, group.site)
+}
+
 pub spec fn fits_all(group: Group, reports: [Report], same_feature_meters: Int) -> Bool {
   group.members.size > 0 and every at in group.members {
-    at < reports.size and fits(reports[at].place, group.place, same_feature_meters)
+    at < reports.size and fits(reports[at].place, group.site, same_feature_meters)
   }
 }
 
 spec fn holds_places(grid: Grid, groups: [Group]) -> Bool {
   grid.points.size == groups.size and every at, group in groups {
-    identical(grid.points[at].position(), position_of(group.place))
+    identical(grid.points[at].position(), position_of(group.site.place))
   }
 }
 
@@ -196,5 +232,5 @@ spec fn is_key_of(key: Text?, place: Place) -> Bool {
 }
 
 spec fn are_keys_of(keys: [Text?], groups: [Group]) -> Bool {
-  keys.size == groups.size and every at, group in groups { is_key_of(keys[at], group.place) }
+  keys.size == groups.size and every at, group in groups { is_key_of(keys[at], group.site.place) }
 }

@@ -62,3 +62,46 @@ test "retractions are tidied and put in order, and none may be repeated" {
   expect complaint([`{"retract": "m1 ", "reason": "Old"}`, lines[0], lines[1]])
     == "m1 is retracted twice"
 }
+
+const mill = `{"place": {"kind": "road", "name": "Mill", "latitude": 18.5, "longitude": 0.0},`
+  + ` "also": ["Mill Br."], "meters": 400}`
+
+test "a mistake in a place is refused with its line and its field" {
+  (right, wrong, message) = each(
+    (`"name": "Mill", `, "", `"place.name": is needed`),
+    (`"Mill"`, "null", `"place.name": is needed`),
+    (`"Mill"`, `" "`, `"place.name": can't be blank`),
+    (`"Mill"`, `"\u200b"`, "can't be blank"),
+    (`"Mill Br."`, `"\u200b"`, `"also[0]": can't be blank`),
+    (`"kind": "road", `, "", `"place.kind": is needed`),
+    ("18.5", "91", `"place.latitude"`),
+    ("400", "0", `"meters": must be from 1 to 5,000`),
+    ("400", "5001", `"meters": must be from 1 to 5,000`),
+    ("400", "400.5", `"meters"`),
+    ("400", "null", `"meters"`),
+    ("meters", "metres", "metres"),
+    (`"meters": 400`, `"source": "Ana"`, "exactly one of"),
+  )
+
+  refusal = complaint([jose, mill.replace(right, wrong)])
+  expect refusal.starts_with("line 2: ") and refusal.contains(message)
+}
+
+test "two places can't have the same kind, name and position, but can share any two" {
+  others = [
+    mill.replace("road", "facility"),
+    mill.replace(`"Mill"`, `"Mill Br."`).replace("400", "1"),
+    mill.replace("18.5", "18.6").replace("400", "5000"),
+    mill.replace("0.0", "0.1"),
+    mill.replace("0.0", "-0.0").replace("road", "facility").replace("18.5", "18.6"),
+  ]
+
+  expect complaint([mill] + others.map(it => it[..])) == "accepted"
+
+  same = mill
+    .replace(`"Mill"`, each(`"Mill"`, `" MILL"`))
+    .replace("400", "50")
+    .replace("0.0", each("0", "-0.0"))
+  expect complaint([mill] + others.map(it => it[..]) + [same])
+    .starts_with("two findings give the place ")
+}

@@ -157,7 +157,7 @@ fn expect_after_calls(calls: [Text], expected: Str, criteria: Str = `{}`) {
 }
 
 // Checks both the text and the JSON.
-fn expect_graded(input: Str, expected: Str, criteria: Str = `{}`, findings: [Str] = []) {
+fn expect_graded(input: Str, expected: Str, criteria: Str = `{}`, findings: [Text] = []) {
   with_tool(() => {
     write_file("criteria", criteria)
     write_file("findings", findings.join("\n"))
@@ -535,7 +535,7 @@ test "a phone's apostrophe makes no second witness or place" with scenarios {
 
 test "one person under several names is one witness, who can withdraw and lend a rating"
     with scenarios {
-  findings = [
+  findings: List<Text> = [
     `{"source": "José", "also": ["Jose", "J. Pierre"]}`,
     `{"source": "Marie", "also": ["Mari"]}`,
   ]
@@ -624,7 +624,7 @@ test "a retracted report and its reposts fall, and its source's other reports st
 }
 
 test "a fallen report still dates its link, and is listed once" with scenarios {
-  findings = [
+  findings: List<Text> = [
     `{"retract": "p1", "reason": "Radio Sud took it down"}`,
     `{"retract": "c3", "reason": "A prank"}`,
     `{"retract": "c2", "reason": "Wrong town"}`,
@@ -658,7 +658,7 @@ test "a fallen report still dates its link, and is listed once" with scenarios {
 
 test "JSON ends with the retractions, if there are any, and nothing says that there are no reports"
     with scenarios {
-  findings = [
+  findings: List<Text> = [
     `{"retract": "L2", "reason": "A copy of L1"}`,
     `{"retract": "L1", "reason": "The photo is from 2019"}`,
   ]
@@ -711,4 +711,74 @@ test "neither a retraction nor a fallen report can add a line or a terminal code
     stdout = run_command("{noon} --findings findings", input: input).stdout
     expect stdout.lines().size == 4 and not stdout.contains("\u{1b}")
   })
+}
+
+// A finding about a place where Mill Bridge is. `rest` has any other fields.
+fn found(name: Str, rest: Str = "", kind: Str = "road") -> Text {
+  place = `{"kind": "KIND", "name": "NAME", "latitude": 18.5412, "longitude": -72.3361}`
+  fields = [`"place": ` + place.replace("KIND", kind).replace("NAME", name), rest]
+  "\{{fields.filter(it => not it.is_empty()).join(", ")}}"
+}
+
+test "a found place gathers its spellings within reach, and one with no reports isn't listed"
+    with scenarios {
+  findings: List<Text> = [
+    found("Mill Bridge", `"also": ["Mill Br."], "meters": 400`),
+    found("East Clinic", kind: "facility"),
+  ]
+
+  input = entry("a", "Ana", "B", "open", "08T08:00", "Mill Bridge", 18.5415)
+    + entry("b", "Ben", "C", "open", "08T08:30", "mill bridge", 18.5415)
+    + entry("c", "Cy", "A", "destroyed", "08T09:00", "Mill Br.", 18.5444)
+    + entry("d", "Di", "B", "blocked", "08T10:00", "Mill Br.", 18.5862)
+
+  expected = """
+    Mill Br. (road at 18.5862, -72.3361)
+      blocked: LIKELY (1 report, 1 source; 1 witness counts, weight 3)
+        for      seen by Di (B), 2027-01-08T10:00:00Z [d]
+        next     Find 1 more witness, with a total weight of at least 2.
+
+    Mill Bridge (road at 18.5412, -72.3361)
+      open: DISPUTED (2 reports, 2 sources; 2 witnesses count, weight 5)
+        for      seen by Ana (B), 2027-01-08T08:00:00Z [a]
+        for      seen by Ben (C), 2027-01-08T08:30:00Z [b]
+        against  destroyed: seen by Cy (A), 2027-01-08T09:00:00Z [c]
+        next     Find 2 more witnesses, with a total weight of at least 5, who saw it after 2027-01-08T09:00:00Z.
+      destroyed: DISPUTED (1 report, 1 source; 1 witness counts, weight 4)
+        for      seen by Cy (A), 2027-01-08T09:00:00Z [c]
+        against  open: seen by Ana (B), 2027-01-08T08:00:00Z [a]
+        against  open: seen by Ben (C), 2027-01-08T08:30:00Z [b]
+        next     Find 1 more witness, with a total weight of at least 1, who saw it after 2027-01-08T08:30:00Z.
+    """
+
+  expect_graded(input, expected, findings: findings)
+}
+
+test "a fallen report neither withdraws nor rates, and keeps its own place" with scenarios {
+  findings: List<Text> = [
+    `{"retract": "c2", "reason": "He was at another bridge"}`,
+    found("Mill Bridge", `"also": ["Pont du Moulin", "Mill Br."]`),
+    `{"source": "Cyril", "also": ["Cy"]}`,
+  ]
+
+  input = entry("a", "Ana", "B", "open", "08T08:00", "Mill Bridge")
+    + entry("c1", "Cyril", "F", "destroyed", "08T09:00", "Pont du Moulin", 18.5417)
+    + entry("c2", "Cy", "A", "open", "08T10:00", "Mill Br.", 18.5414)
+
+  expected = """
+    Mill Bridge (road at 18.5412, -72.3361)
+      open: LIKELY (1 report, 1 source; 1 witness counts, weight 3)
+        for      seen by Ana (B), 2027-01-08T08:00:00Z [a]
+        against  destroyed: seen by Cyril (F), 2027-01-08T09:00:00Z [c1]
+        next     Find 1 more witness, with a total weight of at least 2.
+      destroyed: DISPUTED (1 report, 1 source; 1 witness counts, weight 1)
+        for      seen by Cyril (F), 2027-01-08T09:00:00Z [c1]
+        against  open: seen by Ana (B), 2027-01-08T08:00:00Z [a]
+        next     Find 1 more witness, with a total weight of at least 4, who saw it after 2027-01-08T08:00:00Z.
+
+    Retracted c2: He was at another bridge
+      open at Mill Br., from Cyril [c2]
+    """
+
+  expect_graded(input, expected, findings: findings)
 }

@@ -5,7 +5,8 @@ import ./confidence { Feature }
 import ./criteria { Criteria }
 import ./evidence { Evidence, Standing, is_faithful, is_rated, is_taken_back, origin_of }
 import ./features { are_within, fits }
-import ./reports { Condition, Kind, Place, Report, contradicts, key_of }
+import ./findings { Site }
+import ./reports { Condition, Kind, Report, contradicts, key_of }
 import ./verdicts { Claim, are_different_people, is_credible_doubt, is_weaker_doubt, person_of }
 
 // ## One origin is one source
@@ -40,7 +41,7 @@ pub spec fn comes_only_from(id: Text, origin: Text, entered: [Report]) -> Bool {
 // counts for just as long as it should.
 pub spec fn has_true_evidence(
   judged: Claim,
-  place: Place,
+  site: Site,
   entered: [Report],
   criteria: Criteria,
   now: Moment,
@@ -50,17 +51,17 @@ pub spec fn has_true_evidence(
   every piece in judged.supporting {
     piece.condition == judged.condition
       and is_faithful(piece, entered, criteria)
-      and is_about(place, piece, entered, criteria)
-      and piece.standing == standing_of(piece, judged.contradicting, place.kind, criteria, now)
+      and is_about(site, piece, entered, criteria)
+      and piece.standing == standing_of(piece, judged.contradicting, site.place.kind, criteria, now)
   }
 }
 
-pub spec fn is_about(place: Place, piece: Evidence, entered: [Report], criteria: Criteria) -> Bool {
+pub spec fn is_about(site: Site, piece: Evidence, entered: [Report], criteria: Criteria) -> Bool {
   opaque
 
   every id in piece.reports {
     any report in entered {
-      report.id == id and fits(report.place, place, criteria.same_feature_meters)
+      report.id == id and fits(report.place, site, criteria.same_feature_meters)
     }
   }
 }
@@ -233,7 +234,7 @@ pub spec fn is_seconded(piece: Evidence, judged: Claim, criteria: Criteria) -> B
 
 pub spec fn two_people_saw(
   condition: Condition,
-  place: Place,
+  site: Site,
   entered: [Report],
   criteria: Criteria,
   now: Moment,
@@ -242,22 +243,22 @@ pub spec fn two_people_saw(
 
   any one in entered, other in entered {
     key_of(one.source) != key_of(other.source)
-      and is_recent_sighting(one, condition, place, criteria, now)
-      and is_recent_sighting(other, condition, place, criteria, now)
+      and is_recent_sighting(one, condition, site, criteria, now)
+      and is_recent_sighting(other, condition, site, criteria, now)
   }
 }
 
 pub spec fn is_recent_sighting(
   report: Report,
   condition: Condition,
-  place: Place,
+  site: Site,
   criteria: Criteria,
   now: Moment,
 ) -> Bool {
   report.repeats.size == 0
     and report.condition == condition
-    and fits(report.place, place, criteria.same_feature_meters)
-    and is_recent(report.observed_at, place.kind, criteria, now)
+    and fits(report.place, site, criteria.same_feature_meters)
+    and is_recent(report.observed_at, site.place.kind, criteria, now)
 }
 
 // ## Opposites aren't both believed

@@ -11,7 +11,7 @@ spec fn is_gathered(
 ) -> Bool {
   opaque
 
-  is_sound(all, group.place, reports, criteria, now)
+  is_sound(all, group.site, reports, criteria, now)
     and all.sum(piece => piece.reports.size) == group.members.size
     and (every piece in all {
       lists_only(group.members, piece, reports)
@@ -24,7 +24,7 @@ spec fn is_gathered(
 
 spec fn is_sound(
   all: [Evidence],
-  place: Place,
+  site: Site,
   reports: [Report],
   criteria: Criteria,
   now: Moment,
@@ -33,8 +33,8 @@ spec fn is_sound(
 
   all.all_distinct(piece => (piece.condition, origin_of(piece))) and every piece in all {
     is_faithful(piece, reports, criteria)
-      and is_about(place, piece, reports, criteria)
-      and piece.standing == standing_of(piece, all, place.kind, criteria, now)
+      and is_about(site, piece, reports, criteria)
+      and piece.standing == standing_of(piece, all, site.place.kind, criteria, now)
   }
 }
 
@@ -106,11 +106,11 @@ spec fn keeps_rules(feature: Feature, entered: [Report], criteria: Criteria, now
 
   is_consistent(feature) and has_true_ratings(feature, entered) and every judged in feature.claims {
     counts_origins_once(judged, entered)
-      and has_true_evidence(judged, feature.place, entered, criteria, now)
+      and has_true_evidence(judged, feature.site(), entered, criteria, now)
       and shows_contradictions(judged, feature)
       and follows_from_evidence(judged, criteria)
       and if judged.verdict is :confirmed {
-        two_people_saw(judged.condition, feature.place, entered, criteria, now)
+        two_people_saw(judged.condition, feature.site(), entered, criteria, now)
       }
   }
 }
@@ -124,7 +124,7 @@ proof fn rules_follow(
 ) {
   require have_unique_ids(entered),
     is_graded(feature, all, criteria),
-    is_sound(all, feature.place, entered, criteria, now),
+    is_sound(all, feature.site(), entered, criteria, now),
     has_true_ratings(feature, entered)
 
   claim keeps_rules(feature, entered, criteria, now)
@@ -132,36 +132,36 @@ proof fn rules_follow(
   has_all_evidence(feature, all, criteria)
   prove every judged in feature.claims {
     counts_origins_once(judged, entered)
-      and has_true_evidence(judged, feature.place, entered, criteria, now)
+      and has_true_evidence(judged, feature.site(), entered, criteria, now)
       and if judged.verdict is :confirmed {
-        two_people_saw(judged.condition, feature.place, entered, criteria, now)
+        two_people_saw(judged.condition, feature.site(), entered, criteria, now)
       }
   } by {
-    rules_follow_for(judged, all, feature.place, entered, criteria, now)
+    rules_follow_for(judged, all, feature.site(), entered, criteria, now)
   }
 }
 
 proof fn rules_follow_for(
   judged: Claim,
   all: [Evidence],
-  place: Place,
+  site: Site,
   entered: [Report],
   criteria: Criteria,
   now: Moment,
 ) {
   require have_unique_ids(entered),
     is_judged(judged, all, criteria),
-    is_sound(all, place, entered, criteria, now)
+    is_sound(all, site, entered, criteria, now)
 
   claim counts_origins_once(judged, entered)
-    and has_true_evidence(judged, place, entered, criteria, now)
+    and has_true_evidence(judged, site, entered, criteria, now)
   claim if judged.verdict is :confirmed {
-    two_people_saw(judged.condition, place, entered, criteria, now)
+    two_people_saw(judged.condition, site, entered, criteria, now)
   }
 
-  evidence_is_true(judged, all, place, entered, criteria, now)
+  evidence_is_true(judged, all, site, entered, criteria, now)
   origins_are_counted_once(judged, entered, criteria)
-  confirmed_by_two(judged, place, entered, criteria, now)
+  confirmed_by_two(judged, site, entered, criteria, now)
 }
 
 proof fn has_all_evidence(feature: Feature, all: [Evidence], criteria: Criteria) {
@@ -173,25 +173,25 @@ proof fn has_all_evidence(feature: Feature, all: [Evidence], criteria: Criteria)
 proof fn evidence_is_true(
   judged: Claim,
   all: [Evidence],
-  place: Place,
+  site: Site,
   entered: [Report],
   criteria: Criteria,
   now: Moment,
 ) {
-  require is_judged(judged, all, criteria), is_sound(all, place, entered, criteria, now)
+  require is_judged(judged, all, criteria), is_sound(all, site, entered, criteria, now)
 
-  claim has_true_evidence(judged, place, entered, criteria, now)
+  claim has_true_evidence(judged, site, entered, criteria, now)
   claim judged.supporting.all_distinct(piece => origin_of(piece))
 
   prove every piece in judged.supporting {
-    standing_of(piece, judged.contradicting, place.kind, criteria, now)
-      == standing_of(piece, all, place.kind, criteria, now)
+    standing_of(piece, judged.contradicting, site.place.kind, criteria, now)
+      == standing_of(piece, all, site.place.kind, criteria, now)
   } by {
-    only_contradictions_matter(piece, all, place.kind, criteria, now)
+    only_contradictions_matter(piece, all, site.place.kind, criteria, now)
   }
 
   prove every piece in judged.supporting {
-    is_faithful(piece, entered, criteria) and is_about(place, piece, entered, criteria)
+    is_faithful(piece, entered, criteria) and is_about(site, piece, entered, criteria)
   }
 }
 
@@ -278,17 +278,17 @@ proof fn shared_origin_is_theirs(
 
 proof fn confirmed_by_two(
   judged: Claim,
-  place: Place,
+  site: Site,
   entered: [Report],
   criteria: Criteria,
   now: Moment,
 ) {
   require have_unique_ids(entered), follows_from_evidence(judged, criteria)
-  require has_true_evidence(judged, place, entered, criteria, now),
+  require has_true_evidence(judged, site, entered, criteria, now),
     judged.supporting.all_distinct(piece => origin_of(piece))
 
   claim if judged.verdict is :confirmed {
-    two_people_saw(judged.condition, place, entered, criteria, now)
+    two_people_saw(judged.condition, site, entered, criteria, now)
   }
 
   spec counted = judged.supporting.filter(it => counted_weight(it, criteria) > 0)
@@ -298,11 +298,11 @@ proof fn confirmed_by_two(
     prove every piece in counted {
       piece.source is :witness(name) and any report in entered {
         is_seen_by(name, report)
-          and is_recent_sighting(report, judged.condition, place, criteria, now)
+          and is_recent_sighting(report, judged.condition, site, criteria, now)
       }
     } by {
-      prove is_sighted(piece, entered) and is_about(place, piece, entered, criteria)
-      prove is_recent(piece.observed_at, place.kind, criteria, now)
+      prove is_sighted(piece, entered) and is_about(site, piece, entered, criteria)
+      prove is_recent(piece.observed_at, site.place.kind, criteria, now)
     }
   }
 }
@@ -343,7 +343,7 @@ proof fn group_is_graded(
   criteria: Criteria,
   now: Moment,
 ) {
-  require have_unique_ids(reports), identical(feature.place, group.place)
+  require have_unique_ids(reports), identical(feature.site(), group.site)
   require is_gathered(all, group, reports, criteria, now), is_graded(feature, all, criteria)
 
   claim keeps_rules(feature, reports, criteria, now)
@@ -403,15 +403,15 @@ proof fn none_is_lost(features: [Feature], groups: [Group], reports: [Report]) {
 }
 
 proof fn about_in_any_order(
-  place: Place,
+  site: Site,
   piece: Evidence,
   sorted: [Report],
   entered: [Report],
   criteria: Criteria,
 ) {
-  require are_same_reports(sorted, entered), is_about(place, piece, sorted, criteria)
+  require are_same_reports(sorted, entered), is_about(site, piece, sorted, criteria)
 
-  claim is_about(place, piece, entered, criteria)
+  claim is_about(site, piece, entered, criteria)
 }
 
 proof fn rules_in_any_order(
@@ -440,8 +440,8 @@ proof fn rules_in_any_order(
   }
 
   prove every judged in feature.claims {
-    every piece in judged.supporting { is_about(feature.place, piece, entered, criteria) }
+    every piece in judged.supporting { is_about(feature.site(), piece, entered, criteria) }
   } by {
-    about_in_any_order(feature.place, piece, sorted, entered, criteria)
+    about_in_any_order(feature.site(), piece, sorted, entered, criteria)
   }
 }

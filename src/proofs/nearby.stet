@@ -14,7 +14,7 @@ spec fn is_neighbor(index: Int, at: Int, groups: [Group], reach: F64) -> Bool {
   0 <= index < groups.size
     and 0 <= at < groups.size
     and index != at
-    and are_within(reach, groups[at].place, groups[index].place)
+    and are_within(reach, groups[at].site.place, groups[index].site.place)
 }
 
 // `around` has the evidence of each neighbor of the group at this position, and no other.
@@ -31,7 +31,7 @@ spec fn surrounds(
     and (every index, all in gathered {
       every piece in all {
         if is_neighbor(index, at, groups, reach) {
-          is_listed_at(groups[index].place, piece, around)
+          is_listed_at(groups[index].site.place, piece, around)
         }
       }
     })
@@ -126,7 +126,7 @@ proof fn neighbors_are_shown(
     gathered.size == groups.size,
     is_permutation(sorted, features)
   require every index, feature in features {
-    identical(feature.place, groups[index].place) and is_graded(feature, gathered[index], criteria)
+    identical(feature.site(), groups[index].site) and is_graded(feature, gathered[index], criteria)
   }
 
   require was_given_neighbors(features[at], at, groups, gathered, criteria)
@@ -157,7 +157,7 @@ proof fn given_are_shown(
     gathered.size == groups.size,
     is_permutation(sorted, features)
   require every index, feature in features {
-    identical(feature.place, groups[index].place) and is_graded(feature, gathered[index], criteria)
+    identical(feature.site(), groups[index].site) and is_graded(feature, gathered[index], criteria)
   }
 
   require surrounds(around, at, groups, gathered, 3.0 * F64(criteria.same_feature_meters)),
@@ -195,7 +195,7 @@ proof fn all_are_around(
     features.size == groups.size,
     gathered.size == groups.size,
     is_permutation(sorted, features)
-  require every index, feature in features { identical(feature.place, groups[index].place) }
+  require every index, feature in features { identical(feature.site(), groups[index].site) }
   require every index, other in features {
     every piece: Evidence { has_evidence(other, piece) == gathered[index].has(piece) }
   }
