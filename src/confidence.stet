@@ -8,8 +8,9 @@ import ./evidence {
   Evidence, faithful_in_any_order, is_faithful, is_rated, is_seen_by, is_sighted, is_taken_back,
   listed_id_traces, lists_only, origin_of, reports_at, stays_faithful, stays_rated,
 }
-import ./features { Group, Neighbors, are_within, fits_all, group_by_feature }
+import ./features { Group, fits_all, group_by_feature }
 import ./findings { Findings, Legible, Meters, Site }
+import ./neighbors { Neighbors, are_neighbors }
 import ./reports { Condition, Kind, Place, Report, contradicts, name_key }
 import ./retractions { Retracted, sift }
 import ./rules {
@@ -299,7 +300,7 @@ fn cutoff_for(kind: Kind, criteria: Criteria, now: Moment) -> Moment {
 fn evidence_around(at: Size, neighbors: Neighbors, gathered: [List<Evidence>]) -> List<Nearby> {
   proved require gathered.size == neighbors.groups.size
 
-  claim surrounds(result, at, neighbors.groups, gathered, neighbors.grid.reach)
+  claim surrounds(result, at, neighbors.groups, gathered, neighbors.same_feature_meters)
 
   neighbors.of(at).flat_map(near => {
     meters = near.meters.round().to_int() else panic("a distance is finite")

@@ -72,45 +72,6 @@ pub fn group_by_feature(
   groups
 }
 
-// Finds the groups that might really be the same feature. Two reports that are close enough to be
-// grouped can still be parted, by a spelling or by the edge of a group. Each is within the limit of
-// where its group began, so those two places are within three times it.
-pub type Neighbors { pub readonly groups: [Group], pub readonly grid: Grid }
-  claim holds_places(@grid, @groups)
-
-pub fn Neighbors.among(groups: [Group], same_feature_meters: Int) -> Neighbors {
-  require same_feature_meters >= 1
-
-  claim identical(result.groups, groups)
-    and identical(result.grid.reach, 3.0 * F64(same_feature_meters))
-
-  var grid = Grid.new(3.0 * F64(same_feature_meters))
-  for group in groups { grid.add(point_of(group.site.place)) }
-
-  Neighbors { groups, grid }
-}
-
-// The neighbors of the group at this position, nearest first.
-pub fn Neighbors.of(self, at: Size) -> List<Near> {
-  require at < @groups.size
-
-  claim every index, other in @groups {
-    if index != at and are_within(@grid.reach, @groups[at].site.place, other.site.place) {
-      any near in result { near.index == index }
-    }
-  }
-
-  claim every near in result {
-    near.index != at
-      and near.index < @groups.size
-      and are_within(@grid.reach, @groups[at].site.place, @groups[near.index].site.place)
-  }
-
-  groups_near(@groups[at].site.place, @groups, @grid)
-    .filter(near => near.index != at)
-    .sorted_by(near => (near.meters, near.index))
-}
-
 // A witnessed group comes before a nearer one that a repost began, or that repost could draw a
 // contradiction away from the witnesses, and so confirm their claim.
 // `key` is that of the place's name, and `keys` are those of the groups' names. `found` is the
@@ -181,7 +142,7 @@ fn placing_order(reports: [Report], standing: [Size]) -> List<Size> {
 
 fn names_agree(one: Text?, other: Text?) -> Bool { one is none or other is none or one == other }
 
-fn point_of(place: Place) -> Point { Point.at(place.latitude, place.longitude) }
+pub fn point_of(place: Place) -> Point { Point.at(place.latitude, place.longitude) }
 
 pub spec fn position_of(place: Place) -> Position { position_at(place.latitude, place.longitude) }
 

@@ -782,3 +782,35 @@ test "a fallen report neither withdraws nor rates, and keeps its own place" with
 
   expect_graded(input, expected, findings: findings)
 }
+
+test "a found place's reach draws in unnamed reports, and widens what's nearby" with scenarios {
+  input = entry("a", "Ana", "B", "open", "08T08:00", "Mill Bridge")
+    + entry("b", "Ben", "C", "open", "08T08:30", none, 18.5385)
+    + entry("c", "Cy", "A", "blocked", "08T09:00", "Coast Road", 18.5453)
+    + entry("d", "Di", "D", "blocked", "08T09:30", none, 18.5446)
+    + entry("e", "Ed", "A", "destroyed", "08T10:00", "Hill Road", 18.5355)
+
+  expected = """
+    Coast Road (road at 18.5453, -72.3361)
+      blocked: CONFIRMED (2 reports, 2 sources; 2 witnesses count, weight 5)
+        for      seen by Cy (A), 2027-01-08T09:00:00Z [c]
+        for      seen by Di (D), 2027-01-08T09:30:00Z [d]
+        nearby   Mill Bridge, 456 m away, open: seen by Ana (B), 2027-01-08T08:00:00Z [a]
+        nearby   Mill Bridge, 456 m away, open: seen by Ben (C), 2027-01-08T08:30:00Z [b]
+        next     Look again before 2027-01-08T21:00:00Z.
+
+    Hill Road (road at 18.5355, -72.3361)
+      destroyed: LIKELY (1 report, 1 source; 1 witness counts, weight 4)
+        for      seen by Ed (A), 2027-01-08T10:00:00Z [e]
+        next     Find 1 more witness, with a total weight of at least 1.
+
+    Mill Bridge (road at 18.5412, -72.3361)
+      open: CONFIRMED (2 reports, 2 sources; 2 witnesses count, weight 5)
+        for      seen by Ana (B), 2027-01-08T08:00:00Z [a]
+        for      seen by Ben (C), 2027-01-08T08:30:00Z [b]
+        nearby   Coast Road, 456 m away, blocked: seen by Cy (A), 2027-01-08T09:00:00Z [c]
+        next     Look again before 2027-01-08T20:00:00Z.
+    """
+
+  expect_graded(input, expected, findings: [found("Mill Bridge", `"meters": 400`)])
+}

@@ -4,8 +4,9 @@ import ./chains { leads_to }
 import ./confidence { Feature }
 import ./criteria { Criteria }
 import ./evidence { Evidence, Standing, is_faithful, is_rated, is_taken_back, origin_of }
-import ./features { are_within, fits }
+import ./features { fits }
 import ./findings { Site }
+import ./neighbors { are_neighbors }
 import ./reports { Condition, Kind, Report, contradicts, key_of }
 import ./verdicts { Claim, are_different_people, is_credible_doubt, is_weaker_doubt, person_of }
 
@@ -144,7 +145,7 @@ pub spec fn shows_contradictions(judged: Claim, feature: Feature) -> Bool {
 pub spec fn are_close(one: Feature, other: Feature, criteria: Criteria) -> Bool {
   opaque
 
-  are_within(3.0 * F64(criteria.same_feature_meters), one.place, other.place)
+  are_neighbors(one.site(), other.site(), criteria.same_feature_meters)
 }
 
 // A neighbor's current contradiction is shown if it's credible, or if it's from a weaker witness

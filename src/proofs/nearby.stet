@@ -10,11 +10,11 @@ spec fn shows_neighbors(feature: Feature, features: [Feature], criteria: Criteri
   }
 }
 
-spec fn is_neighbor(index: Int, at: Int, groups: [Group], reach: F64) -> Bool {
+spec fn is_neighbor(index: Int, at: Int, groups: [Group], reach: Int) -> Bool {
   0 <= index < groups.size
     and 0 <= at < groups.size
     and index != at
-    and are_within(reach, groups[at].site.place, groups[index].site.place)
+    and are_neighbors(groups[at].site, groups[index].site, reach)
 }
 
 // `around` has the evidence of each neighbor of the group at this position, and no other.
@@ -23,7 +23,7 @@ spec fn surrounds(
   at: Int,
   groups: [Group],
   gathered: [List<Evidence>],
-  reach: F64,
+  reach: Int,
 ) -> Bool {
   opaque
 
@@ -43,7 +43,7 @@ spec fn is_from_neighbor(
   at: Int,
   groups: [Group],
   gathered: [List<Evidence>],
-  reach: F64,
+  reach: Int,
 ) -> Bool {
   any index, all in gathered { is_neighbor(index, at, groups, reach) and all.has(piece) }
 }
@@ -75,7 +75,7 @@ spec fn was_given_neighbors(
   opaque
 
   0 <= at < gathered.size and any around: List<Nearby> {
-    surrounds(around, at, groups, gathered, 3.0 * F64(criteria.same_feature_meters))
+    surrounds(around, at, groups, gathered, criteria.same_feature_meters)
       and has_nearby(feature, gathered[at], around, criteria)
   }
 }
@@ -89,7 +89,7 @@ proof fn given_neighbors(
   criteria: Criteria,
 ) {
   require 0 <= at < gathered.size, around.size <= Size.max_items()
-  require surrounds(around, at, groups, gathered, 3.0 * F64(criteria.same_feature_meters)),
+  require surrounds(around, at, groups, gathered, criteria.same_feature_meters),
     has_nearby(feature, gathered[at], around, criteria)
 
   claim was_given_neighbors(feature, at, groups, gathered, criteria)
@@ -134,7 +134,7 @@ proof fn neighbors_are_shown(
   claim shows_neighbors(features[at], sorted, criteria)
 
   prove every around: List<Nearby> {
-    if surrounds(around, at, groups, gathered, 3.0 * F64(criteria.same_feature_meters))
+    if surrounds(around, at, groups, gathered, criteria.same_feature_meters)
         and has_nearby(features[at], gathered[at], around, criteria) {
       shows_neighbors(features[at], sorted, criteria)
     }
@@ -160,7 +160,7 @@ proof fn given_are_shown(
     identical(feature.site(), groups[index].site) and is_graded(feature, gathered[index], criteria)
   }
 
-  require surrounds(around, at, groups, gathered, 3.0 * F64(criteria.same_feature_meters)),
+  require surrounds(around, at, groups, gathered, criteria.same_feature_meters),
     has_nearby(features[at], gathered[at], around, criteria)
 
   claim shows_neighbors(features[at], sorted, criteria)
@@ -200,7 +200,7 @@ proof fn all_are_around(
     every piece: Evidence { has_evidence(other, piece) == gathered[index].has(piece) }
   }
 
-  require surrounds(around, at, groups, gathered, 3.0 * F64(criteria.same_feature_meters))
+  require surrounds(around, at, groups, gathered, criteria.same_feature_meters)
 
   claim is_all_around(around, features[at], sorted, criteria)
 
