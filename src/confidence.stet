@@ -23,7 +23,7 @@ import ./tracing { Traces, are_earliest, are_traced, begins, origins_never_meet,
 import ./verdicts {
   Claim, Nearby, are_different_people, counted_weight, credible_nearby, follows_from_evidence,
   is_credible_doubt, is_weaker_doubt, joint_weight, joint_weight_covers, one_person_falls_short,
-  person_of, weaker_doubts,
+  opposes, person_of, weaker_doubts,
 }
 
 part proofs/confidence, proofs/nearby
@@ -204,19 +204,18 @@ fn grade_all(
 
   groups = group_by_feature(reports, standing, places, criteria.same_feature_meters)
   gathered = gather_all(groups, reports, criteria, now)
-  neighbors = Neighbors.among(groups, criteria.same_feature_meters)
+  neighbors = Neighbors.among(groups, gathered, criteria.same_feature_meters)
   var features = List<Feature>()
-  for at, group in groups {
+  for at in 0..groups.size {
     invariant features.size == at and every done, feature in features {
       identical(feature.site(), groups[done].site)
         and is_graded(feature, gathered[done], criteria)
-        and was_given_neighbors(feature, done, groups, gathered, criteria)
+        and every judged in feature.claims {
+          was_given_neighbors(judged, done, groups, gathered, criteria)
+        }
     }
 
-    around = evidence_around(at, neighbors, gathered)
-    feature = grade(group.site, gathered[at], around, criteria)
-    proof given_neighbors(feature, around, at, groups, gathered, criteria)
-    features.push(feature)
+    features.push(grade(at, neighbors, criteria))
   }
 
   prove every at, feature in features {
@@ -296,33 +295,55 @@ fn cutoff_for(kind: Kind, criteria: Criteria, now: Moment) -> Moment {
   now - criteria.fresh_for(kind)
 }
 
-// All the evidence at the neighbors of the feature at this position.
-fn evidence_around(at: Size, neighbors: Neighbors, gathered: [List<Evidence>]) -> List<Nearby> {
-  proved require gathered.size == neighbors.groups.size
+// What opposes a claim at the neighbors of the feature at this position.
+fn doubts_around(condition: Condition, at: Size, neighbors: Neighbors) -> List<Nearby> {
+  claim surrounds(
+    result, condition, at, neighbors.groups, neighbors.gathered, neighbors.same_feature_meters,
+  )
 
-  claim surrounds(result, at, neighbors.groups, gathered, neighbors.same_feature_meters)
-
-  neighbors.of(at).flat_map(near => {
+  neighbors.against(condition, at).flat_map(near => {
+    place = neighbors.groups[near.index].site.place
     meters = near.meters.round().to_int() else panic("a distance is finite")
-    gathered[near.index].map(piece => Nearby {
-      place: neighbors.groups[near.index].site.place,
-      meters,
-      evidence: piece,
+    neighbors.gathered[near.index].filter_map(piece => if opposes(piece, condition) {
+      Nearby { place, meters, evidence: piece }
+    } else {
+      none
     })
   })
 }
 
-fn grade(site: Site, all: [Evidence], around: [Nearby], criteria: Criteria) -> Feature {
-  proved require all.all_distinct(piece => (piece.condition, origin_of(piece)))
+fn judge_at(condition: Condition, at: Size, neighbors: Neighbors, criteria: Criteria) -> Claim {
+  proved require at < neighbors.groups.size,
+    neighbors.same_feature_meters == criteria.same_feature_meters
 
-  claim identical(result.site(), site) and is_graded(result, all, criteria)
-  claim has_nearby(result, all, around, criteria)
+  claim result.condition == condition and is_judged(result, neighbors.gathered[at], criteria)
+  claim result.verdict == verdicts.verdict_on(condition, neighbors.gathered[at], criteria)
+  claim was_given_neighbors(result, at, neighbors.groups, neighbors.gathered, criteria)
 
-  fresh_for = criteria.fresh_for(site.place.kind)
+  around = doubts_around(condition, at, neighbors)
+  fresh_for = criteria.fresh_for(neighbors.groups[at].site.place.kind)
+  judged = verdicts.judge(condition, neighbors.gathered[at], around, fresh_for, criteria)
+  proof given_neighbors(judged, around, at, neighbors.groups, neighbors.gathered, criteria)
+  judged
+}
+
+fn grade(at: Size, neighbors: Neighbors, criteria: Criteria) -> Feature {
+  proved require at < neighbors.groups.size,
+    neighbors.same_feature_meters == criteria.same_feature_meters
+  proved require neighbors.gathered[at].all_distinct(piece => (piece.condition, origin_of(piece)))
+
+  claim identical(result.site(), neighbors.groups[at].site)
+    and is_graded(result, neighbors.gathered[at], criteria)
+  claim every judged in result.claims {
+    was_given_neighbors(judged, at, neighbors.groups, neighbors.gathered, criteria)
+  }
+
+  site = neighbors.groups[at].site
+  all = neighbors.gathered[at]
   claimed = Condition.all.filter(condition => all.any(piece => piece.condition == condition))
-  claims = claimed.map(it => verdicts.judge(it, all, around, fresh_for, criteria))
-  prove every at, judged in claims {
-    judged.condition == claimed[at] and is_judged(judged, all, criteria)
+  claims = claimed.map(it => judge_at(it, at, neighbors, criteria))
+  prove every index, judged in claims {
+    judged.condition == claimed[index] and is_judged(judged, all, criteria)
   }
 
   prove every one in claims, other in claims {

@@ -2,52 +2,75 @@
 // grouped can still be parted, by a spelling or by the edge of a group. Each is within the reach of
 // its group, so those two places are within three times the usual reach, plus their margins.
 import ./discs { Disc, Discs }
+import ./evidence { Evidence }
 import ./features { Group, are_within, point_of }
 import ./findings { Site }
 import ./globe { Near }
+import ./reports { Condition }
+import ./verdicts { opposes }
 
 pub type Neighbors {
   pub readonly groups: [Group],
+  pub readonly gathered: [List<Evidence>],  // each group's evidence
   pub readonly same_feature_meters: Int,
-  // For each rounded margin that a group has, how far each group is a neighbor of one like that.
-  by_margin: Map<Margin, Discs>,
+  // For each claim that's made and its group's rounded margin, the groups that oppose it. Leaving
+  // out those that agree matters, since a wide place can have thousands of neighbors.
+  opponents: Map<(Condition, Margin), Discs>,
 }
 
 // How far a feature's reach exceeds the usual one.
 type Margin = Int where 0 <= it <= 5000
 
-pub fn Neighbors.among(groups: [Group], same_feature_meters: Int) -> Neighbors {
-  require same_feature_meters >= 1
+pub fn Neighbors.among(
+  groups: [Group],
+  gathered: [List<Evidence>],
+  same_feature_meters: Int,
+) -> Neighbors {
+  require same_feature_meters >= 1, gathered.size == groups.size
 
-  claim identical(result.groups, groups) and result.same_feature_meters == same_feature_meters
+  claim identical(result.groups, groups)
+    and identical(result.gathered, gathered)
+    and result.same_feature_meters == same_feature_meters
 
-  var by_margin = Map<Margin, Discs>()
-  for group in groups {
+  var opponents = Map<(Condition, Margin), Discs>()
+  for at, group in groups {
     margin = rounded_up(margin_of(group.site, same_feature_meters))
-    if not by_margin.has(margin) {
-      by_margin[margin] = discs_for(margin, groups, same_feature_meters)
+    for piece in gathered[at] {
+      if opponents.has((piece.condition, margin)) { continue }
+      opponents[(piece.condition, margin)] =
+        opponents_of(piece.condition, margin, groups, gathered, same_feature_meters)
     }
   }
 
-  Neighbors { groups, same_feature_meters, by_margin }
+  Neighbors { groups, gathered, same_feature_meters, opponents }
 }
 
-fn discs_for(margin: Margin, groups: [Group], same_feature_meters: Int) -> Discs {
-  all = List.filled_by(groups.size, index => {
-    site = groups[index].site
-    radius = limit_for(margin + margin_of(site, same_feature_meters), same_feature_meters)
-    Disc { index, center: point_of(site.place), radius }
-  })
+// Each disc covers wherever a group with this margin would be a neighbor.
+fn opponents_of(
+  condition: Condition,
+  margin: Margin,
+  groups: [Group],
+  gathered: [List<Evidence>],
+  same_feature_meters: Int,
+) -> Discs {
+  var all = List<Disc>()
+  for index, group in groups {
+    if not gathered[index].any(piece => opposes(piece, condition)) { continue }
+    radius = limit_for(margin + margin_of(group.site, same_feature_meters), same_feature_meters)
+    all.push(Disc { index, center: point_of(group.site.place), radius })
+  }
 
   Discs.of(all, limit_for(margin, same_feature_meters))
 }
 
-// The neighbors of the group at this position, nearest first.
-pub fn Neighbors.of(self, at: Size) -> List<Near> {
+// The neighbors that oppose one of the claims of the group at this position, nearest first.
+pub fn Neighbors.against(self, condition: Condition, at: Size) -> List<Near> {
   require at < @groups.size
 
   claim every index, other in @groups {
-    if index != at and are_neighbors(@groups[at].site, other.site, @same_feature_meters) {
+    if index != at
+        and are_neighbors(@groups[at].site, other.site, @same_feature_meters)
+        and @gathered[index].any(piece => opposes(piece, condition)) {
       any near in result { near.index == index }
     }
   }
@@ -60,7 +83,7 @@ pub fn Neighbors.of(self, at: Size) -> List<Near> {
 
   site = @groups[at].site
   margin = margin_of(site, @same_feature_meters)
-  discs = @by_margin.get(rounded_up(margin)) else panic("each group's margin has an index")
+  discs = @opponents.get((condition, rounded_up(margin))) else panic("the group makes that claim")
   discs.covering(point_of(site.place))
     .filter(near => {
       other = @groups[near.index].site
@@ -74,7 +97,7 @@ fn margin_of(site: Site, same_feature_meters: Int) -> Margin {
   max((site.meters else same_feature_meters) - same_feature_meters, 0)
 }
 
-// Similar margins share an index, since each one has all of the groups.
+// Similar margins share an index, since each one can have all of the groups.
 fn rounded_up(margin: Margin) -> Margin {
   match margin {
     0 => 0

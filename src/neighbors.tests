@@ -1,10 +1,11 @@
-import ./helpers { road }
+import ./helpers { road, witness }
 
 fn are_found(one: Site, other: Site, same_feature_meters: Int = 100) -> Bool {
   groups = [one, other].map(site => Group { site, begun_by: :finding, members: [] })
-  neighbors = Neighbors.among(groups, same_feature_meters)
-  expect neighbors.of(0).size == neighbors.of(1).size
-  not neighbors.of(0).is_empty()
+  gathered: List<List<Evidence>> = [[witness(:open, 1)], [witness(:blocked, 1)]]
+  neighbors = Neighbors.among(groups, gathered, same_feature_meters)
+  expect neighbors.against(:open, 0).size == neighbors.against(:blocked, 1).size
+  not neighbors.against(:open, 0).is_empty()
 }
 
 test "the distance grows by as much as each reach exceeds the usual one, and never shrinks" {

@@ -257,7 +257,7 @@ pub proof fn one_caller_cannot_dispute(person: Text?, judged: Claim, criteria: C
   )
 }
 
-fn verdict_on(condition: Condition, all: [Evidence], criteria: Criteria) -> Verdict {
+pub fn verdict_on(condition: Condition, all: [Evidence], criteria: Criteria) -> Verdict {
   spec pro = all.filter(piece => piece.condition == condition)
   spec con = all.filter(piece => contradicts(piece.condition, condition))
   claim result == verdict_by_table(pro, con, criteria)
@@ -384,7 +384,7 @@ fn supports(piece: Evidence, condition: Condition) -> Bool {
   piece.standing is :current and piece.condition == condition
 }
 
-fn opposes(piece: Evidence, condition: Condition) -> Bool {
+pub fn opposes(piece: Evidence, condition: Condition) -> Bool {
   piece.standing is :current and contradicts(piece.condition, condition)
 }
 

@@ -1,4 +1,4 @@
-// Why a claim that's judged with all of its neighbors' evidence shows what the rules say it must.
+// Why a claim that's judged with its neighbors' doubts shows what the rules say it must.
 part of confidence
 
 spec fn shows_neighbors(feature: Feature, features: [Feature], criteria: Criteria) -> Bool {
@@ -10,32 +10,34 @@ spec fn shows_neighbors(feature: Feature, features: [Feature], criteria: Criteri
   }
 }
 
-spec fn is_neighbor(index: Int, at: Int, groups: [Group], reach: Int) -> Bool {
+spec fn is_neighbor(index: Int, at: Int, groups: [Group], usual: Int) -> Bool {
   0 <= index < groups.size
     and 0 <= at < groups.size
     and index != at
-    and are_neighbors(groups[at].site, groups[index].site, reach)
+    and are_neighbors(groups[at].site, groups[index].site, usual)
 }
 
-// `around` has the evidence of each neighbor of the group at this position, and no other.
+// `around` has all that opposes the condition at each neighbor of the group at this position, and
+// nothing from anywhere else.
 spec fn surrounds(
   around: [Nearby],
+  condition: Condition,
   at: Int,
   groups: [Group],
   gathered: [List<Evidence>],
-  reach: Int,
+  usual: Int,
 ) -> Bool {
   opaque
 
   gathered.size == groups.size
     and (every index, all in gathered {
       every piece in all {
-        if is_neighbor(index, at, groups, reach) {
+        if is_neighbor(index, at, groups, usual) and opposes(piece, condition) {
           is_listed_at(groups[index].site.place, piece, around)
         }
       }
     })
-    and every near in around { is_from_neighbor(near.evidence, at, groups, gathered, reach) }
+    and every near in around { is_from_neighbor(near.evidence, at, groups, gathered, usual) }
 }
 
 spec fn is_from_neighbor(
@@ -43,30 +45,23 @@ spec fn is_from_neighbor(
   at: Int,
   groups: [Group],
   gathered: [List<Evidence>],
-  reach: Int,
+  usual: Int,
 ) -> Bool {
-  any index, all in gathered { is_neighbor(index, at, groups, reach) and all.has(piece) }
+  any index, all in gathered { is_neighbor(index, at, groups, usual) and all.has(piece) }
 }
 
 spec fn is_listed_at(place: Place, piece: Evidence, around: [Nearby]) -> Bool {
   any near in around { near.evidence == piece and identical(near.place, place) }
 }
 
-spec fn has_nearby(
-  feature: Feature,
-  all: [Evidence],
-  around: [Nearby],
-  criteria: Criteria,
-) -> Bool {
+spec fn has_nearby(judged: Claim, all: [Evidence], around: [Nearby], criteria: Criteria) -> Bool {
   opaque
 
-  every judged in feature.claims {
-    identical(judged.nearby, credible_nearby(judged.condition, all, around, criteria))
-  }
+  identical(judged.nearby, credible_nearby(judged.condition, all, around, criteria))
 }
 
 spec fn was_given_neighbors(
-  feature: Feature,
+  judged: Claim,
   at: Int,
   groups: [Group],
   gathered: [List<Evidence>],
@@ -75,13 +70,13 @@ spec fn was_given_neighbors(
   opaque
 
   0 <= at < gathered.size and any around: List<Nearby> {
-    surrounds(around, at, groups, gathered, criteria.same_feature_meters)
-      and has_nearby(feature, gathered[at], around, criteria)
+    surrounds(around, judged.condition, at, groups, gathered, criteria.same_feature_meters)
+      and has_nearby(judged, gathered[at], around, criteria)
   }
 }
 
 proof fn given_neighbors(
-  feature: Feature,
+  judged: Claim,
   around: [Nearby],
   at: Int,
   groups: [Group],
@@ -89,15 +84,16 @@ proof fn given_neighbors(
   criteria: Criteria,
 ) {
   require 0 <= at < gathered.size, around.size <= Size.max_items()
-  require surrounds(around, at, groups, gathered, criteria.same_feature_meters),
-    has_nearby(feature, gathered[at], around, criteria)
+  require surrounds(around, judged.condition, at, groups, gathered, criteria.same_feature_meters),
+    has_nearby(judged, gathered[at], around, criteria)
 
-  claim was_given_neighbors(feature, at, groups, gathered, criteria)
+  claim was_given_neighbors(judged, at, groups, gathered, criteria)
 }
 
 // The same as `surrounds`, in terms of the finished features.
 spec fn is_all_around(
   around: [Nearby],
+  condition: Condition,
   feature: Feature,
   features: [Feature],
   criteria: Criteria,
@@ -107,7 +103,8 @@ spec fn is_all_around(
   (every other in features, piece: Evidence {
     if not identical(other, feature)
         and are_close(feature, other, criteria)
-        and has_evidence(other, piece) {
+        and has_evidence(other, piece)
+        and opposes(piece, condition) {
       is_listed_at(other.place, piece, around)
     }
   }) and every near in around { is_at_or_near(near.evidence, feature, features, criteria) }
@@ -129,21 +126,26 @@ proof fn neighbors_are_shown(
     identical(feature.site(), groups[index].site) and is_graded(feature, gathered[index], criteria)
   }
 
-  require was_given_neighbors(features[at], at, groups, gathered, criteria)
+  require every judged in features[at].claims {
+    was_given_neighbors(judged, at, groups, gathered, criteria)
+  }
 
   claim shows_neighbors(features[at], sorted, criteria)
 
-  prove every around: List<Nearby> {
-    if surrounds(around, at, groups, gathered, criteria.same_feature_meters)
-        and has_nearby(features[at], gathered[at], around, criteria) {
-      shows_neighbors(features[at], sorted, criteria)
+  prove every judged in features[at].claims, around: List<Nearby> {
+    if surrounds(around, judged.condition, at, groups, gathered, criteria.same_feature_meters)
+        and has_nearby(judged, gathered[at], around, criteria) {
+      shows_nearby(judged, features[at], sorted, criteria)
+        and shows_no_more(judged, features[at], sorted, criteria)
     }
   } by {
-    given_are_shown(at, features, sorted, around, groups, gathered, criteria)
+    prove is_judged(judged, gathered[at], criteria)
+    given_are_shown(judged, at, features, sorted, around, groups, gathered, criteria)
   }
 }
 
 proof fn given_are_shown(
+  judged: Claim,
   at: Int,
   features: [Feature],
   sorted: [Feature],
@@ -160,10 +162,12 @@ proof fn given_are_shown(
     identical(feature.site(), groups[index].site) and is_graded(feature, gathered[index], criteria)
   }
 
-  require surrounds(around, at, groups, gathered, criteria.same_feature_meters),
-    has_nearby(features[at], gathered[at], around, criteria)
+  require surrounds(around, judged.condition, at, groups, gathered, criteria.same_feature_meters),
+    has_nearby(judged, gathered[at], around, criteria),
+    is_judged(judged, gathered[at], criteria)
 
-  claim shows_neighbors(features[at], sorted, criteria)
+  claim shows_nearby(judged, features[at], sorted, criteria)
+    and shows_no_more(judged, features[at], sorted, criteria)
 
   spec feature = features[at]
   prove every index, other in features {
@@ -172,17 +176,13 @@ proof fn given_are_shown(
     has_all_evidence(other, gathered[index], criteria)
   }
 
-  all_are_around(at, features, sorted, around, groups, gathered, criteria)
-  prove every judged in feature.claims {
-    shows_nearby(judged, feature, sorted, criteria)
-      and shows_no_more(judged, feature, sorted, criteria)
-  } by {
-    enough_is_shown(judged, feature, sorted, gathered[at], around, criteria)
-    no_more_is_shown(judged, feature, sorted, gathered[at], around, criteria)
-  }
+  all_are_around(judged, at, features, sorted, around, groups, gathered, criteria)
+  enough_is_shown(judged, feature, sorted, gathered[at], around, criteria)
+  no_more_is_shown(judged, feature, sorted, gathered[at], around, criteria)
 }
 
 proof fn all_are_around(
+  judged: Claim,
   at: Int,
   features: [Feature],
   sorted: [Feature],
@@ -200,16 +200,17 @@ proof fn all_are_around(
     every piece: Evidence { has_evidence(other, piece) == gathered[index].has(piece) }
   }
 
-  require surrounds(around, at, groups, gathered, criteria.same_feature_meters)
+  require surrounds(around, judged.condition, at, groups, gathered, criteria.same_feature_meters)
 
-  claim is_all_around(around, features[at], sorted, criteria)
+  claim is_all_around(around, judged.condition, features[at], sorted, criteria)
 
   spec feature = features[at]
 
   prove every other in features, piece: Evidence {
     if not identical(other, feature)
         and are_close(feature, other, criteria)
-        and has_evidence(other, piece) {
+        and has_evidence(other, piece)
+        and opposes(piece, judged.condition) {
       is_listed_at(other.place, piece, around)
     }
   }
@@ -225,7 +226,7 @@ proof fn enough_is_shown(
   around: [Nearby],
   criteria: Criteria,
 ) {
-  require is_all_around(around, feature, features, criteria),
+  require is_all_around(around, judged.condition, feature, features, criteria),
     every piece: Evidence { has_evidence(feature, piece) == all.has(piece) }
   require identical(judged.nearby, credible_nearby(judged.condition, all, around, criteria))
 
@@ -262,7 +263,8 @@ proof fn no_more_is_shown(
   around: [Nearby],
   criteria: Criteria,
 ) {
-  require is_all_around(around, feature, features, criteria), is_judged(judged, all, criteria)
+  require is_all_around(around, judged.condition, feature, features, criteria),
+    is_judged(judged, all, criteria)
   require identical(judged.nearby, credible_nearby(judged.condition, all, around, criteria))
 
   claim shows_no_more(judged, feature, features, criteria)
