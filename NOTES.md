@@ -43,7 +43,8 @@ Places
   own feature and all of those. Each person counts once, with the greatest of those weights. Hearsay
   and evidence that's credible alone add nothing. If they're credible together, all of that evidence
   at the nearby features is shown.
-- Features are listed by name, with the unnamed ones last. Of one name, found places come first.
+- Features are listed by name, with the unnamed ones last. Of one name, found places come first,
+  from south to north and west to east, with a road before a facility.
 
 Sources
 - `open` contradicts every other claim, and `damaged` contradicts `destroyed`. Claims that merely

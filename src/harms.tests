@@ -2,7 +2,12 @@
 import random
 import ./confidence { Assessment, assess }
 import ./criteria { Criteria }
-import ./helpers { hour, random_criteria, random_reports, road, scattered_reports, seen }
+import ./evidence { Evidence }
+import ./findings { Finding, Findings }
+import ./helpers {
+  as_findings, random_people, random_places, random_retractions, hour, random_criteria,
+  random_reports, road, scattered_reports, seen,
+}
 import ./reports { Condition, Place, Rating, Report }
 import ./verdicts { Claim }
 
@@ -256,5 +261,113 @@ test "a witness who calls again is graded alike, whether or not their rating is 
 
     expect assess(case.reports + [first, Report { ..again, rating: :f }], case.criteria, now)
       == assess(case.reports + [first, again], case.criteria, now)
+  })
+}
+
+// The case's assessment is the one with the findings, which are of all three kinds.
+fn for_random_findings(try_case: fn(Case, [Finding], edit random.Rng)) {
+  var rng = random.new(12)
+  for _ in 0..1500 {
+    reports = scattered_reports(edit rng)
+    criteria = random_criteria(edit rng)
+    findings = as_findings(
+      random_people(edit rng),
+      random_places(edit rng),
+      random_retractions(reports, edit rng),
+    )
+    assessment = assess(reports, criteria, now, Findings.of(findings))
+    try_case(Case { reports, criteria, assessment }, findings, edit rng)
+  }
+}
+
+fn all_shown(assessment: Assessment) -> List<Evidence> {
+  all_claims(assessment)
+    .flat_map(it => it.supporting + it.contradicting + it.nearby.map(near => near.evidence))
+}
+
+fn fallen_ids(assessment: Assessment) -> List<Text> {
+  assessment.retracted.flat_map(it => it.reports).map(report => "{report.id}")
+}
+
+test "every report is listed once, whatever the order of findings and reports" {
+  for_random_findings((case, findings, edit rng) => {
+    expect (all_claims(case.assessment).flat_map(ids_of) + fallen_ids(case.assessment)).sorted()
+      == case.reports.map(it => "{it.id}").sorted()
+
+    var reports = copy case.reports, shuffled = copy findings
+    rng.shuffle(edit reports)
+    rng.shuffle(edit shuffled)
+    expect assess(reports, case.criteria, now, Findings.of(shuffled)) == case.assessment
+  })
+}
+
+test "nothing retracted counts, and no repost of it does, whatever they say" {
+  for_random_findings((case, findings, edit rng) => {
+    fallen = fallen_ids(case.assessment)
+    false_ids = fallen + case.assessment.retracted.map(it => "{it.id}")
+    expect all_shown(case.assessment).all(piece => piece.reports.all(id => not false_ids.has(id)))
+    expect case.reports.all(
+      it => fallen.has(it.id) == (false_ids.has(it.id) or it.repeats.any(id => false_ids.has(id)))
+    )
+
+    reworded = case.reports.map(report => {
+      if not fallen.has(report.id) { return report }
+      Report {
+        ..scattered_reports(edit rng)[0],
+        id: report.id,
+        observed_at: report.observed_at,
+        repeats: report.repeats,
+      }
+    })
+
+    expect assess(reworded, case.criteria, now, Findings.of(findings)).features
+      == case.assessment.features
+  })
+}
+
+test "no finding makes a link or a circle fresher" {
+  for_random_findings((case, _, edit _) => {
+    without = all_shown(assess(case.reports, case.criteria, now))
+    for piece in all_shown(case.assessment) {
+      (:link(id) | :circle(id)) = piece.source else continue
+      expect without.all(it => it.source != piece.source or it.observed_at == piece.observed_at)
+      expect case.reports.all(it => not it.repeats.has(id) or piece.observed_at <= it.observed_at)
+    }
+  })
+}
+
+test "one person confirms nothing, under any of their names and whatever else has been found" {
+  for_random_findings((case, findings, edit rng) => {
+    names = if findings.first() is some(:person(person)) {
+      [person.source] + person.also
+    } else {
+      ["person 0"]
+    }
+
+    alone = case.reports.map(report => {
+      if not report.repeats.is_empty() { return report }
+      name = names[rng.below(names.size)]
+      Report {
+        ..report,
+        source: if rng.below(2) == 0 { name } else { " {name.upper_ascii()}" },
+        rating: :a,
+      }
+    })
+
+    claims = all_claims(assess(alone, case.criteria, now, Findings.of(findings)))
+    expect claims.all(judged => judged.verdict is not :confirmed)
+  })
+}
+
+test "no found place hides a credible witness who saw the opposite close by" {
+  for_random_findings((case, findings, edit rng) => {
+    report = case.reports[rng.below(case.reports.size)]
+    if fallen_ids(case.assessment).has(report.id) or report.place.kind is :facility { return }
+
+    call = Report { ..call_against(report, "x", edit rng), rating: :a }
+    judged =
+      claim_of(report.id, assess(case.reports + [call], case.criteria, now, Findings.of(findings)))
+    shown = judged.contradicting + judged.nearby.map(it => it.evidence)
+    expect shown.any(piece => piece.reports.has("x"))
   })
 }

@@ -2,6 +2,7 @@
 import random
 import ./criteria { Criteria, FreshHours, Threshold }
 import ./evidence { Evidence }
+import ./findings { Finding, Person, Retraction, Site }
 import ./reports { Condition, Place, Rating, Report }
 
 pub fn hour(n: Int) -> Moment { Moment.epoch() + 1h * n }
@@ -78,4 +79,49 @@ pub fn random_criteria(edit rng: random.Rng) -> Criteria {
     weight_to_confirm: credible_weight + u16(rng.below(3)),
     credible_weight,
   }
+}
+
+// Two or three of the five people in `random_reports` are one, and so perhaps are the other two.
+pub fn random_people(edit rng: random.Rng) -> List<Person> {
+  var names = List.filled_by(5, at => "person {at}")
+  rng.shuffle(edit names)
+  people: List<Person> = [
+    Person { source: names[0], also: names[1..2 + rng.below(2)].map(name => "{name}") },
+    Person { source: "newcomer", also: [names[3], names[4]] },
+  ]
+
+  copy people[..rng.below(3)]
+}
+
+// Up to four places among those of `scattered_reports`, and often at the very same spots.
+pub fn random_places(edit rng: random.Rng) -> List<Site> {
+  names = ["Mill Bridge", "Mill Br.", "Rail Bridge"]
+  reaches: List<Int?> = [none, 1, 50, 150, 400, 5000]
+  var places = List<Site>()
+  for _ in 0..rng.below(5) {
+    var site = Site { place: road(names[rng.below(3)], rng.below(8) * 70) }
+    site.meters = reaches[rng.below(reaches.size)]
+    if rng.below(2) == 0 { site.also.push(names[rng.below(3)]) }
+    if rng.below(10) == 0 { site.place.kind = :facility }
+    if places.all(other => other.place != site.place) { places.push(site) }
+  }
+
+  places
+}
+
+// Up to three of the reports' ids and links.
+pub fn random_retractions(reports: [Report], edit rng: random.Rng) -> List<Retraction> {
+  var ids = Set.of(reports.flat_map(report => report.repeats + [report.id])).keys()
+  rng.shuffle(edit ids)
+  ids.first_items(rng.below(4)).map(id => Retraction { id, reason: "{id} is false" })
+}
+
+pub fn as_findings(
+  people: [Person] = [],
+  places: [Site] = [],
+  retractions: [Retraction] = [],
+) -> List<Finding> {
+  people.map(it => Finding.person(it))
+    + places.map(it => Finding.place(it))
+    + retractions.map(it => Finding.retraction(it))
 }

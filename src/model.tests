@@ -1,14 +1,25 @@
-// A slow, plain version of the rules for one feature, for what's shown from its neighbors, and for
-// grouping. It calls none of the library's logic.
+// A slow, plain version of the rules for one feature, for what's shown from its neighbors, for
+// grouping and for findings. It calls none of the library's logic.
 import random
-import ./confidence { Feature, assess }
+import ./confidence { Assessment, Feature, assess }
 import ./criteria { Criteria }
 import ./evidence { Evidence }
-import ./helpers { hour, random_criteria, random_reports, scattered_reports }
-import ./reports { Condition, Rating, Report }
+import ./findings { Findings, Person, Retraction, Site }
+import ./helpers {
+  as_findings, random_people, random_places, random_retractions, hour, random_criteria,
+  random_reports, scattered_reports,
+}
+import ./reports { Condition, Place, Rating, Report }
 import ./verdicts { Nearby, Verdict }
 
-type World { reports: List<Report>, criteria: Criteria, now: Moment }
+type World {
+  reports: List<Report>,
+  criteria: Criteria,
+  now: Moment,
+  places: List<Site> = [],
+  retractions: List<Retraction> = [],
+}
+
 type Start { name: Text, is_person: Bool, time: Moment }
 
 // All the reports of one claim that are counted under one origin.
@@ -44,6 +55,16 @@ fn World.reach(self, id: Str) -> Set<Text> {
   found
 }
 
+// The id of the retraction that the report is listed under, if it's fallen.
+fn World.fallen_under(self, report: Report) -> Text? {
+  ids = @retractions.map(it => "{it.id}").filter(id => @reach(report.id).has(id))
+  ids.min_by(id => (id != report.id, id[..]))
+}
+
+fn World.standing(self) -> List<Report> {
+  if @retractions.is_empty() { @reports } else { @reports.filter(it => @fallen_under(it) is none) }
+}
+
 // An origin is somewhere that all the links which leave it come back to.
 fn World.starts(self, report: Report) -> List<Start> {
   ends = @reach(report.id).filter(id => @reach(id).all(next => @reach(next).has(id)))
@@ -60,7 +81,8 @@ fn World.starts(self, report: Report) -> List<Start> {
 }
 
 fn World.sightings(self, name: Str, condition: Condition) -> List<Report> {
-  @reports.filter(it => it.repeats.is_empty() and it.source == name and it.condition == condition)
+  @standing()
+    .filter(it => it.repeats.is_empty() and it.source == name and it.condition == condition)
 }
 
 fn latest(reports: [Report]) -> Report? {
@@ -87,7 +109,7 @@ fn World.start_of(self, report: Report) -> Start {
 
 fn World.piles(self) -> List<Pile> {
   var piles = List<Pile>()
-  for (condition, name), group in @reports.group_by(it => (it.condition, @start_of(it).name)) {
+  for (condition, name), group in @standing().group_by(it => (it.condition, @start_of(it).name)) {
     own = @sightings(name, condition).sorted_by(it => (hour(0) - it.observed_at, it.id[..]))
     times = group.map(it => min(it.observed_at, @start_of(it).time)).sorted()
     worths = group.map(it => @worth(it.rating)).sorted().reversed()
@@ -99,7 +121,7 @@ fn World.piles(self) -> List<Pile> {
       weight: if own.is_empty() {
         worths[0]
       } else {
-        @worth(plain_rating(name, condition, @reports))
+        @worth(plain_rating(name, condition, @standing()))
       },
       time: if own.is_empty() { times[0] } else { own[0].observed_at },
       ids: group.map(it => it.id).sorted(),
@@ -158,6 +180,24 @@ fn summary(piles: [Pile], current: [Pile]) -> List<(List<Text>, Moment, Bool)> {
   piles.map(pile => (pile.ids, pile.time, current.has(pile))).sorted()
 }
 
+fn World.expect_feature(self, feature: Feature) {
+  piles = @piles()
+  current = @current(piles)
+  expect Set.of(feature.claims.map(it => it.condition)) == Set.of(piles.map(it => it.condition))
+  for judged in feature.claims {
+    expect judged.verdict == @verdict(judged.condition, current)
+    for (shown, expected) in [
+      (judged.supporting, piles.filter(it => it.condition == judged.condition)),
+      (judged.contradicting, piles.filter(it => clash(it.condition, judged.condition))),
+    ] {
+      expect shown
+          .map(it => (it.reports.sorted(), it.observed_at, it.standing is :current))
+          .sorted()
+        == summary(expected, current)
+    }
+  }
+}
+
 test "sources, times and verdicts match the model's" {
   var rng = random.new(1), verdicts_seen = Map<Verdict, Int>()
   for _ in 0..600 {
@@ -167,26 +207,48 @@ test "sources, times and verdicts match the model's" {
       now: hour(15),
     }
 
-    piles = world.piles()
-    current = world.current(piles)
     [feature] = assess(world.reports, world.criteria, world.now).features else panic("one feature")
-    expect Set.of(feature.claims.map(it => it.condition)) == Set.of(piles.map(it => it.condition))
-    for judged in feature.claims {
-      verdicts_seen.increment(judged.verdict)
-      expect judged.verdict == world.verdict(judged.condition, current)
-      for (shown, expected) in [
-        (judged.supporting, piles.filter(it => it.condition == judged.condition)),
-        (judged.contradicting, piles.filter(it => clash(it.condition, judged.condition))),
-      ] {
-        expect shown
-            .map(it => (it.reports.sorted(), it.observed_at, it.standing is :current))
-            .sorted()
-          == summary(expected, current)
-      }
-    }
+    world.expect_feature(feature)
+    for judged in feature.claims { verdicts_seen.increment(judged.verdict) }
   }
 
   expect Verdict.all.all(verdict => (verdicts_seen.get(verdict) else 0) >= 30)
+}
+
+fn renamed(report: Report, people: [Person]) -> Report {
+  person = people.first_where(it => it.also.has(report.source)) else return report
+  Report { ..report, source: person.source }
+}
+
+test "with people merged and reports retracted, the verdicts and what's fallen match the model's" {
+  var rng = random.new(10), fallen_reposts = 0
+  for _ in 0..400 {
+    entered = random_reports(edit rng)
+    people = random_people(edit rng)
+    world = World {
+      reports: entered.map(report => renamed(report, people)),
+      criteria: random_criteria(edit rng),
+      now: hour(15),
+      retractions: random_retractions(entered, edit rng),
+    }
+
+    findings = Findings.of(as_findings(people, retractions: world.retractions))
+    Assessment { features, retracted, .. } = assess(entered, world.criteria, world.now, findings)
+    expect features.size == min(world.standing().size, 1)
+    for feature in features { world.expect_feature(feature) }
+
+    expect retracted.map(it => Retraction { id: it.id, reason: it.reason })
+      == world.retractions.sorted_by(it => it.id[..])
+    for listed in retracted {
+      expect listed.reports
+        == world.reports
+          .filter(it => world.fallen_under(it) == listed.id)
+          .sorted_by(it => it.id[..])
+      fallen_reposts += listed.reports.count(it => it.id != listed.id)
+    }
+  }
+
+  expect fallen_reposts >= 100
 }
 
 test "each witness's rating matches the model's, among several features and with many ties" {
@@ -231,13 +293,21 @@ fn World.weaker(self, piece: Evidence) -> Text? {
   }
 }
 
+fn World.extra_reach(self, feature: Feature) -> Int {
+  meters = @places.first_where(site => site.place == feature.place)?.meters else return 0
+  max(meters - @criteria.same_feature_meters, 0)
+}
+
 fn World.nearby(self, condition: Condition, own: Feature, features: [Feature]) -> List<Nearby> {
   var around = List<Nearby>()
   for other in features {
-    degrees = (other.place.longitude - own.place.longitude).abs()  // along the equator
-    meters = (degrees * 111_195.0).round().to_int() else panic("it's finite")
+    exact = meters_between(other.place, own.place)
+    meters = exact.round().to_int() else panic("it's finite")
     if other == own or other.place.kind != own.place.kind { continue }
-    if meters > 3 * @criteria.same_feature_meters { continue }
+    if exact > F64(3 * @criteria.same_feature_meters + @extra_reach(own) + @extra_reach(other)) {
+      continue
+    }
+
     for evidence in against(condition, other) {
       around.push(Nearby { place: other.place, meters, evidence })
     }
@@ -259,15 +329,18 @@ fn World.nearby(self, condition: Condition, own: Feature, features: [Feature]) -
 }
 
 test "what's shown from nearby features matches the model's" {
+  has_places = each(false, true)
   var rng = random.new(3), shown_together = 0
   for _ in 0..3000 {
     world = World {
       reports: scattered_reports(edit rng),
       criteria: random_criteria(edit rng),
       now: hour(15),
+      places: if has_places { random_places(edit rng) } else { [] },
     }
 
-    features = assess(world.reports, world.criteria, world.now).features
+    findings = Findings.of(as_findings(places: world.places))
+    features = assess(world.reports, world.criteria, world.now, findings).features
     for feature in features {
       for judged in feature.claims {
         expected = world.nearby(judged.condition, feature, features)
@@ -330,4 +403,79 @@ test "features, their places and their order match the model's" {
         .map(group => (group[0].place, group.map(it => "{it.id}").sorted()))
         .sorted_by(((place, _)) => (place.name is none, (place.name else "").lower_ascii()))
   }
+}
+
+// A feature as the ticket for findings describes it. `site` is none if a report began it.
+type Spot { place: Place, site: Site?, is_witnessed: Bool, ids: List<Text> = [] }
+
+// Along the equator.
+fn meters_between(one: Place, other: Place) -> F64 {
+  (one.longitude - other.longitude).abs() * 111_195.08
+}
+
+fn Spot.takes(self, place: Place, limit: Int) -> Bool {
+  has_name = place.name is none
+    or @place.name is none
+    or place.name == @place.name
+    or (@site is some(site) and site.also.any(name => place.name == name))
+  has_name
+    and place.kind == @place.kind
+    and meters_between(place, @place) <= F64(@site?.meters else limit)
+}
+
+fn by_name(place: Place) -> (Bool, Text) {
+  (place.name is none, (place.name else "").lower_ascii())
+}
+
+fn plain_spots(reports: [Report], places: [Site], limit: Int) -> List<Spot> {
+  var spots = places
+    .sorted_by(site => (site.place.longitude, site.place.kind is :facility))
+    .map(site => Spot { place: site.place, site, is_witnessed: true })
+  for report in reports.sorted_by(
+    it => (it.repeats.size > 0, it.place.name is none, it.observed_at, it.id[..])
+  ) {
+    place = report.place
+    var choices = List.filled_by(spots.size, at => at).filter(at => spots[at].takes(place, limit))
+    if place.name is not none and choices.any(at => spots[at].site is not none) {
+      choices.retain(at => spots[at].site is not none)
+    }
+
+    if choices.any(at => spots[at].is_witnessed) { choices.retain(at => spots[at].is_witnessed) }
+    least = choices.map(at => meters_between(place, spots[at].place)).min()
+    choices.retain(at => meters_between(place, spots[at].place) == least)
+    if choices.any(at => spots[at].site is not none) {
+      choices.sort_by(at => by_name(spots[at].place))
+    }
+
+    if choices.is_empty() {
+      spots.push(Spot { place, site: none, is_witnessed: report.repeats.is_empty() })
+    }
+
+    spots[choices.first() else spots.size - 1].ids.push(report.id)
+  }
+
+  spots.filter(spot => not spot.ids.is_empty()).sorted_by(spot => by_name(spot.place))
+}
+
+test "with found places, features and their order match the model's" {
+  var rng = random.new(11), joined = 0
+  for _ in 0..3000 {
+    // The spots are spread unevenly, so that only places at the same one are equally near.
+    var reports = scattered_reports(edit rng), places = random_places(edit rng)
+    for edit report in reports { report.place.longitude = report.place.longitude.pow(1.01) }
+    for edit site in places { site.place.longitude = site.place.longitude.pow(1.01) }
+    limit = 20 + rng.below(300)
+
+    findings = Findings.of(as_findings(places: places))
+    features = assess(reports, Criteria { same_feature_meters: limit }, hour(15), findings).features
+    ids = features.map(
+      feature => feature.claims.flat_map(it => it.supporting).flat_map(it => it.reports).sorted()
+    )
+    spots = plain_spots(reports, places, limit)
+    expect features.map(it => it.place) == spots.map(it => it.place)
+    expect ids == spots.map(it => it.ids.sorted())
+    joined += spots.count(it => it.site is not none)
+  }
+
+  expect joined >= 1000
 }

@@ -12,7 +12,7 @@ reports() {
   }'
 }
 
-grade_reports() { "$PROGRAM" --at 2027-01-08T12:00:00Z > out; }
+grade_reports() { "$PROGRAM" --at 2027-01-08T12:00:00Z "$@" > out; }
 
 echo "one chain, and then one circle"
 reports '(i ? i - 1 : "")' 0 | grade_reports
@@ -27,3 +27,23 @@ test "$(grep -cF 'CONFIRMED (10 reports, 2 sources; 2 witnesses count' out)" = 2
 echo "199,999 unrated callers, 222 m from one who saw it open"
 reports '""' '(i ? 1 : 0)' | sed 's/"A"/"F"/; 1s/blocked/open/' | grade_reports
 test "$(grep -c '^    nearby ' out)" = 199999
+
+echo "10,000 findings about the 20,000 roads, whose places all reach 5 km"
+awk 'BEGIN {
+  for (i = 0; i < 3000; i++) printf "{\"source\":\"s%d\",\"also\":[\"s%d\"]}\n", i * 10, i * 10 + 1
+  for (i = 3000; i < 6000; i++) printf "{\"retract\":\"%d\",\"reason\":\"false\"}\n", i * 10
+  for (i = 6000; i < 10000; i++) {
+    printf "{\"place\":{\"kind\":\"road\",\"name\":\"Road %d\",", i
+    printf "\"latitude\":%.3f,\"longitude\":0},\"meters\":5000}\n", i / 500
+  }
+}' > findings
+reports '(i % 10 < 2 ? "" : i - 2)' 'int(i / 10)' | grade_reports --findings findings
+test "$(grep -cF 'LIKELY (10 reports, 1 source; 1 witness counts' out)" = 3000
+test "$(grep -c '^Retracted ' out)" = 3000
+test "$(grep -c '^  blocked at Unnamed, from ' out)" = 15000
+test "$(grep -c '^Road ' out)" = 4000
+
+echo "10,000 retractions along one chain"
+awk 'BEGIN { for (i = 0; i < 10000; i++) printf "{\"retract\":\"%d\",\"reason\":\"false\"}\n", i }' > findings
+reports '(i ? i - 1 : "")' 0 | grade_reports --findings findings
+test "$(grep -c '^  blocked at Unnamed, from ' out)" = 200000
