@@ -8,16 +8,20 @@ import ./evidence {
   Evidence, faithful_in_any_order, is_faithful, is_rated, is_seen_by, is_sighted, is_taken_back,
   listed_id_traces, lists_only, origin_of, reports_at, stays_faithful, stays_rated,
 }
-import ./features { Group, fits_all, group_by_feature }
-import ./findings { Findings, Legible, Meters, Site }
+import ./features { Group, fits_all, group_by_feature, heeds_findings }
+import ./findings { Findings, Legible, Meters, Person, Retraction, Site, as_read }
 import ./neighbors { Neighbors, are_neighbors }
 import ./reports { Condition, Kind, Place, Report, contradicts, name_key }
-import ./retractions { Retracted, sift }
+import ./retractions {
+  Retracted, Sifted, are_sifted, falls_under, has_fallen, is_listed_as_fallen, is_mentioned,
+  lists_truly, sift,
+}
 import ./rules {
   are_close, comes_only_from, counts_origins_once, has_evidence, has_true_evidence,
-  has_true_ratings, is_about, is_at_or_near, is_confirmed_after, is_consistent, is_recent,
-  is_recent_sighting, is_seconded, later_weight, lists, lists_each_once, report_count, share_origin,
-  shows_contradictions, shows_nearby, shows_no_more, standing_of, two_people_saw, weaker_add_up,
+  has_true_ratings, heeds_places, is_about, is_at_or_near, is_confirmed_after, is_consistent,
+  is_recent, is_recent_sighting, is_seconded, later_weight, lists, lists_each_once,
+  lists_nothing_fallen, report_count, share_origin, shows_contradictions, shows_nearby,
+  shows_no_more, standing_of, two_people_saw, weaker_add_up,
 }
 import ./tracing { Traces, are_earliest, are_traced, begins, origins_never_meet, trace_origins }
 import ./verdicts {
@@ -26,7 +30,7 @@ import ./verdicts {
   opposes, person_of, weaker_doubts,
 }
 
-part proofs/confidence, proofs/nearby
+part proofs/confidence, proofs/findings, proofs/nearby
 
 pub data Assessment {
   as_of: Moment,
@@ -73,19 +77,24 @@ pub fn assess(
   now: Moment,
   findings: Findings = Findings.empty(),
 ) -> Assessment fails Refusal {
-  // Reports are refused only for a repeated id or a time in the future.
+  // The rules hold of the reports as they're read, with each person under one name.
+  spec read = as_read(entered, findings.people)
+
+  // It fails only for a repeated id, a time in the future or a retraction of an unknown id.
   claim succeeds
-    == (have_unique_ids(entered) and every report in entered { report.observed_at <= now })
+    == (have_unique_ids(entered)
+      and (every report in entered { report.observed_at <= now })
+      and every retraction in findings.retractions { is_mentioned(retraction.id, entered) })
 
   // No report is lost or counted twice.
   claim if succeeds {
-    result.as_of == now and lists_each_once(result.features, entered)
+    result.as_of == now and lists_each_once(result.features, result.retracted, read)
   }
 
   // One origin is one source, even in a circle.
   claim if succeeds {
     every feature in result.features {
-      every judged in feature.claims { counts_origins_once(judged, entered) }
+      every judged in feature.claims { counts_origins_once(judged, read) }
     }
   }
 
@@ -93,14 +102,14 @@ pub fn assess(
   claim if succeeds {
     every feature in result.features {
       every judged in feature.claims {
-        has_true_evidence(judged, feature.site(), entered, criteria, now)
+        has_true_evidence(judged, feature.site(), read, criteria, now)
       }
     }
   }
 
   // A report that's rated F takes away no rating that's known for that witness at that feature.
   claim if succeeds {
-    every feature in result.features { has_true_ratings(feature, entered) }
+    every feature in result.features { has_true_ratings(feature, read) }
   }
 
   // Every contradiction at a feature is shown, and a verdict follows from what's shown.
@@ -127,7 +136,7 @@ pub fn assess(
     every feature in result.features {
       every judged in feature.claims {
         if judged.verdict is :confirmed {
-          two_people_saw(judged.condition, feature.site(), entered, criteria, now)
+          two_people_saw(judged, feature.site(), read, criteria, now)
         }
       }
     }
@@ -138,23 +147,52 @@ pub fn assess(
     every feature in result.features { is_consistent(feature) }
   }
 
-  var reports = in_id_order(entered, now)
-  findings.rename_sources(edit reports)
-  sifted = sift(reports, findings.retractions) catch e { fail :unknown_id(e.id) }
-  features = grade_all(reports, sifted.standing, findings.places, criteria, now)
-  prove every feature in features { keeps_rules(feature, entered, criteria, now) } by {
-    rules_in_any_order(feature, reports, entered, criteria, now)
+  // Nothing retracted counts, nor does any repost of it, and each is under the right retraction.
+  claim if succeeds {
+    lists_truly(result.retracted, read, findings.retractions) and every feature in result.features {
+      lists_nothing_fallen(feature, read, findings.retractions)
+    }
   }
 
-  Assessment { as_of: now, features, retracted: take sifted.retracted }
+  // Found places take the reports that they should.
+  claim if succeeds {
+    every feature in result.features { heeds_places(feature, read, findings.places, criteria) }
+  }
+
+  var reports = in_id_order(entered, now)
+  spec sorted = reports
+  findings.rename_sources(edit reports)
+  proof read_in_any_order(sorted, entered, findings.people)
+  sifted = sift(reports, findings.retractions) catch e { fail :unknown_id(e.id) }
+  Sifted { standing, retracted } = take sifted
+  features = grade_all(reports, standing, findings.places, criteria, now)
+  prove every feature in features { keeps_rules(feature, read, criteria, now) } by {
+    rules_in_any_order(feature, reports, read, criteria, now)
+  }
+
+  prove every feature in features {
+    lists_nothing_fallen(feature, read, findings.retractions)
+      and heeds_places(feature, read, findings.places, criteria)
+  } by {
+    findings_are_followed(feature, standing, retracted, reports, read, findings, criteria)
+  }
+
+  proof all_are_listed(features, standing, retracted, reports, read, findings.retractions)
+  Assessment { as_of: now, features, retracted }
 }
 
 // The order of entry changes nothing.
-pub proof fn order_is_ignored(one: [Report], other: [Report], criteria: Criteria, now: Moment) {
+pub proof fn order_is_ignored(
+  one: [Report],
+  other: [Report],
+  criteria: Criteria,
+  now: Moment,
+  findings: Findings,
+) {
   require is_permutation(one, other)
 
-  claim if assess(one, criteria, now) returns first
-      and assess(other, criteria, now) returns second {
+  claim if assess(one, criteria, now, findings) returns first
+      and assess(other, criteria, now, findings) returns second {
     identical(first, second)
   }
 
@@ -196,11 +234,12 @@ fn grade_all(
   criteria: Criteria,
   now: Moment,
 ) -> List<Feature> {
-  proved require have_unique_ids(reports)
+  proved require have_unique_ids(reports), every site in places { site.place.name is not none }
 
   claim every feature in result { keeps_rules(feature, reports, criteria, now) }
   claim every feature in result { shows_neighbors(feature, result, criteria) }
-  claim lists_each_once(result, reports)
+  claim lists_standing(result, standing, reports)
+  claim every feature in result { is_placed(feature, standing, reports, places, criteria) }
 
   groups = group_by_feature(reports, standing, places, criteria.same_feature_meters)
   gathered = gather_all(groups, reports, criteria, now)
@@ -224,11 +263,22 @@ fn grade_all(
     group_is_graded(feature, groups[at], gathered[at], reports, criteria, now)
   }
 
-  proof none_is_lost(features, groups, reports)
+  prove every at, feature in features {
+    is_placed(feature, standing, reports, places, criteria)
+  } by {
+    group_is_placed(feature, groups[at], standing, reports, places, criteria)
+  }
+
+  proof none_is_lost(features, groups, standing, reports)
 
   spec unsorted = features
   features.sort_by(feature => (feature.place.name is none, name_key(feature.place.name else "")))
   proof permutation_all(features, unsorted, feature => keeps_rules(feature, reports, criteria, now))
+  proof permutation_all(
+    features,
+    unsorted,
+    feature => is_placed(feature, standing, reports, places, criteria),
+  )
   prove every at, feature in unsorted { shows_neighbors(feature, features, criteria) } by {
     neighbors_are_shown(at, unsorted, features, groups, gathered, criteria)
   }

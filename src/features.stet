@@ -22,6 +22,7 @@ pub fn group_by_feature(
   same_feature_meters: Int,
 ) -> List<Group> {
   require same_feature_meters >= 1
+  proved require every site in places { site.place.name is not none }
 
   // Each of those reports is in one group, whose site it fits.
   claim every at in standing {
@@ -31,18 +32,25 @@ pub fn group_by_feature(
   claim result.sum(group => group.members.size) == standing.size
   claim every group in result { fits_all(group, reports, same_feature_meters) }
 
-  // No group was begun by a report that could have joined an earlier one.
-  claim every later, group in result {
-    group.begun_by is :finding or every earlier in 0..later {
-      not fits(group.site.place, result[earlier].site, same_feature_meters)
-    }
+  claim every group in result {
+    every at in group.members { standing.has(at) }
   }
+
+  // A found place takes each named report that fits it, unless another found place does.
+  claim every group in result { heeds_findings(group, reports, places, same_feature_meters) }
+
+  // No group was begun by a report that could have joined an earlier one.
+  claim are_apart(result, same_feature_meters)
 
   gazetteer = Gazetteer.of(places, same_feature_meters)
   var groups = places.map(site => Group { site, begun_by: :finding, members: [] })
-  var keys = places.map(site => site.place.name.map(name => name_key(name)))
-  var grid = Grid.new(F64(same_feature_meters))
-  for site in places { grid.add(point_of(site.place)) }
+  var keys = List<Text?>(), grid = Grid.new(F64(same_feature_meters))
+  for count, group in groups {
+    invariant holds_places(grid, groups[..count]) and are_keys_of(keys, groups[..count])
+
+    keys.push(group.site.place.name.map(name => name_key(name)))
+    grid.add(point_of(group.site.place))
+  }
 
   order = placing_order(reports, standing)
   for count, at in order {
@@ -53,6 +61,21 @@ pub fn group_by_feature(
     }
 
     invariant groups.sum(group => group.members.size) == count
+    invariant places.size <= groups.size and every index, group in groups {
+      (group.begun_by is :finding) == (index < places.size)
+        and if index < places.size { identical(group.site, places[index]) }
+    }
+
+    invariant every group in groups { heeds_findings(group, reports, places, same_feature_meters) }
+    invariant every group in groups {
+      every done in group.members {
+        standing.has(done)
+          and done < reports.size
+          and fits(reports[done].place, group.site, same_feature_meters)
+      }
+    }
+
+    invariant are_apart(groups, same_feature_meters)
 
     place = reports[at].place
     key = place.name.map(name => name_key(name))
@@ -85,12 +108,15 @@ fn best_fitting(
   grid: Grid,
 ) -> Size? {
   proved require is_key_of(key, place), are_keys_of(keys, groups), holds_places(grid, groups)
+  proved require every group in groups { group.begun_by is :finding or group.site.also.size == 0 }
 
   claim if result is some(index) {
     found?.index == index or (index < groups.size and may_join(place, groups[index], grid.reach))
   } else {
     found is none and every group in groups { not may_join(place, group, grid.reach) }
   }
+
+  claim if key is not none and found is some(near) { result == near.index }
 
   if key is not none and found is some(near) { return near.index }
 
@@ -106,7 +132,8 @@ fn best_fitting(
   tied = fitting.filter(
     near => near.meters == best.meters and groups[near.index].begun_by is not :repost
   )
-  tied.min_by(near => (keys[near.index] is none, keys[near.index] else "", near.index))?.index
+  first = tied.min_by(near => (keys[near.index] is none, keys[near.index] else "", near.index))
+  first?.index else panic("the best is one of them")
 }
 
 // The groups of the place's kind that began within the grid's reach of it.
@@ -182,13 +209,49 @@ pub spec fn fits_all(group: Group, reports: [Report], same_feature_meters: Int) 
   }
 }
 
+spec fn are_apart(groups: [Group], same_feature_meters: Int) -> Bool {
+  every later, group in groups {
+    group.begun_by is :finding or every earlier in 0..later {
+      not fits(group.site.place, groups[earlier].site, same_feature_meters)
+    }
+  }
+}
+
+pub spec fn heeds_findings(
+  group: Group,
+  reports: [Report],
+  places: [Site],
+  same_feature_meters: Int,
+) -> Bool {
+  if group.begun_by is :finding { return is_found(group.site, places) }
+
+  is_new(group.site, places, same_feature_meters) and every at in group.members {
+    at < reports.size
+      and (reports[at].place.name is none
+        or fits_none(reports[at].place, places, same_feature_meters))
+  }
+}
+
+pub spec fn is_found(site: Site, places: [Site]) -> Bool {
+  any found in places { identical(found, site) }
+}
+
+// Whether a report could have begun a feature with this site.
+pub spec fn is_new(site: Site, places: [Site], same_feature_meters: Int) -> Bool {
+  site.also.size == 0 and site.meters is none and fits_none(site.place, places, same_feature_meters)
+}
+
+pub spec fn fits_none(place: Place, places: [Site], same_feature_meters: Int) -> Bool {
+  every site in places { not fits(place, site, same_feature_meters) }
+}
+
 spec fn holds_places(grid: Grid, groups: [Group]) -> Bool {
   grid.points.size == groups.size and every at, group in groups {
     identical(grid.points[at].position(), position_of(group.site.place))
   }
 }
 
-spec fn is_key_of(key: Text?, place: Place) -> Bool {
+pub spec fn is_key_of(key: Text?, place: Place) -> Bool {
   if place.name is some(name) { key is not none and key == key_of(name) } else { key is none }
 }
 

@@ -1,6 +1,6 @@
 // What checks have found out about the reports, and how it's read from JSON Lines.
 import json { Json }
-import ./reports { Id, Name, Place, Report, TypedId, is_unseen, name_key, tidy }
+import ./reports { Id, Name, Place, Report, TypedId, is_unseen, key_of, name_key, tidy }
 
 pub type Finding = person(Person) | place(FoundPlace) | retraction(Retraction)
 
@@ -36,6 +36,9 @@ pub type Findings {
   pub readonly retractions: List<Retraction>,  // in order of id
   person_named: Map<Text, Size>,  // positions in `people`, by the key of each of their names
 }
+  claim is_index(@person_named, @people)
+  claim every site in @places { site.place.name is not none }
+  claim are_in_id_order(@retractions)
 
 // Each case holds a name or an id.
 pub type Conflict = two_people(Text) | place_twice(Text) | retracted_twice(Text)
@@ -55,26 +58,37 @@ pub fn Findings.empty() -> Findings {
 }
 
 pub fn Findings.of(entered: [Finding]) -> Findings fails Conflict {
-  var people = List<Person>(), places = List<Site>(), retractions = List<Retraction>()
-  for finding in entered {
-    match finding {
-      :person(person) => people.push(person)
-      :place(site) => places.push(site)
-      :retraction(retraction) => retractions.push(retraction)
-    }
+  // None is lost, and none is made up.
+  claim if succeeds {
+    is_permutation(result.people, entered.filter_map(it => person_in(it)))
+      and is_permutation(result.places, entered.filter_map(it => place_in(it)))
+      and is_permutation(result.retractions, entered.filter_map(it => retraction_in(it)))
   }
 
-  people.sort_by(person => (person.source[..], person.also[..]))
+  people = entered
+    .filter_map(it => person_in(it))
+    .sorted_by(person => (person.source[..], person.also[..]))
   person_named = index_names(people)
-  Findings {
-    people,
-    places: in_name_order(places),
-    retractions: in_id_order(retractions),
-    person_named,
-  }
+  places = in_name_order(entered.filter_map(it => place_in(it)))
+  retractions = in_id_order(entered.filter_map(it => retraction_in(it)))
+  Findings { people, places, retractions, person_named }
+}
+
+fn person_in(finding: Finding) -> Person? {
+  if finding is :person(it) { it } else { none }
+}
+
+fn place_in(finding: Finding) -> Site? {
+  if finding is :place(it) { it } else { none }
+}
+
+fn retraction_in(finding: Finding) -> Retraction? {
+  if finding is :retraction(it) { it } else { none }
 }
 
 fn in_name_order(entered: [Site]) -> List<Site> fails Conflict {
+  claim if succeeds { is_permutation(result, entered) }
+
   places = entered.sorted_by(site => identity_of(site.place))
   for at in 1..places.size {
     place = places[at].place
@@ -91,6 +105,8 @@ fn identity_of(place: Place) -> (Text, F64, F64, Int) {
 fn name_of(place: Place) -> Str { place.name else panic("a found place has a name") }
 
 fn in_id_order(entered: [Retraction]) -> List<Retraction> fails Conflict {
+  claim if succeeds { is_permutation(result, entered) and are_in_id_order(result) }
+
   retractions = entered.sorted_by(retraction => retraction.id[..])
   for at in 1..retractions.size {
     if retractions[at - 1].id == retractions[at].id { fail :retracted_twice(retractions[at].id) }
@@ -100,22 +116,113 @@ fn in_id_order(entered: [Retraction]) -> List<Retraction> fails Conflict {
 }
 
 fn index_names(people: [Person]) -> Map<Text, Size> fails Conflict {
+  claim if succeeds { is_index(result, people) }
+
   var person_named = Map<Text, Size>()
   for at, person in people {
-    for name in [person.source] + person.also {
-      if person_named.get_or_insert(name_key(name), at) != at { fail :two_people(name) }
+    invariant every key, found in person_named { found < at and answers_to(people[found], key) }
+    invariant every done in 0..at { is_indexed(people[done], done, person_named) }
+
+    spec before = person_named
+    add_names(person, at, edit person_named)
+    prove every done in 0..at { is_indexed(people[done], done, person_named) } by {
+      stays_indexed(people[done], done, before, person_named)
     }
   }
 
   person_named
 }
 
+fn add_names(person: Person, at: Size, edit person_named: Map<Text, Size>) fails Conflict {
+  claim if succeeds { is_indexed(person, at, person_named) }
+  claim only_adds(person, at, old person_named, person_named)
+
+  spec before = person_named
+  if person_named.get_or_insert(name_key(person.source), at) != at {
+    fail :two_people(person.source)
+  }
+
+  for count, name in person.also {
+    invariant only_adds(person, at, before, person_named)
+      and has_name(person.source, at, person_named)
+    invariant every done in 0..count { has_name(person.also[done], at, person_named) }
+
+    if person_named.get_or_insert(name_key(name), at) != at { fail :two_people(name) }
+  }
+}
+
 // Gives each report's source the name that the findings have for them.
 pub fn Findings.rename_sources(self, edit reports: List<Report>) {
+  claim identical(reports, as_read(old reports, @people))
+
   if @people.is_empty() { return }
 
-  for edit report in reports {
+  spec entered = reports
+  for done, edit report in reports {
+    invariant every at in 0..done {
+      identical(reports[at], Report {
+        ..entered[at],
+        source: true_name(entered[at].source, @people),
+      })
+    }
+
     if @person_named.get(name_key(report.source)) is some(at) { report.source = @people[at].source }
+  }
+}
+
+// The reports, each from the name that the findings have for its source.
+pub spec fn as_read(entered: [Report], people: [Person]) -> [Report] {
+  entered.map(report => Report { ..report, source: true_name(report.source, people) })
+}
+
+pub spec fn true_name(name: Name, people: [Person]) -> Name {
+  if people.find_where(person => answers_to(person, key_of(name))) is some(at) {
+    people[at].source
+  } else {
+    name
+  }
+}
+
+spec fn answers_to(person: Person, key: Text?) -> Bool {
+  key_of(person.source) == key or any name in person.also { key_of(name) == key }
+}
+
+spec fn is_index(person_named: Map<Text, Size>, people: [Person]) -> Bool {
+  (every key, at in person_named { at < people.size and answers_to(people[at], key) })
+    and every at, person in people { is_indexed(person, at, person_named) }
+}
+
+spec fn is_indexed(person: Person, at: Int, person_named: Map<Text, Size>) -> Bool {
+  opaque
+
+  has_name(person.source, at, person_named)
+    and every name in person.also { has_name(name, at, person_named) }
+}
+
+spec fn has_name(name: Text, at: Int, person_named: Map<Text, Size>) -> Bool {
+  key_of(name) is some(key) and person_named.get(key) is some(found) and found == at
+}
+
+spec fn only_adds(
+  person: Person,
+  at: Int,
+  before: Map<Text, Size>,
+  after: Map<Text, Size>,
+) -> Bool {
+  (every key, found in before { after.get(key) == found }) and every key, found in after {
+    before.get(key) == found or (found == at and answers_to(person, key))
+  }
+}
+
+proof fn stays_indexed(person: Person, at: Int, before: Map<Text, Size>, after: Map<Text, Size>) {
+  require is_indexed(person, at, before), every key, found in before { after.get(key) == found }
+
+  claim is_indexed(person, at, after)
+}
+
+pub spec fn are_in_id_order(retractions: [Retraction]) -> Bool {
+  every later in 0..retractions.size {
+    every earlier in 0..later { retractions[earlier].id < retractions[later].id }
   }
 }
 

@@ -1,39 +1,208 @@
 // Finds the nearest of the found places that a report fits.
-import ./discs { Disc, Discs }
+import ./criteria { Positive }
+import ./discs { Disc, Discs, is_cover }
+import ./features { fits, is_key_of, may_share_name, point_of, position_of }
 import ./findings { Site }
-import ./globe { Near, Point }
-import ./reports { Kind, Place, name_key }
+import ./globe { Near, distance }
+import ./reports { Kind, Place, key_of, name_key }
 
 // Each place is under its kind with the key of each of its names, and with none.
-pub type Gazetteer { shelves: Map<Label, Discs> }
+pub type Gazetteer {
+  pub readonly places: [Site],
+  pub readonly same_feature_meters: Int,
+  shelves: Map<Label, Discs>,
+}
+  claim every site in @places { site.place.name is not none }
+  claim every label, shelf in @shelves { is_shelf(shelf.all, label, @places, @same_feature_meters) }
+  claim every index, site in @places {
+    every label: Label {
+      if has_label(site, label) {
+        @shelves.get(label) is some(shelf) and any disc in shelf.all { disc.index == index }
+      }
+    }
+  }
 
 type Label = (Kind, Text?)
 
 pub fn Gazetteer.of(places: [Site], same_feature_meters: Int) -> Gazetteer {
   require same_feature_meters >= 1
+  proved require every site in places { site.place.name is not none }
+
+  claim identical(result.places, places) and result.same_feature_meters == same_feature_meters
 
   var filed = Map<Label, List<Disc>>()
   for index, site in places {
-    center = Point.at(site.place.latitude, site.place.longitude)
-    disc = Disc { index, center, radius: F64(site.meters else same_feature_meters) }
-    for key in keys_of(site) { filed.get_or_insert((site.place.kind, key), []).push(disc) }
+    invariant are_filed(index, filed, places, same_feature_meters)
+
+    disc = Disc {
+      index,
+      center: point_of(site.place),
+      radius: F64(site.meters else same_feature_meters),
+    }
+
+    labels = labels_of(site)
+    spec before = filed
+    file(disc, labels, edit filed)
+    proof one_more_is_filed(disc, labels, before, filed, places, same_feature_meters)
   }
 
   var shelves = Map<Label, Discs>()
-  for label, discs in filed { shelves[label] = Discs.of(discs, F64(same_feature_meters)) }
-  Gazetteer { shelves }
+  for label, discs in filed {
+    invariant every done, shelf in shelves {
+      filed.get(done) is some(same) and identical(shelf.all, same)
+    }
+
+    invariant every done, _ in filed { _rest.has(done) or shelves.has(done) }
+
+    shelves[label] = Discs.of(discs, F64(same_feature_meters))
+  }
+
+  Gazetteer { places, same_feature_meters, shelves }
 }
 
 // `key` is that of the place's name. Of several that are equally near, it's the first.
 pub fn Gazetteer.nearest(self, place: Place, key: Text?) -> Near? {
+  proved require is_key_of(key, place)
+
+  claim if result is some(near) {
+    near.index < @places.size and fits(place, @places[near.index], @same_feature_meters)
+  } else {
+    every site in @places { not fits(place, site, @same_feature_meters) }
+  }
+
+  prove every site in @places {
+    fits(place, site, @same_feature_meters)
+      == (has_label(site, (place.kind, key))
+        and distance(position_of(place), position_of(site.place))
+          <= F64(site.meters else @same_feature_meters))
+  } by {
+    prove may_share_name(place, site) == has_key(site, key)
+  }
+
   if @shelves.is_empty() { return none }
 
   shelf = try @shelves.get((place.kind, key))
-  shelf.nearest(Point.at(place.latitude, place.longitude))
+  shelf.nearest(point_of(place))
 }
 
-fn keys_of(site: Site) -> List<Text?> {
-  var keys: List<Text?> = [none, site.place.name.map(name => name_key(name))]
-  for name in site.also { keys.push(name_key(name)) }
-  keys
+fn labels_of(site: Site) -> List<Label> {
+  proved require site.place.name is not none
+
+  claim every label in result { has_label(site, label) }
+  claim every label: Label {
+    if has_label(site, label) { result.has(label) }
+  }
+
+  kind = site.place.kind
+  var labels: List<Label> = [(kind, none), (kind, site.place.name.map(name => name_key(name)))]
+  for count, name in site.also {
+    invariant labels.has((kind, none))
+      and any label in labels { label.0 == kind and is_key_of(label.1, site.place) }
+    invariant every label in labels { has_label(site, label) }
+    invariant every done in site.also[..count] { labels.has((kind, key_of(done))) }
+
+    labels.push((kind, name_key(name)))
+  }
+
+  labels
+}
+
+fn file(disc: Disc, labels: [Label], edit filed: Map<Label, List<Disc>>) {
+  claim only_adds(disc, labels, old filed, filed)
+  claim every label in labels { is_filed(disc.index, label, filed) }
+
+  spec before = filed
+  for count, label in labels {
+    invariant only_adds(disc, labels, before, filed)
+    invariant every done in labels[..count] { is_filed(disc.index, done, filed) }
+
+    filed.get_or_insert(label, []).push(disc)
+  }
+}
+
+spec fn only_adds(
+  disc: Disc,
+  labels: [Label],
+  before: Map<Label, List<Disc>>,
+  after: Map<Label, List<Disc>>,
+) -> Bool {
+  (every label, discs in before {
+    every kept in discs { is_filed(kept.index, label, after) }
+  })
+    and every label, discs in after {
+      every other in discs {
+        (identical(other, disc) and labels.has(label))
+          or (before.get(label) is some(had) and any same in had { identical(same, other) })
+      }
+    }
+}
+
+spec fn has_key(site: Site, key: Text?) -> Bool {
+  key is none or is_key_of(key, site.place) or any name in site.also { key_of(name) == key }
+}
+
+spec fn has_label(site: Site, label: Label) -> Bool {
+  opaque
+
+  site.place.kind == label.0 and has_key(site, label.1)
+}
+
+spec fn is_shelf(discs: [Disc], label: Label, places: [Site], same_feature_meters: Int) -> Bool {
+  every disc in discs { belongs_under(label, disc, places, same_feature_meters) }
+}
+
+// Whether the disc is that of a place with this label.
+spec fn belongs_under(label: Label, disc: Disc, places: [Site], same_feature_meters: Int) -> Bool {
+  opaque
+
+  places.get(disc.index) is some(site)
+    and has_label(site, label)
+    and identical(disc.center.position(), position_of(site.place))
+    and identical(disc.radius, F64(site.meters else same_feature_meters))
+}
+
+spec fn is_filed(index: Int, label: Label, filed: Map<Label, List<Disc>>) -> Bool {
+  filed.get(label) is some(discs) and any disc in discs { disc.index == index }
+}
+
+// The first `count` places are under all of their labels, and nothing is misfiled.
+spec fn are_filed(
+  count: Int,
+  filed: Map<Label, List<Disc>>,
+  places: [Site],
+  same_feature_meters: Int,
+) -> Bool {
+  (every label, discs in filed { is_shelf(discs, label, places, same_feature_meters) })
+    and every index, site in places {
+      every label: Label {
+        if index < count and has_label(site, label) { is_filed(index, label, filed) }
+      }
+    }
+}
+
+proof fn one_more_is_filed(
+  disc: Disc,
+  labels: [Label],
+  before: Map<Label, List<Disc>>,
+  after: Map<Label, List<Disc>>,
+  places: [Site],
+  same_feature_meters: Positive,
+) {
+  require disc.index < places.size,
+    are_filed(disc.index, before, places, same_feature_meters),
+    only_adds(disc, labels, before, after)
+  require every label in labels {
+    belongs_under(label, disc, places, same_feature_meters) and is_filed(disc.index, label, after)
+  }
+
+  require every label: Label {
+    if has_label(places[disc.index], label) { labels.has(label) }
+  }
+
+  claim are_filed(disc.index + 1, after, places, same_feature_meters)
+
+  prove every label, discs in after { is_shelf(discs, label, places, same_feature_meters) }
+  prove every index in 0..disc.index, label: Label {
+    if is_filed(index, label, before) { is_filed(index, label, after) }
+  }
 }

@@ -1,11 +1,12 @@
 // Finds the groups that might really be the same feature. Two reports that are close enough to be
 // grouped can still be parted, by a spelling or by the edge of a group. Each is within the reach of
 // its group, so those two places are within three times the usual reach, plus their margins.
+import ./criteria { Positive }
 import ./discs { Disc, Discs }
 import ./evidence { Evidence }
-import ./features { Group, are_within, point_of }
+import ./features { Group, are_within, point_of, position_of }
 import ./findings { Site }
-import ./globe { Near }
+import ./globe { Near, distance }
 import ./reports { Condition }
 import ./verdicts { opposes }
 
@@ -17,6 +18,10 @@ pub type Neighbors {
   // out those that agree matters, since a wide place can have thousands of neighbors.
   opponents: Map<(Condition, Margin), Discs>,
 }
+  claim @gathered.size == @groups.size and @same_feature_meters >= 1
+  claim every key, discs in @opponents {
+    are_opponents(discs.all, key.0, key.1, @groups, @gathered, @same_feature_meters)
+  }
 
 // How far a feature's reach exceeds the usual one.
 type Margin = Int where 0 <= it <= 5000
@@ -53,6 +58,10 @@ fn opponents_of(
   gathered: [List<Evidence>],
   same_feature_meters: Int,
 ) -> Discs {
+  proved require gathered.size == groups.size, same_feature_meters >= 1
+
+  claim are_opponents(result.all, condition, margin, groups, gathered, same_feature_meters)
+
   var all = List<Disc>()
   for index, group in groups {
     if not gathered[index].any(piece => opposes(piece, condition)) { continue }
@@ -84,13 +93,52 @@ pub fn Neighbors.against(self, condition: Condition, at: Size) -> List<Near> {
   site = @groups[at].site
   margin = margin_of(site, @same_feature_meters)
   discs = @opponents.get((condition, rounded_up(margin))) else panic("the group makes that claim")
-  discs.covering(point_of(site.place))
-    .filter(near => {
-      other = @groups[near.index].site
-      limit = limit_for(margin + margin_of(other, @same_feature_meters), @same_feature_meters)
-      near.index != at and other.place.kind == site.place.kind and near.meters <= limit
-    })
-    .sorted_by(near => (near.meters, near.index))
+  covering = discs.covering(point_of(site.place))
+  prove every near in covering {
+    near.index < @groups.size
+      and identical(
+        near.meters,
+        distance(position_of(site.place), position_of(@groups[near.index].site.place)),
+      )
+  }
+
+  prove every disc in discs.all {
+    if are_neighbors(site, @groups[disc.index].site, @same_feature_meters) {
+      any near in covering { near.index == disc.index }
+    }
+  } by {
+    neighbor_is_covered(site, @groups[disc.index].site, rounded_up(margin), @same_feature_meters)
+  }
+
+  close = covering.filter(
+    near => near.index != at
+      and is_neighbor(site, @groups[near.index].site, near.meters, @same_feature_meters)
+  )
+  prove every near in close {
+    near.index != at
+      and near.index < @groups.size
+      and are_neighbors(site, @groups[near.index].site, @same_feature_meters)
+  }
+
+  prove every near in covering {
+    if near.index != at and are_neighbors(site, @groups[near.index].site, @same_feature_meters) {
+      any kept in close { kept.index == near.index }
+    }
+  }
+
+  close.sorted_by(near => (near.meters, near.index))
+}
+
+// `meters` is the distance between them.
+fn is_neighbor(one: Site, other: Site, meters: F64, same_feature_meters: Int) -> Bool {
+  proved require same_feature_meters >= 1
+
+  claim if identical(meters, distance(position_of(one.place), position_of(other.place))) {
+    result == are_neighbors(one, other, same_feature_meters)
+  }
+
+  margins = margin_of(one, same_feature_meters) + margin_of(other, same_feature_meters)
+  one.place.kind == other.place.kind and meters <= limit_for(margins, same_feature_meters)
 }
 
 fn margin_of(site: Site, same_feature_meters: Int) -> Margin {
@@ -118,4 +166,53 @@ pub spec fn are_neighbors(one: Site, other: Site, same_feature_meters: Int) -> B
   excess = max((one.meters else 0) - same_feature_meters, 0)
     + max((other.meters else 0) - same_feature_meters, 0)
   are_within(3.0 * F64(same_feature_meters) + F64(excess), one.place, other.place)
+}
+
+// There's a disc for each group that opposes the condition, and each disc is a group's.
+spec fn are_opponents(
+  all: [Disc],
+  condition: Condition,
+  margin: Margin,
+  groups: [Group],
+  gathered: [List<Evidence>],
+  same_feature_meters: Int,
+) -> Bool {
+  (every index, pieces in gathered {
+    if pieces.any(piece => opposes(piece, condition)) {
+      any disc in all { disc.index == index }
+    }
+  })
+    and every disc in all {
+      groups.get(disc.index) is some(group)
+        and identical(disc.center.position(), position_of(group.site.place))
+        and identical(
+          disc.radius,
+          3.0 * F64(same_feature_meters)
+            + F64(margin + max((group.site.meters else 0) - same_feature_meters, 0)),
+        )
+    }
+}
+
+// Rounding a margin up can only widen the search.
+proof fn neighbor_is_covered(
+  one: Site,
+  other: Site,
+  rounded: Margin,
+  same_feature_meters: Positive,
+) {
+  require rounded >= (one.meters else 0) - same_feature_meters,
+    rounded == 0 or same_feature_meters < 5000
+
+  claim if are_neighbors(one, other, same_feature_meters) {
+    distance(position_of(one.place), position_of(other.place))
+      <= 3.0 * F64(same_feature_meters)
+        + F64(rounded + max((other.meters else 0) - same_feature_meters, 0))
+  }
+
+  spec own = max((one.meters else 0) - same_feature_meters, 0)
+  spec theirs = max((other.meters else 0) - same_feature_meters, 0)
+  prove 3.0 * F64(same_feature_meters) + F64(own + theirs)
+      <= 3.0 * F64(same_feature_meters) + F64(rounded + theirs) by {
+    cases rounded == own
+  }
 }

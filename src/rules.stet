@@ -1,13 +1,14 @@
 // The rules in NOTES.md, as `assess` claims them of what it returns. They speak only of the reports
-// that were entered and of what a reader sees. None of this runs.
+// and findings that were entered, and of what a reader sees. None of this runs.
 import ./chains { leads_to }
 import ./confidence { Feature }
 import ./criteria { Criteria }
 import ./evidence { Evidence, Standing, is_faithful, is_rated, is_taken_back, origin_of }
-import ./features { fits }
-import ./findings { Site }
+import ./features { fits, fits_none, is_found, is_new }
+import ./findings { Retraction, Site }
 import ./neighbors { are_neighbors }
 import ./reports { Condition, Kind, Report, contradicts, key_of }
+import ./retractions { Retracted, has_fallen, is_listed_as_fallen }
 import ./verdicts { Claim, are_different_people, is_credible_doubt, is_weaker_doubt, person_of }
 
 // ## One origin is one source
@@ -234,7 +235,7 @@ pub spec fn is_seconded(piece: Evidence, judged: Claim, criteria: Criteria) -> B
 // ## Confirmation takes two people
 
 pub spec fn two_people_saw(
-  condition: Condition,
+  judged: Claim,
   site: Site,
   entered: [Report],
   criteria: Criteria,
@@ -244,20 +245,21 @@ pub spec fn two_people_saw(
 
   any one in entered, other in entered {
     key_of(one.source) != key_of(other.source)
-      and is_recent_sighting(one, condition, site, criteria, now)
-      and is_recent_sighting(other, condition, site, criteria, now)
+      and is_recent_sighting(one, judged, site, criteria, now)
+      and is_recent_sighting(other, judged, site, criteria, now)
   }
 }
 
 pub spec fn is_recent_sighting(
   report: Report,
-  condition: Condition,
+  judged: Claim,
   site: Site,
   criteria: Criteria,
   now: Moment,
 ) -> Bool {
   report.repeats.size == 0
-    and report.condition == condition
+    and report.condition == judged.condition
+    and (any piece in judged.supporting { piece.reports.has(report.id) })
     and fits(report.place, site, criteria.same_feature_meters)
     and is_recent(report.observed_at, site.place.kind, criteria, now)
 }
@@ -276,10 +278,17 @@ pub spec fn is_consistent(feature: Feature) -> Bool {
 // ## No report is lost
 
 // Every report is listed, and no more ids are listed than there are reports.
-pub spec fn lists_each_once(features: [Feature], entered: [Report]) -> Bool {
-  features.sum(feature => report_count(feature)) == entered.size and every report in entered {
-    any feature in features { lists(feature, report.id) }
-  }
+pub spec fn lists_each_once(
+  features: [Feature],
+  retracted: [Retracted],
+  entered: [Report],
+) -> Bool {
+  features.sum(feature => report_count(feature)) + retracted.sum(listed => listed.reports.size)
+      == entered.size
+    and every report in entered {
+      is_listed_as_fallen(report, retracted)
+        or any feature in features { lists(feature, report.id) }
+    }
 }
 
 pub spec fn report_count(feature: Feature) -> Int {
@@ -290,4 +299,37 @@ pub spec fn lists(feature: Feature, id: Text) -> Bool {
   any judged in feature.claims {
     any piece in judged.supporting { piece.reports.has(id) }
   }
+}
+
+// ## Findings are followed
+
+// All that counts for or against a claim, or is shown as nearby, is some feature's listed evidence.
+pub spec fn lists_nothing_fallen(
+  feature: Feature,
+  entered: [Report],
+  retractions: [Retraction],
+) -> Bool {
+  opaque
+
+  every id: Text {
+    if lists(feature, id) { not has_fallen(id, entered, retractions) }
+  }
+}
+
+// A feature is a found place, with its names and its reach. Or else it began where no found place
+// fits, and has no named report that fits one.
+pub spec fn heeds_places(
+  feature: Feature,
+  entered: [Report],
+  places: [Site],
+  criteria: Criteria,
+) -> Bool {
+  opaque
+
+  is_found(feature.site(), places)
+    or (is_new(feature.site(), places, criteria.same_feature_meters) and every report in entered {
+      if lists(feature, report.id) and report.place.name is not none {
+        fits_none(report.place, places, criteria.same_feature_meters)
+      }
+    })
 }

@@ -110,7 +110,7 @@ spec fn keeps_rules(feature: Feature, entered: [Report], criteria: Criteria, now
       and shows_contradictions(judged, feature)
       and follows_from_evidence(judged, criteria)
       and if judged.verdict is :confirmed {
-        two_people_saw(judged.condition, feature.site(), entered, criteria, now)
+        two_people_saw(judged, feature.site(), entered, criteria, now)
       }
   }
 }
@@ -134,7 +134,7 @@ proof fn rules_follow(
     counts_origins_once(judged, entered)
       and has_true_evidence(judged, feature.site(), entered, criteria, now)
       and if judged.verdict is :confirmed {
-        two_people_saw(judged.condition, feature.site(), entered, criteria, now)
+        two_people_saw(judged, feature.site(), entered, criteria, now)
       }
   } by {
     rules_follow_for(judged, all, feature.site(), entered, criteria, now)
@@ -155,9 +155,7 @@ proof fn rules_follow_for(
 
   claim counts_origins_once(judged, entered)
     and has_true_evidence(judged, site, entered, criteria, now)
-  claim if judged.verdict is :confirmed {
-    two_people_saw(judged.condition, site, entered, criteria, now)
-  }
+  claim if judged.verdict is :confirmed { two_people_saw(judged, site, entered, criteria, now) }
 
   evidence_is_true(judged, all, site, entered, criteria, now)
   origins_are_counted_once(judged, entered, criteria)
@@ -287,9 +285,7 @@ proof fn confirmed_by_two(
   require has_true_evidence(judged, site, entered, criteria, now),
     judged.supporting.all_distinct(piece => origin_of(piece))
 
-  claim if judged.verdict is :confirmed {
-    two_people_saw(judged.condition, site, entered, criteria, now)
-  }
+  claim if judged.verdict is :confirmed { two_people_saw(judged, site, entered, criteria, now) }
 
   spec counted = judged.supporting.filter(it => counted_weight(it, criteria) > 0)
   if judged.verdict is :confirmed {
@@ -297,8 +293,7 @@ proof fn confirmed_by_two(
     prove origin_of(counted[0]) != origin_of(counted[1])
     prove every piece in counted {
       piece.source is :witness(name) and any report in entered {
-        is_seen_by(name, report)
-          and is_recent_sighting(report, judged.condition, site, criteria, now)
+        is_seen_by(name, report) and is_recent_sighting(report, judged, site, criteria, now)
       }
     } by {
       prove is_sighted(piece, entered) and is_about(site, piece, entered, criteria)
@@ -332,7 +327,22 @@ spec fn count_if_claimed(piece: Evidence, claims: [Claim]) -> Int {
 
 spec fn lists_group(feature: Feature, group: Group, reports: [Report]) -> Bool {
   report_count(feature) == group.members.size
-    and every at in group.members { at < reports.size and lists(feature, reports[at].id) }
+    and (every at in group.members { at < reports.size and lists(feature, reports[at].id) })
+    and lists_no_other(feature, group.members, reports)
+}
+
+spec fn lists_no_other(feature: Feature, members: [Size], reports: [Report]) -> Bool {
+  every id: Text {
+    if lists(feature, id) {
+      any at in members { at < reports.size and reports[at].id == id }
+    }
+  }
+}
+
+spec fn lists_standing(features: [Feature], standing: [Size], reports: [Report]) -> Bool {
+  features.sum(feature => report_count(feature)) == standing.size and every at in standing {
+    at < reports.size and any feature in features { lists(feature, reports[at].id) }
+  }
 }
 
 proof fn group_is_graded(
@@ -351,7 +361,22 @@ proof fn group_is_graded(
 
   ratings_are_true(feature, group, all, reports, criteria, now)
   rules_follow(feature, all, reports, criteria, now)
-  prove every piece in all { has_evidence(feature, piece) }
+  group_is_listed(feature, group, all, reports, criteria, now)
+}
+
+proof fn group_is_listed(
+  feature: Feature,
+  group: Group,
+  all: [Evidence],
+  reports: [Report],
+  criteria: Criteria,
+  now: Moment,
+) {
+  require is_gathered(all, group, reports, criteria, now), is_graded(feature, all, criteria)
+
+  claim lists_group(feature, group, reports)
+
+  has_all_evidence(feature, all, criteria)
 }
 
 // The reports that a feature lists are just those of its group.
@@ -369,7 +394,10 @@ proof fn ratings_are_true(
   claim has_true_ratings(feature, reports)
 
   has_all_evidence(feature, all, criteria)
-  prove every at, report in reports { lists(feature, report.id) == group.members.has(at) }
+  prove every at, report in reports {
+    lists(feature, report.id) == any member in group.members { member == at }
+  }
+
   spec here = reports.filter(report => lists(feature, report.id))
   prove every piece in all { is_rated(piece, here) } by {
     stays_rated(piece, piece, reports_at(group.members, reports), here)
@@ -390,16 +418,16 @@ proof fn ratings_in_any_order(feature: Feature, sorted: [Report], entered: [Repo
   }
 }
 
-proof fn none_is_lost(features: [Feature], groups: [Group], reports: [Report]) {
+proof fn none_is_lost(features: [Feature], groups: [Group], standing: [Size], reports: [Report]) {
   require features.size == groups.size,
     every at, feature in features { lists_group(feature, groups[at], reports) }
-  require every at in 0..reports.size {
+  require every at in standing {
     any group in groups { group.members.has(at) }
   }
 
-  require groups.sum(group => group.members.size) == reports.size
+  require groups.sum(group => group.members.size) == standing.size
 
-  claim lists_each_once(features, reports)
+  claim lists_standing(features, standing, reports)
 }
 
 proof fn about_in_any_order(
