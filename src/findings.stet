@@ -2,7 +2,7 @@
 import json { Json }
 import ./reports { Id, Name, Place, Report, TypedId, is_unseen, key_of, name_key, tidy }
 
-pub type Finding = person(Person) | place(FoundPlace) | retraction(Retraction)
+part proofs/people
 
 // All of these names are one person's, who is called `source`.
 pub data Person { source: Legible, also: List<Legible> }
@@ -38,7 +38,8 @@ pub type Findings {
 }
   claim is_index(@person_named, @people)
   claim every site in @places { site.place.name is not none }
-  claim are_in_id_order(@retractions)
+  claim every at in 1..@people.size { @people[at - 1].source < @people[at].source }
+  claim are_in_name_order(@places) and are_in_id_order(@retractions)
 
 // Each case holds a name or an id.
 pub type Conflict = two_people(Text) | place_twice(Text) | retracted_twice(Text)
@@ -57,42 +58,41 @@ pub fn Findings.empty() -> Findings {
   Findings { people: [], places: [], retractions: [], person_named: Map() }
 }
 
-pub fn Findings.of(entered: [Finding]) -> Findings fails Conflict {
+pub fn Findings.of(
+  people: [Person] = [],
+  places: [FoundPlace] = [],
+  retractions: [Retraction] = [],
+) -> Findings fails Conflict {
   // None is lost, and none is made up.
   claim if succeeds {
-    is_permutation(result.people, entered.filter_map(it => person_in(it)))
-      and is_permutation(result.places, entered.filter_map(it => place_in(it)))
-      and is_permutation(result.retractions, entered.filter_map(it => retraction_in(it)))
+    is_permutation(result.people, people)
+      and is_permutation(result.places, places)
+      and is_permutation(result.retractions, retractions)
   }
 
-  people = entered
-    .filter_map(it => person_in(it))
-    .sorted_by(person => (person.source[..], person.also[..]))
-  person_named = index_names(people)
-  places = in_name_order(entered.filter_map(it => place_in(it)))
-  retractions = in_id_order(entered.filter_map(it => retraction_in(it)))
-  Findings { people, places, retractions, person_named }
-}
-
-fn person_in(finding: Finding) -> Person? {
-  if finding is :person(it) { it } else { none }
-}
-
-fn place_in(finding: Finding) -> Site? {
-  if finding is :place(it) { it } else { none }
-}
-
-fn retraction_in(finding: Finding) -> Retraction? {
-  if finding is :retraction(it) { it } else { none }
+  by_source = people.sorted_by(person => person.source[..])
+  person_named = index_names(by_source)
+  Findings {
+    people: by_source,
+    places: in_name_order(places),
+    retractions: in_id_order(retractions),
+    person_named,
+  }
 }
 
 fn in_name_order(entered: [Site]) -> List<Site> fails Conflict {
-  claim if succeeds { is_permutation(result, entered) }
+  claim if succeeds {
+    is_permutation(result, entered) and are_in_name_order(result)
+  }
 
   places = entered.sorted_by(site => identity_of(site.place))
   for at in 1..places.size {
+    invariant every done in 1..at { comes_before(places[done - 1].place, places[done].place) }
+
     place = places[at].place
-    if identity_of(places[at - 1].place) == identity_of(place) { fail :place_twice(name_of(place)) }
+    if not (identity_of(places[at - 1].place) < identity_of(place)) {
+      fail :place_twice(name_of(place))
+    }
   }
 
   places
@@ -166,6 +166,7 @@ pub fn Findings.rename_sources(self, edit reports: List<Report>) {
       })
     }
 
+    proof index_is_exact(key_of(report.source), @person_named, @people)
     if @person_named.get(name_key(report.source)) is some(at) { report.source = @people[at].source }
   }
 }
@@ -187,37 +188,59 @@ spec fn answers_to(person: Person, key: Text?) -> Bool {
   key_of(person.source) == key or any name in person.also { key_of(name) == key }
 }
 
-spec fn is_index(person_named: Map<Text, Size>, people: [Person]) -> Bool {
-  (every key, at in person_named { at < people.size and answers_to(people[at], key) })
-    and every at, person in people { is_indexed(person, at, person_named) }
+// Names that were one person's stay so, and all the names in a finding become one. So the two
+// witnesses that `assess` claims for a confirmation are never one person.
+pub proof fn one_person_is_never_two(one: Name, other: Name, findings: Findings) {
+  spec people = findings.people
+  claim if key_of(one) == key_of(other) {
+    key_of(true_name(one, people)) == key_of(true_name(other, people))
+  }
+
+  claim every person in people {
+    if answers_to(person, key_of(one)) { true_name(one, people) == person.source }
+  }
+
+  index_is_exact(key_of(one), findings.person_named, people)
+  index_is_exact(key_of(other), findings.person_named, people)
 }
 
-spec fn is_indexed(person: Person, at: Int, person_named: Map<Text, Size>) -> Bool {
-  opaque
+// The order of findings changes nothing, since `assess` sees only what `Findings.of` returns.
+pub proof fn order_is_ignored(
+  people: [Person],
+  places: [FoundPlace],
+  retractions: [Retraction],
+  other_people: [Person],
+  other_places: [FoundPlace],
+  other_retractions: [Retraction],
+) {
+  require is_permutation(people, other_people),
+    is_permutation(places, other_places),
+    is_permutation(retractions, other_retractions)
 
-  has_name(person.source, at, person_named)
-    and every name in person.also { has_name(name, at, person_named) }
-}
+  claim if Findings.of(people, places, retractions) returns one
+      and Findings.of(other_people, other_places, other_retractions) returns other {
+    identical(one, other)
+  }
 
-spec fn has_name(name: Text, at: Int, person_named: Map<Text, Size>) -> Bool {
-  key_of(name) is some(key) and person_named.get(key) is some(found) and found == at
-}
-
-spec fn only_adds(
-  person: Person,
-  at: Int,
-  before: Map<Text, Size>,
-  after: Map<Text, Size>,
-) -> Bool {
-  (every key, found in before { after.get(key) == found }) and every key, found in after {
-    before.get(key) == found or (found == at and answers_to(person, key))
+  if Findings.of(people, places, retractions) returns one
+      and Findings.of(other_people, other_places, other_retractions) returns other {
+    permutation_sorted(one.people, other.people, (a, b) => a.source < b.source)
+    permutation_sorted(one.places, other.places, (a, b) => comes_before(a.place, b.place))
+    permutation_sorted(one.retractions, other.retractions, (a, b) => a.id < b.id)
   }
 }
 
-proof fn stays_indexed(person: Person, at: Int, before: Map<Text, Size>, after: Map<Text, Size>) {
-  require is_indexed(person, at, before), every key, found in before { after.get(key) == found }
+spec fn are_in_name_order(places: [Site]) -> Bool {
+  every at in 1..places.size { comes_before(places[at - 1].place, places[at].place) }
+}
 
-  claim is_indexed(person, at, after)
+spec fn comes_before(one: Place, other: Place) -> Bool {
+  one.name is some(name)
+    and other.name is some(other_name)
+    and key_of(name) is some(key)
+    and key_of(other_name) is some(other_key)
+    and (key, one.latitude, one.longitude, Int(one.kind))
+      < (other_key, other.latitude, other.longitude, Int(other.kind))
 }
 
 pub spec fn are_in_id_order(retractions: [Retraction]) -> Bool {
@@ -234,38 +257,32 @@ BadLine is Shown {
 
 // Reads one finding from each line that isn't blank.
 pub fn parse(json_lines: Str) -> Findings fails BadLine | Conflict {
-  var entered = List<Finding>()
+  var people = List<Person>(), places = List<FoundPlace>(), retractions = List<Retraction>()
   for index, line in json_lines.lines() {
     if line.is_blank() { continue }
-    finding = parse_line(line) catch e {
+    {
+      fields = json.parse(line)
+      kinds = ["source", "place", "retract"].filter(name => fields.root().get(name) is not none)
+      match kinds[..] {
+        ["source"] => people.push(json.decode_strict<Person>(line))
+        ["place"] => places.push(json.decode_strict<FoundPlace>(line))
+        ["retract"] => retractions.push(json.decode_strict<TypedRetraction>(line).tidied())
+        else => fail BadLine {
+          number: index + 1,
+          reason: `must have exactly one of "source", "place" and "retract"`,
+        }
+      }
+    } catch json.Error(e) {
       // The JSON reader sees one line at a time, so its own count of lines would mislead.
       fail BadLine { number: index + 1, reason: "{e}".trim_prefix("line 1: ") }
     }
-
-    entered.push(finding else fail BadLine {
-      number: index + 1,
-      reason: `must have exactly one of "source", "place" and "retract"`,
-    })
   }
 
-  Findings.of(entered)
-}
-
-// It's none unless the line has just one kind of finding.
-fn parse_line(line: Str) -> Finding? {
-  fields = json.parse(line)
-  kinds = ["source", "place", "retract"].filter(name => fields.root().get(name) is not none)
-  match kinds[..] {
-    ["source"] => Finding.person(json.decode_strict<Person>(line))
-    ["place"] => Finding.place(json.decode_strict<FoundPlace>(line))
-    ["retract"] => {
-      typed = json.decode_strict<TypedRetraction>(line)
-      Finding.retraction(Retraction { id: tidy(typed.retract), reason: typed.reason })
-    }
-    else => none
-  }
+  Findings.of(people, places, retractions)
 }
 
 data TypedRetraction { retract: TypedId, reason: Legible }
 
 TypedRetraction is Json
+
+fn TypedRetraction.tidied(self) -> Retraction { Retraction { id: tidy(@retract), reason: @reason } }

@@ -3,10 +3,10 @@ import random
 import ./confidence { Assessment, assess }
 import ./criteria { Criteria }
 import ./evidence { Evidence }
-import ./findings { Finding, Findings }
+import ./findings { Findings, FoundPlace }
 import ./helpers {
-  as_findings, random_people, random_places, random_retractions, hour, random_criteria,
-  random_reports, road, scattered_reports, seen,
+  random_people, random_places, random_retractions, hour, random_criteria, random_reports, road,
+  scattered_reports, seen,
 }
 import ./reports { Condition, Place, Rating, Report }
 import ./verdicts { Claim }
@@ -265,17 +265,17 @@ test "a witness who calls again is graded alike, whether or not their rating is 
 }
 
 // The case's assessment is the one with the findings, which are of all three kinds.
-fn for_random_findings(try_case: fn(Case, [Finding], edit random.Rng)) {
+fn for_random_findings(try_case: fn(Case, Findings, edit random.Rng)) {
   var rng = random.new(12)
   for _ in 0..1500 {
     reports = scattered_reports(edit rng)
     criteria = random_criteria(edit rng)
-    findings = as_findings(
+    findings = Findings.of(
       random_people(edit rng),
       random_places(edit rng),
       random_retractions(reports, edit rng),
     )
-    assessment = assess(reports, criteria, now, Findings.of(findings))
+    assessment = assess(reports, criteria, now, findings)
     try_case(Case { reports, criteria, assessment }, findings, edit rng)
   }
 }
@@ -294,10 +294,15 @@ test "every report is listed once, whatever the order of findings and reports" {
     expect (all_claims(case.assessment).flat_map(ids_of) + fallen_ids(case.assessment)).sorted()
       == case.reports.map(it => "{it.id}").sorted()
 
-    var reports = copy case.reports, shuffled = copy findings
+    var reports = copy case.reports, people = copy findings.people
+    var places = List<FoundPlace>.filled_by(findings.places.size, at => findings.places[at])
+    var retractions = copy findings.retractions
     rng.shuffle(edit reports)
-    rng.shuffle(edit shuffled)
-    expect assess(reports, case.criteria, now, Findings.of(shuffled)) == case.assessment
+    rng.shuffle(edit people)
+    rng.shuffle(edit places)
+    rng.shuffle(edit retractions)
+    expect assess(reports, case.criteria, now, Findings.of(people, places, retractions))
+      == case.assessment
   })
 }
 
@@ -320,8 +325,7 @@ test "nothing retracted counts, and no repost of it does, whatever they say" {
       }
     })
 
-    expect assess(reworded, case.criteria, now, Findings.of(findings)).features
-      == case.assessment.features
+    expect assess(reworded, case.criteria, now, findings).features == case.assessment.features
   })
 }
 
@@ -338,7 +342,7 @@ test "no finding makes a link or a circle fresher" {
 
 test "one person confirms nothing, under any of their names and whatever else has been found" {
   for_random_findings((case, findings, edit rng) => {
-    names = if findings.first() is some(:person(person)) {
+    names = if findings.people.first() is some(person) {
       [person.source] + person.also
     } else {
       ["person 0"]
@@ -354,7 +358,7 @@ test "one person confirms nothing, under any of their names and whatever else ha
       }
     })
 
-    claims = all_claims(assess(alone, case.criteria, now, Findings.of(findings)))
+    claims = all_claims(assess(alone, case.criteria, now, findings))
     expect claims.all(judged => judged.verdict is not :confirmed)
   })
 }
@@ -365,8 +369,7 @@ test "no found place hides a credible witness who saw the opposite close by" {
     if fallen_ids(case.assessment).has(report.id) or report.place.kind is :facility { return }
 
     call = Report { ..call_against(report, "x", edit rng), rating: :a }
-    judged =
-      claim_of(report.id, assess(case.reports + [call], case.criteria, now, Findings.of(findings)))
+    judged = claim_of(report.id, assess(case.reports + [call], case.criteria, now, findings))
     shown = judged.contradicting + judged.nearby.map(it => it.evidence)
     expect shown.any(piece => piece.reports.has("x"))
   })

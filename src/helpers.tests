@@ -2,7 +2,7 @@
 import random
 import ./criteria { Criteria, FreshHours, Threshold }
 import ./evidence { Evidence }
-import ./findings { Finding, Person, Retraction, Site }
+import ./findings { FoundPlace, Person, Retraction, Site }
 import ./reports { Condition, Place, Rating, Report }
 
 pub fn hour(n: Int) -> Moment { Moment.epoch() + 1h * n }
@@ -94,10 +94,10 @@ pub fn random_people(edit rng: random.Rng) -> List<Person> {
 }
 
 // Up to four places among those of `scattered_reports`, and often at the very same spots.
-pub fn random_places(edit rng: random.Rng) -> List<Site> {
+pub fn random_places(edit rng: random.Rng) -> List<FoundPlace> {
   names = ["Mill Bridge", "Mill Br.", "Rail Bridge"]
   reaches: List<Int?> = [none, 1, 50, 150, 400, 5000]
-  var places = List<Site>()
+  var places = List<FoundPlace>()
   for _ in 0..rng.below(5) {
     var site = Site { place: road(names[rng.below(3)], rng.below(8) * 70) }
     site.meters = reaches[rng.below(reaches.size)]
@@ -114,14 +114,4 @@ pub fn random_retractions(reports: [Report], edit rng: random.Rng) -> List<Retra
   var ids = Set.of(reports.flat_map(report => report.repeats + [report.id])).keys()
   rng.shuffle(edit ids)
   ids.first_items(rng.below(4)).map(id => Retraction { id, reason: "{id} is false" })
-}
-
-pub fn as_findings(
-  people: [Person] = [],
-  places: [Site] = [],
-  retractions: [Retraction] = [],
-) -> List<Finding> {
-  people.map(it => Finding.person(it))
-    + places.map(it => Finding.place(it))
-    + retractions.map(it => Finding.retraction(it))
 }

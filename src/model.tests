@@ -4,10 +4,10 @@ import random
 import ./confidence { Assessment, Feature, assess }
 import ./criteria { Criteria }
 import ./evidence { Evidence }
-import ./findings { Findings, Person, Retraction, Site }
+import ./findings { Findings, FoundPlace, Person, Retraction, Site }
 import ./helpers {
-  as_findings, random_people, random_places, random_retractions, hour, random_criteria,
-  random_reports, scattered_reports,
+  random_people, random_places, random_retractions, hour, random_criteria, random_reports,
+  scattered_reports,
 }
 import ./reports { Condition, Place, Rating, Report }
 import ./verdicts { Nearby, Verdict }
@@ -16,7 +16,7 @@ type World {
   reports: List<Report>,
   criteria: Criteria,
   now: Moment,
-  places: List<Site> = [],
+  places: List<FoundPlace> = [],
   retractions: List<Retraction> = [],
 }
 
@@ -232,7 +232,7 @@ test "with people merged and reports retracted, the verdicts and what's fallen m
       retractions: random_retractions(entered, edit rng),
     }
 
-    findings = Findings.of(as_findings(people, retractions: world.retractions))
+    findings = Findings.of(people, retractions: world.retractions)
     Assessment { features, retracted, .. } = assess(entered, world.criteria, world.now, findings)
     expect features.size == min(world.standing().size, 1)
     for feature in features { world.expect_feature(feature) }
@@ -339,7 +339,7 @@ test "what's shown from nearby features matches the model's" {
       places: if has_places { random_places(edit rng) } else { [] },
     }
 
-    findings = Findings.of(as_findings(places: world.places))
+    findings = Findings.of(places: world.places)
     features = assess(world.reports, world.criteria, world.now, findings).features
     for feature in features {
       for judged in feature.claims {
@@ -427,7 +427,7 @@ fn by_name(place: Place) -> (Bool, Text) {
   (place.name is none, (place.name else "").lower_ascii())
 }
 
-fn plain_spots(reports: [Report], places: [Site], limit: Int) -> List<Spot> {
+fn plain_spots(reports: [Report], places: [FoundPlace], limit: Int) -> List<Spot> {
   var spots = places
     .sorted_by(site => (site.place.longitude, site.place.kind is :facility))
     .map(site => Spot { place: site.place, site, is_witnessed: true })
@@ -466,7 +466,7 @@ test "with found places, features and their order match the model's" {
     for edit site in places { site.place.longitude = site.place.longitude.pow(1.01) }
     limit = 20 + rng.below(300)
 
-    findings = Findings.of(as_findings(places: places))
+    findings = Findings.of(places: places)
     features = assess(reports, Criteria { same_feature_meters: limit }, hour(15), findings).features
     ids = features.map(
       feature => feature.claims.flat_map(it => it.supporting).flat_map(it => it.reports).sorted()
