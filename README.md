@@ -16,7 +16,8 @@ The first run prints [examples/flood.txt](examples/flood.txt), which includes:
         next     Ask the source of m1 who saw it, and find 2 more witnesses, with a total weight of at least 5.
 
 With no file it reads standard input, and with no `--at` it goes by the clock. It exits with 1 for
-invalid reports or criteria, 2 for a wrong option or an unreadable file, and 3 if output was lost.
+invalid reports, criteria or findings, 2 for a wrong option or an unreadable file, and 3 if output
+was lost.
 
 ## Reports
 Write one JSON object on each line.
@@ -61,6 +62,33 @@ A community's criteria name only what they change from these defaults. Weights g
 
 [NOTES.md](NOTES.md) has the finer rules.
 
+## Findings
+Record what your checks find in a file, with one JSON object on each line, and pass it as
+`--findings FILE`. Their order doesn't matter, and names and ids compare as they do in reports.
+
+    {"source": "José", "also": ["Jose"]}
+    {"place": {"kind": "road", "name": "Mill Bridge", "latitude": 18.5412, "longitude": -72.3361}, "also": ["Mill Br."], "meters": 400}
+    {"retract": "m1", "reason": "The photo is from 2019"}
+
+**One person.** A report from any of these names is read as from `source`, and printed so.
+
+**One place.** It's a feature from the start, and is listed if a report joins it. A report fits it
+if it's of its kind, within its reach, and has one of its names or none. A named report joins the
+nearest such place before any other feature. `also` and `meters` are optional. `meters` is its reach,
+from 1 to 5,000, and defaults to `same_feature_meters`. A longer reach widens `nearby` by as much.
+
+**A retraction** names a report or a link. That report *falls*, and so does every report whose links
+lead to what's retracted. A fallen report counts for nothing, though it still dates the links and
+circles that it leads to. It's listed after the features, under its own retraction or else the first
+by id that it leads to. `--json` gives these as `retracted`, if there are any retractions.
+
+    Retracted m1: The photo is from 2019
+      destroyed at Mill Bridge, from Di [m1]
+      destroyed at Unnamed, from Radio Sud [m2]
+
+A person or a place that matches no report is fine. But retracting an id that no report has or cites
+is refused, since a typo would leave the story standing. NOTES.md lists the other refusals.
+
 ## The library
 `confidence.assess` takes the reports, the criteria and the time, and returns what `--json` prints.
 From a module in src/:
@@ -76,13 +104,19 @@ pub fn count_disputes(json_lines: Str, now: Moment) -> Int {
 }
 ```
 
+It takes findings as a fourth argument. Read them with `findings.parse(json_lines)`, or build them
+with `Findings.of(people, places, retractions)`. A found place's `Feature` also has its `also` and
+`meters`, which aren't printed.
+
 A program that builds a `Report` itself should pass each id and link through `reports.to_id`, which
 tidies it as `parse` does, or returns none if it's blank. The type `Id` refuses one that has anything
 stray, with a panic where the report is built, or an error from `json.decode`.
 
 ## Limits
-- **Nothing can detect** a repost that's entered as firsthand, or one person under two names. Accents
-  and punctuation make another name, though ', ‘ and ’ are one character.
+- **Nothing can detect** a repost that's entered as firsthand, or one person under two names, until
+  a finding says so. Accents and punctuation make another name, though ', ‘ and ’ are one character.
+- **A roundup falls whole** if anything that it cites is retracted, and so do its reposts. When the
+  rest of it is true, enter one report for each message that it cites.
 - **A caller who contradicts a claim in two ways is weighed once.** So `open` can be confirmed with
   one weak caller's `blocked` and `destroyed` both listed against it.
 - **A roundup counts under one origin, even an expired one,** since its new link may only retell the
@@ -91,37 +125,47 @@ stray, with a panic where the report is built, or an error from `json.decode`.
   dispute each other, and neither name is printed. So name the place.
 - **One repost with a mistaken, early date** makes its whole rumor that old.
 - **`nearby` is complete, however dense the features are.** 10,000 named buildings in 5 km² can print
-  2.5 million of those lines, and each million takes about 300 MB.
+  2.5 million of those lines, and each million takes about 300 MB. Many places that reach for
+  kilometers can print as many. Apart from such lines, 10,000 findings add up to about a half to the
+  time for a million reports.
 - **Two shapes cost the square of their size:** many differently named places at one spot, and
   roundups that each cite the last and add a new origin. 2,000 such places, or 10,000 such roundups,
   take up to 3 seconds and 400 MB. Dense places are slow too: 50,000 named buildings in 25 km² take
   12 seconds. Otherwise a million reports take about 7 seconds and 900 MB.
 
 ## What's proved, and what's tested
-These are proved of what `assess` returns, for all reports, criteria and times. The claims are at the
-top of `assess`, and [src/rules.stet](src/rules.stet) defines their terms.
+These are proved of what `assess` returns, for all reports, criteria, times and findings, with each
+person under the name that the findings give. The claims are at the top of `assess`, and
+[src/rules.stet](src/rules.stet) and [src/retractions.stet](src/retractions.stet) define their terms.
 - **One origin is one source.** A claim lists each person, link or circle once. Its reports whose
   links all come down to one message or one circle are listed as one source. Each report is listed
   under an origin that its links really lead to.
 - **Reposting makes nothing fresher.** A witness has the time of their latest firsthand report of
   that claim there. A link or a circle has the time of the earliest report that leads to it, at any
-  place. An altered retelling is no later than its original.
+  place and even if it's fallen, so no finding changes that. An altered retelling is no later than its original.
 - **F takes no known rating away.** A witness has the rating of that report, or if it's F, of their
   latest firsthand report at that feature that's rated A to E. They stay F only if there's none.
 - **Evidence stops counting exactly when it should:** when it's withdrawn, expired or overtaken.
 - **Contradictions are shown.** A claim lists exactly its feature's evidence that contradicts it. It
   also lists every current contradiction at a feature of its kind within three times
-  `same_feature_meters`, if that's credible alone or from weaker witnesses who are credible together.
-  Hearsay has the best rating of those who passed it on.
+  `same_feature_meters`, plus any extra reach, if that's credible alone or from weaker witnesses who
+  are credible together. Hearsay has the best rating of those who passed it on.
 - **One weaker witness is never enough for `nearby`,** however often they report or are reposted.
   Nor can their reports alone stop a claim that has enough witnesses from being confirmed.
 - **The verdict and the `support` counts** follow from the evidence beside them, by the table above.
   Each person who contradicts a claim is weighed once.
-- **Nothing is confirmed** unless two different people recently saw it for themselves.
+- **Nothing is confirmed** unless two different people recently saw it for themselves, in reports
+  that stand. The names in a finding are one person, and no finding makes one name two people.
 - **Opposites aren't both believed.** At one feature, at least one of them is disputed or stale.
-- **No report is lost.** Each supports exactly one claim, the one that it made, at a feature that
-  fits its kind, name and position. The order of entry doesn't change the assessment.
-- **Reports are refused** exactly when an id is repeated or a time is in the future.
+- **No report is lost.** Each that stands supports exactly one claim, the one that it made, at a
+  feature that fits its kind, name and position. The order of entry doesn't change the assessment,
+  and nor does the order of the findings that `Findings.of` is given.
+- **Nothing retracted counts.** Neither it nor any repost of it is among any feature's evidence. Each
+  fallen report is listed once and whole, under the right retraction, and no other report is.
+- **Found places come first.** A feature is a found place, with its names and reach, or else it began
+  where none fits, and has no named report that fits one.
+- **`assess` refuses** exactly when an id is repeated, a time is in the future, or a retracted id is
+  one that no report has or cites.
 
 Two more are proved of single steps, and only tested of `assess`. No report begins a feature if it
 fits an earlier one, and several weaker witnesses who fall short together are left out of `nearby`.
@@ -139,7 +183,7 @@ Where the proofs stop:
 
 Also only tested: that a repost can't draw a contradiction away from a witness's feature, which
 origin a roundup of several is counted under, which of two equally late reports gives a rating,
-which feature a report joins if several fit, the order of features, the meters and the order of
-`nearby` lines, which report a refusal names, the next check, and all reading and printing. The
-tests use examples, a plain model (src/model.tests) and random reports (src/harms.tests and
-src/render.tests).
+which feature a report joins if several fit, the order of features and of fallen reports, the meters
+and the order of `nearby` lines, which report a refusal names, which findings are refused as
+conflicting, the next check, and all reading and printing. The tests use examples, a plain model
+(src/model.tests) and random reports (src/harms.tests and src/render.tests).
