@@ -372,9 +372,7 @@ fn judge_at(condition: Condition, at: Size, neighbors: Neighbors, criteria: Crit
 
   around = doubts_around(condition, at, neighbors)
   fresh_for = criteria.fresh_for(neighbors.groups[at].site.place.kind)
-  judged = verdicts.judge(condition, neighbors.gathered[at], around, fresh_for, criteria)
-  proof given_neighbors(judged, around, at, neighbors.groups, neighbors.gathered, criteria)
-  judged
+  verdicts.judge(condition, neighbors.gathered[at], around, fresh_for, criteria)
 }
 
 fn grade(at: Size, neighbors: Neighbors, criteria: Criteria) -> Feature {

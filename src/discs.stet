@@ -21,7 +21,6 @@ pub fn Discs.of(all: [Disc], usual: Reach) -> Discs {
 
   var rings = List<Ring>(), inner = -1.0
   loop {
-    invariant every ring in rings { ring.selects_from(all) }
     invariant -1.0 <= inner and span_to(inner, rings)
 
     discs = all.filter(disc => disc.radius > inner)

@@ -87,8 +87,6 @@ fn in_name_order(entered: [Site]) -> List<Site> fails Conflict {
 
   places = entered.sorted_by(site => identity_of(site.place))
   for at in 1..places.size {
-    invariant every done in 1..at { comes_before(places[done - 1].place, places[done].place) }
-
     place = places[at].place
     if not (identity_of(places[at - 1].place) < identity_of(place)) {
       fail :place_twice(name_of(place))
@@ -120,14 +118,9 @@ fn index_names(people: [Person]) -> Map<Text, Size> fails Conflict {
 
   var person_named = Map<Text, Size>()
   for at, person in people {
-    invariant every key, found in person_named { found < at and answers_to(people[found], key) }
     invariant every done in 0..at { is_indexed(people[done], done, person_named) }
 
-    spec before = person_named
     add_names(person, at, edit person_named)
-    prove every done in 0..at { is_indexed(people[done], done, person_named) } by {
-      stays_indexed(people[done], done, before, person_named)
-    }
   }
 
   person_named
@@ -142,10 +135,9 @@ fn add_names(person: Person, at: Size, edit person_named: Map<Text, Size>) fails
     fail :two_people(person.source)
   }
 
-  for count, name in person.also {
+  for name in person.also {
     invariant only_adds(person, at, before, person_named)
       and has_name(person.source, at, person_named)
-    invariant every done in 0..count { has_name(person.also[done], at, person_named) }
 
     if person_named.get_or_insert(name_key(name), at) != at { fail :two_people(name) }
   }

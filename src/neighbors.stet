@@ -212,7 +212,5 @@ proof fn neighbor_is_covered(
   spec own = max((one.meters else 0) - same_feature_meters, 0)
   spec theirs = max((other.meters else 0) - same_feature_meters, 0)
   prove 3.0 * F64(same_feature_meters) + F64(own + theirs)
-      <= 3.0 * F64(same_feature_meters) + F64(rounded + theirs) by {
-    cases rounded == own
-  }
+    <= 3.0 * F64(same_feature_meters) + F64(rounded + theirs)
 }

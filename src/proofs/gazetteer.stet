@@ -81,9 +81,4 @@ proof fn one_more_is_filed(
   }
 
   claim are_filed(disc.index + 1, after, places, same_feature_meters)
-
-  prove every label, discs in after { is_shelf(discs, label, places, same_feature_meters) }
-  prove every index in 0..disc.index, label: Label {
-    if is_filed(index, label, before) { is_filed(index, label, after) }
-  }
 }

@@ -75,21 +75,6 @@ spec fn was_given_neighbors(
   }
 }
 
-proof fn given_neighbors(
-  judged: Claim,
-  around: [Nearby],
-  at: Int,
-  groups: [Group],
-  gathered: [List<Evidence>],
-  criteria: Criteria,
-) {
-  require 0 <= at < gathered.size, around.size <= Size.max_items()
-  require surrounds(around, judged.condition, at, groups, gathered, criteria.same_feature_meters),
-    has_nearby(judged, gathered[at], around, criteria)
-
-  claim was_given_neighbors(judged, at, groups, gathered, criteria)
-}
-
 // The same as `surrounds`, in terms of the finished features.
 spec fn is_all_around(
   around: [Nearby],
@@ -139,7 +124,6 @@ proof fn neighbors_are_shown(
         and shows_no_more(judged, features[at], sorted, criteria)
     }
   } by {
-    prove is_judged(judged, gathered[at], criteria)
     given_are_shown(judged, at, features, sorted, around, groups, gathered, criteria)
   }
 }
@@ -214,8 +198,6 @@ proof fn all_are_around(
       is_listed_at(other.place, piece, around)
     }
   }
-
-  prove every near in around { is_at_or_near(near.evidence, feature, features, criteria) }
 }
 
 proof fn enough_is_shown(

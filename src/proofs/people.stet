@@ -28,12 +28,6 @@ spec fn only_adds(
   }
 }
 
-proof fn stays_indexed(person: Person, at: Int, before: Map<Text, Size>, after: Map<Text, Size>) {
-  require is_indexed(person, at, before), every key, found in before { after.get(key) == found }
-
-  claim is_indexed(person, at, after)
-}
-
 proof fn index_is_exact(key: Text?, person_named: Map<Text, Size>, people: [Person]) {
   require is_index(person_named, people)
 

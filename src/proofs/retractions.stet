@@ -66,7 +66,6 @@ proof fn citers_lead_there(link: Text, to: Text, citers: Citers, reports: [Repor
     if (any cited in report.repeats { cited == link }) { leads_to(report.id, to, reports) }
   } by {
     leads_in_one_step(at, link, reports)
-    leads_onward(report.id, link, to, reports)
   }
 }
 
@@ -74,12 +73,6 @@ proof fn cited_if_mentioned(id: Text, citers: Citers, reports: [Report]) {
   require has_only_links(citers, reports), has_links_of(reports.size, citers, reports)
 
   claim is_mentioned(id, reports) == (citers.has(id) or any report in reports { report.id == id })
-
-  if citers.get(id) is some(ids) {
-    prove any report in reports {
-      report.id == ids[0] and any cited in report.repeats { cited == id }
-    }
-  }
 }
 
 proof fn mentioned_if_led_to(from: Report, to: Text, reports: [Report]) {
