@@ -158,9 +158,15 @@ pub fn Findings.rename_sources(self, edit reports: List<Report>) {
       })
     }
 
-    proof index_is_exact(key_of(report.source), @person_named, @people)
-    if @person_named.get(name_key(report.source)) is some(at) { report.source = @people[at].source }
+    if @person_called(report.source) is some(at) { report.source = @people[at].source }
   }
+}
+
+fn Findings.person_called(self, name: Name) -> Size? {
+  claim true_name(name, @people) == if result is some(at) { @people[at].source } else { name }
+
+  proof index_is_exact(key_of(name), @person_named, @people)
+  @person_named.get(name_key(name))
 }
 
 // The reports, each from the name that the findings have for its source.

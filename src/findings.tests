@@ -93,6 +93,8 @@ test "two places can't have the same kind, name and position, but can share any 
     mill.replace(`"Mill"`, `"Mill Br."`).replace("400", "1"),
     mill.replace("18.5", "18.6").replace("400", "5000"),
     mill.replace("0.0", "0.1"),
+    mill.replace("0.0", "0.1").replace("18.5", "0.0"),
+    mill.replace("0.0", "0.1").replace("18.5", "-0.0").replace("road", "facility"),
     mill.replace("0.0", "-0.0").replace("road", "facility").replace("18.5", "18.6"),
   ]
 
