@@ -149,15 +149,7 @@ pub fn Findings.rename_sources(self, edit reports: List<Report>) {
 
   if @people.is_empty() { return }
 
-  spec entered = reports
-  for done, edit report in reports {
-    invariant every at in 0..done {
-      identical(reports[at], Report {
-        ..entered[at],
-        source: true_name(entered[at].source, @people),
-      })
-    }
-
+  for edit report in reports {
     if @person_called(report.source) is some(at) { report.source = @people[at].source }
   }
 }

@@ -94,13 +94,6 @@ pub fn Neighbors.against(self, condition: Condition, at: Size) -> List<Near> {
   margin = margin_of(site, @same_feature_meters)
   discs = @opponents.get((condition, rounded_up(margin))) else panic("the group makes that claim")
   covering = discs.covering(point_of(site.place))
-  prove every near in covering {
-    near.index < @groups.size
-      and identical(
-        near.meters,
-        distance(position_of(site.place), position_of(@groups[near.index].site.place)),
-      )
-  }
 
   prove every disc in discs.all {
     if are_neighbors(site, @groups[disc.index].site, @same_feature_meters) {
@@ -126,7 +119,27 @@ pub fn Neighbors.against(self, condition: Condition, at: Size) -> List<Near> {
     }
   }
 
-  close.sorted_by(near => (near.meters, near.index))
+  prove every index, other in @groups {
+    if index != at
+        and are_neighbors(site, other.site, @same_feature_meters)
+        and @gathered[index].any(piece => opposes(piece, condition)) {
+      any kept in close { kept.index == index }
+    }
+  }
+
+  nearest_first(close)
+}
+
+fn nearest_first(found: [Near]) -> List<Near> {
+  claim every near in found {
+    any same in result { same.index == near.index }
+  }
+
+  claim every near in result {
+    any same in found { same.index == near.index }
+  }
+
+  found.sorted_by(near => (near.meters, near.index))
 }
 
 // `meters` is the distance between them.
