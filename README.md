@@ -74,8 +74,9 @@ Record what your checks find in a file, with one JSON object on each line, and p
 
 **One place.** It's a feature from the start, and is listed if a report joins it. A report fits it
 if it's of its kind, within its reach, and has one of its names or none. A named report joins the
-nearest such place before any other feature. `also` and `meters` are optional. `meters` is its reach,
-from 1 to 5,000, and defaults to `same_feature_meters`. A longer reach widens `nearby` by as much.
+nearest such place before any other feature. `also` and `meters` are optional. `meters` is its
+reach, from 1 to 5,000, and defaults to `same_feature_meters`. A reach beyond that default widens
+`nearby` by the difference.
 
 **A retraction** names a report or a link. That report *falls*, and so does every report whose links
 lead to what's retracted. A fallen report counts for nothing, though it still dates the links and
@@ -142,7 +143,8 @@ person under the name that the findings give. The claims are at the top of `asse
   under an origin that its links really lead to.
 - **Reposting makes nothing fresher.** A witness has the time of their latest firsthand report of
   that claim there. A link or a circle has the time of the earliest report that leads to it, at any
-  place and even if it's fallen, so no finding changes that. An altered retelling is no later than its original.
+  place and even if it's fallen, so no finding changes that. An altered retelling is no later than
+  its original.
 - **F takes no known rating away.** A witness has the rating of that report, or if it's F, of their
   latest firsthand report at that feature that's rated A to E. They stay F only if there's none.
 - **Evidence stops counting exactly when it should:** when it's withdrawn, expired or overtaken.
@@ -162,8 +164,8 @@ person under the name that the findings give. The claims are at the top of `asse
   and nor does the order of the findings that `Findings.of` is given.
 - **Nothing retracted counts.** Neither it nor any repost of it is among any feature's evidence. Each
   fallen report is listed once and whole, under the right retraction, and no other report is.
-- **Found places come first.** A feature is a found place, with its names and reach, or else it began
-  where none fits, and has no named report that fits one.
+- **Found places come first.** A feature is a found place, with its names and reach, or else it
+  began where none fits, and has no named report that fits one.
 - **`assess` refuses** exactly when an id is repeated, a time is in the future, or a retracted id is
   one that no report has or cites.
 
