@@ -1,9 +1,11 @@
 # Notes
 
 ## Open questions
-- A report with no name can be exactly as near to a found place as to a feature that a witness
-  began. Does "ties go to the first by name" cover that tie too? For now it does.
-- Can a finding about a person leave out `also`? For now it can't, but the list may be empty.
+- The ticket for `--brief` ends each line at the count of witnesses, but rule 3 wants credible
+  contradictions beside every verdict. Without them, a driver could hear "open, CONFIRMED" of a
+  bridge that five people saw destroyed under another spelling. So a claim that has any gets them at
+  the end of its line, with no sources. Is that wording right for the radio, or should the short
+  list be an exception to rule 3?
 
 ## Rules that must always hold
 1. Reports that trace to one origin count as exactly one source, even when they cite each other in
@@ -22,6 +24,7 @@
     listed.
 11. No finding makes a link or a circle fresher, or lets one person confirm a claim alone.
 12. The order of findings never changes an assessment.
+13. The short list has every claim of the full printout, with the same verdict.
 
 ## Other rules
 Places
@@ -33,8 +36,9 @@ Places
   Accents and punctuation count, but ', ‘ and ’ are one character, as are Turkish i, ı, İ and I.
 - A *found place* is one that a finding gives. A named report that fits any joins the nearest of
   them, before any other feature. An unnamed one treats them as features that witnesses began.
-- A tie that includes a found place goes to the first by name, with the unnamed last. Among found
-  places of one name it goes to the southernmost, and then the westernmost.
+- A tie that includes a found place goes to the first by name, with the unnamed last, even if the
+  other is a feature that a witness began. Among found places of one name it goes to the
+  southernmost, and then the westernmost.
 - Credible, current contradictions at features of the same kind within three times
   `same_feature_meters` are shown as `nearby`. They don't change the verdict, its counts or the next
   check. That distance grows by as much as each feature's reach exceeds `same_feature_meters`, and a
@@ -72,11 +76,18 @@ Weighing
   best rating of those who passed it on. A *weaker witness* has a weight above 0 and below
   `credible_weight`. Weaker witnesses are credible together if their weights add up to it.
 - A witness who contradicts a claim in several ways is weighed once, with the greatest weight.
-- Every contradiction at the feature is shown, even if it's weak or no longer current.
+- The full printout shows every contradiction at the feature, even if it's weak or no longer current.
 - Evidence that's exactly `fresh_hours` old is still current. Withdrawing and overtaking need a
   strictly later time.
 - Criteria are refused if they ask for fewer than two witnesses, or if `credible_weight` is above
   `weight_to_confirm`.
+
+The short list
+- A line ends with the current contradictions that are credible, alone or together, whatever its
+  verdict. Weaker witnesses at the feature are added up with those close by, as for `nearby`.
+- Those at the feature come first, and then the nearby ones in the full printout's order. There's
+  one entry for each claim at each place, which counts only that credible evidence. So it can have
+  fewer witnesses than that claim's own line.
 
 Input
 - An unknown field, a missing `repeats` or a repeated id stops the run, with no verdicts.
@@ -85,5 +96,6 @@ Input
 - Findings are refused for an unknown, missing or invalid field, two kinds of finding on one line, a
   blank name, id or reason, a name in two findings about people, two places of the same kind, name
   and position, an id that's retracted twice, or one that no report has or cites.
+- A finding about a person needs `also`, which may be empty.
 - A name may be repeated within one finding, and different places may share a name.
 - Reports are refused in the same way whether or not they've fallen.
