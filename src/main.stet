@@ -17,7 +17,8 @@ data Options {
   findings: cli.File?,  // what checks have found, one JSON object on each line
   at: Timestamp?,       // assess as of this time, such as 2027-01-08T12:00:00Z (default: now)
   json: Bool,           // print JSON, for a map or another program
-}
+  brief: Bool,          // print a short list to read out, with one line for each claim
+} where not (brief and json), "--brief can't be used with --json"
 
 Options is cli.Cli {
   file as "FILE"
@@ -53,7 +54,8 @@ fn run(options: Options) -> Text fails Failure {
   entered = reports.parse(text) catch e { fail :invalid("{e}") }
   now = options.at?.moment() else Clock.now()
   assessment = confidence.assess(entered, criteria, now, findings) catch e { fail :invalid("{e}") }
-  if options.json { json.encode(assessment) + "\n" } else { render.text(assessment) }
+  if options.json { return json.encode(assessment) + "\n" }
+  if options.brief { render.brief(assessment) } else { render.text(assessment) }
 }
 
 fn complain(exit_code: u8, message: Str) -> u8 {

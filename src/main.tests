@@ -101,7 +101,7 @@ test "the most extreme criteria and times still get an answer" with scenarios {
       flood.replace("2027-01-07T15:00:00Z", "0000-01-01T00:00:00Z"),
       flood.replace("2027-01-08", "9999-12-31"),
     )
-    format = each("", " --json")
+    format = each("", " --json", " --brief")
     result = run_command("--criteria huge --at 9999-12-31T23:59:59Z{format}", input: input)
     expect result.exit_code == 0 and result.stdout.contains("Coast Road")
   })
@@ -813,4 +813,115 @@ test "a found place's reach draws in unnamed reports, and widens what's nearby" 
     """
 
   expect_graded(input, expected, findings: [found("Mill Bridge", `"meters": 400`)])
+}
+
+fn expect_brief(input: Str, expected: Str, criteria: Str = `{}`, findings: [Text] = []) {
+  with_tool(() => {
+    write_file("criteria", criteria)
+    write_file("findings", findings.join("\n"))
+    expect run_command("{noon} --brief --criteria criteria --findings findings", input: input)
+      == CommandResult { stdout: "As of 2027-01-08T12:00:00Z\n\n{expected}\n" }
+  })
+}
+
+// The example's reports that have these ids, which are separated by spaces.
+fn from_flood(ids: Str) -> Text {
+  flood.lines().filter(line => ids.words().any(id => line.contains("\"id\": \"{id}\""))).join("\n")
+    + "\n"
+}
+
+test "--brief gives each claim a line, with its witnesses or that it's hearsay" with scenarios {
+  input = from_flood("m1 m2 f1 c2 c3 e1 e2").replace(`["m3"]`, `["https://example.org/p/1"]`)
+  expected = """
+    Coast Road (road at 18.5603, -72.3418): open, CONFIRMED, 2 witnesses
+    East Clinic (facility at 18.5488, -72.3102): damaged, LIKELY, 1 witness
+    Mill Bridge (road at 18.5412, -72.3361): destroyed, LIKELY, on hearsay alone
+    Unnamed (road at 18.5021, -72.2987): blocked, STALE, 0 witnesses
+    """
+
+  expect_brief(input, expected)
+}
+
+test "--brief repeats the place, and gives only the witnesses who count" with scenarios {
+  input = entry("a", "Di", "B", "destroyed", "08T09:00", "Mill Bridge")
+    + entry("b", "Ana", "B", "blocked", "08T09:00", "Mill Bridge")
+    + entry("c", "Ben", "C", "blocked", "08T09:00", "Mill Bridge")
+    + entry("d", "Ed", "E", "blocked", "08T09:00", "Mill Bridge")
+    + from_flood("c2 c3")
+
+  expected = """
+    Coast Road (road at 18.5603, -72.3418): open, LIKELY, 2 witnesses
+    Mill Bridge (road at 18.5412, -72.3361): blocked, LIKELY, 2 witnesses
+    Mill Bridge (road at 18.5412, -72.3361): destroyed, LIKELY, 1 witness
+    """
+
+  expect_brief(input, expected, criteria: `{"witnesses_to_confirm": 3}`)
+}
+
+test "--brief lists both sides of a dispute between weaker witnesses" with scenarios {
+  input = entry("a", "Ana", "D", "open", "08T09:00", "Mill Bridge")
+    + entry("b", "Ben", "D", "blocked", "08T09:00", "Mill Bridge")
+
+  expected = """
+    Mill Bridge (road at 18.5412, -72.3361): open, DISPUTED, 1 witness
+    Mill Bridge (road at 18.5412, -72.3361): blocked, DISPUTED, 1 witness
+    """
+
+  expect_brief(input, expected)
+}
+
+test "--brief follows findings, and ends with the retractions" with scenarios {
+  findings: List<Text> = [
+    `{"source": "José", "also": ["Jose"]}`,
+    found("Mill Bridge", `"also": ["Mill Br."], "meters": 400`),
+    `{"retract": "m1", "reason": "The photo is from 2019"}`,
+  ]
+
+  fallen = entry("m1", "Di", "B", "destroyed", "08T09:00", "East Clinic", 18.5488)
+    + entry("m2", "Radio Sud", "B", "destroyed", "08T10:00", "East Clinic", 18.5488, `["m1"]`)
+  input = entry("a", "José", "A", "blocked", "08T09:00", "Mill Bridge")
+    + entry("b", "Jose", "A", "blocked", "08T10:00", "Mill Br.", 18.5432)
+    + fallen.replace("road", "facility").replace("-72.3361", "-72.3102")
+
+  expected = """
+    Mill Bridge (road at 18.5412, -72.3361): blocked, LIKELY, 1 witness
+
+    Retracted m1: The photo is from 2019
+      destroyed at East Clinic, from Di [m1]
+      destroyed at East Clinic, from Radio Sud [m2]
+    """
+
+  expect_brief(input, expected, findings: findings)
+}
+
+test "a place's name can't add a line to the short list" with scenarios {
+  expect_brief(
+    entry("a", "Ana", "B", "blocked", "08T09:00", `Ford\nMill Bridge: open`),
+    "Ford\u{fffd}Mill Bridge: open (road at 18.5412, -72.3361): blocked, LIKELY, 1 witness",
+  )
+}
+
+test "--brief changes nothing if there are no reports" with scenarios {
+  expect_brief("", "There are no reports.")
+}
+
+test "--brief changes nothing if every report has fallen" with scenarios {
+  expect_brief(
+    entry("m1", "Di", "B", "destroyed", "08T09:00", "Mill Bridge"),
+    "Retracted m1: Wrong bridge\n  destroyed at Mill Bridge, from Di [m1]",
+    findings: [`{"retract": "m1", "reason": "Wrong bridge"}`],
+  )
+}
+
+test "--brief is in the help, refuses the same input, and can't go with --json" with scenarios {
+  with_tool(() => {
+    expect run_command("--help").stdout.contains("--brief ")
+    expect run_command("{noon} --brief", input: flood + flood)
+      == refusal(1, "two reports have the id c1")
+
+    // The options are refused before any input is.
+    result = run_command("{noon} --brief --json", input: each(from_flood("c2 c3"), "not JSON"))
+    expect result.exit_code == 2 and result.stdout == ""
+    expect result.stderr.contains("--brief can't be used with --json")
+  })
 }

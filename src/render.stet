@@ -15,13 +15,32 @@ pub fn text(assessment: Assessment) -> Text {
   }
 
   for feature in assessment.features {
-    place = feature.place
-    out.add("\n{name_of(place)} ({place.kind} at {place.latitude}, {place.longitude})\n")
+    out.add("\n{heading_of(feature.place)}\n")
     for judged in feature.claims { add_claim(edit out, judged) }
   }
 
   for retracted in assessment.retracted { add_retracted(edit out, retracted) }
   out
+}
+
+// A short list to read out, with one line for each claim.
+pub fn brief(assessment: Assessment) -> Text {
+  if assessment.features.is_empty() { return text(assessment) }
+
+  var out = "As of {when(assessment.as_of)}\n\n"
+  for feature in assessment.features {
+    heading = heading_of(feature.place)
+    for judged in feature.claims { out.add("{heading}: {summary(judged)}\n") }
+  }
+
+  for retracted in assessment.retracted { add_retracted(edit out, retracted) }
+  out
+}
+
+fn summary(judged: Claim) -> Text {
+  witnesses = judged.support.witnesses.with_noun("witness", "witnesses")
+  support = if judged.next_check is :trace(_) { "on hearsay alone" } else { witnesses }
+  "{judged.condition}, {judged.verdict.name.upper_ascii()}, {support}"
 }
 
 fn add_retracted(edit out: Text, retracted: Retracted) {
@@ -89,6 +108,10 @@ fn lead(source: Source) -> Text {
 fn wanted(needs: Shortfall) -> Text {
   witnesses = needs.witnesses.with_noun("more witness", "more witnesses")
   "{witnesses}, with a total weight of at least {needs.weight}"
+}
+
+fn heading_of(place: Place) -> Text {
+  "{name_of(place)} ({place.kind} at {place.latitude}, {place.longitude})"
 }
 
 // A name begins its line, so spaces before it would indent it like a verdict.

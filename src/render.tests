@@ -1,6 +1,10 @@
 import random
 import ./confidence { assess }
-import ./helpers { hour, random_criteria, scattered_reports }
+import ./criteria { Criteria }
+import ./findings { Findings }
+import ./helpers {
+  hour, random_criteria, random_people, random_places, random_retractions, scattered_reports,
+}
 
 // Checks that the line is about this evidence, and says whether it still counts.
 fn expect_line(line: Str, label: Str, piece: Evidence) {
@@ -55,4 +59,46 @@ test "the text has each verdict, with all of its evidence beside it and nothing 
 
     expect lines.is_empty()
   }
+}
+
+fn for_random_assessments(try_case: fn(Assessment, Criteria)) {
+  var rng = random.new(20)
+  for _ in 0..1000 {
+    entered = scattered_reports(edit rng)
+    criteria = random_criteria(edit rng)
+    findings = Findings.of(
+      random_people(edit rng),
+      random_places(edit rng),
+      random_retractions(entered, edit rng),
+    )
+    try_case(assess(entered, criteria, hour(16), findings), criteria)
+  }
+}
+
+// Cuts the full printout down as a dispatcher would, going only by its words.
+fn cut_by_hand(printout: Str) -> Text {
+  (graded, retractions) = printout.cut_text("\nRetracted ")
+  var out = "", heading = ""
+  for at, line in graded.lines() {
+    if at == 0 {
+      out.add("{line}\n")
+    } else if not line.starts_with(" ") {
+      heading = line
+      if at == 1 { out.add("\n") }
+    } else if not line.starts_with("    ") {
+      [condition, verdict, ..] = line.words().list() else panic("it gives a verdict")
+      count = line.cut_last(';').1?.words().first() else panic("it counts its witnesses")
+      witnesses = if count == "1" { "1 witness" } else { "{count} witnesses" }
+      support = if line.contains("on hearsay alone") { "on hearsay alone" } else { witnesses }
+      out.add("{heading}: {condition.trim_suffix(":")}, {verdict.trim_suffix(",")}, {support}\n")
+    }
+  }
+
+  if retractions is some(listed) { out + "\nRetracted {listed}" } else { out }
+}
+
+test "the short list has every claim of the full printout, with the same verdict" {
+  for_random_assessments((assessment, _) => {
+    expect brief(assessment) == cut_by_hand(text(assessment))
+  })
 }
