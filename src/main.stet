@@ -55,7 +55,7 @@ fn run(options: Options) -> Text fails Failure {
   now = options.at?.moment() else Clock.now()
   assessment = confidence.assess(entered, criteria, now, findings) catch e { fail :invalid("{e}") }
   if options.json { return json.encode(assessment) + "\n" }
-  if options.brief { render.brief(assessment) } else { render.text(assessment) }
+  if options.brief { render.brief(assessment, criteria) } else { render.text(assessment) }
 }
 
 fn complain(exit_code: u8, message: Str) -> u8 {

@@ -925,3 +925,57 @@ test "--brief is in the help, refuses the same input, and can't go with --json" 
     expect result.stderr.contains("--brief can't be used with --json")
   })
 }
+
+test "--brief says what credibly contradicts a claim, unless it's no longer current"
+    with scenarios {
+  expected = """
+    Coast Road (road at 18.5603, -72.3418): open, CONFIRMED, 2 witnesses
+    Coast Road (road at 18.5603, -72.3418): blocked, STALE, 0 witnesses; against: open (2 witnesses)
+    East Clinic (facility at 18.5488, -72.3102): open, DISPUTED, 1 witness; against: damaged (1 witness)
+    East Clinic (facility at 18.5488, -72.3102): damaged, DISPUTED, 1 witness; against: open (1 witness)
+    Mill Bridge (road at 18.5412, -72.3361): destroyed, LIKELY, on hearsay alone
+    Unnamed (road at 18.5021, -72.2987): blocked, STALE, 0 witnesses
+    """
+
+  expect_brief(flood, expected)
+}
+
+test "--brief says when credible hearsay contradicts a claim" with scenarios {
+  input = entry("a", "Ana", "B", "open", "08T08:00")
+    + entry("b", "Ben", "B", "blocked", "08T09:00")
+    + entry("c", "Cy", "B", "blocked", "08T09:00", repeats: `["sms:1"]`)
+    + entry("d", "Di", "B", "destroyed", "08T09:00", repeats: `["sms:2"]`)
+
+  expected = """
+    Mill Br. (road at 18.5412, -72.3361): open, DISPUTED, 1 witness; against: blocked (1 witness and hearsay); against: destroyed (hearsay)
+    Mill Br. (road at 18.5412, -72.3361): blocked, DISPUTED, 1 witness; against: open (1 witness)
+    Mill Br. (road at 18.5412, -72.3361): destroyed, DISPUTED, 0 witnesses; against: open (1 witness)
+    """
+
+  expect_brief(input, expected)
+}
+
+test "--brief shows weaker witnesses whom a spelling has parted, if they add up" with scenarios {
+  input = entry("a", "Ana", "B", "open", "08T08:00", "Mill Bridge")
+    + entry("b", "Ben", "C", "open", "08T08:30", "Mill Bridge")
+    + entry("f1", "caller 1", "F", "destroyed", "08T11:01", "Mill Bridge")
+    + entry("f2", "caller 2", "F", "destroyed", "08T11:02", `Mill\nBr.`)
+
+  (criteria, doubts) = each(
+    (
+      `{}`,
+      "; against: destroyed (1 witness); nearby: destroyed at Mill\u{fffd}Br., 0 m away (1 witness)",
+    ),
+    (`{"credible_weight": 3}`, ""),
+  )
+
+  // Ben is only credible alone by the default criteria.
+  seen_open = if criteria == `{}` { "2 witnesses" } else { "1 witness" }
+  expected = """
+    Mill\u{fffd}Br. (road at 18.5412, -72.3361): destroyed, LIKELY, 1 witness; nearby: open at Mill Bridge, 0 m away ({seen_open})
+    Mill Bridge (road at 18.5412, -72.3361): open, CONFIRMED, 2 witnesses{doubts}
+    Mill Bridge (road at 18.5412, -72.3361): destroyed, DISPUTED, 1 witness; against: open ({seen_open})
+    """
+
+  expect_brief(input, expected, criteria)
+}

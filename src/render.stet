@@ -3,10 +3,11 @@ import printf
 import time { Timestamp }
 import unicode
 import ./confidence { Assessment }
+import ./criteria { Criteria }
 import ./evidence { Evidence, Source }
-import ./reports { Place, is_unseen }
+import ./reports { Condition, Place, is_unseen }
 import ./retractions { Retracted }
-import ./verdicts { Check, Claim, Shortfall }
+import ./verdicts { Check, Claim, Shortfall, credible_against }
 
 pub fn text(assessment: Assessment) -> Text {
   var out = "As of {when(assessment.as_of)}\n"
@@ -23,14 +24,18 @@ pub fn text(assessment: Assessment) -> Text {
   out
 }
 
-// A short list to read out, with one line for each claim.
-pub fn brief(assessment: Assessment) -> Text {
+// A short list to read out, with one line for each claim. `criteria` are those of the assessment.
+pub fn brief(assessment: Assessment, criteria: Criteria) -> Text {
   if assessment.features.is_empty() { return text(assessment) }
 
   var out = "As of {when(assessment.as_of)}\n\n"
   for feature in assessment.features {
     heading = heading_of(feature.place)
-    for judged in feature.claims { out.add("{heading}: {summary(judged)}\n") }
+    for judged in feature.claims {
+      out.add("{heading}: {summary(judged)}")
+      add_doubts(edit out, judged, criteria)
+      out.add("\n")
+    }
   }
 
   for retracted in assessment.retracted { add_retracted(edit out, retracted) }
@@ -41,6 +46,34 @@ fn summary(judged: Claim) -> Text {
   witnesses = judged.support.witnesses.with_noun("witness", "witnesses")
   support = if judged.next_check is :trace(_) { "on hearsay alone" } else { witnesses }
   "{judged.condition}, {judged.verdict.name.upper_ascii()}, {support}"
+}
+
+// However short the list is, credible contradictions are always shown beside the verdict.
+fn add_doubts(edit out: Text, judged: Claim, criteria: Criteria) {
+  for (condition, sources) in count_sources(credible_against(judged, criteria)) {
+    out.add("; against: {condition} ({sources})")
+  }
+
+  for neighbor in judged.nearby.chunks_by(near => near.place) {
+    location = "{name_of(neighbor[0].place)}, {neighbor[0].meters} m away"
+    for (condition, sources) in count_sources(neighbor.map(near => near.evidence)) {
+      out.add("; nearby: {condition} at {location} ({sources})")
+    }
+  }
+}
+
+// Says what's behind each condition that one feature's evidence claims, without naming anyone.
+fn count_sources(all: [Evidence]) -> List<(Condition, Text)> {
+  Condition.all.filter_map(condition => {
+    count = all.count(piece => piece.condition == condition and piece.is_witness())
+    has_hearsay = all.any(piece => piece.condition == condition and not piece.is_witness())
+    if count == 0 {
+      return if has_hearsay { (condition, "hearsay") } else { none }
+    }
+
+    witnesses = count.with_noun("witness", "witnesses")
+    (condition, if has_hearsay { "{witnesses} and hearsay" } else { witnesses })
+  })
 }
 
 fn add_retracted(edit out: Text, retracted: Retracted) {

@@ -1,10 +1,10 @@
 import random
 import ./confidence { assess }
-import ./criteria { Criteria }
 import ./findings { Findings }
 import ./helpers {
   hour, random_criteria, random_people, random_places, random_retractions, scattered_reports,
 }
+import ./reports { name_key }
 
 // Checks that the line is about this evidence, and says whether it still counts.
 fn expect_line(line: Str, label: Str, piece: Evidence) {
@@ -98,7 +98,64 @@ fn cut_by_hand(printout: Str) -> Text {
 }
 
 test "the short list has every claim of the full printout, with the same verdict" {
-  for_random_assessments((assessment, _) => {
-    expect brief(assessment) == cut_by_hand(text(assessment))
+  for_random_assessments((assessment, criteria) => {
+    short = brief(assessment, criteria).lines().map(line => "{line.cut(';').0}\n").join("")
+    expect short == cut_by_hand(text(assessment))
+  })
+}
+
+// What a driver has to hear against a claim, worked out slowly from the words of NOTES.md.
+fn doubts_to_hear(judged: Claim, criteria: Criteria) -> List<Text> {
+  here = judged.contradicting.filter(piece => piece.standing is :current)
+  var weaker = Map<Text, Int>()
+  for piece in here + judged.nearby.map(near => near.evidence) {
+    weight = Int(criteria.weight_of(piece.rating))
+    if piece.source is :witness(name) and weight < criteria.credible_weight {
+      weaker[name_key(name)] = max(weight, weaker.get(name_key(name)) else 0)
+    }
+  }
+
+  add_up = weaker.values().sum() >= criteria.credible_weight
+  credible = here.filter(piece => {
+    weight = criteria.weight_of(piece.rating)
+    match piece.source {
+      :witness(_) => weight >= criteria.credible_weight or (add_up and weight > 0)
+      :link(_) | :circle(_) => weight >= criteria.credible_weight
+      :altered(_) => false
+    }
+  })
+
+  own = credible.map(piece => {
+    alike = credible.filter(it => it.condition == piece.condition)
+    "against: {piece.condition} ({in_words(alike)})"
+  })
+
+  own + judged.nearby.map(near => {
+    condition = near.evidence.condition
+    alike =
+      judged.nearby.filter(it => it.place == near.place and it.evidence.condition == condition)
+    where_it_is = "{near.place.name else "Unnamed"}, {near.meters} m away"
+    "nearby: {condition} at {where_it_is} ({in_words(alike.map(it => it.evidence))})"
+  })
+}
+
+fn in_words(pieces: [Evidence]) -> Text {
+  count = pieces.count(piece => piece.source is :witness(_))
+  var words = List<Text>()
+  if count > 0 {
+    words.push(if count == 1 { "1 witness" } else { "{count} witnesses" })
+  }
+
+  if count < pieces.size { words.push("hearsay") }
+  words.join(" and ")
+}
+
+test "a short line has every credible, current contradiction, and nothing else is added to it" {
+  for_random_assessments((assessment, criteria) => {
+    printed = brief(assessment, criteria)
+    for at, judged in assessment.features.flat_map(feature => feature.claims) {
+      heard = printed.lines()[2 + at].split_text("; ").map(words => "{words}")
+      expect Set.of(heard[1..]) == Set.of(doubts_to_hear(judged, criteria))
+    }
   })
 }

@@ -135,13 +135,33 @@ fn nearby_contradictions(
 ) -> List<Nearby> {
   claim identical(result, credible_nearby(condition, all, around, criteria))
 
+  add_up = weaker_are_credible(condition, all, around, criteria)
+  around.filter(it => casts_doubt(it.evidence, condition, add_up, criteria))
+}
+
+// The current contradictions at the claim's own feature that are credible, alone or together with
+// those close by. `criteria` are the ones that it was judged by.
+pub fn credible_against(judged: Claim, criteria: Criteria) -> List<Evidence> {
+  // If the weaker witnesses add up, `nearby` has left none of them out.
+  add_up = weaker_are_credible(judged.condition, judged.contradicting, judged.nearby, criteria)
+  judged.contradicting.filter(piece => casts_doubt(piece, judged.condition, add_up, criteria))
+}
+
+fn weaker_are_credible(
+  condition: Condition,
+  all: [Evidence],
+  around: [Nearby],
+  criteria: Criteria,
+) -> Bool {
   weaker = all.filter(piece => weakly_opposes(piece, condition, criteria))
     + around.filter(it => weakly_opposes(it.evidence, condition, criteria)).map(it => it.evidence)
-  add_up = weight_together(weaker, criteria) >= criteria.credible_weight
-  around.filter(it => {
-    (opposes(it.evidence, condition) and it.evidence.is_credible(criteria))
-      or (add_up and weakly_opposes(it.evidence, condition, criteria))
-  })
+  weight_together(weaker, criteria) >= criteria.credible_weight
+}
+
+// `add_up` says whether the weaker witnesses are credible together.
+fn casts_doubt(piece: Evidence, condition: Condition, add_up: Bool, criteria: Criteria) -> Bool {
+  (opposes(piece, condition) and piece.is_credible(criteria))
+    or (add_up and weakly_opposes(piece, condition, criteria))
 }
 
 // Each person counts once, with their greatest weight.
