@@ -25,9 +25,9 @@ import ./rules {
 }
 import ./tracing { Traces, are_earliest, are_traced, begins, origins_never_meet, trace_origins }
 import ./verdicts {
-  Claim, Nearby, are_different_people, counted_weight, credible_nearby, follows_from_evidence,
-  is_credible_doubt, is_weaker_doubt, joint_weight, joint_weight_covers, one_person_falls_short,
-  opposes, person_of, weaker_doubts,
+  Claim, Nearby, are_different_people, counted_weight, credible_against, credible_nearby,
+  follows_from_evidence, is_credible_doubt, is_weaker_doubt, joint_weight, joint_weight_covers,
+  one_person_falls_short, opposes, person_of, weaker_doubts,
 }
 
 part proofs/confidence, proofs/findings, proofs/nearby
@@ -199,6 +199,26 @@ pub proof fn order_is_ignored(
   if in_id_order(one, now) returns first and in_id_order(other, now) returns second {
     permutation_sorted(first, second, (a, b) => a.id < b.id)
   }
+}
+
+// The short list is given every credible, current contradiction at the feature, even one that's
+// only credible together with witnesses close by. `assess` claims what this requires.
+pub proof fn no_doubt_is_cut(
+  judged: Claim,
+  feature: Feature,
+  features: [Feature],
+  criteria: Criteria,
+) {
+  require shows_contradictions(judged, feature), shows_nearby(judged, feature, features, criteria)
+
+  claim every piece: Evidence {
+    must_show = is_credible_doubt(piece, judged.condition, criteria)
+      or (is_weaker_doubt(piece, judged.condition, criteria)
+        and weaker_add_up(judged.condition, feature, features, criteria))
+    if must_show and has_evidence(feature, piece) { credible_against(judged, criteria).has(piece) }
+  }
+
+  shown_weaker_add_up(judged, feature, features, criteria)
 }
 
 // Sorting means that no tie is ever broken by the order of entry.

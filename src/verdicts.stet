@@ -142,6 +142,13 @@ fn nearby_contradictions(
 // The current contradictions at the claim's own feature that are credible, alone or together with
 // those close by. `criteria` are the ones that it was judged by.
 pub fn credible_against(judged: Claim, criteria: Criteria) -> List<Evidence> {
+  spec weaker = weaker_doubts(judged.condition, judged.contradicting, judged.nearby, criteria)
+  claim identical(result, judged.contradicting.filter(piece => {
+    is_credible_doubt(piece, judged.condition, criteria)
+      or (is_weaker_doubt(piece, judged.condition, criteria)
+        and joint_weight(weaker, criteria) >= criteria.credible_weight)
+  }))
+
   // If the weaker witnesses add up, `nearby` has left none of them out.
   add_up = weaker_are_credible(judged.condition, judged.contradicting, judged.nearby, criteria)
   judged.contradicting.filter(piece => casts_doubt(piece, judged.condition, add_up, criteria))
@@ -153,6 +160,10 @@ fn weaker_are_credible(
   around: [Nearby],
   criteria: Criteria,
 ) -> Bool {
+  claim result
+    == (joint_weight(weaker_doubts(condition, all, around, criteria), criteria)
+      >= criteria.credible_weight)
+
   weaker = all.filter(piece => weakly_opposes(piece, condition, criteria))
     + around.filter(it => weakly_opposes(it.evidence, condition, criteria)).map(it => it.evidence)
   weight_together(weaker, criteria) >= criteria.credible_weight

@@ -269,3 +269,36 @@ proof fn no_more_is_shown(
     }
   }
 }
+
+// If the weaker witnesses at the feature and close by add up, so do those that the claim lists.
+proof fn shown_weaker_add_up(
+  judged: Claim,
+  feature: Feature,
+  features: [Feature],
+  criteria: Criteria,
+) {
+  require shows_contradictions(judged, feature), shows_nearby(judged, feature, features, criteria)
+
+  spec weaker = weaker_doubts(judged.condition, judged.contradicting, judged.nearby, criteria)
+  claim if weaker_add_up(judged.condition, feature, features, criteria) {
+    joint_weight(weaker, criteria) >= criteria.credible_weight
+  }
+
+  prove every piece: Evidence {
+    if weaker_add_up(judged.condition, feature, features, criteria)
+        and is_weaker_doubt(piece, judged.condition, criteria)
+        and is_at_or_near(piece, feature, features, criteria) {
+      weaker.has(piece)
+    }
+  } by {
+    prove judged.contradicting.has(piece) or any near in judged.nearby { near.evidence == piece }
+  }
+
+  prove every callers: List<Evidence> {
+    if are_different_people(callers) and every piece in callers { weaker.has(piece) } {
+      callers.sum(piece => Int(criteria.weight_of(piece.rating))) <= joint_weight(weaker, criteria)
+    }
+  } by {
+    joint_weight_covers(callers, weaker, criteria)
+  }
+}
