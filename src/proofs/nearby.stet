@@ -290,8 +290,6 @@ proof fn shown_weaker_add_up(
         and is_at_or_near(piece, feature, features, criteria) {
       weaker.has(piece)
     }
-  } by {
-    prove judged.contradicting.has(piece) or any near in judged.nearby { near.evidence == piece }
   }
 
   prove every callers: List<Evidence> {
