@@ -23,10 +23,14 @@ grep -qF 'LIKELY, on hearsay alone (200,000 reports, 1 source; 0 witnesses count
 echo "20,000 roads, each with two witnesses and eight reposts"
 reports '(i % 10 < 2 ? "" : i - 2)' 'int(i / 10)' | grade_reports
 test "$(grep -cF 'CONFIRMED (10 reports, 2 sources; 2 witnesses count' out)" = 20000
+reports '(i % 10 < 2 ? "" : i - 2)' 'int(i / 10)' | grade_reports --brief
+test "$(grep -c ': blocked, CONFIRMED, 2 witnesses$' out)" = 20000
 
 echo "199,999 unrated callers, 222 m from one who saw it open"
 reports '""' '(i ? 1 : 0)' | sed 's/"A"/"F"/; 1s/blocked/open/' | grade_reports
 test "$(grep -c '^    nearby ' out)" = 199999
+reports '""' '(i ? 1 : 0)' | sed 's/"A"/"F"/; 1s/blocked/open/' | grade_reports --brief
+grep -qF 'open, LIKELY, 1 witness; nearby: blocked at Unnamed, 222 m away (199,999 witnesses)' out
 
 echo "10,000 findings about the 20,000 roads, whose places all reach 5 km"
 awk 'BEGIN {
