@@ -7,6 +7,7 @@ claim gets a verdict, the evidence for and against it, and the check that it nee
     stet build
     tmp/main examples/flood.jsonl --at 2027-01-08T12:00:00Z
     tmp/main examples/flood.jsonl --at 2027-01-08T12:00:00Z --criteria examples/strict.json --json
+    tmp/main examples/flood.jsonl --at 2027-01-08T12:00:00Z --brief
 
 The first run prints [examples/flood.txt](examples/flood.txt), which includes:
 
@@ -18,6 +19,26 @@ The first run prints [examples/flood.txt](examples/flood.txt), which includes:
 With no file it reads standard input, and with no `--at` it goes by the clock. It exits with 1 for
 invalid reports, criteria or findings, 2 for a wrong option or an unreadable file, and 3 if output
 was lost.
+
+## The short list
+`--brief` prints one line for each claim, to read over the radio or paste into a text message. It
+has the witnesses who count, and leaves out the sources, the weights and the next check. Retractions
+follow as usual. It can't be used with `--json`. The third run above prints:
+
+    As of 2027-01-08T12:00:00Z
+
+    Coast Road (road at 18.5603, -72.3418): open, CONFIRMED, 2 witnesses
+    Coast Road (road at 18.5603, -72.3418): blocked, STALE, 0 witnesses; against: open (2 witnesses)
+    East Clinic (facility at 18.5488, -72.3102): open, DISPUTED, 1 witness; against: damaged (1 witness)
+    East Clinic (facility at 18.5488, -72.3102): damaged, DISPUTED, 1 witness; against: open (1 witness)
+    Mill Bridge (road at 18.5412, -72.3361): destroyed, LIKELY, on hearsay alone
+    Unnamed (road at 18.5021, -72.2987): blocked, STALE, 0 witnesses
+
+**Read each line to its end.** Credible, current contradictions are never left out. They follow
+`against` if they're at the same feature, and `nearby` if they're at one close by, which may be the
+same place under another spelling:
+
+    Mill Bridge (road at 18.5412, -72.3361): open, CONFIRMED, 2 witnesses; nearby: destroyed at Mill Br., 0 m away (5 witnesses)
 
 ## Reports
 Write one JSON object on each line.
@@ -124,6 +145,8 @@ stray, with a panic where the report is built, or an error from `json.decode`.
   old sighting. When the messages that it cites are separate news, enter one report for each.
 - **A sighting with no name gathers hearsay about differently named places.** Those rumors can then
   dispute each other, and neither name is printed. So name the place.
+- **A name begins its line in the short list,** so one that imitates a position and a verdict can
+  mislead a listener. It can't add a line, and the true position and verdict follow it.
 - **One repost with a mistaken, early date** makes its whole rumor that old.
 - **`nearby` is complete, however dense the features are.** 10,000 named buildings in 5 km² can print
   2.5 million of those lines, and each million takes about 300 MB. Many places that reach for
@@ -171,6 +194,11 @@ person under the name that the findings give. The claims are at the top of `asse
 
 Two more are proved of single steps, and only tested of `assess`. No report begins a feature if it
 fits an earlier one, and several weaker witnesses who fall short together are left out of `nearby`.
+
+For the short list, it's proved that the contradictions chosen for `against` are exactly the
+feature's current ones that are credible, alone or together with those listed as `nearby`, and that
+this misses no weaker witness close by. Counting and printing them is only tested. So is that the
+short list has every claim of the full printout, with the same verdict.
 
 Where the proofs stop:
 - They cover calls that return, and don't rule out a panic or running out of memory.
