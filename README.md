@@ -166,54 +166,61 @@ person under the name that the findings give. The claims are at the top of `asse
   under an origin that its links really lead to.
 - **Reposting makes nothing fresher.** A witness has the time of their latest firsthand report of
   that claim there. A link or a circle has the time of the earliest report that leads to it, at any
-  place and even if it's fallen, so no finding changes that. An altered retelling is no later than
-  its original.
-- **F takes no known rating away.** A witness has the rating of that report, or if it's F, of their
-  latest firsthand report at that feature that's rated A to E. They stay F only if there's none.
-- **Evidence stops counting exactly when it should:** when it's withdrawn, expired or overtaken.
+  place. An altered retelling is no later than its original.
+- **F takes no known rating away.** A witness has the rating of their latest firsthand report of
+  that claim there. If that's F, they keep their latest rating from A to E at that feature, if any.
+- **Evidence stops counting** exactly when it has expired, its witness has since seen the opposite,
+  or enough later witnesses have overtaken it. The proof counts only the later witnesses who haven't
+  changed their claim to a contradicting one, at their latest rating. So it isn't proved that
+  overtaken evidence stays out, and today it can count again (bug 1 in [REVIEWS.md](REVIEWS.md)).
 - **Contradictions are shown.** A claim lists exactly its feature's evidence that contradicts it. It
   also lists every current contradiction at a feature of its kind within three times
   `same_feature_meters`, plus any extra reach, if that's credible alone or from weaker witnesses who
   are credible together. Hearsay has the best rating of those who passed it on.
-- **One weaker witness is never enough for `nearby`,** however often they report or are reposted.
-  Nor can their reports alone stop a claim that has enough witnesses from being confirmed.
-- **The verdict and the `support` counts** follow from the evidence beside them, by the table above.
-  Each person who contradicts a claim is weighed once.
+- **One witness who isn't credible is never enough,** however often they report or are reposted.
+  Alone, their sightings aren't listed as `nearby`, and don't dispute a claim that has the witnesses
+  and the weight to be confirmed.
+- **The verdict, the count of witnesses and their weight** follow from the evidence beside them, by
+  the table above. Each person who contradicts a claim is weighed once.
 - **Nothing is confirmed** unless two different people recently saw it for themselves, in reports
-  that stand. The names in a finding are one person, and no finding makes one name two people.
+  that haven't fallen. The names in a finding are one person, and no finding makes one name two
+  people.
 - **Opposites aren't both believed.** At one feature, at least one of them is disputed or stale.
-- **No report is lost.** Each that stands supports exactly one claim, the one that it made, at a
-  feature that fits its kind, name and position. The order of entry doesn't change the assessment,
-  and nor does the order of the findings that `Findings.of` is given.
-- **Nothing retracted counts.** Neither it nor any repost of it is among any feature's evidence. Each
-  fallen report is listed once and whole, under the right retraction, and no other report is.
-- **Found places come first.** A feature is a found place, with its names and reach, or else it
-  began where none fits, and has no named report that fits one.
+- **No report is lost.** Each that hasn't fallen is listed once, for the claim that it made, at a
+  feature that fits its kind, name and position.
+- **Order doesn't matter,** whether of the reports or of the findings.
+- **Nothing retracted is evidence,** and nor is any repost of it. Each fallen report is listed once,
+  under the right retraction, and no other report is. But a fallen report still dates the links and
+  circles that it leads to, so its early date can still make a rumor expire.
+- **Found places come first.** A named report that fits a found place always joins one, and no
+  report that fits one begins a feature of its own.
 - **`assess` refuses** exactly when an id is repeated, a time is in the future, or a retracted id is
   one that no report has or cites.
 
-Two more are proved of single steps, and only tested of `assess`. No report begins a feature if it
-fits an earlier one, and several weaker witnesses who fall short together are left out of `nearby`.
-
-For the short list, it's proved that the contradictions chosen for `against` are exactly the
-feature's current ones that are credible, alone or together with those listed as `nearby`, and that
-this misses no weaker witness close by. Counting and printing them is only tested. So is that the
-short list has every claim of the full printout, with the same verdict.
+For the short list, it's proved that `against` is given exactly the feature's current contradictions
+that are credible, alone or together with weaker witnesses close by. Counting and printing them is
+only tested. So is that it has every claim of the full printout, with the same verdict.
 
 Where the proofs stop:
-- They cover calls that return, and don't rule out a panic or running out of memory.
-- The graph library's search for circles isn't proved. Its answer is checked on every call, by a
-  proved check, and the program would panic if it were wrong. Ranges of numbers are checked at run
-  time too.
-- Ids and links are exact text, for a proof. That they have nothing stray is checked whenever a
-  report is made. Tidying them is only tested.
-- Two names are the same, for a proof, if `name_key` says so, and a distance is what its formula
-  gives. That those are right is only tested. So is the reason for "three times": that two reports
-  which are close enough to be grouped always end up in one feature or in neighbors.
+- **Grouping is only partly proved,** and the rules above hold of each feature as it was grouped. One
+  weak or expired report can change a verdict by moving the edge of a group. That no report begins a
+  feature if it fits an earlier one is proved of the grouping step, and only tested of `assess`.
+  These are only tested: which feature a report joins if several fit, that a repost can't draw a
+  contradiction away from a witness's feature, and that two reports which are close enough to be
+  grouped always end up in one feature or in nearby ones.
+- **A roundup,** which leads to several origins, is proved to count under one of them. Which one is
+  only tested, though that decides how fresh it is and whether it can dispute a claim.
+- **Comparing names, tidying ids and links, and the formula for distance** are only tested. The
+  proofs take their answers as right, so "two different people" means two names that compare as
+  different. That an id or a link has nothing stray is checked whenever a report is made.
+- **Weaker witnesses who fall short together** are left out of `nearby`. That's proved of the step
+  that chooses those lines, and only tested of `assess`.
+- **A panic, or running out of memory,** isn't ruled out. The search for circles isn't proved, but
+  its answer is checked on every call, and the program would panic if it were wrong. Ranges of
+  numbers are checked at run time too.
 
-Also only tested: that a repost can't draw a contradiction away from a witness's feature, which
-origin a roundup of several is counted under, which of two equally late reports gives a rating,
-which feature a report joins if several fit, the order of features and of fallen reports, the meters
-and the order of `nearby` lines, which report a refusal names, which findings are refused as
-conflicting, the next check, and all reading and printing. The tests use examples, a plain model
-(src/model.tests) and random reports (src/harms.tests and src/render.tests).
+Also only tested: which of two equally late reports gives a rating, the order of features and of
+fallen reports, the meters and the order of `nearby` lines, which report a refusal names, which
+findings are refused as conflicting, the next check, the command's options, and all reading and
+printing. The tests use examples, a plain model (src/model.tests) and random reports
+(src/harms.tests and src/render.tests).
