@@ -86,3 +86,88 @@ the bridge open at 09:00, and its line reads `open, CONFIRMED, 2 witnesses` with
     `Mill Bridge (road at 18.5, -72.3): open, CONFIRMED, 2 witnesses.`
 13. **Short lines aren't always short.** The `against` and `nearby` endings, which are the open
     question in NOTES.md, go beyond the ticket's format. A school among 200 open shops gets 200.
+
+## 2027-01-09, second review, at 6f3441f
+The code is as it was for the review above, so its three bugs are still open, and the numbers here
+go on from it. I found no new verdict that breaks the documents.
+
+I wrote a model from README.md and NOTES.md, with the overtaking of bug 1 left in. It agreed with
+`--json` on 12,000 random inputs with random criteria and findings: features and their order,
+evidence, verdicts and `nearby`. In those with one feature, each confirmation lapsed when `next`
+said, and adding the witnesses that it asked for confirmed the claim. I also tried 14,828 letters in
+other cases and Unicode forms, control characters and spaces in ids and names, repeated and null
+fields, extreme times, line endings, linked and piped files, README.md's library sample, and ten
+shapes of large input. Nothing panicked.
+
+These inputs use `saw` and `brief` from above, and:
+
+    many() { # count id claim repeats latitude name, in which # counts up from 1, with zeros in front
+      seq -w "$1" | awk -v line='{"id":"'"$2"'","source":"'"$2"'","rating":"B","claim":"'"$3"'","observed_at":"2027-01-08T09:00:00Z","repeats":['"$4"'],"place":{"kind":"road","latitude":'"$5"',"longitude":-72.3,"name":"'"$6"'"}}' \
+        '{ n = split(line, part, "#"); for (i = 1; i < n; i++) printf "%s%s", part[i], $0; print part[n] }'
+    }
+    roundup() { many 1 all open "$(seq "$1" | sed 's/.*/"L&"/' | paste -sd,)" 18.5 Bridge; }
+
+### Bug 4: a viral rumor among other places takes gigabytes
+
+    { many 500000 p# destroyed '"L"' 18.5 Bridge; many 200 w# open '' 18.50#0 'Lane #'; } | brief
+
+- **Right:** about 300 MB, which is what the rumor takes without the 200 lanes. There are only 400
+  `nearby` entries. README.md's limits give 300 MB for a million of those, and 900 MB for a million
+  reports. One much-repeated rumor in a town is what the program is for.
+- **It took** 4.1 GB, to print 32 KB. With 100,000 reposts among 200 places, it took 840 MB.
+
+### Bug 5: reposts of one large roundup take minutes, or gigabytes
+
+    { roundup 10000; many 1000000 p# open '"all"' 18.5 Bridge; } | brief
+    { roundup 2000; many 1 copy open '"all"' 18.5 Bridge
+      many 200000 p# open '"all","copy"' 18.5 Bridge; } | brief
+
+- **Right:** within README.md's "7 seconds and 900 MB" for a million reports, since neither is one of
+  the slow shapes that it lists. With `roundup 1`, the first takes 1 second, and the second takes 0.3
+  seconds and 140 MB.
+- **It took** 100 seconds for the first, and 14 seconds and 3.2 GB for the second, where each repost
+  cites both the roundup and the copy that it saw. It needs a roundup of thousands to hurt: one of
+  200, with 200,000 plain reposts, took half a second.
+
+### Bug 6 (minor): the message for an unknown field gives a second, wrong line number
+
+    { saw 1 Ana B open 09; saw 2 Ben C open 09; saw 3 Cy A open 10 | sed 's/"name"/"nom"/'; } | brief
+
+- **Right:** name only line 3, as the other refusals do. Nothing is wrong with line 1, and there are
+  no verdicts until the mapper finds the mistake.
+- **It printed** `line 3: "place": line 1: the name at column 126 isn't allowed here`. Misspelling
+  `rating` gives `line 3: line 1: ratng isn't allowed here`. Findings do the same for a field inside
+  `place`, as when `meters` is put there.
+
+### For the owner to decide
+These follow README.md or NOTES.md, but could hurt a user. In the first four, Ana (B) and Ben (C) saw
+a road open at 09:00, and Mill Bridge's line reads `open, CONFIRMED, 2 witnesses` with nothing after it.
+
+14. **Finding a rumor's eyewitness can silence it.** A source rated A passes on a link that says
+    `destroyed`, which disputes `open`. A mapper traces the link and enters it as a firsthand report
+    at 10:00, from a stranger rated F. That's more evidence, but the dispute ends.
+15. **Two people with one name are one witness,** and no finding can part them. Jean (A) sees it
+    destroyed at 10:00, and another Jean (E) says open at 11:00. That report has no weight, yet it
+    withdraws the first. Entering every unknown caller as "Anonymous" would do the same.
+16. **A wide found place takes sightings of other roads.** Mill Bridge is given `"meters": 5000`, and
+    Cy (A) saw it destroyed at 08:00. Ana and Ben name no road, and are 4.4 km north and 4.4 km south
+    of it. They confirm the bridge open and overtake Cy. Not even `--json` says where they were.
+17. **One second is enough to overtake.** Five witnesses rated A saw it destroyed a second before Ana
+    and Ben, and all five stop counting. Should `destroyed` be harder to overtake than `blocked`?
+18. **`destroyed` expires as fast as `blocked`.** Thirteen hours after two witnesses rated A saw it
+    destroyed, one rumor rated E gives `open, LIKELY, on hearsay alone`, with nothing after it.
+19. **A link that's written another way is a new, fresh origin,** with no warning. A repost cites
+    `https://example.org/p/1/`, and the three-day-old sighting's id has no last slash. The story is
+    `LIKELY` again, and retracting the sighting leaves it standing. An id whose `é` is one character
+    in the report and two in the link is two origins as well, though names allow for that.
+20. **A retelling outlives its witness's correction.** Ana saw it open at 01:00, and she and Ben saw
+    it destroyed at 05:00. A repost of her first report, pinned 330 m off, adds a line that says
+    `Mill Bridge ...: open, LIKELY, on hearsay alone`, with nothing after it.
+21. **`nearby` misleads in two ways.** When three witnesses rated A saw "Mill Br." destroyed, 0 m
+    away, the next check for `open` is only "Look again before" 21:00. And one witness under three
+    spellings is read out as three endings, each with `(1 witness)`.
+22. **One report stops every verdict** if its time is ahead of the clock, and retracting it doesn't
+    help. So does a line that's pasted twice.
+23. **Another project can't add the library.** `stet add DIR relief/crisis` fails with "The source has
+    no `crisis.stet`", and no file is a `pub module`. README.md only promises calls from src/. Is that
+    the library that SPEC.md asks for?
