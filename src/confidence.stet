@@ -18,8 +18,8 @@ import ./retractions {
 }
 import ./rules {
   are_close, comes_only_from, counts_origins_once, has_evidence, has_true_evidence,
-  has_true_ratings, heeds_places, is_about, is_at_or_near, is_confirmed_after, is_consistent,
-  is_recent, is_recent_sighting, is_seconded, later_weight, lists, lists_each_once,
+  has_true_overtaking, has_true_ratings, heeds_places, is_about, is_at_or_near, is_confirmed_after,
+  is_consistent, is_recent, is_recent_sighting, is_seconded, later_weight, lists, lists_each_once,
   lists_nothing_fallen, report_count, share_origin, shows_contradictions, shows_nearby,
   shows_no_more, standing_of, two_people_saw, weaker_add_up,
 }
@@ -105,6 +105,11 @@ pub fn assess(
         has_true_evidence(judged, feature.site(), read, criteria, now)
       }
     }
+  }
+
+  // Evidence is overtaken just if later witnesses were ever enough to confirm the opposite.
+  claim if succeeds {
+    every feature in result.features { has_true_overtaking(feature, read, criteria) }
   }
 
   // A report that's rated F takes away no rating that's known for that witness at that feature.

@@ -5,8 +5,8 @@ import ./criteria { Criteria }
 import ./evidence { Evidence }
 import ./findings { Findings, FoundPlace }
 import ./helpers {
-  random_people, random_places, random_retractions, hour, random_criteria, random_reports, road,
-  scattered_reports, seen,
+  changing_reports, random_people, random_places, random_retractions, hour, random_criteria,
+  random_reports, road, scattered_reports, seen,
 }
 import ./reports { Condition, Place, Rating, Report }
 import ./verdicts { Claim }
@@ -262,6 +262,28 @@ test "a witness who calls again is graded alike, whether or not their rating is 
     expect assess(case.reports + [first, Report { ..again, rating: :f }], case.criteria, now)
       == assess(case.reports + [first, again], case.criteria, now)
   })
+}
+
+test "what's been overtaken never counts again, whatever anyone reports later" {
+  var rng = random.new(14), overtaken = 0
+  for _ in 0..1000 {
+    reports = changing_reports(edit rng)
+    criteria = random_criteria(edit rng)
+    later = List.filled_by(1 + rng.below(3), at => Report {
+      ..seen("x{at}", 16, Condition.all[rng.below(4)], Rating.all[rng.below(6)]),
+      source: "person {rng.below(5)}",
+    })
+
+    before = all_shown(assess(reports, criteria, now)).filter(it => it.standing is :overtaken)
+    overtaken += before.size
+    for piece in all_shown(assess(reports + later, criteria, now)) {
+      // Only a witness who has just seen it again can bring back the reports that they stand for.
+      if piece.standing is not :current or piece.observed_at == now { continue }
+      expect not before.any(it => it.condition == piece.condition and it.source == piece.source)
+    }
+  }
+
+  expect overtaken >= 500
 }
 
 // The case's assessment is the one with the findings, which are of all three kinds.

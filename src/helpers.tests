@@ -57,6 +57,20 @@ pub fn random_reports(edit rng: random.Rng) -> List<Report> {
   })
 }
 
+// Up to 28 reports by the same five people, mostly firsthand and in hours 8 to 15, so that they
+// often tie, withdraw, go unrated and overtake each other.
+pub fn changing_reports(edit rng: random.Rng) -> List<Report> {
+  var reports = random_reports(edit rng) + random_reports(edit rng)
+  for at, edit report in reports {
+    report.id = "r{at}"
+    report.observed_at = hour(8 + rng.below(8))
+    if rng.below(4) > 0 { report.repeats = [] }
+    if rng.below(4) == 0 { report.rating = :f }
+  }
+
+  reports
+}
+
 // Random reports under several names and up to 490 m apart, whose sources are spelled in two ways.
 pub fn scattered_reports(edit rng: random.Rng) -> List<Report> {
   names: List<Text?> = ["Mill Bridge", "Mill Br.", none]

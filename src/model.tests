@@ -6,8 +6,8 @@ import ./criteria { Criteria }
 import ./evidence { Evidence }
 import ./findings { Findings, FoundPlace, Person, Retraction, Site }
 import ./helpers {
-  random_people, random_places, random_retractions, hour, random_criteria, random_reports,
-  scattered_reports,
+  changing_reports, random_people, random_places, random_retractions, hour, random_criteria,
+  random_reports, scattered_reports,
 }
 import ./reports { Condition, Place, Rating, Report }
 import ./verdicts { Nearby, Verdict }
@@ -138,22 +138,43 @@ fn World.confirms(self, piles: [Pile]) -> Bool {
 
 fn witness_weight(piles: [Pile]) -> Int { piles.filter(it => it.is_witness).sum(it => it.weight) }
 
-fn World.current(self, piles: [Pile]) -> List<Pile> {
-  standing = piles.filter(pile => {
-    is_withdrawn = pile.is_witness and piles.any(it => {
+fn unwithdrawn(piles: [Pile]) -> List<Pile> {
+  piles.filter(
+    pile => not pile.is_witness or not piles.any(it => {
       it.is_witness
         and it.name == pile.name
         and clash(it.condition, pile.condition)
         and it.time > pile.time
     })
+  )
+}
 
-    not is_withdrawn and @now - pile.time <= 1h * @criteria.fresh_hours.road
+// The witnesses as they stood, by only the firsthand reports that were observed up to this time.
+fn World.witnesses_at(self, time: Moment) -> List<Pile> {
+  so_far = @standing().filter(it => it.repeats.is_empty() and it.observed_at <= time)
+  unwithdrawn(
+    so_far.group_by(it => (it.condition, it.source)).map(((condition, name), own) => Pile {
+      condition,
+      name,
+      is_witness: true,
+      is_altered: false,
+      weight: @worth(plain_rating(name, condition, so_far)),
+      time: latest(own)?.observed_at else panic("no group is empty"),
+      ids: own.map(it => it.id).sorted(),
+    })
+  )
+}
+
+fn World.current(self, piles: [Pile]) -> List<Pile> {
+  pasts = @standing().map(report => @witnesses_at(report.observed_at))
+  unwithdrawn(piles).filter(pile => {
+    is_overtaken = pasts.any(past => Condition.all.any(other => {
+      clash(other, pile.condition)
+        and @confirms(past.filter(it => it.condition == other and it.time > pile.time))
+    }))
+
+    not is_overtaken and @now - pile.time <= 1h * @criteria.fresh_hours.road
   })
-
-  standing.filter(pile => not Condition.all.any(other => {
-    clash(other, pile.condition)
-      and @confirms(standing.filter(it => it.condition == other and it.time > pile.time))
-  }))
 }
 
 fn World.verdict(self, condition: Condition, current: [Pile]) -> Verdict {
@@ -213,6 +234,23 @@ test "sources, times and verdicts match the model's" {
   }
 
   expect Verdict.all.all(verdict => (verdicts_seen.get(verdict) else 0) >= 30)
+}
+
+test "what's overtaken matches the model's, when witnesses keep changing their word" {
+  var rng = random.new(13), overtaken = 0
+  for _ in 0..600 {
+    world = World {
+      reports: changing_reports(edit rng),
+      criteria: random_criteria(edit rng),
+      now: hour(15),
+    }
+
+    [feature] = assess(world.reports, world.criteria, world.now).features else panic("one feature")
+    world.expect_feature(feature)
+    overtaken += feature.claims.flat_map(it => it.supporting).count(it => it.standing is :overtaken)
+  }
+
+  expect overtaken >= 200
 }
 
 fn renamed(report: Report, people: [Person]) -> Report {

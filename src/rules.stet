@@ -7,6 +7,7 @@ import ./evidence { Evidence, Standing, is_faithful, is_rated, is_taken_back, or
 import ./features { fits, fits_none, is_found, is_new }
 import ./findings { Retraction, Site }
 import ./neighbors { are_neighbors }
+import ./overtaking { Sighting, is_history, is_overtaken }
 import ./reports { Condition, Kind, Report, contradicts, key_of }
 import ./retractions { Retracted, has_fallen, is_listed_as_fallen }
 import ./verdicts { Claim, are_different_people, is_credible_doubt, is_weaker_doubt, person_of }
@@ -115,6 +116,27 @@ pub spec fn later_weight(
     and piece.condition == condition
     and piece.observed_at > time
   if counts { criteria.weight_of(piece.rating) } else { 0 }
+}
+
+// ## What's overtaken stays so
+
+// Evidence that's neither withdrawn nor expired is overtaken just if `is_overtaken` says so, by the
+// firsthand reports that are listed at this feature.
+pub spec fn has_true_overtaking(feature: Feature, entered: [Report], criteria: Criteria) -> Bool {
+  opaque
+
+  here = entered.filter(report => lists(feature, report.id))
+  any history: List<Sighting> {
+    is_history(history, here) and every judged in feature.claims {
+      every piece in judged.supporting { heeds_history(piece, history, criteria) }
+    }
+  }
+}
+
+pub spec fn heeds_history(piece: Evidence, history: [Sighting], criteria: Criteria) -> Bool {
+  piece.standing is :withdrawn | :expired
+    or (piece.standing is :overtaken)
+      == is_overtaken(piece.condition, piece.observed_at, history, criteria)
 }
 
 // ## F takes no known rating away
