@@ -25,6 +25,8 @@
 11. No finding makes a link or a circle fresher, or lets one person confirm a claim alone.
 12. The order of findings never changes an assessment.
 13. The short list has every claim of the full printout, with the same verdict.
+14. Evidence that's been overtaken at a feature never counts again just because someone later changes
+    their claim or their rating.
 
 ## Other rules
 Places
@@ -79,6 +81,10 @@ Weighing
 - The full printout shows every contradiction at the feature, even if it's weak or no longer current.
 - Evidence that's exactly `fresh_hours` old is still current. Withdrawing and overtaking need a
   strictly later time.
+- Evidence, hearsay included, is overtaken if later witnesses are enough to confirm the opposite,
+  going only by its feature's firsthand reports up to some one time. Ratings, F included, and
+  withdrawals are taken as they stood then, and reports of the same time are taken together.
+- Evidence that's withdrawn or expired is marked so, in that order, even if it's also overtaken.
 - Criteria are refused if they ask for fewer than two witnesses, or if `credible_weight` is above
   `weight_to_confirm`.
 

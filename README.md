@@ -62,7 +62,9 @@ as F takes their latest rating from A to E among their firsthand reports at that
 ## Verdicts
 A *witness* is a person with a firsthand report. All else is *hearsay*, which has no weight, though
 it can dispute a claim. Evidence is *current* until it expires, its witness sees the opposite, or
-enough witnesses to confirm the opposite see it later. The first row that fits gives the verdict.
+enough witnesses to confirm the opposite see it later. What's been overtaken in that way stays out,
+whatever those witnesses report afterward. It counts again only if its own witness sees it again, or
+a finding or a new grouping changes what overtook it. The first row that fits gives the verdict.
 
 | Verdict | When |
 |-|-|
@@ -160,7 +162,8 @@ stray, with a panic where the report is built, or an error from `json.decode`.
 ## What's proved, and what's tested
 These are proved of what `assess` returns, for all reports, criteria, times and findings, with each
 person under the name that the findings give. The claims are at the top of `assess`, and
-[src/rules.stet](src/rules.stet) and [src/retractions.stet](src/retractions.stet) define their terms.
+[src/rules.stet](src/rules.stet), [src/overtaking.stet](src/overtaking.stet) and
+[src/retractions.stet](src/retractions.stet) define their terms.
 - **One origin is one source.** A claim lists each person, link or circle once. Its reports whose
   links all come down to one message or one circle are listed as one source. Each report is listed
   under an origin that its links really lead to.
@@ -170,9 +173,9 @@ person under the name that the findings give. The claims are at the top of `asse
 - **F takes no known rating away.** A witness has the rating of their latest firsthand report of
   that claim there. If that's F, they keep their latest rating from A to E at that feature, if any.
 - **Evidence stops counting** exactly when it has expired, its witness has since seen the opposite,
-  or enough later witnesses have overtaken it. The proof counts only the later witnesses who haven't
-  changed their claim to a contradicting one, at their latest rating. So it isn't proved that
-  overtaken evidence stays out, and today it can count again (bug 1 in [REVIEWS.md](REVIEWS.md)).
+  or it's been overtaken: at some time, later witnesses at its feature were enough to confirm the
+  opposite, by their ratings and withdrawals as they stood then. No later sighting at that feature
+  undoes that for evidence of the same time.
 - **Contradictions are shown.** A claim lists exactly its feature's evidence that contradicts it. It
   also lists every current contradiction at a feature of its kind within three times
   `same_feature_meters`, plus any extra reach, if that's credible alone or from weaker witnesses who
@@ -219,8 +222,8 @@ Where the proofs stop:
   its answer is checked on every call, and the program would panic if it were wrong. Ranges of
   numbers are checked at run time too.
 
-Also only tested: which of two equally late reports gives a rating, the order of features and of
-fallen reports, the meters and the order of `nearby` lines, which report a refusal names, which
-findings are refused as conflicting, the next check, the command's options, and all reading and
-printing. The tests use examples, a plain model (src/model.tests) and random reports
-(src/harms.tests and src/render.tests).
+Also only tested: which of two equally late reports gives a rating, which can decide what's
+overtaken, the order of features and of fallen reports, the meters and the order of `nearby` lines,
+which report a refusal names, which findings are refused as conflicting, the next check, the
+command's options, and all reading and printing. The tests use examples, a plain model
+(src/model.tests) and random reports (src/harms.tests and src/render.tests).

@@ -1,13 +1,16 @@
 // Works out which of a feature's evidence still counts.
 import ./criteria { Criteria, Weight }
 import ./evidence { Evidence, Standing }
+import ./overtaking { Sighting, ever_confirmed_since, is_in_order, is_overtaken }
 import ./reports { Condition, contradicts }
 
 part proofs/aging
 
 // Marks what was observed before `cutoff` as expired, and then what's been overtaken. Roads do
 // reopen, and without overtaking no number of new witnesses could end a dispute.
-pub fn age(edit all: List<Evidence>, cutoff: Moment, criteria: Criteria) {
+pub fn age(edit all: List<Evidence>, history: [Sighting], cutoff: Moment, criteria: Criteria) {
+  proved require is_in_order(history)
+
   // Nothing too old still counts, and nothing but a standing is changed.
   claim every piece in all {
     piece.standing is not :current or piece.observed_at >= cutoff
@@ -20,56 +23,40 @@ pub fn age(edit all: List<Evidence>, cutoff: Moment, criteria: Criteria) {
 
   // Evidence stops counting only for the reason that it's marked with.
   claim every at, piece in old all {
-    all[at].standing == standing_after(piece, old all, cutoff, criteria)
+    all[at].standing == standing_after(piece, history, cutoff, criteria)
   }
 
-  spec before = all
-  for edit piece in all {
-    if piece.standing is :current and piece.observed_at < cutoff { piece.standing = :expired }
-  }
-
-  // What has expired is too old to overtake anything that hasn't.
-  prove every time: Moment, other: Condition {
-    if time >= cutoff {
-      is_seen_after(time, other, all, criteria) == is_seen_after(time, other, before, criteria)
-    }
-  }
-
-  // These are all found first, so that it doesn't matter which condition is marked first.
   confirmations =
-    Condition.all.map(condition => (condition, confirmed_since(condition, all, criteria)))
-  for at, edit piece in all {
-    invariant every i in 0..at {
-      all[i]
-        == Evidence { ..before[i], standing: standing_after(before[i], before, cutoff, criteria) }
-    }
+    Condition.all.map(condition => (condition, ever_confirmed_since(condition, history, criteria)))
+  for edit piece in all {
+    if piece.standing is not :current { continue }
 
-    is_overtaken = confirmations.any(((condition, since)) => {
+    is_outdated = confirmations.any(((condition, since)) => {
       contradicts(condition, piece.condition) and since is some(time) and piece.observed_at < time
     })
 
-    if piece.standing is :current and is_overtaken { piece.standing = :overtaken }
+    if piece.observed_at < cutoff {
+      piece.standing = :expired
+    } else if is_outdated {
+      piece.standing = :overtaken
+    }
   }
 }
 
 pub spec fn standing_after(
   piece: Evidence,
-  all: [Evidence],
+  history: [Sighting],
   cutoff: Moment,
   criteria: Criteria,
 ) -> Standing {
   if piece.standing is not :current { return piece.standing }
   if piece.observed_at < cutoff { return :expired }
-
-  is_overtaken = any other: Condition {
-    contradicts(other, piece.condition) and is_seen_after(piece.observed_at, other, all, criteria)
-  }
-
-  if is_overtaken { :overtaken } else { :current }
+  if is_overtaken(piece.condition, piece.observed_at, history, criteria) { return :overtaken }
+  :current
 }
 
 // Whether the witnesses who saw it later than `time` are enough to confirm the condition.
-pub spec fn is_seen_after(
+spec fn is_seen_after(
   time: Moment,
   condition: Condition,
   all: [Evidence],
@@ -79,7 +66,7 @@ pub spec fn is_seen_after(
     and all.sum(it => weight_after(time, condition, it, criteria)) >= criteria.weight_to_confirm
 }
 
-pub spec fn weight_after(
+spec fn weight_after(
   time: Moment,
   condition: Condition,
   piece: Evidence,
@@ -92,7 +79,7 @@ pub spec fn weight_after(
   if counts { criteria.weight_of(piece.rating) } else { 0 }
 }
 
-// The latest time such that the witnesses from then on are enough to confirm the condition.
+// The latest time such that the current witnesses from then on are enough to confirm the condition.
 pub fn confirmed_since(condition: Condition, all: [Evidence], criteria: Criteria) -> Moment? {
   claim every time: Moment {
     (result is some(since) and time < since) == is_seen_after(time, condition, all, criteria)

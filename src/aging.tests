@@ -1,8 +1,15 @@
 import ./evidence { Standing }
 import ./helpers { hearsay, hour, witness }
 
+// Each witness is another person, who has made one report.
 fn standings(take all: List<Evidence>, cutoff: Moment = hour(0)) -> List<Standing> {
-  age(edit all, cutoff, Criteria {})
+  seen = all.filter(piece => piece.is_witness()).sorted_by(piece => piece.observed_at)
+  history = List.filled_by(seen.size, at => {
+    Evidence { condition, rating, observed_at, .. } = seen[at]
+    Sighting { person: "{at}", condition, rating, observed_at }
+  })
+
+  age(edit all, history, cutoff, Criteria {})
   all.map(piece => piece.standing)
 }
 

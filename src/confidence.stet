@@ -11,6 +11,7 @@ import ./evidence {
 import ./features { Group, fits_all, group_by_feature, heeds_findings }
 import ./findings { Findings, Legible, Meters, Person, Retraction, Site, as_read }
 import ./neighbors { Neighbors, are_neighbors }
+import ./overtaking { Sighting, history_of, is_history }
 import ./reports { Condition, Kind, Place, Report, contradicts, name_key }
 import ./retractions {
   Retracted, Sifted, are_sifted, falls_under, has_fallen, is_listed_as_fallen, is_mentioned,
@@ -18,10 +19,10 @@ import ./retractions {
 }
 import ./rules {
   are_close, comes_only_from, counts_origins_once, has_evidence, has_true_evidence,
-  has_true_overtaking, has_true_ratings, heeds_places, is_about, is_at_or_near, is_confirmed_after,
-  is_consistent, is_recent, is_recent_sighting, is_seconded, later_weight, lists, lists_each_once,
+  has_true_overtaking, has_true_ratings, heeds_history, heeds_places, is_about, is_at_or_near,
+  is_consistent, is_recent, is_recent_sighting, is_seconded, lapses_truly, lists, lists_each_once,
   lists_nothing_fallen, report_count, share_origin, shows_contradictions, shows_nearby,
-  shows_no_more, standing_of, two_people_saw, weaker_add_up,
+  shows_no_more, two_people_saw, weaker_add_up,
 }
 import ./tracing { Traces, are_earliest, are_traced, begins, origins_never_meet, trace_origins }
 import ./verdicts {
@@ -98,7 +99,7 @@ pub fn assess(
     }
   }
 
-  // Reposting makes nothing fresher, and evidence stops counting only when it should.
+  // Reposting makes nothing fresher, and evidence is withdrawn or expires only when it should.
   claim if succeeds {
     every feature in result.features {
       every judged in feature.claims {
@@ -343,9 +344,10 @@ fn evidence_of(
   claim is_gathered(result, group, reports, criteria, now)
 
   var all = evidence.gather(group.members, reports, traces, criteria)
+  history = history_of(group.members, reports)
   cutoff = cutoff_for(group.site.place.kind, criteria, now)
   spec before = all
-  aging.age(edit all, cutoff, criteria)
+  aging.age(edit all, history, cutoff, criteria)
   prove every at, piece in all { is_faithful(piece, reports, criteria) } by {
     stays_faithful(before[at], piece, reports, criteria)
   }
@@ -356,11 +358,12 @@ fn evidence_of(
   }
 
   prove every at, piece in all {
-    piece.standing == standing_of(piece, all, group.site.place.kind, criteria, now)
+    lapses_truly(piece, all, group.site.place.kind, criteria, now)
   } by {
-    aged_by_rule(at, before, all, cutoff, group.site.place.kind, criteria, now)
+    aged_by_rule(at, before, all, history, cutoff, group.site.place.kind, criteria, now)
   }
 
+  proof follows_own_history(all, history, here, criteria)
   all
 }
 

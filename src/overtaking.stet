@@ -1,10 +1,148 @@
 // Follows a feature's firsthand reports through time, to find what they have ever overtaken. Each
 // witness's latest word isn't enough, since it hides what they'd helped to overtake before.
-import ./criteria { Criteria }
-import ./reports { Condition, Rating, Report, contradicts, key_of }
+import ./criteria { Criteria, Weight }
+import ./evidence { reports_at }
+import ./reports { Condition, Rating, Report, contradicts, key_of, name_key }
+
+part proofs/overtaking
 
 // A firsthand report. `person` is the key of its source's name.
 pub data Sighting { person: Text, condition: Condition, rating: Rating, observed_at: Moment }
+
+// `members` are the positions of the feature's reports. Of two that are equally late, the first
+// among the members counts, so it comes last here.
+pub fn history_of(members: [Size], reports: [Report]) -> List<Sighting> {
+  claim is_history(result, reports_at(members, reports))
+
+  var history = List<Sighting>()
+  for count, at in reverse members {
+    invariant are_sightings(history, members[count..], reports)
+
+    Report { source, condition, rating, observed_at, .. } = reports[at]
+    if not reports[at].is_firsthand() { continue }
+    history.push(Sighting { person: name_key(source), condition, rating, observed_at })
+  }
+
+  spec unsorted = history
+  history.sort_by(sighting => sighting.observed_at)
+  proof sorted_is_history(history, unsorted, members, reports)
+  history
+}
+
+// The latest time such that the witnesses from then on were ever enough to confirm the condition.
+pub fn ever_confirmed_since(
+  condition: Condition,
+  history: [Sighting],
+  criteria: Criteria,
+) -> Moment? {
+  proved require is_in_order(history)
+
+  claim every time: Moment {
+    (result is some(since) and time < since)
+      == was_confirmed_after(time, condition, history, criteria)
+  }
+
+  if history.all(sighting => sighting.condition != condition) {
+    proof unseen_is_unconfirmed(condition, history, criteria)
+    return none
+  }
+
+  var panel = Panel {}
+  for at, sighting in history {
+    invariant panel.follows(condition, history[..at], criteria)
+    invariant were_enough(panel.scales.passed, condition, history, criteria)
+    invariant no_more_were_enough(panel.scales.passed, at, condition, history, criteria)
+
+    panel.hear(at, condition, history, criteria)
+    if history.get(at + 1)?.observed_at == sighting.observed_at { continue }
+
+    // Once sightings have overtaken all that's before them, only later ones can overtake more.
+    while criteria.is_enough(panel.scales.witnesses, panel.scales.total) {
+      invariant panel.follows(condition, history[..at + 1], criteria)
+      invariant were_enough(panel.scales.passed, condition, history, criteria)
+      invariant no_more_were_enough(panel.scales.passed, at, condition, history, criteria)
+
+      proof scales_tell(panel.scales, condition, history[..at + 1], criteria)
+      panel.scales.pass_earliest()
+    }
+
+    proof scales_tell(panel.scales, condition, history[..at + 1], criteria)
+  }
+
+  if panel.scales.passed == 0 { none } else { history[panel.scales.passed - 1].observed_at }
+}
+
+// The witnesses of one condition, as they stand partway through a history.
+type Panel { people: Map<Text, Witness> = Map(), scales: Scales = Scales {} }
+
+type Witness {
+  standing: Size? = none,  // the position of their sighting of the condition, if one stands
+  known: Rating = :f,      // their latest rating from A to E, if any
+}
+
+// Takes in the next sighting, which can change the weight of no other person's.
+fn Panel.hear(edit self, at: Size, condition: Condition, history: [Sighting], criteria: Criteria) {
+  proved require at < history.size, @follows(condition, history[..at], criteria)
+
+  claim @follows(condition, history[..at + 1], criteria)
+  claim @scales.passed == old @scales.passed
+
+  proof one_more(at, condition, history, criteria)
+  sighting = history[at]
+  @scales.add_blank()
+  edit witness = @people.get_or_insert(sighting.person, Witness {})
+  if sighting.rating is not :f { witness.known = sighting.rating }
+
+  if witness.standing is some(earlier) and replaces(sighting, history[earlier]) {
+    @scales.reweigh(earlier, 0)
+    witness.standing = none
+  }
+
+  if sighting.condition == condition { witness.standing = at }
+
+  own = witness.standing else return
+  rating = if history[own].rating is :f { witness.known } else { history[own].rating }
+  @scales.reweigh(own, criteria.weight_of(rating))
+}
+
+// Both are one person's.
+fn replaces(next: Sighting, earlier: Sighting) -> Bool {
+  next.condition == earlier.condition
+    or (contradicts(next.condition, earlier.condition) and next.observed_at > earlier.observed_at)
+}
+
+// A weight for each sighting so far, and the totals of all but the first few.
+type Scales { weights: List<Int> = [], passed: Size = 0, witnesses: Int = 0, total: Int = 0 }
+  claim @passed <= @weights.size
+  claim @witnesses == @weights[@passed..].count(it => it > 0)
+  claim @total == @weights[@passed..].sum()
+
+fn Scales.add_blank(edit self) {
+  claim @weights == old @weights + [0] and @passed == old @passed
+
+  @weights.push(0)
+}
+
+fn Scales.reweigh(edit self, at: Size, weight: Weight) {
+  require at < @weights.size
+
+  claim @weights == (old @weights).with_item_at(at, weight) and @passed == old @passed
+
+  if at >= @passed {
+    @witnesses += Int(weight > 0) - Int(@weights[at] > 0)
+    @total += weight - @weights[at]
+  }
+
+  @weights[at] = weight
+}
+
+fn Scales.pass_earliest(edit self) {
+  claim @weights == old @weights and @passed == old @passed + 1
+
+  @witnesses -= Int(@weights[@passed] > 0)
+  @total -= @weights[@passed]
+  @passed += 1
+}
 
 // A history has just the firsthand reports among these, from the earliest to the latest.
 pub spec fn is_history(history: [Sighting], here: [Report]) -> Bool {
@@ -48,7 +186,7 @@ pub spec fn is_overtaken(
 }
 
 // Whether, as things stood at some point, sightings from after `time` were enough to confirm it.
-spec fn was_confirmed_after(
+pub spec fn was_confirmed_after(
   time: Moment,
   condition: Condition,
   history: [Sighting],
@@ -88,6 +226,10 @@ spec fn weights_in(condition: Condition, so_far: [Sighting], criteria: Criteria)
 }
 
 spec fn weight_in(at: Int, condition: Condition, so_far: [Sighting], criteria: Criteria) -> Int {
+  opaque
+
+  claim result >= 0
+
   if not stands(at, condition, so_far) { return 0 }
 
   own = so_far[at]
@@ -96,6 +238,8 @@ spec fn weight_in(at: Int, condition: Condition, so_far: [Sighting], criteria: C
 
 // A sighting of the condition stands until its witness sees that again, or later sees the opposite.
 spec fn stands(at: Int, condition: Condition, so_far: [Sighting]) -> Bool {
+  opaque
+
   own = so_far.get(at) else return false
   own.condition == condition and every next in at + 1..so_far.size {
     other = so_far[next]

@@ -3,7 +3,7 @@
 import ./chains { leads_to }
 import ./confidence { Feature }
 import ./criteria { Criteria }
-import ./evidence { Evidence, Standing, is_faithful, is_rated, is_taken_back, origin_of }
+import ./evidence { Evidence, is_faithful, is_rated, is_taken_back, origin_of }
 import ./features { fits, fits_none, is_found, is_new }
 import ./findings { Retraction, Site }
 import ./neighbors { are_neighbors }
@@ -41,7 +41,7 @@ pub spec fn comes_only_from(id: Text, origin: Text, entered: [Report]) -> Bool {
 // ## Reposting makes nothing fresher
 
 // Each piece of evidence stands for reports about this place, is dated as `is_faithful` says, and
-// counts for just as long as it should.
+// is withdrawn or expired just when it should be.
 pub spec fn has_true_evidence(
   judged: Claim,
   site: Site,
@@ -55,7 +55,7 @@ pub spec fn has_true_evidence(
     piece.condition == judged.condition
       and is_faithful(piece, entered, criteria)
       and is_about(site, piece, entered, criteria)
-      and piece.standing == standing_of(piece, judged.contradicting, site.place.kind, criteria, now)
+      and lapses_truly(piece, judged.contradicting, site.place.kind, criteria, now)
   }
 }
 
@@ -69,53 +69,23 @@ pub spec fn is_about(site: Site, piece: Evidence, entered: [Report], criteria: C
   }
 }
 
-pub spec fn standing_of(
+pub spec fn lapses_truly(
   piece: Evidence,
   against: [Evidence],
   kind: Kind,
   criteria: Criteria,
   now: Moment,
-) -> Standing {
+) -> Bool {
   opaque
 
-  if is_taken_back(piece, against) { return :withdrawn }
-  if not is_recent(piece.observed_at, kind, criteria, now) { return :expired }
-
-  is_overtaken = any other: Condition {
-    contradicts(other, piece.condition)
-      and is_confirmed_after(piece.observed_at, other, against, criteria)
-  }
-
-  if is_overtaken { :overtaken } else { :current }
+  if is_taken_back(piece, against) { return piece.standing is :withdrawn }
+  if not is_recent(piece.observed_at, kind, criteria, now) { return piece.standing is :expired }
+  piece.standing is :current | :overtaken
 }
 
 pub spec fn is_recent(time: Moment, kind: Kind, criteria: Criteria, now: Moment) -> Bool {
   hours = if kind is :road { criteria.fresh_hours.road } else { criteria.fresh_hours.facility }
   now.micros() - time.micros() <= hours * 3_600_000_000
-}
-
-pub spec fn is_confirmed_after(
-  time: Moment,
-  condition: Condition,
-  all: [Evidence],
-  criteria: Criteria,
-) -> Bool {
-  all.count(it => later_weight(time, condition, it, criteria) > 0) >= criteria.witnesses_to_confirm
-    and all.sum(it => later_weight(time, condition, it, criteria)) >= criteria.weight_to_confirm
-}
-
-// A witness who has been overtaken in turn still counts here.
-pub spec fn later_weight(
-  time: Moment,
-  condition: Condition,
-  piece: Evidence,
-  criteria: Criteria,
-) -> Int {
-  counts = piece.source is :witness(_)
-    and piece.standing is not :withdrawn
-    and piece.condition == condition
-    and piece.observed_at > time
-  if counts { criteria.weight_of(piece.rating) } else { 0 }
 }
 
 // ## What's overtaken stays so

@@ -32,6 +32,13 @@ test "$(grep -c '^    nearby ' out)" = 199999
 reports '""' '(i ? 1 : 0)' | sed 's/"A"/"F"/; 1s/blocked/open/' | grade_reports --brief
 grep -qF 'open, LIKELY, 1 witness; nearby: blocked at Unnamed, 222 m away (199,999 witnesses)' out
 
+echo "one road that's blocked and reopened 50,000 times, at 200,000 different moments"
+reports '""' 0 | awk -F 'T..:00:00Z' '{
+  if (NR % 4 == 3 || NR % 4 == 0) sub(/blocked/, "open", $1)
+  printf "%sT09:00:00.%06dZ%s\n", $1, NR, $2
+}' | grade_reports --brief
+grep -q ': open, CONFIRMED, 2 witnesses$' out
+
 echo "10,000 findings about the 20,000 roads, whose places all reach 5 km"
 awk 'BEGIN {
   for (i = 0; i < 3000; i++) printf "{\"source\":\"s%d\",\"also\":[\"s%d\"]}\n", i * 10, i * 10 + 1

@@ -12,6 +12,7 @@ spec fn is_gathered(
   opaque
 
   is_sound(all, group.site, reports, criteria, now)
+    and follows_history(all, reports_at(group.members, reports), criteria)
     and all.sum(piece => piece.reports.size) == group.members.size
     and (every piece in all {
       lists_only(group.members, piece, reports)
@@ -34,7 +35,7 @@ spec fn is_sound(
   all.all_distinct(piece => (piece.condition, origin_of(piece))) and every piece in all {
     is_faithful(piece, reports, criteria)
       and is_about(site, piece, reports, criteria)
-      and piece.standing == standing_of(piece, all, site.place.kind, criteria, now)
+      and lapses_truly(piece, all, site.place.kind, criteria, now)
   }
 }
 
@@ -42,6 +43,7 @@ proof fn aged_by_rule(
   at: Int,
   before: [Evidence],
   all: [Evidence],
+  history: [Sighting],
   cutoff: Moment,
   kind: Kind,
   criteria: Criteria,
@@ -54,30 +56,32 @@ proof fn aged_by_rule(
   }
 
   require every i, piece in before {
-    all[i] == Evidence { ..piece, standing: aging.standing_after(piece, before, cutoff, criteria) }
+    all[i] == Evidence { ..piece, standing: aging.standing_after(piece, history, cutoff, criteria) }
   }
 
-  claim all[at].standing == standing_of(all[at], all, kind, criteria, now)
+  claim lapses_truly(all[at], all, kind, criteria, now)
 
-  spec time = all[at].observed_at
   prove every i, piece in before { origin_of(all[i]) == origin_of(piece) }
   prove is_taken_back(all[at], all) == is_taken_back(before[at], before)
-  prove every other: Condition {
-    if time >= cutoff {
-      is_confirmed_after(time, other, all, criteria)
-        == aging.is_seen_after(time, other, before, criteria)
-    }
-  } by {
-    prove every i, piece in before {
-      later_weight(time, other, all[i], criteria)
-        == aging.weight_after(time, other, piece, criteria)
-    }
+}
 
-    prove all.sum(it => later_weight(time, other, it, criteria))
-      == before.sum(it => aging.weight_after(time, other, it, criteria))
-    prove all.count(it => later_weight(time, other, it, criteria) > 0)
-      == before.count(it => aging.weight_after(time, other, it, criteria) > 0)
+spec fn follows_history(all: [Evidence], here: [Report], criteria: Criteria) -> Bool {
+  opaque
+
+  any history: List<Sighting> {
+    is_history(history, here) and every piece in all { heeds_history(piece, history, criteria) }
   }
+}
+
+proof fn follows_own_history(
+  all: [Evidence],
+  history: List<Sighting>,
+  here: [Report],
+  criteria: Criteria,
+) {
+  require is_history(history, here), every piece in all { heeds_history(piece, history, criteria) }
+
+  claim follows_history(all, here, criteria)
 }
 
 // The feature has a claim for each condition in `all`, as `judge` makes it.
@@ -104,15 +108,18 @@ spec fn is_judged(judged: Claim, all: [Evidence], criteria: Criteria) -> Bool {
 spec fn keeps_rules(feature: Feature, entered: [Report], criteria: Criteria, now: Moment) -> Bool {
   opaque
 
-  is_consistent(feature) and has_true_ratings(feature, entered) and every judged in feature.claims {
-    counts_origins_once(judged, entered)
-      and has_true_evidence(judged, feature.site(), entered, criteria, now)
-      and shows_contradictions(judged, feature)
-      and follows_from_evidence(judged, criteria)
-      and if judged.verdict is :confirmed {
-        two_people_saw(judged, feature.site(), entered, criteria, now)
-      }
-  }
+  is_consistent(feature)
+    and has_true_ratings(feature, entered)
+    and has_true_overtaking(feature, entered, criteria)
+    and every judged in feature.claims {
+      counts_origins_once(judged, entered)
+        and has_true_evidence(judged, feature.site(), entered, criteria, now)
+        and shows_contradictions(judged, feature)
+        and follows_from_evidence(judged, criteria)
+        and if judged.verdict is :confirmed {
+          two_people_saw(judged, feature.site(), entered, criteria, now)
+        }
+    }
 }
 
 proof fn rules_follow(
@@ -125,7 +132,8 @@ proof fn rules_follow(
   require have_unique_ids(entered),
     is_graded(feature, all, criteria),
     is_sound(all, feature.site(), entered, criteria, now),
-    has_true_ratings(feature, entered)
+    has_true_ratings(feature, entered),
+    has_true_overtaking(feature, entered, criteria)
 
   claim keeps_rules(feature, entered, criteria, now)
 
@@ -182,8 +190,8 @@ proof fn evidence_is_true(
   claim judged.supporting.all_distinct(piece => origin_of(piece))
 
   prove every piece in judged.supporting {
-    standing_of(piece, judged.contradicting, site.place.kind, criteria, now)
-      == standing_of(piece, all, site.place.kind, criteria, now)
+    lapses_truly(piece, judged.contradicting, site.place.kind, criteria, now)
+      == lapses_truly(piece, all, site.place.kind, criteria, now)
   } by {
     only_contradictions_matter(piece, all, site.place.kind, criteria, now)
   }
@@ -201,27 +209,10 @@ proof fn only_contradictions_matter(
   now: Moment,
 ) {
   spec against = all.filter(it => contradicts(it.condition, piece.condition))
-  claim standing_of(piece, against, kind, criteria, now)
-    == standing_of(piece, all, kind, criteria, now)
+  claim lapses_truly(piece, against, kind, criteria, now)
+    == lapses_truly(piece, all, kind, criteria, now)
 
-  spec time = piece.observed_at
   prove is_taken_back(piece, against) == is_taken_back(piece, all)
-  prove every other: Condition {
-    if contradicts(other, piece.condition) {
-      is_confirmed_after(time, other, against, criteria)
-        == is_confirmed_after(time, other, all, criteria)
-    }
-  } by {
-    filter_sum(
-      all,
-      it => contradicts(it.condition, piece.condition),
-      it => later_weight(time, other, it, criteria),
-    )
-    prove against.sum(it => later_weight(time, other, it, criteria))
-      == all.sum(it => later_weight(time, other, it, criteria))
-    prove against.count(it => later_weight(time, other, it, criteria) > 0)
-      == all.count(it => later_weight(time, other, it, criteria) > 0)
-  }
 }
 
 proof fn origins_are_counted_once(judged: Claim, entered: [Report], criteria: Criteria) {
@@ -359,7 +350,7 @@ proof fn group_is_graded(
   claim keeps_rules(feature, reports, criteria, now)
   claim lists_group(feature, group, reports)
 
-  ratings_are_true(feature, group, all, reports, criteria, now)
+  judged_by_own_reports(feature, group, all, reports, criteria, now)
   rules_follow(feature, all, reports, criteria, now)
   group_is_listed(feature, group, all, reports, criteria, now)
 }
@@ -380,7 +371,7 @@ proof fn group_is_listed(
 }
 
 // The reports that a feature lists are just those of its group.
-proof fn ratings_are_true(
+proof fn judged_by_own_reports(
   feature: Feature,
   group: Group,
   all: [Evidence],
@@ -392,6 +383,7 @@ proof fn ratings_are_true(
   require is_gathered(all, group, reports, criteria, now), is_graded(feature, all, criteria)
 
   claim has_true_ratings(feature, reports)
+  claim has_true_overtaking(feature, reports, criteria)
 
   has_all_evidence(feature, all, criteria)
   prove every at, report in reports {
@@ -402,6 +394,8 @@ proof fn ratings_are_true(
   prove every piece in all { is_rated(piece, here) } by {
     stays_rated(piece, piece, reports_at(group.members, reports), here)
   }
+
+  same_history(reports_at(group.members, reports), here)
 }
 
 proof fn ratings_in_any_order(feature: Feature, sorted: [Report], entered: [Report]) {
@@ -416,6 +410,28 @@ proof fn ratings_in_any_order(feature: Feature, sorted: [Report], entered: [Repo
   } by {
     stays_rated(piece, piece, one, other)
   }
+}
+
+proof fn overtaking_in_any_order(
+  feature: Feature,
+  sorted: [Report],
+  entered: [Report],
+  criteria: Criteria,
+) {
+  require are_same_reports(sorted, entered), has_true_overtaking(feature, sorted, criteria)
+
+  claim has_true_overtaking(feature, entered, criteria)
+
+  same_history(
+    sorted.filter(report => lists(feature, report.id)),
+    entered.filter(report => lists(feature, report.id)),
+  )
+}
+
+proof fn same_history(one: [Report], other: [Report]) {
+  require are_same_reports(one, other)
+
+  claim every history: List<Sighting> { is_history(history, one) == is_history(history, other) }
 }
 
 proof fn none_is_lost(features: [Feature], groups: [Group], standing: [Size], reports: [Report]) {
@@ -454,6 +470,7 @@ proof fn rules_in_any_order(
   claim keeps_rules(feature, entered, criteria, now)
 
   ratings_in_any_order(feature, sorted, entered)
+  overtaking_in_any_order(feature, sorted, entered, criteria)
   prove every judged in feature.claims { counts_origins_once(judged, entered) } by {
     leads_in_any_order(sorted, entered)
     prove every id: Text, origin: Text {
