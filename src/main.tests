@@ -1093,3 +1093,29 @@ test "a fallen report overtakes nothing, so a retraction can bring evidence back
     findings: [`{"retract": "m3", "reason": "Cy meant another bridge"}`],
   )
 }
+
+test "an option that's given twice is refused by name, so that no file is ignored" with scenarios {
+  (option, first, second) = each(
+    ("--findings", " retractions", " people"),
+    ("--findings", "=people", " people"),
+    ("--criteria", " strict", " local"),
+    ("--at", " 2027-01-08T12:00:00Z", "=2027-01-08T13:00:00Z"),
+    ("--json", "", ""),
+    ("--brief", "", ""),
+  )
+
+  with_tool(() => {
+    write_file("retractions", `{"retract": "m1", "reason": "The photo is from 2019"}`)
+    write_file("people", `{"source": "Ben", "also": ["Benjamin"]}`)
+    write_file("local", `{"same_feature_meters": 50}`)
+    expect run_command("{option}{first} flood {option}{second}")
+      == refusal(2, "{option} was given twice (see --help)")
+  })
+}
+
+test "a second file of reports is refused too" with scenarios {
+  with_tool(() => {
+    expect run_command("flood flood {noon}")
+      == refusal(2, "too many arguments for [FILE]: expected at most 1 (see --help)")
+  })
+}
