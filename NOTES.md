@@ -27,6 +27,7 @@
 13. The short list has every claim of the full printout, with the same verdict.
 14. Evidence that's been overtaken at a feature never counts again just because someone later changes
     their claim or their rating.
+15. No file that's named on the command line is silently ignored.
 
 ## Other rules
 Places

@@ -18,7 +18,7 @@ The first run prints [examples/flood.txt](examples/flood.txt), which includes:
 
 With no file it reads standard input, and with no `--at` it goes by the clock. It exits with 1 for
 invalid reports, criteria or findings, 2 for a wrong option or an unreadable file, and 3 if output
-was lost.
+was lost. An option that's given twice is a wrong one, so put all your findings in one file.
 
 ## The short list
 `--brief` prints one line for each claim, to read over the radio or paste into a text message. It

@@ -27,6 +27,25 @@ Options is cli.Cli {
   at as "--at TIME"
 }
 
+fn read_options() -> Options fails cli.Error {
+  options = cli.read<Options>("crisis-confidence", reject_repeats: true)
+
+  // That refuses a second value, but still lets a flag be repeated.
+  var given = Set<Text>()
+  for argument in Env.args() {
+    word = "{argument}"
+    if word == "--" { break }
+    if not word.starts_with("--") { continue }
+    if given.has(word) {
+      fail cli.invalid("crisis-confidence", "{system.unquoted_line(word)} was given twice")
+    }
+
+    given.add(word)
+  }
+
+  options
+}
+
 type Failure = unreadable(Text) | invalid(Text)
 
 fn read_text(file: cli.File?) -> Text fails Failure {
@@ -63,7 +82,7 @@ fn complain(exit_code: u8, message: Str) -> u8 {
 }
 
 fn main() -> u8 {
-  options = cli.read<Options>("crisis-confidence") catch e { return cli.report(e) }
+  options = read_options() catch e { return cli.report(e) }
   output = run(options) catch failure {
     return match failure {
       :invalid(message) => complain(1, message)

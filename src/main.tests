@@ -1113,6 +1113,16 @@ test "an option that's given twice is refused by name, so that no file is ignore
   })
 }
 
+test "a file that's given twice, or is named like an option, isn't a repeated option"
+    with scenarios {
+  with_tool(() => {
+    write_file("empty", "")
+    write_file("--brief", flood)
+    expect run_command("empty --findings empty").exit_code == 0
+    expect run_command("{noon} --brief -- --brief") == run_command("{noon} --brief flood")
+  })
+}
+
 test "a second file of reports is refused too" with scenarios {
   with_tool(() => {
     expect run_command("flood flood {noon}")
