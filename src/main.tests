@@ -1129,3 +1129,16 @@ test "a second file of reports is refused too" with scenarios {
       == refusal(2, "too many arguments for [FILE]: expected at most 1 (see --help)")
   })
 }
+
+test "a name of only invisible characters is refused, as an empty one is" with scenarios {
+  blank = each("", `\u200b`, `\u200b \u2060`)
+  (line, field) = each(
+    (entry("m2", blank, "A", "open", "08T11:00"), "source"),
+    (entry("m2", "Cy", "A", "destroyed", "08T11:00", blank), "place.name"),
+  )
+
+  with_tool(() => {
+    expect run_command(noon, input: entry("m1", "Ana", "B", "open", "08T09:00") + line)
+      == refusal(1, "line 2: \"{field}\": can't be blank")
+  })
+}
