@@ -87,6 +87,12 @@ pub data Report {
 
 pub Report is Json { condition as "claim" }
 
+// However a report is made, a blank name is never a witness or a named place.
+claim every report: Report {
+  not report.source.chars.all(is_unseen)
+    and if report.place.name is some(name) { not name.chars.all(is_unseen) }
+}
+
 pub fn Report.is_firsthand(self) -> Bool { @repeats.is_empty() }
 
 // Two spellings name the same source or place if they differ only in case, spacing, invisible

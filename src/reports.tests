@@ -178,6 +178,29 @@ test "a program can't hand over an id or a link that has anything stray" {
   }
 }
 
+test "a name is blank just if an id would be, whether it's read or a program hands it over" {
+  var rng = random.new(12)
+  for _ in 0..500 {
+    pasted = pasted_id(["", "", "A", "é"][rng.below(4)], edit rng)
+    is_blank = to_id(pasted) is none
+    expect (Name.of(pasted) is none) == is_blank
+    for (name, field) in [(`"Ana"`, "source"), (`"Mill Bridge"`, "place.name")] {
+      changed = line.replace(name, json.encode(pasted))
+      expect complaint(changed)
+        == if is_blank { "line 1: \"{field}\": can't be blank" } else { "accepted" }
+      expect (json.try_decode<Report>(changed) is none) == is_blank
+    }
+  }
+}
+
+test "no character is a name if nothing is left of it to compare" {
+  for code in 0..0xe1000 {
+    if 0x2_0000 <= code < 0xe_0000 { continue }  // These planes have only ideographs.
+    char = Char.of(u32(code)) else continue
+    expect (Name.of("{char}") is none) == name_key("{char}").is_empty()
+  }
+}
+
 test "a blocked place may also be damaged or destroyed" {
   expect Condition.all.filter(other => contradicts(:blocked, other)) == [:open]
   expect Condition.all.filter(other => contradicts(:damaged, other)) == [:open, :destroyed]
