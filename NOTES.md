@@ -28,6 +28,7 @@
 14. Evidence that's been overtaken at a feature never counts again just because someone later changes
     their claim or their rating.
 15. No file that's named on the command line is silently ignored.
+16. A blank name is never a witness or a named place.
 
 ## Other rules
 Places
@@ -98,7 +99,8 @@ The short list
 
 Input
 - An unknown field, a missing `repeats` or a repeated id stops the run, with no verdicts.
-- So does an id or a link that has only spaces and invisible characters, which is refused as blank.
+- So does an id, a link, a source or a place's name that has only spaces and invisible characters,
+  which is refused as blank. A place may leave its name out.
 - So does a report that's dated in the future, and the message names it.
 - Findings are refused for an unknown, missing or invalid field, two kinds of finding on one line, a
   blank name, id or reason, a name in two findings about people, two places of the same kind, name

@@ -134,7 +134,9 @@ with `Findings.of(people, places, retractions)`. A found place's `Feature` also 
 
 A program that builds a `Report` itself should pass each id and link through `reports.to_id`, which
 tidies it as `parse` does, or returns none if it's blank. The type `Id` refuses one that has anything
-stray, with a panic where the report is built, or an error from `json.decode`.
+stray, with a panic where the report is built, or an error from `json.decode`. In the same way, the
+type `Name` refuses a source or a place's name that has only spaces and invisible characters. To test
+one first, call `Name.of`, which returns none for it.
 
 ## Limits
 - **Nothing can detect** a repost that's entered as firsthand, or one person under two names, until
@@ -215,7 +217,8 @@ Where the proofs stop:
   only tested, though that decides how fresh it is and whether it can dispute a claim.
 - **Comparing names, tidying ids and links, and the formula for distance** are only tested. The
   proofs take their answers as right, so "two different people" means two names that compare as
-  different. That an id or a link has nothing stray is checked whenever a report is made.
+  different. That an id or a link has nothing stray, and that no name is blank, is checked whenever
+  a report is made.
 - **Weaker witnesses who fall short together** are left out of `nearby`. That's proved of the step
   that chooses those lines, and only tested of `assess`.
 - **A panic, or running out of memory,** isn't ruled out. The search for circles isn't proved, but

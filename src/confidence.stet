@@ -9,10 +9,10 @@ import ./evidence {
   listed_id_traces, lists_only, origin_of, reports_at, stays_faithful, stays_rated,
 }
 import ./features { Group, fits_all, group_by_feature, heeds_findings }
-import ./findings { Findings, Legible, Meters, Person, Retraction, Site, as_read }
+import ./findings { Findings, Meters, Person, Retraction, Site, as_read }
 import ./neighbors { Neighbors, are_neighbors }
 import ./overtaking { Sighting, history_of, is_history }
-import ./reports { Condition, Kind, Place, Report, contradicts, name_key }
+import ./reports { Condition, Kind, Name, Place, Report, contradicts, name_key }
 import ./retractions {
   Retracted, Sifted, are_sifted, falls_under, has_fallen, is_listed_as_fallen, is_mentioned,
   lists_truly, sift,
@@ -43,9 +43,9 @@ pub Assessment is Json { omits_defaults = true }
 
 pub data Feature {
   place: Place,
-  claims: List<Claim>,       // one for each condition that anyone reported
-  also: List<Legible> = [],  // a found place's other names
-  meters: Meters? = none,    // a found place's reach, if it gives one
+  claims: List<Claim>,     // one for each condition that anyone reported
+  also: List<Name> = [],   // a found place's other names
+  meters: Meters? = none,  // a found place's reach, if it gives one
 }
 
 pub Feature is Json {

@@ -1,19 +1,19 @@
 // What checks have found out about the reports, and how it's read from JSON Lines.
 import json { Json }
-import ./reports { Id, Name, Place, Report, TypedId, is_unseen, key_of, name_key, tidy }
+import ./reports { Id, Legible, Name, Place, Report, TypedId, key_of, name_key, tidy }
 
 part proofs/people
 
 // All of these names are one person's, who is called `source`.
-pub data Person { source: Legible, also: List<Legible> }
+pub data Person { source: Name, also: List<Name> }
 
 pub Person is Json
 
 // Where a feature is, and what fits it. One that a report began has only its place.
 pub data Site {
   place: Place,
-  also: List<Legible> = [],  // its other names
-  meters: Meters? = none,    // its reach, if that isn't `same_feature_meters`
+  also: List<Name> = [],   // its other names
+  meters: Meters? = none,  // its reach, if that isn't `same_feature_meters`
 }
 
 pub Site is Json { null_is_none = false }
@@ -21,13 +21,10 @@ pub Site is Json { null_is_none = false }
 pub type Meters = Int where 1 <= it <= 5000, "must be from 1 to 5,000"
 
 pub type FoundPlace = Site
-  where it.place.name is some(name) and not name.chars.all(is_unseen),
-    `"place.name": is needed, and can't be blank`
+  where it.place.name is not none, `"place.name": is needed, and can't be blank`
 
 // The report or the link with this id is false.
 pub data Retraction { id: Id, reason: Legible }
-
-pub type Legible = Name where not it.chars.all(is_unseen), "can't be blank"
 
 // Findings that don't conflict. They're kept in order, so that the order of entry breaks no tie.
 pub type Findings {

@@ -2,13 +2,14 @@
 import json { Json }
 import unicode
 
-pub type Name = Text where not unicode.trim(it).is_empty(), "can't be blank"
+pub type Legible = Text where not it.chars.all(is_unseen), "can't be blank"
+pub type Name = Legible
 pub type Latitude = F64 where -90.0 <= it <= 90.0, "must be from -90 to 90"
 pub type Longitude = F64 where -180.0 <= it <= 180.0, "must be from -180 to 180"
 
 // A report's id, or a link. These are compared exactly, so a stray character would make one origin
 // two, and date the second by its repost.
-pub type Id = Name
+pub type Id = Legible
   where has_nothing_stray(it), "can't have invisible characters, or spaces around it"
 
 fn has_nothing_stray(id: Str) -> Bool {
@@ -123,7 +124,7 @@ data Entry {
   repeats: List<TypedId>,
 }
 
-pub type TypedId = Text where not it.chars.all(is_unseen), "can't be blank"
+pub type TypedId = Legible
 
 Entry is Json { condition as "claim" }
 
