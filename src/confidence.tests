@@ -1,3 +1,4 @@
+import tasks
 import ./helpers { hour, repost, road, seen }
 import ./reports { Rating }
 import ./verdicts { Verdict }
@@ -131,4 +132,23 @@ test "a repost beside a disputed claim doesn't confirm it by drawing the dispute
     open = claims_at(5, reports[..count]).first_where(it => it.support.witnesses == 2)
     expect open?.verdict == :disputed
   }
+}
+
+// 200 differently named lanes within 200 m of Mill Bridge, each seen open by one witness.
+fn open_lanes() -> List<Report> {
+  List.filled_by(200, at => Report { ..seen("w{at}", 1, :open), place: road("Lane {at}", at) })
+}
+
+// How many `nearby` lines the assessment has. It fails the test if it takes over 8 MB.
+fn count_nearby_cheaply(reports: [Report], findings: Findings = Findings.empty()) -> Int {
+  tasks.isolated(limits: tasks.Limits { memory: 8 << 20 }, () => {
+    features = assess(reports, Criteria {}, hour(1), findings).features
+    features.sum(feature => feature.claims.sum(judged => judged.nearby.size))
+  })
+}
+
+test "a viral rumor takes little more memory among 200 lanes than alone" {
+  rumor = List.filled_by(5000, at => repost("p{at}", 1, "url", :destroyed))
+  expect count_nearby_cheaply(rumor) == 0
+  expect count_nearby_cheaply(rumor + open_lanes()) == 400
 }
