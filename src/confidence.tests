@@ -152,3 +152,20 @@ test "a viral rumor takes little more memory among 200 lanes than alone" {
   expect count_nearby_cheaply(rumor) == 0
   expect count_nearby_cheaply(rumor + open_lanes()) == 400
 }
+
+test "no source costs its reports again for each place that it's shown at" {
+  count = 5000
+  reports = match each("witness", "chain", "circle", "caller") {
+    "witness" => [seen("0", 1)] + List.filled_by(count, at => repost("p{at}", 1, "0"))
+    "chain" => List.filled_by(count, at => repost("{at}", 1, "{at + 1}"))
+    "circle" => List.filled_by(count, at => repost("{at}", 1, "{(at + 1) % count}"))
+    else => List.filled_by(count, at => Report { ..seen("{at}", 1), source: "Ana" })
+  }
+
+  // The bridge is either among the lanes, or 3 km away with a reach that makes them its neighbors.
+  meters = each(0, 3000)
+  bridge = road("Mill Bridge", meters)
+  findings = Findings.of(places: if meters == 0 { [] } else { [Site { place: bridge, meters }] })
+  moved = reports.map(report => Report { ..report, place: bridge })
+  expect count_nearby_cheaply(moved + open_lanes(), findings) == 400
+}
