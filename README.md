@@ -130,7 +130,8 @@ pub fn count_disputes(json_lines: Str, now: Moment) -> Int {
 
 It takes findings as a fourth argument. Read them with `findings.parse(json_lines)`, or build them
 with `Findings.of(people, places, retractions)`. A found place's `Feature` also has its `also` and
-`meters`, which aren't printed.
+`meters`, which aren't printed. A piece of evidence keeps its `reports` in a `Frozen`, which reads as
+a list does, and is shared by every place where that evidence is shown.
 
 A program that builds a `Report` itself should pass each id and link through `reports.to_id`, which
 tidies it as `parse` does, or returns none if it's blank. The type `Id` refuses one that has anything

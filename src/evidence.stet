@@ -28,7 +28,9 @@ pub data Evidence {
   rating: Rating,  // as `is_rated` says for a witness, or else the best of those who passed it on
   observed_at: Moment,
   standing: Standing = :current,
-  reports: List<Text>,  // the ids of all the reports that were counted as this one source
+  // The ids of all the reports that were counted as this one source. They're shared and not copied,
+  // since a rumor with a million of them may be shown at hundreds of places.
+  reports: Frozen<List<Text>>,
 }
 
 pub Evidence is Json { condition as "claim" }
@@ -220,12 +222,12 @@ fn Ledger.add_witness(edit self, report: Report) {
     source: :witness(report.source),
     rating: report.rating,
     observed_at: report.observed_at,
-    reports: [],
+    reports: Frozen.of([]),
   }
 
   edit entry =
     @entries.get_or_insert((report.condition, :person(name_key(report.source))), sighting)
-  entry.reports.push(report.id)
+  entry.reports.edit_value(ids => ids.push(report.id))
   if report.observed_at > entry.observed_at {
     entry.observed_at = report.observed_at
     entry.rating = report.rating
@@ -262,11 +264,11 @@ fn Ledger.add_repost(edit self, report: Report, root: Root, source: Source, crit
     source,
     rating: report.rating,
     observed_at: root.observed_at,
-    reports: [],
+    reports: Frozen.of([]),
   }
 
   edit entry = @entries.get_or_insert((report.condition, root.origin), hearsay)
-  entry.reports.push(report.id)
+  entry.reports.edit_value(ids => ids.push(report.id))
   if entry.is_witness() { return }
 
   entry.observed_at = min(entry.observed_at, min(root.observed_at, report.observed_at))

@@ -30,7 +30,13 @@ pub fn repost(
 }
 
 pub fn witness(condition: Condition, at: Int, rating: Rating = :b) -> Evidence {
-  Evidence { condition, source: :witness("Ana"), rating, observed_at: hour(at), reports: ["r1"] }
+  Evidence {
+    condition,
+    source: :witness("Ana"),
+    rating,
+    observed_at: hour(at),
+    reports: Frozen.of(["r1"]),
+  }
 }
 
 pub fn hearsay(condition: Condition, at: Int, rating: Rating = :b) -> Evidence {

@@ -32,6 +32,15 @@ test "$(grep -c '^    nearby ' out)" = 199999
 reports '""' '(i ? 1 : 0)' | sed 's/"A"/"F"/; 1s/blocked/open/' | grade_reports --brief
 grep -qF 'open, LIKELY, 1 witness; nearby: blocked at Unnamed, 222 m away (199,999 witnesses)' out
 
+echo "199,800 reposts of one link, among 200 open lanes"
+reports '(i < 200 ? "" : "url")' 0 | awk 'NR <= 200 {
+  sub(/blocked/, "open")
+  sub(/"kind"/, "\"name\":\"Lane " NR "\",\"kind\"")
+}
+NR > 200 { sub(/"kind"/, "\"name\":\"Bridge\",\"kind\"") }
+{ print }' | grade_reports --brief
+test "$(grep -c '^Lane .*; nearby: blocked at Bridge, 0 m away (hearsay)$' out)" = 200
+
 echo "one road that's blocked and reopened 50,000 times, at 200,000 different moments"
 reports '""' 0 | awk -F 'T..:00:00Z' '{
   if (NR % 4 == 3 || NR % 4 == 0) sub(/blocked/, "open", $1)

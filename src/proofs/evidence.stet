@@ -36,11 +36,11 @@ spec fn adds_witness(before: Ledger, after: Ledger, report: Report) -> Bool {
       }
 
       piece.source == was.source
-        and piece.reports == was.reports + [report.id]
+        and piece.reports.value == was.reports.value + [report.id]
         and (piece.observed_at, piece.rating) == latest
     } else {
       piece.source == :witness(report.source)
-        and piece.reports == [report.id]
+        and piece.reports.value == [report.id]
         and (piece.observed_at, piece.rating) == (report.observed_at, report.rating)
     }
 }
@@ -61,7 +61,7 @@ spec fn adds_repost(
     and if before.entries.get(key) is some(was) {
       is_better = criteria.weight_of(report.rating) > criteria.weight_of(was.rating)
       piece.source == was.source
-        and piece.reports == was.reports + [report.id]
+        and piece.reports.value == was.reports.value + [report.id]
         and if was.source is :witness(_) {
           piece.observed_at == was.observed_at and piece.rating == was.rating
         } else {
@@ -70,7 +70,7 @@ spec fn adds_repost(
         }
     } else {
       piece.source == source
-        and piece.reports == [report.id]
+        and piece.reports.value == [report.id]
         and piece.observed_at == time
         and piece.rating == report.rating
     }
@@ -169,7 +169,7 @@ proof fn lists_one_more(
 ) {
   require 0 <= at < reports.size,
     is_faithful(was, reports, criteria),
-    piece.reports == was.reports + [reports[at].id]
+    piece.reports.value == was.reports.value + [reports[at].id]
   require belongs_in(reports[at], piece, reports, criteria)
   require every other in reports {
     if belongs_in(other, was, reports, criteria) { belongs_in(other, piece, reports, criteria) }
