@@ -1142,3 +1142,23 @@ test "a name of only invisible characters is refused, as an empty one is" with s
       == refusal(1, "line 2: \"{field}\": can't be blank")
   })
 }
+
+test "a misspelled field is blamed on its own line alone" with scenarios {
+  good = entry("m1", "Ana", "B", "open", "08T09:00") + entry("m2", "Ben", "C", "open", "08T09:00")
+  third = entry("m3", "Cy", "A", "open", "08T10:00")
+  with_tool(() => {
+    expect run_command(noon, input: good + third.replace("rating", "ratng"))
+      == refusal(1, "line 3: ratng isn't allowed here. Did you mean rating?")
+    expect run_command(noon, input: good + third.replace("name", "nmae"))
+      == refusal(1, `line 3: "place": nmae isn't allowed here. Did you mean name?`)
+
+    write_file("findings", "\n" + found("Mill Bridge").replace("name", "nmae"))
+    expect run_command("flood --findings findings")
+      == refusal(1, `findings: line 2: "place": nmae isn't allowed here. Did you mean name?`)
+
+    // Criteria are one JSON text, so there the JSON reader's count of lines is right.
+    write_file("criteria", "\{\n\"weigths\": \{}}")
+    expect run_command("flood --criteria criteria")
+      == refusal(1, "criteria: line 2: weigths isn't allowed here. Did you mean weights?")
+  })
+}
