@@ -1,4 +1,4 @@
-import ./helpers { seen }
+import ./helpers { seen, slips_in }
 
 fn complaint(lines: [Str]) -> Text {
   _ = parse(lines.join("\n")) catch e { return "{e}" }
@@ -85,6 +85,14 @@ test "a mistake in a place is refused with its line and its field" {
 
   refusal = complaint([jose, mill.replace(right, wrong)])
   expect refusal.starts_with("line 2: ") and refusal.contains(message)
+}
+
+test "no slip of the finger is blamed on any line but its own" {
+  line = each(`{"source": "Ana", "also": ["Anna"]}`, mill, `{"retract": "m1", "reason": "Old"}`)
+  for slip in slips_in(line) {
+    message = complaint([jose, "", slip])
+    expect message == "accepted" or (message.starts_with("line 3: ") and message.count("line") == 1)
+  }
 }
 
 test "two places can't have the same kind, name and position, but can share any two" {

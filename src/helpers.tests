@@ -135,3 +135,9 @@ pub fn random_retractions(reports: [Report], edit rng: random.Rng) -> List<Retra
   rng.shuffle(edit ids)
   ids.first_items(rng.below(4)).map(id => Retraction { id, reason: "{id} is false" })
 }
+
+// Every way to drop one character from an ASCII line, or to add a letter to it.
+pub fn slips_in(line: Str) -> List<Text> {
+  List.filled_by(line.size, at => line[..at] + line[at + 1..])
+    + List.filled_by(line.size, at => line[..at] + "x" + line[at..])
+}

@@ -1,5 +1,5 @@
 import random
-import ./helpers { random_reports }
+import ./helpers { random_reports, slips_in }
 
 const line = `{"id": "r1", "source": "Ana", "rating": "B", "claim": "blocked", "repeats": ["r0"],`
   + ` "observed_at": "1970-01-01T03:00:00+02:00",`
@@ -42,6 +42,13 @@ test "a mistake is refused with its line and its field" {
 
   message = complaint("{line}\n\n{line.replace(right, wrong)}")
   expect message.starts_with("line 3: ") and message.contains(field)
+}
+
+test "no slip of the finger is blamed on any line but its own" {
+  for slip in slips_in(line) {
+    message = complaint("{line}\n\n{slip}")
+    expect message == "accepted" or (message.starts_with("line 3: ") and message.count("line") == 1)
+  }
 }
 
 test "names are compared without their case and spacing" {
