@@ -1,6 +1,6 @@
 // What checks have found out about the reports, and how it's read from JSON Lines.
 import json { Json }
-import ./reports { Id, Legible, Name, Place, Report, TypedId, key_of, name_key, tidy }
+import ./reports { Id, Legible, Name, Place, Report, TypedId, key_of, name_key, tidy, within_line }
 
 part proofs/people
 
@@ -260,8 +260,7 @@ pub fn parse(json_lines: Str) -> Findings fails BadLine | Conflict {
         }
       }
     } catch json.Error(e) {
-      // The JSON reader sees one line at a time, so its own count of lines would mislead.
-      fail BadLine { number: index + 1, reason: "{e}".trim_prefix("line 1: ") }
+      fail BadLine { number: index + 1, reason: within_line(e) }
     }
   }
 

@@ -138,7 +138,14 @@ pub fn tidy(typed: TypedId) -> Id { to_id(typed) else panic("it isn't blank") }
 pub data BadLine { number: Int, error: json.Error }
 
 BadLine is Shown {
-  fn text(self) -> Text { "line {@number}: {@error}" }
+  fn text(self) -> Text { "line {@number}: {within_line(@error)}" }
+}
+
+// The JSON reader sees one line at a time, so its own count of lines would mislead. That begins its
+// reason, which may follow the name of a field.
+pub fn within_line(error: json.Error) -> Text {
+  reason = "{error.reason}"
+  "{error}".replace(reason, reason.trim_prefix("line 1: "))
 }
 
 // Reads one report from each line that isn't blank.
