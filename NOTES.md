@@ -1,11 +1,12 @@
 # Notes
 
 ## Open questions
-- The ticket for `--brief` ends each line at the count of witnesses, but rule 3 wants credible
-  contradictions beside every verdict. Without them, a driver could hear "open, CONFIRMED" of a
-  bridge that five people saw destroyed under another spelling. So a claim that has any gets them at
-  the end of its line, with no sources. Is that wording right for the radio, or should the short
-  list be an exception to rule 3?
+- Should a roundup that moves to another origin still date the retelling that it leaves? A roundup
+  says `open`, and cites Ana and an old sighting of Ben's, neither of whom said so. It's counted as
+  altered from Ben, together with a retelling of his newer sighting, and both are overtaken by the
+  older date. If Ana then sees it open, the roundup moves under her. The other retelling gets its own
+  later date, and can count again, which bends rule 14. It's never credible and has no weight.
+  Closing the gap would change how roundups and retellings are dated, so it's been left.
 
 ## Rules that must always hold
 1. Reports that trace to one origin count as exactly one source, even when they cite each other in
@@ -13,6 +14,7 @@
 2. Reposting never makes an observation fresher.
 3. Credible, current contradicting evidence is always shown beside the verdict, whether it's credible
    alone or together, even where a spelling or a group's edge puts it under a nearby feature.
+   The short list is no exception.
 4. Nothing is confirmed unless at least two different people recently saw it for themselves.
 5. Two claims about one feature that contradict each other are never both confirmed or likely.
 6. No report is lost, and the order in which reports were entered changes nothing.

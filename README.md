@@ -148,6 +148,8 @@ one first, call `Name.of`, which returns none for it.
   one weak caller's `blocked` and `destroyed` both listed against it.
 - **A roundup counts under one origin, even an expired one,** since its new link may only retell the
   old sighting. When the messages that it cites are separate news, enter one report for each.
+- **An altered retelling that shares its date with a roundup** gets its own back if the roundup moves
+  to a witness who now agrees with it. It may then be too late to have been overtaken.
 - **A sighting with no name gathers hearsay about differently named places.** Those rumors can then
   dispute each other, and neither name is printed. So name the place.
 - **A name begins its line in the short list,** so one that imitates a position and a verdict can
@@ -160,7 +162,14 @@ one first, call `Name.of`, which returns none for it.
 - **Two shapes cost the square of their size:** many differently named places at one spot, and
   roundups that each cite the last and add a new origin. 2,000 such places, or 10,000 such roundups,
   take up to 3 seconds and 400 MB. Dense places are slow too: 50,000 named buildings in 25 km² take
-  12 seconds. Otherwise a million reports take about 7 seconds and 900 MB.
+  12 seconds.
+- **Each repost of a roundup costs as much as the roundup has links.** A million reposts of one with
+  10,000 links take about two minutes. If each repost also cites a copy of the roundup, it costs
+  memory too: 200,000 of those, with 2,000 links, take 20 seconds and 3.2 GB. With 200 links, 200,000
+  plain reposts take about a second.
+- **The full printout and `--json` list a rumor's reposts at every place where it's `nearby`.** For
+  500,000 reposts among 200 places, that's about 800 MB of output. `--brief` takes 300 MB of memory.
+- Otherwise, a million reports take about 7 seconds and 900 MB.
 
 ## What's proved, and what's tested
 These are proved of what `assess` returns, for all reports, criteria, times and findings, with each
