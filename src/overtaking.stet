@@ -49,6 +49,7 @@ pub fn ever_confirmed_since(
 
   var panel = Panel {}
   for at, sighting in history {
+    // The panel has each sighting's weight, as things stood after the last one.
     invariant panel.follows(condition, history[..at], criteria)
     invariant were_enough(panel.scales.passed, condition, history, criteria)
     invariant no_more_were_enough(panel.scales.passed, at, condition, history, criteria)
@@ -58,8 +59,6 @@ pub fn ever_confirmed_since(
 
     // Once sightings have overtaken all that's before them, only later ones can overtake more.
     while criteria.is_enough(panel.scales.witnesses, panel.scales.total) {
-      invariant panel.follows(condition, history[..at + 1], criteria)
-      invariant were_enough(panel.scales.passed, condition, history, criteria)
       invariant no_more_were_enough(panel.scales.passed, at, condition, history, criteria)
 
       proof scales_tell(panel.scales, condition, history[..at + 1], criteria)
@@ -267,6 +266,4 @@ pub proof fn stays_overtaken(
   require is_overtaken(condition, time, history, criteria)
 
   claim is_overtaken(condition, time, history + later, criteria)
-
-  prove every end in 1..=history.size { (history + later)[..end] == history[..end] }
 }

@@ -60,9 +60,6 @@ proof fn aged_by_rule(
   }
 
   claim lapses_truly(all[at], all, kind, criteria, now)
-
-  prove every i, piece in before { origin_of(all[i]) == origin_of(piece) }
-  prove is_taken_back(all[at], all) == is_taken_back(before[at], before)
 }
 
 spec fn follows_history(all: [Evidence], here: [Report], criteria: Criteria) -> Bool {
@@ -211,8 +208,6 @@ proof fn only_contradictions_matter(
   spec against = all.filter(it => contradicts(it.condition, piece.condition))
   claim lapses_truly(piece, against, kind, criteria, now)
     == lapses_truly(piece, all, kind, criteria, now)
-
-  prove is_taken_back(piece, against) == is_taken_back(piece, all)
 }
 
 proof fn origins_are_counted_once(judged: Claim, entered: [Report], criteria: Criteria) {

@@ -90,8 +90,6 @@ proof fn one_more(at: Int, condition: Condition, history: [Sighting], criteria: 
       weight_in(i, condition, after, criteria) == weight_in(i, condition, before, criteria)
     }
   }
-
-  prove after[..at] == before
 }
 
 // The last sighting that's been passed was once enough, with those after it.
