@@ -64,7 +64,12 @@ A *witness* is a person with a firsthand report. All else is *hearsay*, which ha
 it can dispute a claim. Evidence is *current* until it expires, its witness sees the opposite, or
 enough witnesses to confirm the opposite see it later. What's been overtaken in that way stays out,
 whatever those witnesses report afterward. It counts again only if its own witness sees it again, or
-a finding or a new grouping changes what overtook it. The first row that fits gives the verdict.
+a finding or a new grouping changes what overtook it.
+
+`open` contradicts every other claim, and `damaged` contradicts `destroyed`. A contradiction is
+*credible* if the weight of its rating reaches `credible_weight`. A *weaker witness* has a weight
+above 0 but below that, and several are credible together if their weights add up to it. The first
+row that fits gives the verdict.
 
 | Verdict | When |
 |-|-|
