@@ -130,7 +130,7 @@ fn entry(
   rating: Str,
   condition: Str,
   at: Str,
-  name: Str? = "Mill Br.",
+  name: Str? = "Mill Bridge",
   latitude: F64 = 18.5412,
   repeats: Str = "[]",
 ) -> Text {
@@ -149,35 +149,50 @@ fn entry(
 
 // Ana and Ben saw Mill Bridge open, and then `calls` came in.
 fn expect_after_calls(calls: [Text], expected: Str, criteria: Str = `{}`) {
-  input = entry("a", "Ana", "B", "open", "08T08:00", "Mill Bridge")
-    + entry("b", "Ben", "C", "open", "08T08:30", "Mill Bridge")
+  input = entry("a", "Ana", "B", "open", "08T08:00")
+    + entry("b", "Ben", "C", "open", "08T08:30")
     + calls.join("")
 
   expect_graded(input, expected, criteria)
 }
 
-// Checks both the text and the JSON.
-fn expect_graded(input: Str, expected: Str, criteria: Str = `{}`, findings: [Text] = []) {
+// What a run at noon prints, which has to succeed with no complaint. `format` is an option, or
+// empty.
+fn printout(format: Str, input: Str, criteria: Str = `{}`, findings: [Text] = []) -> Text {
+  var stdout = ""
   with_tool(() => {
     write_file("criteria", criteria)
     write_file("findings", findings.join("\n"))
-    command = "{noon} --criteria criteria --findings findings"
-    stdout = "As of 2027-01-08T12:00:00Z\n\n{expected}\n"
-    expect run_command(command, input: input) == CommandResult { stdout }
-
-    printed = run_command("{command} --json", input: input).stdout
-    expect render.text(json.decode_strict<confidence.Assessment>(printed)) == stdout
+    result = run_command("{noon} --criteria criteria --findings findings {format}", input: input)
+    expect result.exit_code == 0 and result.stderr == ""
+    stdout = result.stdout
   })
+
+  stdout
+}
+
+fn as_of_noon(body: Str) -> Text { "As of 2027-01-08T12:00:00Z\n\n{body}\n" }
+
+// Checks both the text and the JSON.
+fn expect_graded(input: Str, expected: Str, criteria: Str = `{}`, findings: [Text] = []) {
+  expect printout("", input, criteria, findings) == as_of_noon(expected)
+
+  printed = printout("--json", input, criteria, findings)
+  expect render.text(json.decode_strict<confidence.Assessment>(printed)) == as_of_noon(expected)
+}
+
+fn expect_brief(input: Str, expected: Str, criteria: Str = `{}`, findings: [Text] = []) {
+  expect printout("--brief", input, criteria, findings) == as_of_noon(expected)
 }
 
 test "weaker witnesses under another spelling are shown, if they're credible together"
     with scenarios {
   calls = [
-    entry("f1", "caller 1", "F", "destroyed", "08T11:01"),
-    entry("f2", "caller 2", "F", "destroyed", "08T11:02"),
-    entry("f3", "caller 3", "F", "destroyed", "08T11:03"),
-    entry("f4", "caller 4", "F", "destroyed", "08T11:04"),
-    entry("f5", "caller 5", "F", "destroyed", "08T11:05"),
+    entry("f1", "caller 1", "F", "destroyed", "08T11:01", "Mill Br."),
+    entry("f2", "caller 2", "F", "destroyed", "08T11:02", "Mill Br."),
+    entry("f3", "caller 3", "F", "destroyed", "08T11:03", "Mill Br."),
+    entry("f4", "caller 4", "F", "destroyed", "08T11:04", "Mill Br."),
+    entry("f5", "caller 5", "F", "destroyed", "08T11:05", "Mill Br."),
   ]
 
   expected = """
@@ -209,8 +224,8 @@ test "weaker witnesses under another spelling are shown, if they're credible tog
 
 test "weaker witnesses add up across features and across the claims that they make" with scenarios {
   calls = [
-    entry("f1", "caller 1", "F", "destroyed", "08T11:01", "Mill Bridge", latitude: 18.5422),
-    entry("f2", "caller 2", "D", "blocked", "08T11:02"),
+    entry("f1", "caller 1", "F", "destroyed", "08T11:01", latitude: 18.5422),
+    entry("f2", "caller 2", "D", "blocked", "08T11:02", "Mill Br."),
   ]
 
   expected = """
@@ -243,8 +258,8 @@ test "weaker witnesses add up across features and across the claims that they ma
 test "a weaker witness at the feature itself adds to those nearby, and no verdict changes"
     with scenarios {
   calls = [
-    entry("f1", "caller 1", "F", "destroyed", "08T11:01", "Mill Bridge"),
-    entry("f2", "caller 2", "F", "destroyed", "08T11:02"),
+    entry("f1", "caller 1", "F", "destroyed", "08T11:01"),
+    entry("f2", "caller 2", "F", "destroyed", "08T11:02", "Mill Br."),
   ]
 
   expected = """
@@ -275,12 +290,12 @@ test "a weaker witness at the feature itself adds to those nearby, and no verdic
 test "a second report, a repost, hearsay, and a weightless or expired witness add nothing"
     with scenarios {
   calls = [
-    entry("f1", "caller 1", "F", "destroyed", "08T11:01"),
+    entry("f1", "caller 1", "F", "destroyed", "08T11:01", "Mill Br."),
     entry("g", "Caller 1", "F", "destroyed", "08T11:10", "Pont Moulin"),
-    entry("h", "Radio Sud", "A", "destroyed", "08T11:20", repeats: `["f1"]`),
-    entry("i", "caller 4", "F", "destroyed", "08T11:30", repeats: `["sms-17"]`),
-    entry("f2", "caller 2", "E", "destroyed", "08T11:02"),
-    entry("j", "caller 3", "F", "destroyed", "07T23:59"),
+    entry("h", "Radio Sud", "A", "destroyed", "08T11:20", "Mill Br.", repeats: `["f1"]`),
+    entry("i", "caller 4", "F", "destroyed", "08T11:30", "Mill Br.", repeats: `["sms-17"]`),
+    entry("f2", "caller 2", "E", "destroyed", "08T11:02", "Mill Br."),
+    entry("j", "caller 3", "F", "destroyed", "07T23:59", "Mill Br."),
   ]
 
   expected = """
@@ -313,9 +328,9 @@ test "a second report, a repost, hearsay, and a weightless or expired witness ad
 
 test "the criteria say who's a weaker witness" with scenarios {
   calls = [
-    entry("f1", "caller 1", "C", "destroyed", "08T11:01"),
-    entry("f2", "caller 2", "F", "destroyed", "08T11:02"),
-    entry("f3", "caller 3", "E", "destroyed", "08T11:03"),
+    entry("f1", "caller 1", "C", "destroyed", "08T11:01", "Mill Br."),
+    entry("f2", "caller 2", "F", "destroyed", "08T11:02", "Mill Br."),
+    entry("f3", "caller 3", "E", "destroyed", "08T11:03", "Mill Br."),
   ]
 
   expected = """
@@ -341,8 +356,8 @@ test "the criteria say who's a weaker witness" with scenarios {
 
 test "weaker witnesses who fall short of the criteria aren't shown" with scenarios {
   calls = [
-    entry("f1", "caller 1", "F", "destroyed", "08T11:01"),
-    entry("f2", "caller 2", "F", "destroyed", "08T11:02"),
+    entry("f1", "caller 1", "F", "destroyed", "08T11:01", "Mill Br."),
+    entry("f2", "caller 2", "F", "destroyed", "08T11:02", "Mill Br."),
   ]
 
   expected = """
@@ -365,8 +380,8 @@ test "weaker witnesses who fall short of the criteria aren't shown" with scenari
 
 test "a witness who is entered again as F still disputes a claim" with scenarios {
   calls = [
-    entry("c1", "Cy", "A", "destroyed", "08T09:00", "Mill Bridge"),
-    entry("c2", "Cy", "F", "destroyed", "08T09:10", "Mill Bridge"),
+    entry("c1", "Cy", "A", "destroyed", "08T09:00"),
+    entry("c2", "Cy", "F", "destroyed", "08T09:10"),
   ]
 
   expected = """
@@ -388,8 +403,8 @@ test "a witness who is entered again as F still disputes a claim" with scenarios
 
 test "a witness keeps their rating for another claim, and is shown nearby with it" with scenarios {
   calls = [
-    entry("c1", "Cy", "A", "damaged", "08T09:00"),
-    entry("c2", "Cy", "F", "destroyed", "08T09:10"),
+    entry("c1", "Cy", "A", "damaged", "08T09:00", "Mill Br."),
+    entry("c2", "Cy", "F", "destroyed", "08T09:10", "Mill Br."),
   ]
 
   expected = """
@@ -420,11 +435,11 @@ test "a witness keeps their rating for another claim, and is shown nearby with i
 
 test "F takes a witness's latest known rating, even if it's lower" with scenarios {
   calls = [
-    entry("c1", "Cy", "A", "destroyed", "08T09:00", "Mill Bridge"),
-    entry("c2", "Cy", "D", "destroyed", "08T09:05", "Mill Bridge"),
-    entry("c3", "Cy", "F", "destroyed", "08T09:10", "Mill Bridge"),
-    entry("d1", "Di", "E", "destroyed", "08T09:20", "Mill Bridge"),
-    entry("d2", "Di", "F", "destroyed", "08T09:30", "Mill Bridge"),
+    entry("c1", "Cy", "A", "destroyed", "08T09:00"),
+    entry("c2", "Cy", "D", "destroyed", "08T09:05"),
+    entry("c3", "Cy", "F", "destroyed", "08T09:10"),
+    entry("d1", "Di", "E", "destroyed", "08T09:20"),
+    entry("d2", "Di", "F", "destroyed", "08T09:30"),
   ]
 
   expected = """
@@ -447,8 +462,8 @@ test "F takes a witness's latest known rating, even if it's lower" with scenario
 }
 
 test "a repost, or a report at another feature, lends no rating" with scenarios {
-  input = entry("e1", "Ed", "F", "blocked", "08T09:00", "Mill Bridge")
-    + entry("e2", "Ed", "A", "blocked", "08T09:30", "Mill Bridge", repeats: `["e1"]`)
+  input = entry("e1", "Ed", "F", "blocked", "08T09:00")
+    + entry("e2", "Ed", "A", "blocked", "08T09:30", repeats: `["e1"]`)
     + entry("e3", "Ed", "A", "open", "08T08:00", "Coast Road", latitude: 18.5603)
 
   expected = """
@@ -467,8 +482,8 @@ test "a repost, or a report at another feature, lends no rating" with scenarios 
 }
 
 test "a stray space in a link doesn't make old news fresh" with scenarios {
-  input = entry("m1", "Di", "C", "destroyed", "07T09:00", "Mill Bridge")
-    + entry("r", "Radio Sud", "A", "destroyed", "08T11:00", "Mill Bridge", repeats: `["m1 "]`)
+  input = entry("m1", "Di", "C", "destroyed", "07T09:00")
+    + entry("r", "Radio Sud", "A", "destroyed", "08T11:00", repeats: `["m1 "]`)
 
   expected = """
     Mill Bridge (road at 18.5412, -72.3361)
@@ -481,17 +496,9 @@ test "a stray space in a link doesn't make old news fresh" with scenarios {
 }
 
 test "ids and links are printed without what's stray, but their case counts" with scenarios {
-  input = entry(" p", "Di", "C", "blocked", "07T09:00", "Mill Bridge", repeats: `["\u200bsms-1"]`)
-    + entry(
-      "q",
-      "Radio Sud",
-      "A",
-      "blocked",
-      "08T11:00",
-      "Mill Bridge",
-      repeats: `[" sms\u200e-1"]`,
-    )
-    + entry("s", "Flo", "D", "blocked", "08T11:30", "Mill Bridge", repeats: `["SMS-1"]`)
+  input = entry(" p", "Di", "C", "blocked", "07T09:00", repeats: `["\u200bsms-1"]`)
+    + entry("q", "Radio Sud", "A", "blocked", "08T11:00", repeats: `[" sms\u200e-1"]`)
+    + entry("s", "Flo", "D", "blocked", "08T11:30", repeats: `["SMS-1"]`)
 
   expected = """
     Mill Bridge (road at 18.5412, -72.3361)
@@ -505,14 +512,14 @@ test "ids and links are printed without what's stray, but their case counts" wit
 }
 
 test "an id is refused if it's repeated or blank without what's stray" with scenarios {
-  first = entry("m1", "Ana", "B", "open", "08T08:00", "Mill Bridge")
+  first = entry("m1", "Ana", "B", "open", "08T08:00")
   (id, repeats, message) = each(
     ("m1 ", "[]", "two reports have the id m1"),
     (` \u200b`, "[]", `line 2: "id": can't be blank`),
     ("m2", `["m1", "\ufeff"]`, `line 2: "repeats[1]": can't be blank`),
   )
 
-  second = entry(id, "Ben", "C", "open", "08T08:30", "Mill Bridge", repeats: repeats)
+  second = entry(id, "Ben", "C", "open", "08T08:30", repeats: repeats)
   with_tool(() => {
     expect run_command(noon, input: first + second) == refusal(1, message)
   })
@@ -540,8 +547,8 @@ test "one person under several names is one witness, who can withdraw and lend a
     `{"source": "Marie", "also": ["Mari"]}`,
   ]
 
-  input = entry("a1", "José", "B", "open", "08T08:00", "Mill Bridge")
-    + entry("a2", "jose", "C", "open", "08T09:00", "Mill Bridge")
+  input = entry("a1", "José", "B", "open", "08T08:00")
+    + entry("a2", "jose", "C", "open", "08T09:00")
     + entry("b1", "J. Pierre", "A", "blocked", "08T07:00", "Coast Road", 18.5592)
     + entry("b2", "Jose", "F", "open", "08T10:00", "Coast Road", 18.5592)
 
@@ -585,9 +592,9 @@ test "findings that can't be used are refused, with no verdicts" with scenarios 
 
 test "a retracted report and its reposts fall, and its source's other reports stand"
     with scenarios {
-  input = entry("a", "Ana", "B", "open", "08T08:00", "Mill Bridge")
-    + entry("b", "Ben", "C", "open", "08T08:30", "Mill Bridge")
-    + entry("m1", "Di", "B", "destroyed", "08T09:00", "Mill Bridge")
+  input = entry("a", "Ana", "B", "open", "08T08:00")
+    + entry("b", "Ben", "C", "open", "08T08:30")
+    + entry("m1", "Di", "B", "destroyed", "08T09:00")
     + entry("m2", "Radio Sud", "B", "destroyed", "08T10:00", none, repeats: `["m1"]`)
     + entry(
       "m3",
@@ -595,7 +602,6 @@ test "a retracted report and its reposts fall, and its source's other reports st
       "C",
       "destroyed",
       "08T11:00",
-      "Mill Bridge",
       repeats: `["m2", "https://t.example/7"]`,
     )
     + entry("n1", "Di", "B", "blocked", "08T09:30", "Coast Road", 18.5592)
@@ -630,8 +636,8 @@ test "a fallen report still dates its link, and is listed once" with scenarios {
     `{"retract": "c2", "reason": "Wrong town"}`,
   ]
 
-  input = entry("p1", "Radio Sud", "B", "destroyed", "07T09:00", "Mill Bridge", repeats: `["L1"]`)
-    + entry("p2", "@citywatch", "C", "destroyed", "08T11:00", "Mill Bridge", repeats: `["L1"]`)
+  input = entry("p1", "Radio Sud", "B", "destroyed", "07T09:00", repeats: `["L1"]`)
+    + entry("p2", "@citywatch", "C", "destroyed", "08T11:00", repeats: `["L1"]`)
     + entry("c1", "Ed", "D", "blocked", "08T08:00", "Coast Road", 18.5592, `["c3"]`)
     + entry("c2", "Flo", "D", "blocked", "08T09:00", "Coast Road", 18.5592, `["c1"]`)
     + entry("c3", "Gil", "B", "blocked", "08T10:00", "Coast Road", 18.5592, `["c2"]`)
@@ -663,8 +669,7 @@ test "JSON ends with the retractions, if there are any, and nothing says that th
     `{"retract": "L1", "reason": "The photo is from 2019"}`,
   ]
 
-  input =
-    entry("m2", "Radio Sud", "B", "destroyed", "08T10:00", "Mill Bridge", repeats: `["L2", "L1"]`)
+  input = entry("m2", "Radio Sud", "B", "destroyed", "08T10:00", repeats: `["L2", "L1"]`)
   with_tool(() => {
     write_file("findings", findings.join("\n"))
     expect run_command("{noon} --json", input: "").stdout
@@ -690,7 +695,7 @@ test "JSON ends with the retractions, if there are any, and nothing says that th
 }
 
 test "a mistyped retraction is refused, and so is a bad report even if it's fallen" with scenarios {
-  input = entry("m1", "Di", "B", "destroyed", "08T09:00", "Mill Bridge")
+  input = entry("m1", "Di", "B", "destroyed", "08T09:00")
   with_tool(() => {
     write_file("typo", `{"retract": "M1", "reason": "The photo is from 2019"}`)
     write_file("right", `{"retract": "m1", "reason": "The photo is from 2019"}`)
@@ -727,7 +732,7 @@ test "a found place gathers its spellings within reach, and one with no reports 
     found("East Clinic", kind: "facility"),
   ]
 
-  input = entry("a", "Ana", "B", "open", "08T08:00", "Mill Bridge", 18.5415)
+  input = entry("a", "Ana", "B", "open", "08T08:00", latitude: 18.5415)
     + entry("b", "Ben", "C", "open", "08T08:30", "mill bridge", 18.5415)
     + entry("c", "Cy", "A", "destroyed", "08T09:00", "Mill Br.", 18.5444)
     + entry("d", "Di", "B", "blocked", "08T10:00", "Mill Br.", 18.5862)
@@ -761,7 +766,7 @@ test "a fallen report neither withdraws nor rates, and keeps its own place" with
     `{"source": "Cyril", "also": ["Cy"]}`,
   ]
 
-  input = entry("a", "Ana", "B", "open", "08T08:00", "Mill Bridge")
+  input = entry("a", "Ana", "B", "open", "08T08:00")
     + entry("c1", "Cyril", "F", "destroyed", "08T09:00", "Pont du Moulin", 18.5417)
     + entry("c2", "Cy", "A", "open", "08T10:00", "Mill Br.", 18.5414)
 
@@ -784,7 +789,7 @@ test "a fallen report neither withdraws nor rates, and keeps its own place" with
 }
 
 test "a found place's reach draws in unnamed reports, and widens what's nearby" with scenarios {
-  input = entry("a", "Ana", "B", "open", "08T08:00", "Mill Bridge")
+  input = entry("a", "Ana", "B", "open", "08T08:00")
     + entry("b", "Ben", "C", "open", "08T08:30", none, 18.5385)
     + entry("c", "Cy", "A", "blocked", "08T09:00", "Coast Road", 18.5453)
     + entry("d", "Di", "D", "blocked", "08T09:30", none, 18.5446)
@@ -815,15 +820,6 @@ test "a found place's reach draws in unnamed reports, and widens what's nearby" 
   expect_graded(input, expected, findings: [found("Mill Bridge", `"meters": 400`)])
 }
 
-fn expect_brief(input: Str, expected: Str, criteria: Str = `{}`, findings: [Text] = []) {
-  with_tool(() => {
-    write_file("criteria", criteria)
-    write_file("findings", findings.join("\n"))
-    expect run_command("{noon} --brief --criteria criteria --findings findings", input: input)
-      == CommandResult { stdout: "As of 2027-01-08T12:00:00Z\n\n{expected}\n" }
-  })
-}
-
 // The example's reports that have these ids, which are separated by spaces.
 fn from_flood(ids: Str) -> Text {
   flood.lines().filter(line => ids.words().any(id => line.contains("\"id\": \"{id}\""))).join("\n")
@@ -843,10 +839,10 @@ test "--brief gives each claim a line, with its witnesses or that it's hearsay" 
 }
 
 test "--brief repeats the place, and gives only the witnesses who count" with scenarios {
-  input = entry("a", "Di", "B", "destroyed", "08T09:00", "Mill Bridge")
-    + entry("b", "Ana", "B", "blocked", "08T09:00", "Mill Bridge")
-    + entry("c", "Ben", "C", "blocked", "08T09:00", "Mill Bridge")
-    + entry("d", "Ed", "E", "blocked", "08T09:00", "Mill Bridge")
+  input = entry("a", "Di", "B", "destroyed", "08T09:00")
+    + entry("b", "Ana", "B", "blocked", "08T09:00")
+    + entry("c", "Ben", "C", "blocked", "08T09:00")
+    + entry("d", "Ed", "E", "blocked", "08T09:00")
     + from_flood("c2 c3")
 
   expected = """
@@ -859,8 +855,7 @@ test "--brief repeats the place, and gives only the witnesses who count" with sc
 }
 
 test "--brief lists both sides of a dispute between weaker witnesses" with scenarios {
-  input = entry("a", "Ana", "D", "open", "08T09:00", "Mill Bridge")
-    + entry("b", "Ben", "D", "blocked", "08T09:00", "Mill Bridge")
+  input = entry("a", "Ana", "D", "open", "08T09:00") + entry("b", "Ben", "D", "blocked", "08T09:00")
 
   expected = """
     Mill Bridge (road at 18.5412, -72.3361): open, DISPUTED, 1 witness
@@ -879,7 +874,7 @@ test "--brief follows findings, and ends with the retractions" with scenarios {
 
   fallen = entry("m1", "Di", "B", "destroyed", "08T09:00", "East Clinic", 18.5488)
     + entry("m2", "Radio Sud", "B", "destroyed", "08T10:00", "East Clinic", 18.5488, `["m1"]`)
-  input = entry("a", "José", "A", "blocked", "08T09:00", "Mill Bridge")
+  input = entry("a", "José", "A", "blocked", "08T09:00")
     + entry("b", "Jose", "A", "blocked", "08T10:00", "Mill Br.", 18.5432)
     + fallen.replace("road", "facility").replace("-72.3361", "-72.3102")
 
@@ -907,7 +902,7 @@ test "--brief changes nothing if there are no reports" with scenarios {
 
 test "--brief changes nothing if every report has fallen" with scenarios {
   expect_brief(
-    entry("m1", "Di", "B", "destroyed", "08T09:00", "Mill Bridge"),
+    entry("m1", "Di", "B", "destroyed", "08T09:00"),
     "Retracted m1: Wrong bridge\n  destroyed at Mill Bridge, from Di [m1]",
     findings: [`{"retract": "m1", "reason": "Wrong bridge"}`],
   )
@@ -947,18 +942,18 @@ test "--brief says when credible hearsay contradicts a claim" with scenarios {
     + entry("d", "Di", "B", "destroyed", "08T09:00", repeats: `["sms:2"]`)
 
   expected = """
-    Mill Br. (road at 18.5412, -72.3361): open, DISPUTED, 1 witness; against: blocked (1 witness and hearsay); against: destroyed (hearsay)
-    Mill Br. (road at 18.5412, -72.3361): blocked, DISPUTED, 1 witness; against: open (1 witness)
-    Mill Br. (road at 18.5412, -72.3361): destroyed, DISPUTED, 0 witnesses; against: open (1 witness)
+    Mill Bridge (road at 18.5412, -72.3361): open, DISPUTED, 1 witness; against: blocked (1 witness and hearsay); against: destroyed (hearsay)
+    Mill Bridge (road at 18.5412, -72.3361): blocked, DISPUTED, 1 witness; against: open (1 witness)
+    Mill Bridge (road at 18.5412, -72.3361): destroyed, DISPUTED, 0 witnesses; against: open (1 witness)
     """
 
   expect_brief(input, expected)
 }
 
 test "--brief shows weaker witnesses whom a spelling has parted, if they add up" with scenarios {
-  input = entry("a", "Ana", "B", "open", "08T08:00", "Mill Bridge")
-    + entry("b", "Ben", "C", "open", "08T08:30", "Mill Bridge")
-    + entry("f1", "caller 1", "F", "destroyed", "08T11:01", "Mill Bridge")
+  input = entry("a", "Ana", "B", "open", "08T08:00")
+    + entry("b", "Ben", "C", "open", "08T08:30")
+    + entry("f1", "caller 1", "F", "destroyed", "08T11:01")
     + entry("f2", "caller 2", "F", "destroyed", "08T11:02", `Mill\nBr.`)
 
   (criteria, doubts) = each(
@@ -990,7 +985,7 @@ fn open_then_blocked() -> Text {
 
 test "overtaken sightings stay out when one who overtook them sees the road reopen" with scenarios {
   expected = """
-    Mill Br. (road at 18.5412, -72.3361)
+    Mill Bridge (road at 18.5412, -72.3361)
       open: LIKELY (3 reports, 3 sources; 1 witness counts, weight 4)
         for      seen by Ana (B), 2027-01-08T01:00:00Z, overtaken [m1]
         for      seen by Ben (C), 2027-01-08T01:00:00Z, overtaken [m2]
@@ -1012,8 +1007,8 @@ test "overtaken sightings stay out when one who overtook them sees the road reop
 
 test "overtaken sightings stay out when one who overtook them is rated lower" with scenarios {
   expected = """
-    Mill Br. (road at 18.5412, -72.3361): open, STALE, 0 witnesses
-    Mill Br. (road at 18.5412, -72.3361): blocked, LIKELY, 1 witness
+    Mill Bridge (road at 18.5412, -72.3361): open, STALE, 0 witnesses
+    Mill Bridge (road at 18.5412, -72.3361): blocked, LIKELY, 1 witness
     """
 
   expect_brief(open_then_blocked() + entry("m5", "Cy", "E", "blocked", "08T05:00"), expected)
@@ -1027,9 +1022,9 @@ test "overtaken sightings stay out when the news gets worse" with scenarios {
     + entry("n5", "Cy", "B", "destroyed", "08T05:00")
 
   expected = """
-    Mill Br. (road at 18.5412, -72.3361): open, STALE, 0 witnesses; against: damaged (1 witness); against: destroyed (1 witness)
-    Mill Br. (road at 18.5412, -72.3361): damaged, DISPUTED, 1 witness; against: destroyed (1 witness)
-    Mill Br. (road at 18.5412, -72.3361): destroyed, DISPUTED, 1 witness; against: damaged (1 witness)
+    Mill Bridge (road at 18.5412, -72.3361): open, STALE, 0 witnesses; against: damaged (1 witness); against: destroyed (1 witness)
+    Mill Bridge (road at 18.5412, -72.3361): damaged, DISPUTED, 1 witness; against: destroyed (1 witness)
+    Mill Bridge (road at 18.5412, -72.3361): destroyed, DISPUTED, 1 witness; against: damaged (1 witness)
     """
 
   expect_brief(input, expected)
@@ -1043,9 +1038,9 @@ test "overtaken hearsay stays out when an unrated witness who overtook it gets a
     + entry("w4", "Cy", "E", "damaged", "08T05:00")
 
   expected = """
-    Mill Br. (road at 18.5412, -72.3361): open, STALE, 0 witnesses; against: blocked (1 witness)
-    Mill Br. (road at 18.5412, -72.3361): blocked, LIKELY, 1 witness
-    Mill Br. (road at 18.5412, -72.3361): damaged, LIKELY, 0 witnesses
+    Mill Bridge (road at 18.5412, -72.3361): open, STALE, 0 witnesses; against: blocked (1 witness)
+    Mill Bridge (road at 18.5412, -72.3361): blocked, LIKELY, 1 witness
+    Mill Bridge (road at 18.5412, -72.3361): damaged, LIKELY, 0 witnesses
     """
 
   expect_brief(input, expected)
@@ -1058,8 +1053,8 @@ test "a witness who withdrew before the others saw it doesn't help them overtake
     + entry("e4", "Di", "D", "open", each("08T05:00", "08T04:00"))
 
   expected = """
-    Mill Br. (road at 18.5412, -72.3361): open, DISPUTED, 1 witness; against: destroyed (2 witnesses)
-    Mill Br. (road at 18.5412, -72.3361): destroyed, CONFIRMED, 2 witnesses
+    Mill Bridge (road at 18.5412, -72.3361): open, DISPUTED, 1 witness; against: destroyed (2 witnesses)
+    Mill Bridge (road at 18.5412, -72.3361): destroyed, CONFIRMED, 2 witnesses
     """
 
   expect_brief(input, expected)
@@ -1071,8 +1066,8 @@ test "an overtaken witness who sees it again counts from then" with scenarios {
     + entry("m6", "Ana", "B", "open", "08T06:00")
 
   expected = """
-    Mill Br. (road at 18.5412, -72.3361): open, CONFIRMED, 2 witnesses
-    Mill Br. (road at 18.5412, -72.3361): blocked, STALE, 0 witnesses; against: open (2 witnesses)
+    Mill Bridge (road at 18.5412, -72.3361): open, CONFIRMED, 2 witnesses
+    Mill Bridge (road at 18.5412, -72.3361): blocked, STALE, 0 witnesses; against: open (2 witnesses)
     """
 
   expect_brief(input, expected)
@@ -1080,11 +1075,11 @@ test "an overtaken witness who sees it again counts from then" with scenarios {
 
 test "a fallen report overtakes nothing, so a retraction can bring evidence back" with scenarios {
   expected = """
-    Mill Br. (road at 18.5412, -72.3361): open, CONFIRMED, 3 witnesses
-    Mill Br. (road at 18.5412, -72.3361): blocked, DISPUTED, 1 witness; against: open (3 witnesses)
+    Mill Bridge (road at 18.5412, -72.3361): open, CONFIRMED, 3 witnesses
+    Mill Bridge (road at 18.5412, -72.3361): blocked, DISPUTED, 1 witness; against: open (3 witnesses)
 
     Retracted m3: Cy meant another bridge
-      blocked at Mill Br., from Cy [m3]
+      blocked at Mill Bridge, from Cy [m3]
     """
 
   expect_brief(
