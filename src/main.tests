@@ -54,7 +54,7 @@ pub fn from_flood(ids: Str) -> Text {
 
 // What a run at noon prints, which has to succeed with no complaint. `format` is an option, or
 // empty.
-fn printout(format: Str, input: Str, criteria: Str = `{}`, findings: [Text] = []) -> Text {
+pub fn printout(format: Str, input: Str, criteria: Str = `{}`, findings: [Text] = []) -> Text {
   var stdout = ""
   with_tool(() => {
     write_file("criteria", criteria)

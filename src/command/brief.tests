@@ -137,3 +137,20 @@ test "--brief shows weaker witnesses whom a spelling has parted, if they add up"
 
   expect_brief(input, expected, criteria)
 }
+
+test "--brief counts a neighbor's weaker witness together with its credible hearsay"
+    with scenarios {
+  input = entry("a", "Ana", "B", "open", "08T08:00")
+    + entry("b", "Ben", "C", "open", "08T08:30")
+    + entry("f1", "caller 1", "F", "destroyed", "08T11:01")
+    + entry("f2", "caller 2", "F", "destroyed", "08T11:02", "Mill Br.")
+    + entry("p", "Radio Sud", "B", "destroyed", "08T11:30", "Mill Br.", repeats: `["L1"]`)
+
+  expected = """
+    Mill Br. (road at 18.5412, -72.3361): destroyed, LIKELY, 1 witness; nearby: open at Mill Bridge, 0 m away (2 witnesses)
+    Mill Bridge (road at 18.5412, -72.3361): open, CONFIRMED, 2 witnesses; against: destroyed (1 witness); nearby: destroyed at Mill Br., 0 m away (1 witness and hearsay)
+    Mill Bridge (road at 18.5412, -72.3361): destroyed, DISPUTED, 1 witness; against: open (2 witnesses)
+    """
+
+  expect_brief(input, expected)
+}

@@ -1,6 +1,6 @@
 // Which reports a found place takes.
 import server/scenarios
-import ../main { entry, expect_graded, found }
+import ../main { entry, expect_brief, expect_graded, found }
 
 test "a found place gathers its spellings within reach, and one with no reports isn't listed"
     with scenarios {
@@ -66,4 +66,21 @@ test "a found place's reach draws in unnamed reports, and widens what's nearby" 
     """
 
   expect_graded(input, expected, findings: [found("Mill Bridge", `"meters": 400`)])
+}
+
+test "an unnamed report that's as near to a found place as to another joins the first by name"
+    with scenarios {
+  input = entry("a", "Ana", "B", "blocked", "08T08:00", "Coast Road")
+    + entry("b", "Ben", "C", "blocked", "08T09:00", none)
+    + entry("c", "Cy", "A", "damaged", "08T08:00", "Rail Bridge", 18.5603)
+    + entry("d", "Di", "D", "damaged", "08T09:00", none, 18.5603)
+
+  expected = """
+    Ash Ford (road at 18.5603, -72.3361): damaged, LIKELY, 1 witness
+    Coast Road (road at 18.5412, -72.3361): blocked, CONFIRMED, 2 witnesses
+    Rail Bridge (road at 18.5603, -72.3361): damaged, LIKELY, 1 witness
+    """
+
+  findings = [found("Mill Bridge"), found("Ash Ford").replace("18.5412", "18.5603")]
+  expect_brief(input, expected, findings: findings)
 }

@@ -2,7 +2,7 @@
 import json
 import server/scenarios { run_command, write_file }
 import ../confidence
-import ../main { entry, flood, flood_output, noon, with_tool }
+import ../main { entry, flood, flood_output, found, noon, printout, with_tool }
 import ../render
 
 test "links, altered retellings and neighbors are explained" with scenarios {
@@ -59,4 +59,49 @@ test "neither a retraction nor a fallen report can add a line or a terminal code
     stdout = run_command("{noon} --findings findings", input: input).stdout
     expect stdout.lines().size == 4 and not stdout.contains("\u{1b}")
   })
+}
+
+test "--json gives what's nearby and each next check, but not a found place's names or reach"
+    with scenarios {
+  input = entry("a", "Ana", "B", "open", "08T08:00")
+    + entry("b", "Ben", "C", "open", "08T09:00", "Mill Br.", 18.5413)
+    + entry("p1", "Flo", "D", "destroyed", "08T10:00", "Rail Bridge", 18.5422, repeats: `["L1"]`)
+    + entry(
+      "p2",
+      "Radio Sud",
+      "A",
+      "destroyed",
+      "08T11:00",
+      "Rail Bridge",
+      18.5422,
+      repeats: `["p1"]`,
+    )
+
+  expected = `{"as_of":"2027-01-08T12:00:00.000Z","features":[`
+    + `{"place":{"kind":"road","name":"Mill Bridge","latitude":18.5412,"longitude":-72.3361},`
+    + `"claims":[{"claim":"open","verdict":"confirmed","support":{"witnesses":2,"weight":5},`
+    + `"supporting":[{"claim":"open","source":{"witness":"Ana"},"rating":"B",`
+    + `"observed_at":"2027-01-08T08:00:00.000Z","standing":"current","reports":["a"]},`
+    + `{"claim":"open","source":{"witness":"Ben"},"rating":"C",`
+    + `"observed_at":"2027-01-08T09:00:00.000Z","standing":"current","reports":["b"]}],`
+    + `"contradicting":[],"nearby":[`
+    + `{"place":{"kind":"road","name":"Rail Bridge","latitude":18.5422,"longitude":-72.3361},"meters":111,`
+    + `"evidence":{"claim":"destroyed","source":{"link":"L1"},"rating":"A",`
+    + `"observed_at":"2027-01-08T10:00:00.000Z","standing":"current","reports":["p1","p2"]}}],`
+    + `"next_check":{"check":"recheck","before":"2027-01-08T20:00:00.000Z"}}]},`
+    + `{"place":{"kind":"road","name":"Rail Bridge","latitude":18.5422,"longitude":-72.3361},`
+    + `"claims":[{"claim":"destroyed","verdict":"likely","support":{"witnesses":0,"weight":0},`
+    + `"supporting":[{"claim":"destroyed","source":{"link":"L1"},"rating":"A",`
+    + `"observed_at":"2027-01-08T10:00:00.000Z","standing":"current","reports":["p1","p2"]}],`
+    + `"contradicting":[],"nearby":[`
+    + `{"place":{"kind":"road","name":"Mill Bridge","latitude":18.5412,"longitude":-72.3361},"meters":111,`
+    + `"evidence":{"claim":"open","source":{"witness":"Ana"},"rating":"B",`
+    + `"observed_at":"2027-01-08T08:00:00.000Z","standing":"current","reports":["a"]}},`
+    + `{"place":{"kind":"road","name":"Mill Bridge","latitude":18.5412,"longitude":-72.3361},"meters":111,`
+    + `"evidence":{"claim":"open","source":{"witness":"Ben"},"rating":"C",`
+    + `"observed_at":"2027-01-08T09:00:00.000Z","standing":"current","reports":["b"]}}],`
+    + `"next_check":{"check":"trace","source":{"link":"L1"},"needs":{"witnesses":2,"weight":5}}}]}]}`
+
+  mill = found("Mill Bridge", `"also": ["Mill Br."], "meters": 150`)
+  expect printout("--json", input, findings: [mill]) == expected + "\n"
 }

@@ -104,3 +104,27 @@ test "a repost, or a report at another feature, lends no rating" with scenarios 
 
   expect_graded(input, expected)
 }
+
+test "of equally late reports, the first named one gives the rating that overtakes" with scenarios {
+  input = entry("a", "Ana", "B", "open", "08T01:00")
+    + entry("c1", "Cy", "E", "blocked", "08T03:00", none)
+    + entry("c2", "Cy", "A", "blocked", "08T03:00")
+    + entry("c3", "Cy", "E", "blocked", "08T03:00")
+    + entry("d", "Di", "D", "blocked", "08T03:00")
+
+  expected = """
+    Mill Bridge (road at 18.5412, -72.3361)
+      open: STALE (1 report, 1 source; 0 witnesses count, weight 0)
+        for      seen by Ana (B), 2027-01-08T01:00:00Z, overtaken [a]
+        against  blocked: seen by Cy (A), 2027-01-08T03:00:00Z [c2, c3, c1]
+        against  blocked: seen by Di (D), 2027-01-08T03:00:00Z [d]
+        next     Check the claims against it, which are still current.
+      blocked: CONFIRMED (4 reports, 2 sources; 2 witnesses count, weight 5)
+        for      seen by Cy (A), 2027-01-08T03:00:00Z [c2, c3, c1]
+        for      seen by Di (D), 2027-01-08T03:00:00Z [d]
+        against  open: seen by Ana (B), 2027-01-08T01:00:00Z, overtaken [a]
+        next     Look again before 2027-01-08T15:00:00Z.
+    """
+
+  expect_graded(input, expected)
+}

@@ -99,3 +99,13 @@ test "a mistyped retraction is refused, and so is a bad report even if it's fall
       == refusal(1, "report m1 was observed after the time of the assessment")
   })
 }
+
+test "a blank line among the findings is counted in a mistake's line number" with scenarios {
+  misspelled = found("Mill Bridge").replace("name", "nmae")
+  with_tool(() => {
+    write_file("findings", `{"source": "Ana", "also": ["Anna"]}` + "\n\n{misspelled}\n")
+    input = entry("a", "Ana", "B", "open", "08T08:00")
+    expect run_command("{noon} --findings findings", input: input)
+      == refusal(1, `findings: line 3: "place": nmae isn't allowed here. Did you mean name?`)
+  })
+}

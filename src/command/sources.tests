@@ -78,3 +78,54 @@ test "one person under several names is one witness, who can withdraw and lend a
 
   expect_graded(input, expected, findings: findings)
 }
+
+test "a circle is one source, and a retelling of another claim or place is altered" with scenarios {
+  input = entry("a", "Ana", "B", "damaged", "08T08:00")
+    + entry("b", "Radio Sud", "A", "destroyed", "08T09:00", repeats: `["a"]`)
+    + entry("c1", "Ed", "F", "blocked", "08T06:10", "Coast Road", 18.5603, repeats: `["c3"]`)
+    + entry("c2", "Flo", "B", "blocked", "08T08:30", "Coast Road", 18.5603, repeats: `["c1"]`)
+    + entry("c3", "Gil", "D", "blocked", "08T11:45", "Coast Road", 18.5603, repeats: `["c2"]`)
+    + entry("d", "Di", "C", "damaged", "08T11:00", "Hill Road", 18.5021, repeats: `["a"]`)
+
+  expected = """
+    Coast Road (road at 18.5603, -72.3361)
+      blocked: LIKELY, on hearsay alone (3 reports, 1 source; 0 witnesses count, weight 0)
+        for      hearsay from a circle through c1 (passed on by B), 2027-01-08T06:10:00Z [c1, c2, c3]
+        next     Ask the source of c1 who saw it, and find 2 more witnesses, with a total weight of at least 5.
+
+    Hill Road (road at 18.5021, -72.3361)
+      damaged: LIKELY, on hearsay alone (1 report, 1 source; 0 witnesses count, weight 0)
+        for      altered from what Ana saw (passed on by C), 2027-01-08T08:00:00Z [d]
+        next     Ask Ana what they saw, and find 2 more witnesses, with a total weight of at least 5.
+
+    Mill Bridge (road at 18.5412, -72.3361)
+      damaged: LIKELY (1 report, 1 source; 1 witness counts, weight 3)
+        for      seen by Ana (B), 2027-01-08T08:00:00Z [a]
+        against  destroyed: altered from what Ana saw (passed on by A), 2027-01-08T08:00:00Z [b]
+        next     Find 1 more witness, with a total weight of at least 2.
+      destroyed: DISPUTED (1 report, 1 source; 0 witnesses count, weight 0)
+        for      altered from what Ana saw (passed on by A), 2027-01-08T08:00:00Z [b]
+        against  damaged: seen by Ana (B), 2027-01-08T08:00:00Z [a]
+        next     Find 2 more witnesses, with a total weight of at least 5, who saw it after 2027-01-08T08:00:00Z.
+    """
+
+  expect_graded(input, expected)
+}
+
+test "a roundup counts under its oldest witness, or else its oldest link" with scenarios {
+  input = entry("a", "Ana", "B", "blocked", "08T09:00")
+    + entry("b", "Ben", "C", "blocked", "08T08:00")
+    + entry("r1", "Radio Sud", "A", "blocked", "08T10:00", repeats: `["a", "b", "L2"]`)
+    + entry("r2", "Flo", "D", "blocked", "08T11:00", repeats: `["L1", "L2"]`)
+
+  expected = """
+    Mill Bridge (road at 18.5412, -72.3361)
+      blocked: CONFIRMED (4 reports, 3 sources; 2 witnesses count, weight 5)
+        for      seen by Ben (C), 2027-01-08T08:00:00Z [b, r1]
+        for      seen by Ana (B), 2027-01-08T09:00:00Z [a]
+        for      hearsay from L2 (passed on by D), 2027-01-08T10:00:00Z [r2]
+        next     Look again before 2027-01-08T20:00:00Z.
+    """
+
+  expect_graded(input, expected)
+}

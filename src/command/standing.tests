@@ -115,3 +115,30 @@ test "a fallen report overtakes nothing, so a retraction can bring evidence back
     findings: [`{"retract": "m3", "reason": "Cy meant another bridge"}`],
   )
 }
+
+test "evidence counts for exactly the hours that the criteria give its kind" with scenarios {
+  input = entry("a", "Ana", "B", "blocked", "08T06:00", "Coast Road", 18.5603)
+    + entry("b", "Ben", "C", "blocked", "08T05:59", "Coast Road", 18.5603).replace(":00Z", ":59Z")
+    + entry("c", "Cy", "B", "damaged", "06T07:00", "East Clinic", 18.5488)
+      .replace(":00Z", ":00-05:00")
+      .replace("road", "facility")
+    + entry("d", "Di", "F", "damaged", "07T12:00", "East Clinic", 18.5488)
+      .replace("road", "facility")
+
+  expected = """
+    Coast Road (road at 18.5603, -72.3361)
+      blocked: LIKELY (2 reports, 2 sources; 1 witness counts, weight 3)
+        for      seen by Ben (C), 2027-01-08T05:59:59Z, expired [b]
+        for      seen by Ana (B), 2027-01-08T06:00:00Z [a]
+        next     Find 1 more witness, with a total weight of at least 2.
+
+    East Clinic (facility at 18.5488, -72.3361)
+      damaged: CONFIRMED (2 reports, 2 sources; 2 witnesses count, weight 5)
+        for      seen by Cy (B), 2027-01-06T12:00:00Z [c]
+        for      seen by Di (F), 2027-01-07T12:00:00Z [d]
+        next     Look again before 2027-01-08T12:00:00Z.
+    """
+
+  criteria = `{"fresh_hours": {"road": 6}, "weights": {"F": 2}}`
+  expect_graded(input, expected, criteria)
+}
