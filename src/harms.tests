@@ -5,27 +5,19 @@ import ./criteria { Criteria }
 import ./evidence { Evidence }
 import ./findings { Findings, FoundPlace }
 import ./helpers {
-  changing_reports, random_people, random_places, random_retractions, hour, random_criteria,
-  random_reports, road, scattered_reports, seen,
+  Case, changing_reports, for_random_findings, hour, random_criteria, scattered_reports, seen,
 }
 import ./reports { Condition, Place, Rating, Report }
 import ./verdicts { Claim }
 
 const now = Moment.epoch() + 16h
 
-type Case { reports: List<Report>, criteria: Criteria, assessment: Assessment }
-
+// Reports that are mostly about one feature, with no findings.
 fn for_random_cases(try_case: fn(Case, edit random.Rng)) {
   var rng = random.new(2)
-  for _ in 0..500 {
-    var reports = random_reports(edit rng)
-    for edit report in reports {
-      names: List<Text?> = ["Mill Bridge", "Rail Bridge", none]
-      if rng.below(3) == 0 { report.place = road(names[rng.below(3)], rng.below(6) * 70) }
-    }
-
-    criteria = random_criteria(edit rng)
-    try_case(Case { reports, criteria, assessment: assess(reports, criteria, now) }, edit rng)
+  for _ in 0..700 {
+    reports = scattered_reports(edit rng, moved_percent: 33)
+    try_case(Case.of(reports, random_criteria(edit rng), Findings.empty()), edit rng)
   }
 }
 
@@ -108,11 +100,12 @@ test "what's confirmed was seen by two people lately, and is confirmed without a
     firsthand = case.reports.filter(report => report.repeats.is_empty())
     for judged in all_claims(case.assessment).filter(it => it.verdict is :confirmed) {
       recent = firsthand.filter(report => {
-        ids_of(judged).has(report.id)
-          and now - report.observed_at <= 1h * case.criteria.fresh_hours.road
+        fresh = case.criteria.fresh_hours
+        hours = if report.place.kind is :road { fresh.road } else { fresh.facility }
+        ids_of(judged).has(report.id) and now - report.observed_at <= 1h * hours
       })
 
-      expect Set.of(recent.map(report => report.source)).size >= 2
+      expect Set.of(recent.map(report => report.source.trim().lower_ascii())).size >= 2
       expect claim_of(recent[0].id, assess(firsthand, case.criteria, now)).verdict == :confirmed
     }
   })
@@ -162,7 +155,8 @@ test "the next check is enough to confirm a claim, and a confirmation lapses whe
 test "no grouping hides a credible witness who saw the opposite close by" {
   for_random_cases((case, edit rng) => {
     report = case.reports[rng.below(case.reports.size)]
-    place = Place { ..road("Other Name"), longitude: report.place.longitude + 0.000_89 }  // 99 m
+    longitude = report.place.longitude + 0.000_89  // 99 m
+    place = Place { ..report.place, name: "Other Name", longitude }
     opposite = if report.condition is :open { Condition.destroyed } else { Condition.open }
     judged = claim_of(
       report.id,
@@ -184,7 +178,8 @@ fn call_against(report: Report, id: Str, edit rng: random.Rng) -> Report {
     Condition.open
   }
 
-  Report { ..seen(id, 16, opposite, :f), place: Place { ..road(names[rng.below(4)]), longitude } }
+  place = Place { ..report.place, name: names[rng.below(4)], longitude }
+  Report { ..seen(id, 16, opposite, :f), place }
 }
 
 test "no grouping hides callers who are only credible together" {
@@ -286,22 +281,6 @@ test "what's been overtaken never counts again, whatever anyone reports later" {
   expect overtaken >= 500
 }
 
-// The case's assessment is the one with the findings, which are of all three kinds.
-fn for_random_findings(try_case: fn(Case, Findings, edit random.Rng)) {
-  var rng = random.new(12)
-  for _ in 0..1500 {
-    reports = scattered_reports(edit rng)
-    criteria = random_criteria(edit rng)
-    findings = Findings.of(
-      random_people(edit rng),
-      random_places(edit rng),
-      random_retractions(reports, edit rng),
-    )
-    assessment = assess(reports, criteria, now, findings)
-    try_case(Case { reports, criteria, assessment }, findings, edit rng)
-  }
-}
-
 fn all_shown(assessment: Assessment) -> List<Evidence> {
   all_claims(assessment)
     .flat_map(it => it.supporting + it.contradicting + it.nearby.map(near => near.evidence))
@@ -312,13 +291,14 @@ fn fallen_ids(assessment: Assessment) -> List<Text> {
 }
 
 test "every report is listed once, whatever the order of findings and reports" {
-  for_random_findings((case, findings, edit rng) => {
+  for_random_findings((case, edit rng) => {
     expect (all_claims(case.assessment).flat_map(ids_of) + fallen_ids(case.assessment)).sorted()
       == case.reports.map(it => "{it.id}").sorted()
 
-    var reports = copy case.reports, people = copy findings.people
-    var places = List<FoundPlace>.filled_by(findings.places.size, at => findings.places[at])
-    var retractions = copy findings.retractions
+    var reports = copy case.reports, people = copy case.findings.people
+    var places =
+      List<FoundPlace>.filled_by(case.findings.places.size, at => case.findings.places[at])
+    var retractions = copy case.findings.retractions
     rng.shuffle(edit reports)
     rng.shuffle(edit people)
     rng.shuffle(edit places)
@@ -329,7 +309,7 @@ test "every report is listed once, whatever the order of findings and reports" {
 }
 
 test "nothing retracted counts, and no repost of it does, whatever they say" {
-  for_random_findings((case, findings, edit rng) => {
+  for_random_findings((case, edit rng) => {
     fallen = fallen_ids(case.assessment)
     false_ids = fallen + case.assessment.retracted.map(it => "{it.id}")
     expect all_shown(case.assessment).all(piece => piece.reports.all(id => not false_ids.has(id)))
@@ -347,12 +327,12 @@ test "nothing retracted counts, and no repost of it does, whatever they say" {
       }
     })
 
-    expect assess(reworded, case.criteria, now, findings).features == case.assessment.features
+    expect assess(reworded, case.criteria, now, case.findings).features == case.assessment.features
   })
 }
 
 test "no finding makes a link or a circle fresher" {
-  for_random_findings((case, _, edit _) => {
+  for_random_findings((case, edit _) => {
     without = all_shown(assess(case.reports, case.criteria, now))
     for piece in all_shown(case.assessment) {
       (:link(id) | :circle(id)) = piece.source else continue
@@ -363,8 +343,8 @@ test "no finding makes a link or a circle fresher" {
 }
 
 test "one person confirms nothing, under any of their names and whatever else has been found" {
-  for_random_findings((case, findings, edit rng) => {
-    names = if findings.people.first() is some(person) {
+  for_random_findings((case, edit rng) => {
+    names = if case.findings.people.first() is some(person) {
       [person.source] + person.also
     } else {
       ["person 0"]
@@ -380,18 +360,18 @@ test "one person confirms nothing, under any of their names and whatever else ha
       }
     })
 
-    claims = all_claims(assess(alone, case.criteria, now, findings))
+    claims = all_claims(assess(alone, case.criteria, now, case.findings))
     expect claims.all(judged => judged.verdict is not :confirmed)
   })
 }
 
 test "no found place hides a credible witness who saw the opposite close by" {
-  for_random_findings((case, findings, edit rng) => {
+  for_random_findings((case, edit rng) => {
     report = case.reports[rng.below(case.reports.size)]
-    if fallen_ids(case.assessment).has(report.id) or report.place.kind is :facility { return }
+    if fallen_ids(case.assessment).has(report.id) { return }
 
     call = Report { ..call_against(report, "x", edit rng), rating: :a }
-    judged = claim_of(report.id, assess(case.reports + [call], case.criteria, now, findings))
+    judged = claim_of(report.id, assess(case.reports + [call], case.criteria, now, case.findings))
     shown = judged.contradicting + judged.nearby.map(it => it.evidence)
     expect shown.any(piece => piece.reports.has("x"))
   })

@@ -1,8 +1,9 @@
-// Short ways to write reports in tests.
+// Short ways to write reports in tests, and to draw random ones.
 import random
+import ./confidence { Assessment, assess }
 import ./criteria { Criteria, FreshHours, Threshold }
 import ./evidence { Evidence }
-import ./findings { FoundPlace, Person, Retraction, Site }
+import ./findings { Findings, FoundPlace, Person, Retraction, Site }
 import ./reports { Condition, Place, Rating, Report }
 
 pub fn hour(n: Int) -> Moment { Moment.epoch() + 1h * n }
@@ -78,13 +79,17 @@ pub fn changing_reports(edit rng: random.Rng) -> List<Report> {
 }
 
 // Random reports under several names and up to 490 m apart, whose sources are spelled in two ways.
-pub fn scattered_reports(edit rng: random.Rng) -> List<Report> {
+// Those that aren't moved stay at Mill Bridge, where they're likelier to confirm something.
+pub fn scattered_reports(edit rng: random.Rng, moved_percent: Int = 100) -> List<Report> {
   names: List<Text?> = ["Mill Bridge", "Mill Br.", none]
   spots = 1 + rng.below(8)
   var reports = random_reports(edit rng)
   for edit report in reports {
-    report.place = road(names[rng.below(3)], rng.below(spots) * 70)
-    if rng.below(10) == 0 { report.place.kind = :facility }
+    if rng.below(100) < moved_percent {
+      report.place = road(names[rng.below(3)], rng.below(spots) * 70)
+      if rng.below(10) == 0 { report.place.kind = :facility }
+    }
+
     if rng.below(3) == 0 { report.source = " {report.source.upper_ascii()}" }
   }
 
@@ -134,6 +139,34 @@ pub fn random_retractions(reports: [Report], edit rng: random.Rng) -> List<Retra
   var ids = Set.of(reports.flat_map(report => report.repeats + [report.id])).keys()
   rng.shuffle(edit ids)
   ids.first_items(rng.below(4)).map(id => Retraction { id, reason: "{id} is false" })
+}
+
+// What's given to `assess`, and what it returns at hour 16.
+pub data Case {
+  reports: List<Report>,
+  criteria: Criteria,
+  findings: Findings,
+  assessment: Assessment,
+}
+
+pub fn Case.of(take reports: List<Report>, criteria: Criteria, take findings: Findings) -> Case {
+  assessment = assess(reports, criteria, hour(16), findings)
+  Case { reports, criteria, findings, assessment }
+}
+
+// Scattered reports, with findings of all three kinds.
+pub fn for_random_findings(try_case: fn(Case, edit random.Rng)) {
+  var rng = random.new(12)
+  for _ in 0..1500 {
+    reports = scattered_reports(edit rng)
+    criteria = random_criteria(edit rng)
+    findings = Findings.of(
+      random_people(edit rng),
+      random_places(edit rng),
+      random_retractions(reports, edit rng),
+    )
+    try_case(Case.of(reports, criteria, findings), edit rng)
+  }
 }
 
 // Every way to drop one character from an ASCII line, or to add a letter to it.

@@ -1,9 +1,6 @@
 import random
 import ./confidence { assess }
-import ./findings { Findings }
-import ./helpers {
-  hour, random_criteria, random_people, random_places, random_retractions, scattered_reports,
-}
+import ./helpers { Case, for_random_findings, hour, random_criteria, scattered_reports }
 import ./reports { name_key }
 
 // Checks that the line is about this evidence, and says whether it still counts.
@@ -61,20 +58,6 @@ test "the text has each verdict, with all of its evidence beside it and nothing 
   }
 }
 
-fn for_random_assessments(try_case: fn(Assessment, Criteria)) {
-  var rng = random.new(20)
-  for _ in 0..1000 {
-    entered = scattered_reports(edit rng)
-    criteria = random_criteria(edit rng)
-    findings = Findings.of(
-      random_people(edit rng),
-      random_places(edit rng),
-      random_retractions(entered, edit rng),
-    )
-    try_case(assess(entered, criteria, hour(16), findings), criteria)
-  }
-}
-
 // Cuts the full printout down as a dispatcher would, going only by its words.
 fn cut_by_hand(printout: Str) -> Text {
   (graded, retractions) = printout.cut_text("\nRetracted ")
@@ -98,7 +81,7 @@ fn cut_by_hand(printout: Str) -> Text {
 }
 
 test "the short list has every claim of the full printout, with the same verdict" {
-  for_random_assessments((assessment, criteria) => {
+  for_random_findings((Case { assessment, criteria, .. }, edit _) => {
     short = brief(assessment, criteria).lines().map(line => "{line.cut(';').0}\n").join("")
     expect short == cut_by_hand(text(assessment))
   })
@@ -151,7 +134,7 @@ fn in_words(pieces: [Evidence]) -> Text {
 }
 
 test "a short line has every credible, current contradiction, and nothing else is added to it" {
-  for_random_assessments((assessment, criteria) => {
+  for_random_findings((Case { assessment, criteria, .. }, edit _) => {
     printed = brief(assessment, criteria)
     for at, judged in assessment.features.flat_map(feature => feature.claims) {
       heard = printed.lines()[2 + at].split_text("; ").map(words => "{words}")
