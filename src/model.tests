@@ -393,57 +393,7 @@ test "what's shown from nearby features matches the model's" {
   expect shown_together >= 100
 }
 
-// The reports of each feature, beginning with the one that began it. All are on the equator.
-fn plain_groups(reports: [Report], limit: Int) -> List<List<Report>> {
-  var groups = List<List<Report>>()
-  for report in reports.sorted_by(
-    it => (it.repeats.size > 0, it.place.name is none, it.observed_at, it.id[..])
-  ) {
-    place = report.place
-    var best: (F64, Int)? = none
-    for at, group in groups {
-      start = group[0].place
-      meters = (start.longitude - place.longitude).abs() * 111_195.0
-      names_differ = start.name is some(one) and place.name is some(other) and one != other
-      if start.kind != place.kind or names_differ or meters > F64(limit) { continue }
-      if best is some((least, chosen)) {
-        loses_witnesses = groups[chosen][0].repeats.is_empty() and group[0].repeats.size > 0
-        if least <= meters or loses_witnesses { continue }
-      }
-
-      best = (meters, at)
-    }
-
-    if best is some((_, at)) { groups[at].push(report) } else { groups.push([report]) }
-  }
-
-  groups
-}
-
-test "features, their places and their order match the model's" {
-  var rng = random.new(5)
-  for _ in 0..1000 {
-    // Each spot is moved a little, since rounding would choose between two that were equally near.
-    var reports = scattered_reports(edit rng)
-    for edit report in reports { report.place.longitude += rng.float() / 10_000.0 }
-    limit = 20 + rng.below(300)
-
-    features = assess(reports, Criteria { same_feature_meters: limit }, hour(15)).features
-    found = features.map(feature => {
-      (
-        feature.place,
-        feature.claims.flat_map(it => it.supporting).flat_map(it => it.reports).sorted(),
-      )
-    })
-
-    expect found
-      == plain_groups(reports, limit)
-        .map(group => (group[0].place, group.map(it => "{it.id}").sorted()))
-        .sorted_by(((place, _)) => (place.name is none, (place.name else "").lower_ascii()))
-  }
-}
-
-// A feature as the ticket for findings describes it. `site` is none if a report began it.
+// A feature, with the ids of its reports. `site` is none if a report began it.
 type Spot { place: Place, site: Site?, is_witnessed: Bool, ids: List<Text> = [] }
 
 // Along the equator.
@@ -465,6 +415,7 @@ fn by_name(place: Place) -> (Bool, Text) {
   (place.name is none, (place.name else "").lower_ascii())
 }
 
+// Groups the reports as NOTES.md says under "Places".
 fn plain_spots(reports: [Report], places: [FoundPlace], limit: Int) -> List<Spot> {
   var spots = places
     .sorted_by(site => (site.place.longitude, site.place.kind is :facility))
@@ -495,6 +446,30 @@ fn plain_spots(reports: [Report], places: [FoundPlace], limit: Int) -> List<Spot
   spots.filter(spot => not spot.ids.is_empty()).sorted_by(spot => by_name(spot.place))
 }
 
+// Checks the features, their order and their reports against the model's, and returns those.
+fn expect_grouping(reports: [Report], places: [FoundPlace], limit: Int) -> List<Spot> {
+  findings = Findings.of(places: places)
+  features = assess(reports, Criteria { same_feature_meters: limit }, hour(15), findings).features
+  ids = features.map(
+    feature => feature.claims.flat_map(it => it.supporting).flat_map(it => it.reports).sorted()
+  )
+
+  spots = plain_spots(reports, places, limit)
+  expect features.map(it => it.place) == spots.map(it => it.place)
+  expect ids == spots.map(it => it.ids.sorted())
+  spots
+}
+
+test "features, their places and their order match the model's" {
+  var rng = random.new(5)
+  for _ in 0..1000 {
+    // Each spot is moved a little, since rounding would choose between two that were equally near.
+    var reports = scattered_reports(edit rng)
+    for edit report in reports { report.place.longitude += rng.float() / 10_000.0 }
+    _ = expect_grouping(reports, [], 20 + rng.below(300))
+  }
+}
+
 test "with found places, features and their order match the model's" {
   var rng = random.new(11), joined = 0
   for _ in 0..3000 {
@@ -502,16 +477,7 @@ test "with found places, features and their order match the model's" {
     var reports = scattered_reports(edit rng), places = random_places(edit rng)
     for edit report in reports { report.place.longitude = report.place.longitude.pow(1.01) }
     for edit site in places { site.place.longitude = site.place.longitude.pow(1.01) }
-    limit = 20 + rng.below(300)
-
-    findings = Findings.of(places: places)
-    features = assess(reports, Criteria { same_feature_meters: limit }, hour(15), findings).features
-    ids = features.map(
-      feature => feature.claims.flat_map(it => it.supporting).flat_map(it => it.reports).sorted()
-    )
-    spots = plain_spots(reports, places, limit)
-    expect features.map(it => it.place) == spots.map(it => it.place)
-    expect ids == spots.map(it => it.ids.sorted())
+    spots = expect_grouping(reports, places, 20 + rng.below(300))
     joined += spots.count(it => it.site is not none)
   }
 
