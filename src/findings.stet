@@ -1,6 +1,7 @@
 // What checks have found out about the reports, and how it's read from JSON Lines.
 import json { Json }
-import ./reports { Id, Legible, Name, Place, Report, TypedId, key_of, name_key, tidy, within_line }
+import ./jsonl { BadLine, Mistake }
+import ./reports { Id, Legible, Name, Place, Report, TypedId, key_of, name_key, tidy }
 
 part proofs/people
 
@@ -236,33 +237,19 @@ pub spec fn are_in_id_order(retractions: [Retraction]) -> Bool {
   }
 }
 
-pub data BadLine { number: Int, reason: Text }
-
-BadLine is Shown {
-  fn text(self) -> Text { "line {@number}: {@reason}" }
-}
-
 // Reads one finding from each line that isn't blank.
 pub fn parse(json_lines: Str) -> Findings fails BadLine | Conflict {
   var people = List<Person>(), places = List<FoundPlace>(), retractions = List<Retraction>()
-  for index, line in json_lines.lines() {
-    if line.is_blank() { continue }
-    {
-      fields = json.parse(line)
-      kinds = ["source", "place", "retract"].filter(name => fields.root().get(name) is not none)
-      match kinds[..] {
-        ["source"] => people.push(json.decode_strict<Person>(line))
-        ["place"] => places.push(json.decode_strict<FoundPlace>(line))
-        ["retract"] => retractions.push(json.decode_strict<TypedRetraction>(line).tidied())
-        else => fail BadLine {
-          number: index + 1,
-          reason: `must have exactly one of "source", "place" and "retract"`,
-        }
-      }
-    } catch json.Error(e) {
-      fail BadLine { number: index + 1, reason: within_line(e) }
+  jsonl.for_each_line(json_lines, line => {
+    fields = json.parse(line)
+    kinds = ["source", "place", "retract"].filter(name => fields.root().get(name) is not none)
+    match kinds[..] {
+      ["source"] => people.push(json.decode_strict<Person>(line))
+      ["place"] => places.push(json.decode_strict<FoundPlace>(line))
+      ["retract"] => retractions.push(json.decode_strict<TypedRetraction>(line).tidied())
+      else => fail Mistake { reason: `must have exactly one of "source", "place" and "retract"` }
     }
-  }
+  })
 
   Findings.of(people, places, retractions)
 }

@@ -1,6 +1,7 @@
 // What a mapper enters, and how it's read from JSON Lines.
 import json { Json }
 import unicode
+import ./jsonl { BadLine }
 
 pub type Legible = Text where not it.chars.all(is_unseen), "can't be blank"
 pub type Name = Legible
@@ -135,30 +136,9 @@ fn Entry.report(take self) -> Report {
 
 pub fn tidy(typed: TypedId) -> Id { to_id(typed) else panic("it isn't blank") }
 
-pub data BadLine { number: Int, error: json.Error }
-
-BadLine is Shown {
-  fn text(self) -> Text { "line {@number}: {within_line(@error)}" }
-}
-
-// The JSON reader sees one line at a time, so its own count of lines would mislead. That begins its
-// reason, which may follow the name of a field.
-pub fn within_line(error: json.Error) -> Text {
-  reason = "{error.reason}"
-  "{error}".replace(reason, reason.trim_prefix("line 1: "))
-}
-
 // Reads one report from each line that isn't blank.
 pub fn parse(json_lines: Str) -> List<Report> fails BadLine {
   var reports = List<Report>()
-  for index, line in json_lines.lines() {
-    if line.is_blank() { continue }
-    entry = json.decode_strict<Entry>(line) catch error {
-      fail BadLine { number: index + 1, error }
-    }
-
-    reports.push(entry.report())
-  }
-
+  jsonl.for_each_line(json_lines, line => reports.push(json.decode_strict<Entry>(line).report()))
   reports
 }
