@@ -1,7 +1,7 @@
 // What checks have found out about the reports, and how it's read from JSON Lines.
 import json { Json }
 import ./jsonl { BadLine, Mistake }
-import ./reports { Id, Legible, Name, Place, Report, TypedId, key_of, name_key, tidy }
+import ./reports { Id, Name, Place, Report, key_of, name_key, to_id }
 
 part proofs/people
 
@@ -25,7 +25,7 @@ pub type FoundPlace = Site
   where it.place.name is not none, `"place.name": is needed, and can't be blank`
 
 // The report or the link with this id is false.
-pub data Retraction { id: Id, reason: Legible }
+pub data Retraction { id: Id, reason: Name }
 
 // Findings that don't conflict. They're kept in order, so that the order of entry breaks no tie.
 pub type Findings {
@@ -246,7 +246,7 @@ pub fn parse(json_lines: Str) -> Findings fails BadLine | Conflict {
     match kinds[..] {
       ["source"] => people.push(json.decode_strict<Person>(line))
       ["place"] => places.push(json.decode_strict<FoundPlace>(line))
-      ["retract"] => retractions.push(json.decode_strict<TypedRetraction>(line).tidied())
+      ["retract"] => retractions.push(json.decode_strict<TypedRetraction>(line).retraction())
       else => fail Mistake { reason: `must have exactly one of "source", "place" and "retract"` }
     }
   })
@@ -254,8 +254,10 @@ pub fn parse(json_lines: Str) -> Findings fails BadLine | Conflict {
   Findings.of(people, places, retractions)
 }
 
-data TypedRetraction { retract: TypedId, reason: Legible }
+data TypedRetraction { retract: Name, reason: Name }
 
 TypedRetraction is Json
 
-fn TypedRetraction.tidied(self) -> Retraction { Retraction { id: tidy(@retract), reason: @reason } }
+fn TypedRetraction.retraction(self) -> Retraction {
+  Retraction { id: to_id(@retract) else panic("it isn't blank"), reason: @reason }
+}

@@ -3,14 +3,15 @@ import json { Json }
 import unicode
 import ./jsonl { BadLine }
 
-pub type Legible = Text where not it.chars.all(is_unseen), "can't be blank"
-pub type Name = Legible
+// Text that has something to see. Besides names, it holds reasons, and ids as they were typed.
+pub type Name = Text where not it.chars.all(is_unseen), "can't be blank"
+
 pub type Latitude = F64 where -90.0 <= it <= 90.0, "must be from -90 to 90"
 pub type Longitude = F64 where -180.0 <= it <= 180.0, "must be from -180 to 180"
 
 // A report's id, or a link. These are compared exactly, so a stray character would make one origin
 // two, and date the second by its repost.
-pub type Id = Legible
+pub type Id = Name
   where has_nothing_stray(it), "can't have invisible characters, or spaces around it"
 
 fn has_nothing_stray(id: Str) -> Bool {
@@ -116,25 +117,29 @@ pub fn key_of(name: Str) -> Text? { name_key(name) }
 
 // A report as it's typed. A blank link is refused, since dropping it could make a repost a witness.
 data Entry {
-  id: TypedId,
+  id: Name,
   source: Name,
   rating: Rating,
   place: Place,
   observed_at: Moment,
   condition: Condition,
-  repeats: List<TypedId>,
+  repeats: List<Name>,
 }
-
-pub type TypedId = Legible
 
 Entry is Json { condition as "claim" }
 
 fn Entry.report(take self) -> Report {
   Entry { id, source, rating, place, observed_at, condition, repeats } = take self
-  Report { id: tidy(id), source, rating, place, observed_at, condition, repeats: repeats.map(tidy) }
+  Report {
+    id: to_id(id) else panic("it isn't blank"),
+    source,
+    rating,
+    place,
+    observed_at,
+    condition,
+    repeats: repeats.map(link => to_id(link) else panic("it isn't blank")),
+  }
 }
-
-pub fn tidy(typed: TypedId) -> Id { to_id(typed) else panic("it isn't blank") }
 
 // Reads one report from each line that isn't blank.
 pub fn parse(json_lines: Str) -> List<Report> fails BadLine {
