@@ -9,7 +9,7 @@ import ./evidence {
   listed_id_traces, lists_only, origin_of, reports_at, stays_faithful, stays_rated,
 }
 import ./features { Group, fits_all, group_by_feature, heeds_findings }
-import ./findings { Findings, Meters, Person, Retraction, Site, as_read }
+import ./findings { Findings, FoundPlace, Meters, Person, Retraction, Site, as_read }
 import ./neighbors { Neighbors, are_neighbors }
 import ./overtaking { Sighting, history_of, is_history }
 import ./reports { Condition, Kind, Name, Place, Report, contradicts, name_key }
@@ -256,11 +256,11 @@ fn in_id_order(entered: [Report], now: Moment) -> List<Report> fails Refusal {
 fn grade_all(
   reports: [Report],
   standing: [Size],
-  places: [Site],
+  places: [FoundPlace],
   criteria: Criteria,
   now: Moment,
 ) -> List<Feature> {
-  proved require have_unique_ids(reports), every site in places { site.place.name is not none }
+  proved require have_unique_ids(reports)
 
   claim every feature in result { keeps_rules(feature, reports, criteria, now) }
   claim every feature in result { shows_neighbors(feature, result, criteria) }

@@ -1,5 +1,5 @@
 // Decides which reports are about the same stretch of road or the same facility.
-import ./findings { Site }
+import ./findings { FoundPlace, Site }
 import ./gazetteer { Gazetteer }
 import ./globe { Grid, Near, Point, Position, distance, is_at_itself, position_at }
 import ./reports { Place, Report, key_of, name_key }
@@ -18,11 +18,10 @@ pub type Start = finding | witness | repost
 pub fn group_by_feature(
   reports: [Report],
   standing: [Size],
-  places: [Site],
+  places: [FoundPlace],
   same_feature_meters: Int,
 ) -> List<Group> {
   require same_feature_meters >= 1
-  proved require every site in places { site.place.name is not none }
 
   // Each of those reports is in one group, whose site it fits.
   claim every at in standing {

@@ -1,12 +1,12 @@
 import ./helpers { repost, road, seen }
 
 // Each report's id is its position, and each is an hour after the last.
-fn groups_at(places: [Place], found: [Site] = []) -> List<List<Size>> {
+fn groups_at(places: [Place], found: [FoundPlace] = []) -> List<List<Size>> {
   reports = List.filled_by(places.size, at => Report { ..seen("{at}", at), place: places[at] })
   groups_of(reports, found)
 }
 
-fn groups_of(reports: [Report], found: [Site] = []) -> List<List<Size>> {
+fn groups_of(reports: [Report], found: [FoundPlace] = []) -> List<List<Size>> {
   standing = List<Size>.filled_by(reports.size, at => at)
   group_by_feature(reports, standing, found, 100).map(group => group.members)
 }

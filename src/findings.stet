@@ -30,12 +30,11 @@ pub data Retraction { id: Id, reason: Name }
 // Findings that don't conflict. They're kept in order, so that the order of entry breaks no tie.
 pub type Findings {
   pub readonly people: List<Person>,
-  pub readonly places: List<Site>,  // by name, and then from south to north and west to east
+  pub readonly places: List<FoundPlace>,  // by name, and then from south to north and west to east
   pub readonly retractions: List<Retraction>,  // in order of id
   person_named: Map<Text, Size>,  // positions in `people`, by the key of each of their names
 }
   claim is_index(@person_named, @people)
-  claim every site in @places { site.place.name is not none }
   claim every at in 1..@people.size { @people[at - 1].source < @people[at].source }
   claim are_in_name_order(@places) and are_in_id_order(@retractions)
 
@@ -78,7 +77,7 @@ pub fn Findings.of(
   }
 }
 
-fn in_name_order(entered: [Site]) -> List<Site> fails Conflict {
+fn in_name_order(entered: [FoundPlace]) -> List<FoundPlace> fails Conflict {
   claim if succeeds {
     is_permutation(result, entered) and are_in_name_order(result)
   }

@@ -2,7 +2,7 @@
 import ./criteria { Positive }
 import ./discs { Disc, Discs, is_cover }
 import ./features { fits, is_key_of, may_share_name, point_of, position_of }
-import ./findings { Site }
+import ./findings { FoundPlace, Site }
 import ./globe { Near, distance }
 import ./reports { Kind, Place, key_of, name_key }
 
@@ -10,11 +10,10 @@ part proofs/gazetteer
 
 // Each place is under its kind with the key of each of its names, and with none.
 pub type Gazetteer {
-  pub readonly places: [Site],
+  pub readonly places: [FoundPlace],
   pub readonly same_feature_meters: Int,
   shelves: Map<Label, Discs>,
 }
-  claim every site in @places { site.place.name is not none }
   claim every label, shelf in @shelves { is_shelf(shelf.all, label, @places, @same_feature_meters) }
   claim every index, site in @places {
     every label: Label {
@@ -26,9 +25,8 @@ pub type Gazetteer {
 
 type Label = (Kind, Text?)
 
-pub fn Gazetteer.of(places: [Site], same_feature_meters: Int) -> Gazetteer {
+pub fn Gazetteer.of(places: [FoundPlace], same_feature_meters: Int) -> Gazetteer {
   require same_feature_meters >= 1
-  proved require every site in places { site.place.name is not none }
 
   claim identical(result.places, places) and result.same_feature_meters == same_feature_meters
 
@@ -87,9 +85,7 @@ pub fn Gazetteer.nearest(self, place: Place, key: Text?) -> Near? {
   shelf.nearest(point_of(place))
 }
 
-fn labels_of(site: Site) -> List<Label> {
-  proved require site.place.name is not none
-
+fn labels_of(site: FoundPlace) -> List<Label> {
   claim every label in result { has_label(site, label) }
   claim every label: Label {
     if has_label(site, label) { result.has(label) }

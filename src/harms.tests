@@ -3,7 +3,7 @@ import random
 import ./confidence { Assessment, assess }
 import ./criteria { Criteria }
 import ./evidence { Evidence }
-import ./findings { Findings, FoundPlace }
+import ./findings { Findings }
 import ./helpers {
   Case, changing_reports, for_random_findings, hour, random_criteria, scattered_reports, seen,
 }
@@ -296,8 +296,7 @@ test "every report is listed once, whatever the order of findings and reports" {
       == case.reports.map(it => "{it.id}").sorted()
 
     var reports = copy case.reports, people = copy case.findings.people
-    var places =
-      List<FoundPlace>.filled_by(case.findings.places.size, at => case.findings.places[at])
+    var places = copy case.findings.places
     var retractions = copy case.findings.retractions
     rng.shuffle(edit reports)
     rng.shuffle(edit people)
