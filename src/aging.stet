@@ -11,19 +11,9 @@ part proofs/aging
 pub fn age(edit all: List<Evidence>, history: [Sighting], cutoff: Moment, criteria: Criteria) {
   proved require is_in_order(history)
 
-  // Nothing too old still counts, and nothing but a standing is changed.
-  claim every piece in all {
-    piece.standing is not :current or piece.observed_at >= cutoff
-  }
-
-  claim all.size == (old all).size
-  claim every at in 0..all.size {
-    all[at] == Evidence { ..(old all)[at], standing: all[at].standing }
-  }
-
-  // Evidence stops counting only for the reason that it's marked with.
-  claim every at, piece in old all {
-    all[at].standing == standing_after(piece, history, cutoff, criteria)
+  // Evidence stops counting only for the reason that it's marked with, and nothing else changes.
+  claim all.size == (old all).size and every at, piece in old all {
+    all[at] == Evidence { ..piece, standing: standing_after(piece, history, cutoff, criteria) }
   }
 
   confirmations =

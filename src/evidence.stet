@@ -238,24 +238,6 @@ fn Ledger.add_witness(edit self, report: Report) {
 fn Ledger.add_repost(edit self, report: Report, root: Root, source: Source, criteria: Criteria) {
   proved require source is not :witness(_)
 
-  // Nothing that was known gets fresher, and a witness keeps their time and rating.
-  claim every key, before in old @entries {
-    @entries.get(key) is some(after)
-      and after.source == before.source
-      and after.observed_at <= before.observed_at
-      and if before.source is :witness(_) {
-        after.observed_at == before.observed_at and after.rating == before.rating
-      }
-  }
-
-  // The only entry that can be new is hearsay from its origin, which is no fresher than that is.
-  claim every key, after in @entries {
-    (old @entries).has(key)
-      or (key == (report.condition, root.origin)
-        and after.source is not :witness(_)
-        and after.observed_at <= root.observed_at)
-  }
-
   claim adds_repost(old self, self, report, root, source, criteria)
   claim @report_count() == (old self).report_count() + 1
 

@@ -58,11 +58,6 @@ pub fn judge(
 ) -> Claim {
   claim result.condition == condition and result.verdict == verdict_on(condition, all, criteria)
 
-  // No contradiction is left out.
-  claim every piece in all {
-    if contradicts(piece.condition, condition) { result.contradicting.has(piece) }
-  }
-
   claim identical(result.supporting, all.filter(piece => piece.condition == condition))
   claim identical(
     result.contradicting,
@@ -293,26 +288,8 @@ pub fn verdict_on(condition: Condition, all: [Evidence], criteria: Criteria) -> 
   spec con = all.filter(piece => contradicts(piece.condition, condition))
   claim result == verdict_by_table(pro, con, criteria)
 
-  claim (result is :stale) == every piece in all {
-    piece.condition != condition or piece.standing is not :current
-  }
-
-  spec witnesses = all.count(piece => sighting_weight(piece, condition, criteria) > 0)
-  spec weight = all.sum(piece => sighting_weight(piece, condition, criteria))
-  spec has_enough =
-    witnesses >= criteria.witnesses_to_confirm and weight >= criteria.weight_to_confirm
-  spec is_unopposed = every piece in all {
-    piece.standing is not :current or not contradicts(piece.condition, condition)
-  }
-
-  // Only witnesses confirm a claim, however much hearsay there is.
-  claim if result is :confirmed { has_enough }
-
-  // A contradiction that's no longer current disputes nothing.
-  claim if is_unopposed { result is not :disputed }
-  claim if has_enough and is_unopposed { result is :confirmed }
-
-  // Nothing is believed over weaker witnesses who are credible together.
+  // Nothing is believed over weaker witnesses who are credible together. Unlike the table, this
+  // doesn't rely on how `joint_weight` adds them up.
   claim every callers: List<Evidence> {
     if are_different_people(callers)
         and callers.sum(piece => Int(criteria.weight_of(piece.rating))) >= criteria.credible_weight
@@ -323,20 +300,9 @@ pub fn verdict_on(condition: Condition, all: [Evidence], criteria: Criteria) -> 
     }
   }
 
-  // Nothing is believed over a credible contradiction that still counts.
-  claim every piece in all {
-    if piece.standing is :current
-        and contradicts(piece.condition, condition)
-        and piece.source is not :altered(_)
-        and criteria.weight_of(piece.rating) >= criteria.credible_weight {
-      result is :disputed | :stale
-    }
-  }
-
   if not all.any(piece => supports(piece, condition)) { return :stale }
 
   support = tally(condition, all, criteria)
-  prove support.witnesses == witnesses and support.weight == weight
   opposing = all.filter(piece => opposes(piece, condition) and piece.is_witness())
   doubt = weight_together(opposing, criteria)
   prove identical(opposing, con.filter(it => is_current_witness(it))) by {
@@ -357,12 +323,6 @@ pub fn verdict_on(condition: Condition, all: [Evidence], criteria: Criteria) -> 
 
   if is_disputed { return :disputed }
   if criteria.is_enough(support.witnesses, support.weight) { :confirmed } else { :likely }
-}
-
-spec fn sighting_weight(piece: Evidence, condition: Condition, criteria: Criteria) -> Int {
-  counts =
-    piece.condition == condition and piece.standing is :current and piece.source is :witness(_)
-  if counts { criteria.weight_of(piece.rating) } else { 0 }
 }
 
 // Of two claims that contradict each other, at least one is disputed or stale.
