@@ -28,7 +28,7 @@ import ./tracing { Traces, are_earliest, are_traced, begins, origins_never_meet,
 import ./verdicts {
   Claim, Nearby, are_different_people, counted_weight, credible_against, credible_nearby,
   follows_from_evidence, is_credible_doubt, is_weaker_doubt, joint_weight, joint_weight_covers,
-  one_person_falls_short, opposes, person_of, weaker_doubts,
+  one_person_falls_short, person_of, weaker_doubts,
 }
 
 part proofs/confidence, proofs/findings, proofs/nearby
@@ -382,7 +382,7 @@ fn doubts_around(condition: Condition, at: Size, neighbors: Neighbors) -> List<N
   neighbors.against(condition, at).flat_map(near => {
     place = neighbors.groups[near.index].site.place
     meters = near.meters.round().to_int() else panic("a distance is finite")
-    neighbors.gathered[near.index].filter_map(piece => if opposes(piece, condition) {
+    neighbors.gathered[near.index].filter_map(piece => if piece.opposes(condition) {
       Nearby { place, meters, evidence: piece }
     } else {
       none

@@ -43,9 +43,17 @@ pub fn Evidence.weight(self, criteria: Criteria) -> u16 {
   if @is_witness() { criteria.weight_of(@rating) } else { 0 }
 }
 
+pub fn Evidence.supports(self, condition: Condition) -> Bool {
+  @standing is :current and @condition == condition
+}
+
+pub fn Evidence.opposes(self, condition: Condition) -> Bool {
+  @standing is :current and contradicts(@condition, condition)
+}
+
 // Whether this counts as one of the witnesses that the condition needs.
 pub fn Evidence.vouches_for(self, condition: Condition, criteria: Criteria) -> Bool {
-  @condition == condition and @standing is :current and @weight(criteria) > 0
+  @supports(condition) and @weight(criteria) > 0
 }
 
 // Whether this is enough by itself to dispute a claim. Hearsay can be, but not a retelling that's

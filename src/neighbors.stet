@@ -8,7 +8,6 @@ import ./features { Group, are_within, point_of, position_of }
 import ./findings { Site }
 import ./globe { Near, distance }
 import ./reports { Condition }
-import ./verdicts { opposes }
 
 pub type Neighbors {
   pub readonly groups: [Group],
@@ -64,7 +63,7 @@ fn opponents_of(
 
   var all = List<Disc>()
   for index, group in groups {
-    if not gathered[index].any(piece => opposes(piece, condition)) { continue }
+    if not gathered[index].any(piece => piece.opposes(condition)) { continue }
     radius = limit_for(margin + margin_of(group.site, same_feature_meters), same_feature_meters)
     all.push(Disc { index, center: point_of(group.site.place), radius })
   }
@@ -79,7 +78,7 @@ pub fn Neighbors.against(self, condition: Condition, at: Size) -> List<Near> {
   claim every index, other in @groups {
     if index != at
         and are_neighbors(@groups[at].site, other.site, @same_feature_meters)
-        and @gathered[index].any(piece => opposes(piece, condition)) {
+        and @gathered[index].any(piece => piece.opposes(condition)) {
       any near in result { near.index == index }
     }
   }
@@ -122,7 +121,7 @@ pub fn Neighbors.against(self, condition: Condition, at: Size) -> List<Near> {
   prove every index, other in @groups {
     if index != at
         and are_neighbors(site, other.site, @same_feature_meters)
-        and @gathered[index].any(piece => opposes(piece, condition)) {
+        and @gathered[index].any(piece => piece.opposes(condition)) {
       any kept in close { kept.index == index }
     }
   }
@@ -191,7 +190,7 @@ spec fn are_opponents(
   same_feature_meters: Int,
 ) -> Bool {
   (every index, pieces in gathered {
-    if pieces.any(piece => opposes(piece, condition)) {
+    if pieces.any(piece => piece.opposes(condition)) {
       any disc in all { disc.index == index }
     }
   })

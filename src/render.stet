@@ -2,12 +2,13 @@
 import printf
 import time { Timestamp }
 import unicode
+import ./checks { Check, Shortfall }
 import ./confidence { Assessment }
 import ./criteria { Criteria }
 import ./evidence { Evidence, Source }
 import ./reports { Condition, Place, is_unseen }
 import ./retractions { Retracted }
-import ./verdicts { Check, Claim, Shortfall, credible_against }
+import ./verdicts { Claim, credible_against }
 
 pub fn text(assessment: Assessment) -> Text {
   var out = "As of {when(assessment.as_of)}\n"

@@ -1,31 +1,13 @@
-// Weighs the evidence about one feature, and says what to check next.
+// Weighs the evidence about one feature.
 import json { Json }
-import ./aging
+import ./checks { Check, next_check }
 import ./criteria { Criteria }
-import ./evidence { Evidence, Source, origin_of }
+import ./evidence { Evidence, origin_of }
 import ./reports { Condition, Place, contradicts, key_of, name_key }
 
 part proofs/verdicts
 
 pub type Verdict = confirmed | likely | disputed | stale
-
-// What a claim still needs: at least this many more witnesses, with this much weight between them.
-pub data Shortfall { witnesses: Int, weight: Int }
-
-pub type Check =
-  | recheck(Recheck)     // confirmed
-  | corroborate(Search)  // likely
-  | trace(Trace)         // likely, on hearsay alone
-  | settle(Settle)       // disputed
-  | revisit(Search)      // stale, and nothing current contradicts it
-  | check_contradiction  // stale, so the claims that contradict it are the ones to check
-
-pub Check is Json { tag = :member("check") }
-
-pub data Recheck { before: Moment }  // when the confirmation lapses
-pub data Search { needs: Shortfall }
-pub data Trace { source: Source, needs: Shortfall }
-pub data Settle { seen_after: Moment, needs: Shortfall }
 
 pub data Claim {
   condition: Condition,
@@ -166,7 +148,7 @@ fn weaker_are_credible(
 
 // `add_up` says whether the weaker witnesses are credible together.
 fn casts_doubt(piece: Evidence, condition: Condition, add_up: Bool, criteria: Criteria) -> Bool {
-  (opposes(piece, condition) and piece.is_credible(criteria))
+  (piece.opposes(condition) and piece.is_credible(criteria))
     or (add_up and weakly_opposes(piece, condition, criteria))
 }
 
@@ -300,10 +282,10 @@ pub fn verdict_on(condition: Condition, all: [Evidence], criteria: Criteria) -> 
     }
   }
 
-  if not all.any(piece => supports(piece, condition)) { return :stale }
+  if not all.any(piece => piece.supports(condition)) { return :stale }
 
   support = tally(condition, all, criteria)
-  opposing = all.filter(piece => opposes(piece, condition) and piece.is_witness())
+  opposing = all.filter(piece => piece.opposes(condition) and piece.is_witness())
   doubt = weight_together(opposing, criteria)
   prove identical(opposing, con.filter(it => is_current_witness(it))) by {
     opposing_witnesses(condition, all)
@@ -317,9 +299,9 @@ pub fn verdict_on(condition: Condition, all: [Evidence], criteria: Criteria) -> 
     joint_weight_covers(callers, opposing, criteria)
   }
 
-  is_disputed = all.any(piece => opposes(piece, condition) and piece.is_credible(criteria))
+  is_disputed = all.any(piece => piece.opposes(condition) and piece.is_credible(criteria))
     or doubt >= criteria.credible_weight
-    or (doubt >= support.weight and all.any(piece => opposes(piece, condition)))
+    or (doubt >= support.weight and all.any(piece => piece.opposes(condition)))
 
   if is_disputed { return :disputed }
   if criteria.is_enough(support.witnesses, support.weight) { :confirmed } else { :likely }
@@ -341,50 +323,12 @@ pub proof fn never_believes_both(
   support_is_doubt(other, one, all, criteria)
 }
 
-fn next_check(
-  verdict: Verdict,
-  condition: Condition,
-  all: [Evidence],
-  fresh_for: Duration,
-  criteria: Criteria,
-) -> Check {
-  needs = shortfall(tally(condition, all, criteria), criteria)
-  last_opposed =
-    all.filter(piece => opposes(piece, condition)).map(piece => piece.observed_at).max()
-  match verdict {
-    :confirmed => {
-      since = aging.confirmed_since(condition, all, criteria) else panic("it has enough witnesses")
-      :recheck(Recheck { before: since + fresh_for })
-    }
-    :likely => {
-      current = all.filter(piece => supports(piece, condition))
-      if current.any(piece => piece.is_witness()) { return :corroborate(Search { needs }) }
-      latest = current.max_by(piece => piece.observed_at) else panic("it isn't stale")
-      :trace(Trace { source: latest.source, needs })
-    }
-    :disputed => {
-      seen_after = last_opposed else panic("something disputes it")
-      later = tally(condition, all.filter(piece => piece.observed_at > seen_after), criteria)
-      :settle(Settle { seen_after, needs: shortfall(later, criteria) })
-    }
-    :stale => if last_opposed is none { :revisit(Search { needs }) } else { :check_contradiction }
-  }
-}
-
-fn supports(piece: Evidence, condition: Condition) -> Bool {
-  piece.standing is :current and piece.condition == condition
-}
-
-pub fn opposes(piece: Evidence, condition: Condition) -> Bool {
-  piece.standing is :current and contradicts(piece.condition, condition)
-}
-
 // Whether this is an opposing witness who has some weight, but too little to be credible alone.
 fn weakly_opposes(piece: Evidence, condition: Condition, criteria: Criteria) -> Bool {
-  opposes(piece, condition) and 0 < piece.weight(criteria) < criteria.credible_weight
+  piece.opposes(condition) and 0 < piece.weight(criteria) < criteria.credible_weight
 }
 
-fn tally(condition: Condition, all: [Evidence], criteria: Criteria) -> Tally {
+pub fn tally(condition: Condition, all: [Evidence], criteria: Criteria) -> Tally {
   spec pro = all.filter(piece => piece.condition == condition)
   claim result.witnesses == pro.count(it => counted_weight(it, criteria) > 0)
   claim result.weight == pro.sum(it => counted_weight(it, criteria)) by {
@@ -393,17 +337,10 @@ fn tally(condition: Condition, all: [Evidence], criteria: Criteria) -> Tally {
 
   Tally {
     witnesses: all.count(piece => piece.vouches_for(condition, criteria)),
-    weight: all.sum(piece => if supports(piece, condition) {
+    weight: all.sum(piece => if piece.supports(condition) {
       Int(piece.weight(criteria))
     } else {
       0
     }),
-  }
-}
-
-fn shortfall(support: Tally, criteria: Criteria) -> Shortfall {
-  Shortfall {
-    witnesses: max(criteria.witnesses_to_confirm - support.witnesses, 1),
-    weight: max(criteria.weight_to_confirm - support.weight, 1),
   }
 }

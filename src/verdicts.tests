@@ -1,3 +1,4 @@
+import ./checks { Recheck, Search, Settle, Shortfall, Trace }
 import ./helpers { hearsay, hour, witness }
 
 // The claim that the road is blocked.

@@ -32,7 +32,7 @@ spec fn surrounds(
   gathered.size == groups.size
     and (every index, all in gathered {
       every piece in all {
-        if is_neighbor(index, at, groups, usual) and opposes(piece, condition) {
+        if is_neighbor(index, at, groups, usual) and piece.opposes(condition) {
           is_listed_at(groups[index].site.place, piece, around)
         }
       }
@@ -89,7 +89,7 @@ spec fn is_all_around(
     if not identical(other, feature)
         and are_close(feature, other, criteria)
         and has_evidence(other, piece)
-        and opposes(piece, condition) {
+        and piece.opposes(condition) {
       is_listed_at(other.place, piece, around)
     }
   }) and every near in around { is_at_or_near(near.evidence, feature, features, criteria) }
@@ -194,7 +194,7 @@ proof fn all_are_around(
     if not identical(other, feature)
         and are_close(feature, other, criteria)
         and has_evidence(other, piece)
-        and opposes(piece, judged.condition) {
+        and piece.opposes(judged.condition) {
       is_listed_at(other.place, piece, around)
     }
   }

@@ -21,7 +21,7 @@ proof fn support_is_doubt(one: Condition, other: Condition, all: [Evidence], cri
 proof fn opposing_witnesses(condition: Condition, all: [Evidence]) {
   spec con = all.filter(piece => contradicts(piece.condition, condition))
   claim identical(
-    all.filter(piece => opposes(piece, condition) and piece.is_witness()),
+    all.filter(piece => piece.opposes(condition) and piece.is_witness()),
     con.filter(it => is_current_witness(it)),
   )
 
