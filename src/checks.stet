@@ -3,7 +3,8 @@ import json { Json }
 import ./criteria { Criteria, Weight }
 import ./evidence { Evidence, Source }
 import ./reports { Condition }
-import ./verdicts { Tally, Verdict, counted_weight, tally }
+import ./verdicts { Tally, Verdict, tally }
+import ./weighing { counted_weight }
 
 part proofs/checks
 

@@ -25,10 +25,11 @@ import ./rules {
   shows_no_more, two_people_saw, weaker_add_up,
 }
 import ./tracing { Traces, are_earliest, are_traced, begins, origins_never_meet, trace_origins }
-import ./verdicts {
-  Claim, Nearby, are_different_people, counted_weight, credible_against, credible_nearby,
-  follows_from_evidence, is_credible_doubt, is_weaker_doubt, joint_weight, joint_weight_covers,
-  one_person_falls_short, person_of, weaker_doubts,
+import ./verdicts { Claim, Nearby, credible_against }
+import ./weighing {
+  are_different_people, counted_weight, credible_nearby, follows_from_evidence, is_credible_doubt,
+  is_weaker_doubt, joint_weight, joint_weight_covers, one_person_falls_short, person_of,
+  weaker_doubts,
 }
 
 part proofs/confidence, proofs/findings, proofs/nearby

@@ -10,7 +10,8 @@ import ./neighbors { are_neighbors }
 import ./overtaking { Sighting, is_history, is_overtaken }
 import ./reports { Condition, Kind, Report, contradicts, key_of }
 import ./retractions { Retracted, has_fallen, is_listed_as_fallen }
-import ./verdicts { Claim, are_different_people, is_credible_doubt, is_weaker_doubt, person_of }
+import ./verdicts { Claim }
+import ./weighing { are_different_people, is_credible_doubt, is_weaker_doubt, person_of }
 
 // ## One origin is one source
 

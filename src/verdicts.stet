@@ -3,7 +3,12 @@ import json { Json }
 import ./checks { Check, next_check }
 import ./criteria { Criteria }
 import ./evidence { Evidence, origin_of }
-import ./reports { Condition, Place, contradicts, key_of, name_key }
+import ./reports { Condition, Place, contradicts, name_key }
+import ./weighing {
+  are_different_people, counted_weight, credible_nearby, follows_from_evidence, greatest_weight,
+  is_credible_doubt, is_current_witness, is_weaker_doubt, joint_weight, joint_weight_covers,
+  verdict_by_table, weaker_doubts,
+}
 
 part proofs/verdicts
 
@@ -62,46 +67,6 @@ pub fn judge(
   }
 }
 
-// The counts and the verdict are those that a reader would work out from the evidence beside them.
-pub spec fn follows_from_evidence(judged: Claim, criteria: Criteria) -> Bool {
-  judged.support.witnesses == judged.supporting.count(it => counted_weight(it, criteria) > 0)
-    and judged.support.weight == judged.supporting.sum(it => counted_weight(it, criteria))
-    and judged.verdict == verdict_by_table(judged.supporting, judged.contradicting, criteria)
-}
-
-// The table in README.md.
-spec fn verdict_by_table(pro: [Evidence], con: [Evidence], criteria: Criteria) -> Verdict {
-  if not pro.any(it => it.standing is :current) { return :stale }
-
-  witnesses = pro.count(it => counted_weight(it, criteria) > 0)
-  weight = pro.sum(it => counted_weight(it, criteria))
-  doubt = joint_weight(con.filter(it => is_current_witness(it)), criteria)
-  is_disputed = any piece in con {
-    piece.standing is :current
-      and (has_credible_source(piece, criteria)
-        or doubt >= criteria.credible_weight
-        or doubt >= weight)
-  }
-
-  if is_disputed { return :disputed }
-
-  has_enough = witnesses >= criteria.witnesses_to_confirm and weight >= criteria.weight_to_confirm
-  if has_enough { :confirmed } else { :likely }
-}
-
-spec fn has_credible_source(piece: Evidence, criteria: Criteria) -> Bool {
-  piece.source is not :altered(_) and criteria.weight_of(piece.rating) >= criteria.credible_weight
-}
-
-spec fn is_current_witness(piece: Evidence) -> Bool {
-  piece.standing is :current and piece.source is :witness(_)
-}
-
-pub spec fn counted_weight(piece: Evidence, criteria: Criteria) -> Int {
-  counts = piece.standing is :current and piece.source is :witness(_)
-  if counts { criteria.weight_of(piece.rating) } else { 0 }
-}
-
 // Weaker witnesses are added up across the feature and all of its neighbors, since a spelling or
 // the edge of a group can part them from each other as well as from the claim.
 fn nearby_contradictions(
@@ -153,116 +118,22 @@ fn casts_doubt(piece: Evidence, condition: Condition, add_up: Bool, criteria: Cr
 }
 
 // Each person counts once, with their greatest weight.
-fn weight_together(sightings: [Evidence], criteria: Criteria) -> Int {
-  claim result == joint_weight(sightings, criteria)
+fn weight_together(witnesses: [Evidence], criteria: Criteria) -> Int {
+  claim result == joint_weight(witnesses, criteria)
 
   var greatest = Map<Text, Int>()
-  for at, piece in sightings {
-    invariant greatest.values().sum() == joint_weight(sightings[..at], criteria)
+  for at, piece in witnesses {
+    invariant greatest.values().sum() == joint_weight(witnesses[..at], criteria)
     invariant every person: Text {
-      (greatest.get(person) else 0) == greatest_weight(person, sightings[..at], criteria)
+      (greatest.get(person) else 0) == greatest_weight(person, witnesses[..at], criteria)
     }
 
-    :witness(name) = piece.source else panic("only a witness has a sighting")
+    :witness(name) = piece.source else panic("only witnesses are added up")
     edit weight = greatest.get_or_insert(name_key(name), 0)
     weight = max(weight, piece.weight(criteria))
   }
 
   greatest.values().sum()
-}
-
-pub spec fn credible_nearby(
-  condition: Condition,
-  all: [Evidence],
-  around: [Nearby],
-  criteria: Criteria,
-) -> [Nearby] {
-  weaker = weaker_doubts(condition, all, around, criteria)
-  add_up = joint_weight(weaker, criteria) >= criteria.credible_weight
-  around.filter(it => {
-    is_credible_doubt(it.evidence, condition, criteria)
-      or (add_up and is_weaker_doubt(it.evidence, condition, criteria))
-  })
-}
-
-pub spec fn weaker_doubts(
-  condition: Condition,
-  all: [Evidence],
-  around: [Nearby],
-  criteria: Criteria,
-) -> [Evidence] {
-  all.filter(piece => is_weaker_doubt(piece, condition, criteria))
-    + around.filter(it => is_weaker_doubt(it.evidence, condition, criteria)).map(it => it.evidence)
-}
-
-pub spec fn is_credible_doubt(piece: Evidence, condition: Condition, criteria: Criteria) -> Bool {
-  piece.standing is :current
-    and contradicts(piece.condition, condition)
-    and piece.source is not :altered(_)
-    and criteria.weight_of(piece.rating) >= criteria.credible_weight
-}
-
-pub spec fn is_weaker_doubt(piece: Evidence, condition: Condition, criteria: Criteria) -> Bool {
-  piece.standing is :current
-    and contradicts(piece.condition, condition)
-    and piece.source is :witness(_)
-    and 0 < criteria.weight_of(piece.rating) < criteria.credible_weight
-}
-
-pub spec fn person_of(piece: Evidence) -> Text? {
-  if piece.source is :witness(name) { key_of(name) } else { none }
-}
-
-pub spec fn are_different_people(sightings: [Evidence]) -> Bool {
-  sightings.all_distinct(piece => person_of(piece))
-}
-
-// The sum of each person's greatest weight. A sighting adds only what it raises that by.
-pub spec fn joint_weight(sightings: [Evidence], criteria: Criteria) -> Int {
-  last = sightings.last() else return 0
-  earlier = sightings[..sightings.size - 1]
-  joint_weight(earlier, criteria)
-    + max(criteria.weight_of(last.rating) - greatest_weight(person_of(last), earlier, criteria), 0)
-}
-
-spec fn greatest_weight(person: Text?, sightings: [Evidence], criteria: Criteria) -> Int {
-  last = sightings.last() else return 0
-  earlier = greatest_weight(person, sightings[..sightings.size - 1], criteria)
-  if person_of(last) == person { max(earlier, criteria.weight_of(last.rating)) } else { earlier }
-}
-
-// However often one weaker witness reports, their sightings don't add up to be credible.
-pub proof fn one_person_falls_short(person: Text?, sightings: [Evidence], criteria: Criteria) {
-  require every piece in sightings {
-    person_of(piece) == person and criteria.weight_of(piece.rating) < criteria.credible_weight
-  }
-
-  claim joint_weight(sightings, criteria) == greatest_weight(person, sightings, criteria)
-  claim joint_weight(sightings, criteria) < criteria.credible_weight
-
-  if sightings.size > 0 {
-    one_person_falls_short(person, sightings[..sightings.size - 1], criteria)
-  }
-}
-
-// Whatever one weaker witness reports, they can't stop a claim that has enough witnesses from being
-// confirmed. `assess` claims `follows_from_evidence` of every claim that it returns.
-pub proof fn one_caller_cannot_dispute(person: Text?, judged: Claim, criteria: Criteria) {
-  require follows_from_evidence(judged, criteria)
-  require criteria.is_enough(judged.support.witnesses, judged.support.weight)
-  require every piece in judged.contradicting {
-    if piece.standing is :current {
-      person_of(piece) == person and criteria.weight_of(piece.rating) < criteria.credible_weight
-    }
-  }
-
-  claim judged.verdict is :confirmed
-
-  one_person_falls_short(
-    person,
-    judged.contradicting.filter(it => is_current_witness(it)),
-    criteria,
-  )
 }
 
 pub fn verdict_on(condition: Condition, all: [Evidence], criteria: Criteria) -> Verdict {

@@ -1,4 +1,4 @@
-// Lemmas about adding up the weights of witnesses.
+// Lemmas about the witnesses for a claim, and those against it.
 part of verdicts
 
 // The weight that's for one claim is all counted against any that it contradicts.
@@ -26,60 +26,4 @@ proof fn opposing_witnesses(condition: Condition, all: [Evidence]) {
   )
 
   if all.size > 0 { opposing_witnesses(condition, all[..all.size - 1]) }
-}
-
-// The joint weight is at least that of any choice of different people.
-pub proof fn joint_weight_covers(callers: [Evidence], sightings: [Evidence], criteria: Criteria) {
-  require are_different_people(callers)
-
-  claim if every piece in callers { sightings.has(piece) } {
-    callers.sum(piece => Int(criteria.weight_of(piece.rating))) <= joint_weight(sightings, criteria)
-  }
-
-  prove every piece in callers {
-    if sightings.has(piece) {
-      criteria.weight_of(piece.rating) <= greatest_weight(person_of(piece), sightings, criteria)
-    }
-  } by {
-    greatest_is_greatest(piece, sightings, criteria)
-  }
-
-  greatest_add_up(callers, sightings, criteria)
-  if every piece in callers { sightings.has(piece) } {
-    sum_le(
-      callers,
-      piece => Int(criteria.weight_of(piece.rating)),
-      piece => greatest_weight(person_of(piece), sightings, criteria),
-    )
-  }
-}
-
-proof fn greatest_is_greatest(piece: Evidence, sightings: [Evidence], criteria: Criteria) {
-  claim if sightings.has(piece) {
-    criteria.weight_of(piece.rating) <= greatest_weight(person_of(piece), sightings, criteria)
-  }
-
-  if sightings.size > 0 {
-    greatest_is_greatest(piece, sightings[..sightings.size - 1], criteria)
-  }
-}
-
-proof fn greatest_add_up(callers: [Evidence], sightings: [Evidence], criteria: Criteria) {
-  require are_different_people(callers)
-
-  claim callers.sum(piece => greatest_weight(person_of(piece), sightings, criteria))
-    <= joint_weight(sightings, criteria)
-
-  if sightings.last() is some(last) {
-    spec earlier = sightings[..sightings.size - 1]
-    greatest_add_up(callers, earlier, criteria)
-    if callers.find_where(piece => person_of(piece) == person_of(last)) is some(at) {
-      sum_differs_at(
-        callers,
-        at,
-        piece => greatest_weight(person_of(piece), sightings, criteria),
-        piece => greatest_weight(person_of(piece), earlier, criteria),
-      )
-    }
-  }
 }
