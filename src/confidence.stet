@@ -4,6 +4,7 @@ import json { Json }
 import ./aging
 import ./chains { are_same_reports, have_unique_ids, leads_in_any_order, leads_to }
 import ./criteria { Criteria }
+import ./doubts { Nearby, credible_against }
 import ./evidence {
   Evidence, faithful_in_any_order, is_faithful, is_rated, is_seen_by, is_sighted, is_taken_back,
   listed_id_traces, lists_only, origin_of, reports_at, stays_faithful, stays_rated,
@@ -25,7 +26,7 @@ import ./rules {
   shows_no_more, two_people_saw, weaker_add_up,
 }
 import ./tracing { Traces, are_earliest, are_traced, begins, origins_never_meet, trace_origins }
-import ./verdicts { Claim, Nearby, credible_against }
+import ./verdicts { Claim }
 import ./weighing {
   are_different_people, counted_weight, credible_nearby, follows_from_evidence, is_credible_doubt,
   is_weaker_doubt, joint_weight, joint_weight_covers, one_person_falls_short, person_of,

@@ -3,6 +3,7 @@
 import random
 import ./confidence { Assessment, Feature, assess }
 import ./criteria { Criteria }
+import ./doubts { Nearby }
 import ./evidence { Evidence }
 import ./findings { Findings, FoundPlace, Person, Retraction, Site }
 import ./helpers {
@@ -10,7 +11,7 @@ import ./helpers {
   random_reports, scattered_reports,
 }
 import ./reports { Condition, Place, Rating, Report }
-import ./verdicts { Nearby, Verdict }
+import ./verdicts { Verdict }
 
 type World {
   reports: List<Report>,

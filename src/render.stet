@@ -5,10 +5,11 @@ import unicode
 import ./checks { Check, Shortfall }
 import ./confidence { Assessment }
 import ./criteria { Criteria }
+import ./doubts { credible_against }
 import ./evidence { Evidence, Source }
 import ./reports { Condition, Place, is_unseen }
 import ./retractions { Retracted }
-import ./verdicts { Claim, credible_against }
+import ./verdicts { Claim }
 
 pub fn text(assessment: Assessment) -> Text {
   var out = "As of {when(assessment.as_of)}\n"

@@ -1,8 +1,9 @@
 // What it means to weigh evidence. Only claims use this, and none of it runs.
 import ./criteria { Criteria }
+import ./doubts { Nearby }
 import ./evidence { Evidence }
 import ./reports { Condition, contradicts, key_of }
-import ./verdicts { Claim, Nearby, Verdict }
+import ./verdicts { Claim, Verdict }
 
 part proofs/weighing
 
