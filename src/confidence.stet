@@ -6,7 +6,7 @@ import ./chains { are_same_reports, have_unique_ids, leads_in_any_order, leads_t
 import ./criteria { Criteria }
 import ./doubts { Nearby, credible_against }
 import ./evidence {
-  Evidence, faithful_in_any_order, is_faithful, is_rated, is_seen_by, is_sighted, is_taken_back,
+  Evidence, faithful_in_any_order, is_faithful, is_rated, is_seen_by, is_witnessed, is_taken_back,
   listed_id_traces, lists_only, origin_of, reports_at, stays_faithful, stays_rated,
 }
 import ./features { Group, fits_all, group_by_feature, heeds_findings }
@@ -21,7 +21,7 @@ import ./retractions {
 import ./rules {
   are_close, comes_only_from, counts_origins_once, has_evidence, has_true_evidence,
   has_true_overtaking, has_true_ratings, heeds_history, heeds_places, is_about, is_at_or_near,
-  is_consistent, is_recent, is_recent_sighting, is_seconded, lapses_truly, lists, lists_each_once,
+  is_consistent, is_recent, is_recent_firsthand, is_seconded, lapses_truly, lists, lists_each_once,
   lists_nothing_fallen, report_count, share_origin, shows_contradictions, shows_nearby,
   shows_no_more, two_people_saw, weaker_add_up,
 }
@@ -61,7 +61,7 @@ pub spec fn Feature.site(self) -> Site { Site { place: @place, also: @also, mete
 pub type Refusal =
   | duplicate_id(Text)   // a link to it could mean either report
   | in_the_future(Text)  // it would stay fresh for too long, and no witness could overtake it
-  | unknown_id(Text)     // it's retracted, but may be a typo that leaves the story standing
+  | unknown_id(Text)     // it's retracted, but may be a typo that leaves the story kept
 
 Refusal is Shown {
   fn text(self) -> Text {
@@ -172,8 +172,8 @@ pub fn assess(
   findings.rename_sources(edit reports)
   proof read_in_any_order(sorted, entered, findings.people)
   sifted = sift(reports, findings.retractions) catch e { fail :unknown_id(e.id) }
-  Sifted { standing, retracted } = take sifted
-  features = grade_all(reports, standing, findings.places, criteria, now)
+  Sifted { kept, retracted } = take sifted
+  features = grade_all(reports, kept, findings.places, criteria, now)
   prove every feature in features { keeps_rules(feature, read, criteria, now) } by {
     rules_in_any_order(feature, reports, read, criteria, now)
   }
@@ -182,10 +182,10 @@ pub fn assess(
     lists_nothing_fallen(feature, read, findings.retractions)
       and heeds_places(feature, read, findings.places, criteria)
   } by {
-    findings_are_followed(feature, standing, retracted, reports, read, findings, criteria)
+    findings_are_followed(feature, kept, retracted, reports, read, findings, criteria)
   }
 
-  proof all_are_listed(features, standing, retracted, reports, read, findings.retractions)
+  proof all_are_listed(features, kept, retracted, reports, read, findings.retractions)
   Assessment { as_of: now, features, retracted }
 }
 
@@ -254,10 +254,10 @@ fn in_id_order(entered: [Report], now: Moment) -> List<Report> fails Refusal {
   reports
 }
 
-// Only the reports at the positions in `standing` are graded, but the others still date origins.
+// Only the reports at the positions in `kept` are graded, but the others still date origins.
 fn grade_all(
   reports: [Report],
-  standing: [Size],
+  kept: [Size],
   places: [FoundPlace],
   criteria: Criteria,
   now: Moment,
@@ -266,10 +266,10 @@ fn grade_all(
 
   claim every feature in result { keeps_rules(feature, reports, criteria, now) }
   claim every feature in result { shows_neighbors(feature, result, criteria) }
-  claim lists_standing(result, standing, reports)
-  claim every feature in result { is_placed(feature, standing, reports, places, criteria) }
+  claim lists_kept(result, kept, reports)
+  claim every feature in result { is_placed(feature, kept, reports, places, criteria) }
 
-  groups = group_by_feature(reports, standing, places, criteria.same_feature_meters)
+  groups = group_by_feature(reports, kept, places, criteria.same_feature_meters)
   gathered = gather_all(groups, reports, criteria, now)
   neighbors = Neighbors.among(groups, gathered, criteria.same_feature_meters)
   var features = List<Feature>()
@@ -291,13 +291,11 @@ fn grade_all(
     group_is_graded(feature, groups[at], gathered[at], reports, criteria, now)
   }
 
-  prove every at, feature in features {
-    is_placed(feature, standing, reports, places, criteria)
-  } by {
-    group_is_placed(feature, groups[at], standing, reports, places, criteria)
+  prove every at, feature in features { is_placed(feature, kept, reports, places, criteria) } by {
+    group_is_placed(feature, groups[at], kept, reports, places, criteria)
   }
 
-  proof none_is_lost(features, groups, standing, reports)
+  proof none_is_lost(features, groups, kept, reports)
 
   spec unsorted = features
   features.sort_by(feature => (feature.place.name is none, name_key(feature.place.name else "")))
@@ -305,7 +303,7 @@ fn grade_all(
   proof permutation_all(
     features,
     unsorted,
-    feature => is_placed(feature, standing, reports, places, criteria),
+    feature => is_placed(feature, kept, reports, places, criteria),
   )
   prove every at, feature in unsorted { shows_neighbors(feature, features, criteria) } by {
     neighbors_are_shown(at, unsorted, features, groups, gathered, criteria)

@@ -94,7 +94,7 @@ pub fn gather(
   var ledger = Ledger {}
   for count, at in members {
     invariant every _, piece in ledger.entries {
-      piece.source is :witness(_) and is_from_sighting(piece, members, reports)
+      piece.source is :witness(_) and is_from_member(piece, members, reports)
     }
 
     invariant ledger.is_faithful(reports, criteria)
@@ -104,7 +104,8 @@ pub fn gather(
         and if reports[done].repeats.size == 0 { ledger.has_counted(reports[done]) }
     }
 
-    invariant ledger.report_count() == members[..count].count(done => is_sighting(done, reports))
+    invariant ledger.report_count()
+      == members[..count].count(done => is_firsthand_at(done, reports))
 
     if reports[at].is_firsthand() {
       spec before = ledger
@@ -114,7 +115,7 @@ pub fn gather(
   }
 
   for count, at in members {
-    invariant every _, piece in ledger.entries { is_from_sighting(piece, members, reports) }
+    invariant every _, piece in ledger.entries { is_from_member(piece, members, reports) }
     invariant ledger.is_faithful(reports, criteria)
     invariant every _, piece in ledger.entries { lists_only(members, piece, reports) }
     invariant every i, done in members {
@@ -123,7 +124,7 @@ pub fn gather(
     }
 
     invariant ledger.report_count()
-      == count + members[count..].count(done => is_sighting(done, reports))
+      == count + members[count..].count(done => is_firsthand_at(done, reports))
 
     report = reports[at]
     if report.is_firsthand() { continue }
@@ -174,7 +175,7 @@ pub fn gather(
 }
 
 // In a ledger, a witness's claim, time and rating are those of one of their firsthand reports.
-spec fn is_from_sighting(piece: Evidence, members: [Size], reports: [Report]) -> Bool {
+spec fn is_from_member(piece: Evidence, members: [Size], reports: [Report]) -> Bool {
   :witness(name) = piece.source else return true
   any at in members {
     at < reports.size
@@ -188,7 +189,7 @@ spec fn is_from_sighting(piece: Evidence, members: [Size], reports: [Report]) ->
 // The time and rating of each person's latest firsthand report that's rated A to E.
 type KnownRatings = Map<Origin, (Moment, Rating)>
 
-// Of two reports that are equally late, the first among the members counts, as for a sighting.
+// Of two reports that are equally late, the first among the members counts, as for a witness.
 fn known_ratings(members: [Size], reports: [Report]) -> KnownRatings {
   claim are_known(result, members, reports)
 
@@ -207,7 +208,7 @@ fn known_ratings(members: [Size], reports: [Report]) -> KnownRatings {
   known
 }
 
-// F only means that whoever entered a sighting didn't know the witness's rating.
+// F only means that whoever entered a report didn't know the witness's rating.
 fn rating_of(origin: Origin, evidence: Evidence, known: KnownRatings) -> Rating {
   if evidence.is_witness() and evidence.rating is :f and known.get(origin) is some((_, rating)) {
     rating
@@ -225,7 +226,7 @@ fn Ledger.add_witness(edit self, report: Report) {
   claim adds_witness(old self, self, report)
   claim @report_count() == (old self).report_count() + 1
 
-  sighting = Evidence {
+  first = Evidence {
     condition: report.condition,
     source: :witness(report.source),
     rating: report.rating,
@@ -233,8 +234,7 @@ fn Ledger.add_witness(edit self, report: Report) {
     reports: Frozen.of([]),
   }
 
-  edit entry =
-    @entries.get_or_insert((report.condition, :person(name_key(report.source))), sighting)
+  edit entry = @entries.get_or_insert((report.condition, :person(name_key(report.source))), first)
   entry.reports.edit_value(ids => ids.push(report.id))
   if report.observed_at > entry.observed_at {
     entry.observed_at = report.observed_at
@@ -343,7 +343,7 @@ pub spec fn is_faithful(piece: Evidence, reports: [Report], criteria: Criteria) 
 
   (every id in piece.reports { is_counted_in(piece, id, reports, criteria) })
     and if piece.source is :witness(_) {
-      is_sighted(piece, reports)
+      is_witnessed(piece, reports)
     } else {
       is_heard(piece, reports)
     }
@@ -399,7 +399,7 @@ pub spec fn is_seen_by(name: Text, report: Report) -> Bool {
 }
 
 // A witness has the time of one of their own firsthand reports, and its rating unless that's F.
-pub spec fn is_sighted(piece: Evidence, reports: [Report]) -> Bool {
+pub spec fn is_witnessed(piece: Evidence, reports: [Report]) -> Bool {
   piece.source is :witness(name) and any report in reports {
     piece.reports.has(report.id)
       and is_seen_by(name, report)
@@ -409,20 +409,20 @@ pub spec fn is_sighted(piece: Evidence, reports: [Report]) -> Bool {
   }
 }
 
-// A witness has the rating of the sighting that dates them, or if that's F, their last known one.
+// A witness has the rating of the report that dates them, or if that's F, their last known one.
 // `here` has all of the feature's reports.
 pub spec fn is_rated(piece: Evidence, here: [Report]) -> Bool {
   opaque
 
   :witness(name) = piece.source else return true
-  any sighting in here {
-    is_seen_by(name, sighting)
-      and sighting.condition == piece.condition
-      and sighting.observed_at == piece.observed_at
-      and if sighting.rating is :f {
+  any own in here {
+    is_seen_by(name, own)
+      and own.condition == piece.condition
+      and own.observed_at == piece.observed_at
+      and if own.rating is :f {
         is_last_known(piece.rating, name, here)
       } else {
-        piece.rating == sighting.rating
+        piece.rating == own.rating
       }
   }
 }

@@ -14,25 +14,25 @@ pub type Start = finding | witness | repost
 
 // Each report joins the best group that fits it, or else begins one. It's compared with where the
 // group began and not with the other members, or a string of reports would join up a whole road.
-// `standing` has the positions of the reports to place, and `places` are the found ones, by name.
+// `kept` has the positions of the reports to place, and `places` are the found ones, by name.
 pub fn group_by_feature(
   reports: [Report],
-  standing: [Size],
+  kept: [Size],
   places: [FoundPlace],
   same_feature_meters: Int,
 ) -> List<Group> {
   require same_feature_meters >= 1
 
   // Each of those reports is in one group, whose site it fits.
-  claim every at in standing {
+  claim every at in kept {
     any group in result { group.members.has(at) }
   }
 
-  claim result.sum(group => group.members.size) == standing.size
+  claim result.sum(group => group.members.size) == kept.size
   claim every group in result { fits_all(group, reports, same_feature_meters) }
 
   claim every group in result {
-    every at in group.members { standing.has(at) }
+    every at in group.members { kept.has(at) }
   }
 
   // A found place takes each named report that fits it, unless another found place does.
@@ -51,7 +51,7 @@ pub fn group_by_feature(
     grid.add(point_of(group.site.place))
   }
 
-  order = placing_order(reports, standing)
+  order = placing_order(reports, kept)
   for count, at in order {
     // The grid and the keys have an item for each group, at the same position.
     invariant holds_places(grid, groups) and are_keys_of(keys, groups)
@@ -68,7 +68,7 @@ pub fn group_by_feature(
     invariant every group in groups { heeds_findings(group, reports, places, same_feature_meters) }
     invariant every group in groups {
       every done in group.members {
-        standing.has(done)
+        kept.has(done)
           and done < reports.size
           and fits(reports[done].place, group.site, same_feature_meters)
       }
@@ -154,10 +154,10 @@ fn groups_near(place: Place, groups: [Group], grid: Grid) -> List<Near> {
 
 // Witnesses go first, so that no repost can change which of them corroborate each other. Among
 // them, named places go first, so that an unnamed one can't join two different names.
-fn placing_order(reports: [Report], standing: [Size]) -> List<Size> {
-  claim is_permutation(result, standing)
+fn placing_order(reports: [Report], kept: [Size]) -> List<Size> {
+  claim is_permutation(result, kept)
 
-  var order = copy standing
+  var order = copy kept
   order.sort_by(at => {
     report = reports[at]
     (not report.is_firsthand(), report.place.name is none, report.observed_at, report.id[..])

@@ -7,8 +7,8 @@ fn groups_at(places: [Place], found: [FoundPlace] = []) -> List<List<Size>> {
 }
 
 fn groups_of(reports: [Report], found: [FoundPlace] = []) -> List<List<Size>> {
-  standing = List<Size>.filled_by(reports.size, at => at)
-  group_by_feature(reports, standing, found, 100).map(group => group.members)
+  kept = List<Size>.filled_by(reports.size, at => at)
+  group_by_feature(reports, kept, found, 100).map(group => group.members)
 }
 
 test "reports are about one feature if they're close, of one kind, and not named differently" {

@@ -62,7 +62,7 @@ fn World.fallen_under(self, report: Report) -> Text? {
   ids.min_by(id => (id != report.id, id[..]))
 }
 
-fn World.standing(self) -> List<Report> {
+fn World.kept(self) -> List<Report> {
   if @retractions.is_empty() { @reports } else { @reports.filter(it => @fallen_under(it) is none) }
 }
 
@@ -82,8 +82,7 @@ fn World.starts(self, report: Report) -> List<Start> {
 }
 
 fn World.sightings(self, name: Str, condition: Condition) -> List<Report> {
-  @standing()
-    .filter(it => it.repeats.is_empty() and it.source == name and it.condition == condition)
+  @kept().filter(it => it.repeats.is_empty() and it.source == name and it.condition == condition)
 }
 
 fn latest(reports: [Report]) -> Report? {
@@ -110,7 +109,7 @@ fn World.start_of(self, report: Report) -> Start {
 
 fn World.piles(self) -> List<Pile> {
   var piles = List<Pile>()
-  for (condition, name), group in @standing().group_by(it => (it.condition, @start_of(it).name)) {
+  for (condition, name), group in @kept().group_by(it => (it.condition, @start_of(it).name)) {
     own = @sightings(name, condition).sorted_by(it => (hour(0) - it.observed_at, it.id[..]))
     times = group.map(it => min(it.observed_at, @start_of(it).time)).sorted()
     worths = group.map(it => @worth(it.rating)).sorted().reversed()
@@ -122,7 +121,7 @@ fn World.piles(self) -> List<Pile> {
       weight: if own.is_empty() {
         worths[0]
       } else {
-        @worth(plain_rating(name, condition, @standing()))
+        @worth(plain_rating(name, condition, @kept()))
       },
       time: if own.is_empty() { times[0] } else { own[0].observed_at },
       ids: group.map(it => it.id).sorted(),
@@ -152,7 +151,7 @@ fn unwithdrawn(piles: [Pile]) -> List<Pile> {
 
 // The witnesses as they stood, by only the firsthand reports that were observed up to this time.
 fn World.witnesses_at(self, time: Moment) -> List<Pile> {
-  so_far = @standing().filter(it => it.repeats.is_empty() and it.observed_at <= time)
+  so_far = @kept().filter(it => it.repeats.is_empty() and it.observed_at <= time)
   unwithdrawn(
     so_far.group_by(it => (it.condition, it.source)).map(((condition, name), own) => Pile {
       condition,
@@ -167,7 +166,7 @@ fn World.witnesses_at(self, time: Moment) -> List<Pile> {
 }
 
 fn World.current(self, piles: [Pile]) -> List<Pile> {
-  pasts = @standing().map(report => @witnesses_at(report.observed_at))
+  pasts = @kept().map(report => @witnesses_at(report.observed_at))
   unwithdrawn(piles).filter(pile => {
     is_overtaken = pasts.any(past => Condition.all.any(other => {
       clash(other, pile.condition)
@@ -273,7 +272,7 @@ test "with people merged and reports retracted, the verdicts and what's fallen m
 
     findings = Findings.of(people, retractions: world.retractions)
     Assessment { features, retracted, .. } = assess(entered, world.criteria, world.now, findings)
-    expect features.size == min(world.standing().size, 1)
+    expect features.size == min(world.kept().size, 1)
     for feature in features { world.expect_feature(feature) }
 
     expect retracted.map(it => Retraction { id: it.id, reason: it.reason })

@@ -72,11 +72,11 @@ pub fn ever_confirmed_since(
 }
 
 // The witnesses of one condition, as they stand partway through a history.
-type Panel { people: Map<Text, Witness> = Map(), scales: Scales = Scales {} }
+type Panel { people: Map<Text, Panelist> = Map(), scales: Scales = Scales {} }
 
-type Witness {
-  standing: Size? = none,  // the position of their sighting of the condition, if one stands
-  known: Rating = :f,      // their latest rating from A to E, if any
+type Panelist {
+  counted: Size? = none,  // the position of their sighting of the condition, if one still counts
+  known: Rating = :f,     // their latest rating from A to E, if any
 }
 
 // Takes in the next sighting, which can change the weight of no other person's.
@@ -89,18 +89,18 @@ fn Panel.hear(edit self, at: Size, condition: Condition, history: [Sighting], cr
   proof one_more(at, condition, history, criteria)
   sighting = history[at]
   @scales.add_blank()
-  edit witness = @people.get_or_insert(sighting.person, Witness {})
-  if sighting.rating is not :f { witness.known = sighting.rating }
+  edit panelist = @people.get_or_insert(sighting.person, Panelist {})
+  if sighting.rating is not :f { panelist.known = sighting.rating }
 
-  if witness.standing is some(earlier) and replaces(sighting, history[earlier]) {
+  if panelist.counted is some(earlier) and replaces(sighting, history[earlier]) {
     @scales.reweigh(earlier, 0)
-    witness.standing = none
+    panelist.counted = none
   }
 
-  if sighting.condition == condition { witness.standing = at }
+  if sighting.condition == condition { panelist.counted = at }
 
-  own = witness.standing else return
-  rating = if history[own].rating is :f { witness.known } else { history[own].rating }
+  own = panelist.counted else return
+  rating = if history[own].rating is :f { panelist.known } else { history[own].rating }
   @scales.reweigh(own, criteria.weight_of(rating))
 }
 
@@ -229,14 +229,14 @@ spec fn weight_in(at: Int, condition: Condition, so_far: [Sighting], criteria: C
 
   claim result >= 0
 
-  if not stands(at, condition, so_far) { return 0 }
+  if not still_counts(at, condition, so_far) { return 0 }
 
   own = so_far[at]
   criteria.weight_of(if own.rating is :f { last_known(own.person, so_far) } else { own.rating })
 }
 
-// A sighting of the condition stands until its witness sees that again, or later sees the opposite.
-spec fn stands(at: Int, condition: Condition, so_far: [Sighting]) -> Bool {
+// A sighting of the condition counts until its witness sees that again, or later sees the opposite.
+spec fn still_counts(at: Int, condition: Condition, so_far: [Sighting]) -> Bool {
   opaque
 
   own = so_far.get(at) else return false

@@ -9,7 +9,7 @@ part proofs/retractions
 pub data Retracted { id: Id, reason: Text, reports: List<Report> }
 
 pub data Sifted {
-  standing: List<Size>,  // the positions of the reports that haven't fallen
+  kept: List<Size>,  // the positions of the reports that haven't fallen
   retracted: List<Retracted>,
 }
 
@@ -22,26 +22,26 @@ pub fn sift(reports: [Report], retractions: [Retraction]) -> Sifted fails Unknow
 
   claim succeeds == every retraction in retractions { is_mentioned(retraction.id, reports) }
   claim if succeeds {
-    are_sifted(reports.size, result.standing, result.retracted, reports, retractions)
+    are_sifted(reports.size, result.kept, result.retracted, reports, retractions)
   }
 
   if retractions.is_empty() {
-    return Sifted { standing: List.filled_by(reports.size, at => at), retracted: [] }
+    return Sifted { kept: List.filled_by(reports.size, at => at), retracted: [] }
   }
 
   citers = citers_of(reports)
   own = own_retractions(retractions)
   first = first_retractions(retractions, citers, proof_only(reports))
 
-  var standing = List<Size>()
+  var kept = List<Size>()
   var retracted = retractions.map(it => Retracted { id: it.id, reason: it.reason, reports: [] })
   for at, report in reports {
-    invariant are_sifted(at, standing, retracted, reports, retractions)
+    invariant are_sifted(at, kept, retracted, reports, retractions)
 
     if first.get(report.id) is some(reached) {
       retracted[own.get(report.id) else reached].reports.push(report)
     } else {
-      standing.push(at)
+      kept.push(at)
     }
   }
 
@@ -58,7 +58,7 @@ pub fn sift(reports: [Report], retractions: [Retraction]) -> Sifted fails Unknow
     if listed.reports.is_empty() and not citers.has(listed.id) { fail UnknownId { id: listed.id } }
   }
 
-  Sifted { standing, retracted }
+  Sifted { kept, retracted }
 }
 
 // For each link, the ids of the reports that cite it.
@@ -186,20 +186,20 @@ pub spec fn is_listed_as_fallen(report: Report, retracted: [Retracted]) -> Bool 
   }
 }
 
-// Each of the first `count` reports either stands or is listed as fallen, and only once.
+// Each of the first `count` reports is either kept or listed as fallen, and only once.
 pub spec fn are_sifted(
   count: Int,
-  standing: [Size],
+  kept: [Size],
   retracted: [Retracted],
   reports: [Report],
   retractions: [Retraction],
 ) -> Bool {
   lists_truly(retracted, reports, retractions)
-    and standing.size + retracted.sum(listed => listed.reports.size) == count
-    and (every at in standing {
+    and kept.size + retracted.sum(listed => listed.reports.size) == count
+    and (every at in kept {
       at < reports.size and not has_fallen(reports[at].id, reports, retractions)
     })
     and every at, report in reports {
-      if at < count { standing.has(at) or is_listed_as_fallen(report, retracted) }
+      if at < count { kept.has(at) or is_listed_as_fallen(report, retracted) }
     }
 }

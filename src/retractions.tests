@@ -1,10 +1,10 @@
 import ./helpers { repost, seen }
 
-// The ids that stand, and then those under each retraction. `ids` are separated by spaces.
+// The ids that are kept, and then those under each retraction. `ids` are separated by spaces.
 fn sifted(reports: [Report], ids: Str) -> Text {
   result = sift(reports, ids.words().map(id => Retraction { id: "{id}", reason: "false" }))
   lists = result.retracted.map(it => "{it.id}: {it.reports.map(report => report.id).join(" ")}")
-  ([result.standing.map(at => reports[at].id).join(" ")] + lists).join(" | ")
+  ([result.kept.map(at => reports[at].id).join(" ")] + lists).join(" | ")
 }
 
 test "reposts fall with what they lead to, but what a retracted repost repeats doesn't" {

@@ -238,12 +238,12 @@ pub spec fn two_people_saw(
 
   any one in entered, other in entered {
     key_of(one.source) != key_of(other.source)
-      and is_recent_sighting(one, judged, site, criteria, now)
-      and is_recent_sighting(other, judged, site, criteria, now)
+      and is_recent_firsthand(one, judged, site, criteria, now)
+      and is_recent_firsthand(other, judged, site, criteria, now)
   }
 }
 
-pub spec fn is_recent_sighting(
+pub spec fn is_recent_firsthand(
   report: Report,
   judged: Claim,
   site: Site,

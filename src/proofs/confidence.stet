@@ -279,10 +279,10 @@ proof fn confirmed_by_two(
     prove origin_of(counted[0]) != origin_of(counted[1])
     prove every piece in counted {
       piece.source is :witness(name) and any report in entered {
-        is_seen_by(name, report) and is_recent_sighting(report, judged, site, criteria, now)
+        is_seen_by(name, report) and is_recent_firsthand(report, judged, site, criteria, now)
       }
     } by {
-      prove is_sighted(piece, entered) and is_about(site, piece, entered, criteria)
+      prove is_witnessed(piece, entered) and is_about(site, piece, entered, criteria)
       prove is_recent(piece.observed_at, site.place.kind, criteria, now)
     }
   }
@@ -325,8 +325,8 @@ spec fn lists_no_other(feature: Feature, members: [Size], reports: [Report]) -> 
   }
 }
 
-spec fn lists_standing(features: [Feature], standing: [Size], reports: [Report]) -> Bool {
-  features.sum(feature => report_count(feature)) == standing.size and every at in standing {
+spec fn lists_kept(features: [Feature], kept: [Size], reports: [Report]) -> Bool {
+  features.sum(feature => report_count(feature)) == kept.size and every at in kept {
     at < reports.size and any feature in features { lists(feature, reports[at].id) }
   }
 }
@@ -429,16 +429,16 @@ proof fn same_history(one: [Report], other: [Report]) {
   claim every history: List<Sighting> { is_history(history, one) == is_history(history, other) }
 }
 
-proof fn none_is_lost(features: [Feature], groups: [Group], standing: [Size], reports: [Report]) {
+proof fn none_is_lost(features: [Feature], groups: [Group], kept: [Size], reports: [Report]) {
   require features.size == groups.size,
     every at, feature in features { lists_group(feature, groups[at], reports) }
-  require every at in standing {
+  require every at in kept {
     any group in groups { group.members.has(at) }
   }
 
-  require groups.sum(group => group.members.size) == standing.size
+  require groups.sum(group => group.members.size) == kept.size
 
-  claim lists_standing(features, standing, reports)
+  claim lists_kept(features, kept, reports)
 }
 
 proof fn about_in_any_order(

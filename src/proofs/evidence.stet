@@ -1,7 +1,7 @@
 // What a ledger holds as reports are added to it, and why each addition keeps it faithful.
 part of evidence
 
-spec fn is_sighting(at: Size, reports: [Report]) -> Bool {
+spec fn is_firsthand_at(at: Size, reports: [Report]) -> Bool {
   at < reports.size and reports[at].repeats.size == 0
 }
 
@@ -144,7 +144,7 @@ proof fn repost_is_faithful(
         if belongs_in(other, was, reports, criteria) { belongs_in(other, piece, reports, criteria) }
       }
 
-      prove if piece.source is :witness(_) { is_sighted(piece, reports) }
+      prove if piece.source is :witness(_) { is_witnessed(piece, reports) }
       prove if piece.source is not :witness(_) {
         any other in reports { piece.reports.has(other.id) and other.rating == piece.rating }
       }
@@ -176,7 +176,7 @@ proof fn lists_one_more(
   }
 
   require if piece.source is :witness(_) {
-    is_sighted(piece, reports)
+    is_witnessed(piece, reports)
   } else {
     is_heard(piece, reports)
   }
@@ -217,20 +217,20 @@ pub proof fn stays_faithful(was: Evidence, piece: Evidence, reports: [Report], c
   claim is_faithful(piece, reports, criteria)
 }
 
-spec fn is_rated_sighting(at: Size, reports: [Report]) -> Bool {
-  is_sighting(at, reports) and reports[at].rating is not :f
+spec fn is_rated_firsthand(at: Size, reports: [Report]) -> Bool {
+  is_firsthand_at(at, reports) and reports[at].rating is not :f
 }
 
 spec fn are_known(known: KnownRatings, members: [Size], reports: [Report]) -> Bool {
   (every origin, latest in known {
     any at in members {
-      is_rated_sighting(at, reports)
+      is_rated_firsthand(at, reports)
         and origin_behind(:witness(reports[at].source)) == origin
         and latest == (reports[at].observed_at, reports[at].rating)
     }
   })
     and every at in members {
-      if is_rated_sighting(at, reports) {
+      if is_rated_firsthand(at, reports) {
         key_of(reports[at].source) is some(key)
           and known.get(Origin.person(key)) is some(latest)
           and reports[at].observed_at <= latest.0
@@ -246,7 +246,7 @@ proof fn takes_known_rating(
   members: [Size],
   reports: [Report],
 ) {
-  require origin_of(was) == origin, is_from_sighting(was, members, reports)
+  require origin_of(was) == origin, is_from_member(was, members, reports)
   require are_known(known, members, reports)
   require piece
     == Evidence { ..was, rating: rating_of(origin, was, known), standing: piece.standing }
@@ -299,6 +299,6 @@ pub proof fn faithful_in_any_order(
     if belongs_in(report, piece, one, criteria) { belongs_in(report, piece, other, criteria) }
   }
 
-  prove if piece.source is :witness(_) { is_sighted(piece, other) }
+  prove if piece.source is :witness(_) { is_witnessed(piece, other) }
   prove if piece.source is not :witness(_) { is_heard(piece, other) }
 }

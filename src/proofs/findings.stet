@@ -12,20 +12,20 @@ proof fn read_in_any_order(sorted: [Report], entered: [Report], people: [Person]
 
 spec fn is_placed(
   feature: Feature,
-  standing: [Size],
+  kept: [Size],
   reports: [Report],
   places: [Site],
   criteria: Criteria,
 ) -> Bool {
   opaque
 
-  lists_no_other(feature, standing, reports) and heeds_places(feature, reports, places, criteria)
+  lists_no_other(feature, kept, reports) and heeds_places(feature, reports, places, criteria)
 }
 
 proof fn group_is_placed(
   feature: Feature,
   group: Group,
-  standing: [Size],
+  kept: [Size],
   reports: [Report],
   places: [Site],
   criteria: Criteria,
@@ -34,14 +34,14 @@ proof fn group_is_placed(
     identical(feature.site(), group.site),
     lists_group(feature, group, reports)
   require heeds_findings(group, reports, places, criteria.same_feature_meters),
-    every at in group.members { standing.has(at) }
+    every at in group.members { kept.has(at) }
 
-  claim is_placed(feature, standing, reports, places, criteria)
+  claim is_placed(feature, kept, reports, places, criteria)
 }
 
 proof fn findings_are_followed(
   feature: Feature,
-  standing: [Size],
+  kept: [Size],
   retracted: [Retracted],
   sorted: [Report],
   read: [Report],
@@ -49,8 +49,8 @@ proof fn findings_are_followed(
   criteria: Criteria,
 ) {
   require are_same_reports(sorted, read),
-    is_placed(feature, standing, sorted, findings.places, criteria)
-  require are_sifted(sorted.size, standing, retracted, sorted, findings.retractions)
+    is_placed(feature, kept, sorted, findings.places, criteria)
+  require are_sifted(sorted.size, kept, retracted, sorted, findings.retractions)
 
   claim lists_nothing_fallen(feature, read, findings.retractions)
   claim heeds_places(feature, read, findings.places, criteria)
@@ -60,15 +60,15 @@ proof fn findings_are_followed(
 
 proof fn all_are_listed(
   features: [Feature],
-  standing: [Size],
+  kept: [Size],
   retracted: [Retracted],
   sorted: [Report],
   read: [Report],
   retractions: [Retraction],
 ) {
   require are_same_reports(sorted, read), sorted.size == read.size
-  require lists_standing(features, standing, sorted),
-    are_sifted(sorted.size, standing, retracted, sorted, retractions)
+  require lists_kept(features, kept, sorted),
+    are_sifted(sorted.size, kept, retracted, sorted, retractions)
 
   claim lists_each_once(features, retracted, read)
   claim lists_truly(retracted, read, retractions)

@@ -46,18 +46,20 @@ spec fn weighs(
     and every at, weight in weights { weight == weight_in(at, condition, so_far, criteria) }
 }
 
-spec fn knows(people: Map<Text, Witness>, condition: Condition, so_far: [Sighting]) -> Bool {
+spec fn knows(people: Map<Text, Panelist>, condition: Condition, so_far: [Sighting]) -> Bool {
   (every person: Text {
     (people.get(person)?.known else :f) == last_known(person, so_far)
   })
-    and (every person, witness in people {
-      if witness.standing is some(at) {
-        at < so_far.size and so_far[at].person == person and stands(at, condition, so_far)
+    and (every person, panelist in people {
+      if panelist.counted is some(at) {
+        at < so_far.size and so_far[at].person == person and still_counts(at, condition, so_far)
       }
     })
     and every at, sighting in so_far {
-      if stands(at, condition, so_far) {
-        people.get(sighting.person) is some(witness) and witness.standing is some(own) and own == at
+      if still_counts(at, condition, so_far) {
+        people.get(sighting.person) is some(panelist)
+          and panelist.counted is some(own)
+          and own == at
       }
     }
 }
@@ -78,10 +80,10 @@ proof fn one_more(at: Int, condition: Condition, history: [Sighting], criteria: 
       }
   }
 
-  claim stands(at, condition, after) == (next.condition == condition)
+  claim still_counts(at, condition, after) == (next.condition == condition)
   claim every i in 0..at {
-    stands(i, condition, after)
-      == (stands(i, condition, before)
+    still_counts(i, condition, after)
+      == (still_counts(i, condition, before)
         and not (history[i].person == next.person and replaces(next, history[i])))
   }
 
