@@ -1,7 +1,6 @@
 // The library's entry point. It reads no clock and no file, so the same arguments always give the
 // same assessment.
 import json { Json }
-import ./aging
 import ./chains { are_same_reports, have_unique_ids, leads_in_any_order, leads_to }
 import ./criteria { Criteria }
 import ./doubts { Nearby, credible_against }
@@ -12,7 +11,6 @@ import ./evidence {
 import ./features { Group, fits_all, group_by_feature, heeds_findings }
 import ./findings { Findings, FoundPlace, Meters, Person, Retraction, Site, as_read }
 import ./neighbors { Neighbors, are_neighbors }
-import ./overtaking { Sighting, history_of, is_history }
 import ./reports { Condition, Kind, Name, Place, Report, contradicts, name_key }
 import ./retractions {
   Retracted, Sifted, are_sifted, falls_under, has_fallen, is_listed_as_fallen, is_mentioned,
@@ -25,6 +23,8 @@ import ./rules {
   lists_nothing_fallen, report_count, share_origin, shows_contradictions, shows_nearby,
   shows_no_more, two_people_saw, weaker_add_up,
 }
+import ./sightings { Sighting, history_of, is_history }
+import ./standing
 import ./tracing { Traces, are_earliest, are_traced, begins, origins_never_meet, trace_origins }
 import ./verdicts { Claim }
 import ./weighing {
@@ -347,7 +347,7 @@ fn evidence_of(
   history = history_of(group.members, reports)
   cutoff = cutoff_for(group.site.place.kind, criteria, now)
   spec before = all
-  aging.age(edit all, history, cutoff, criteria)
+  standing.update(edit all, history, cutoff, criteria)
   prove every at, piece in all { is_faithful(piece, reports, criteria) } by {
     stays_faithful(before[at], piece, reports, criteria)
   }

@@ -7,9 +7,10 @@ import ./evidence { Evidence, is_faithful, is_rated, is_taken_back, origin_of }
 import ./features { fits, fits_none, is_found, is_new }
 import ./findings { Retraction, Site }
 import ./neighbors { are_neighbors }
-import ./overtaking { Sighting, is_history, is_overtaken }
+import ./overtaking { is_overtaken }
 import ./reports { Condition, Kind, Report, contradicts, key_of }
 import ./retractions { Retracted, has_fallen, is_listed_as_fallen }
+import ./sightings { Sighting, is_history }
 import ./verdicts { Claim }
 import ./weighing { are_different_people, is_credible_doubt, is_weaker_doubt, person_of }
 

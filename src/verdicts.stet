@@ -32,7 +32,7 @@ pub Claim is Json { condition as "claim" }
 pub data Tally { witnesses: Int, weight: Int }
 
 // `all` is the evidence for every claim about the feature, and `around` is that of its neighbors.
-// Both are already aged.
+// Both already have their standings.
 pub fn judge(
   condition: Condition,
   all: [Evidence],

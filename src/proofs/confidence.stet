@@ -1,7 +1,7 @@
 // What each step of an assessment leaves, and why the rules follow from that.
 part of confidence
 
-// One feature's evidence, after aging.
+// One feature's evidence, with its standings.
 spec fn is_gathered(
   all: [Evidence],
   group: Group,
@@ -56,7 +56,8 @@ proof fn aged_by_rule(
   }
 
   require every i, piece in before {
-    all[i] == Evidence { ..piece, standing: aging.standing_after(piece, history, cutoff, criteria) }
+    all[i]
+      == Evidence { ..piece, standing: standing.standing_after(piece, history, cutoff, criteria) }
   }
 
   claim lapses_truly(all[at], all, kind, criteria, now)

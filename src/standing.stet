@@ -1,12 +1,13 @@
 // Works out which of a feature's evidence still counts.
 import ./criteria { Criteria }
 import ./evidence { Evidence, Standing }
-import ./overtaking { Sighting, ever_confirmed_since, is_in_order, is_overtaken }
+import ./overtaking { ever_confirmed_since, is_overtaken }
 import ./reports { Condition, contradicts }
+import ./sightings { Sighting, is_in_order }
 
 // Marks what was observed before `cutoff` as expired, and then what's been overtaken. Roads do
 // reopen, and without overtaking no number of new witnesses could end a dispute.
-pub fn age(edit all: List<Evidence>, history: [Sighting], cutoff: Moment, criteria: Criteria) {
+pub fn update(edit all: List<Evidence>, history: [Sighting], cutoff: Moment, criteria: Criteria) {
   proved require is_in_order(history)
 
   // Evidence stops counting only for the reason that it's marked with, and nothing else changes.

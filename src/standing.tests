@@ -9,7 +9,7 @@ fn standings(take all: List<Evidence>, cutoff: Moment = hour(0)) -> List<Standin
     Sighting { person: "{at}", condition, rating, observed_at }
   })
 
-  age(edit all, history, cutoff, Criteria {})
+  update(edit all, history, cutoff, Criteria {})
   all.map(piece => piece.standing)
 }
 
