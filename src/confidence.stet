@@ -5,8 +5,8 @@ import ./chains { are_same_reports, have_unique_ids, leads_in_any_order, leads_t
 import ./criteria { Criteria }
 import ./doubts { Nearby, credible_against }
 import ./evidence {
-  Evidence, faithful_in_any_order, is_faithful, is_rated, is_seen_by, is_witnessed, is_taken_back,
-  listed_id_traces, lists_only, origin_of, reports_at, stays_faithful, stays_rated,
+  Evidence, faithful_in_any_order, is_faithful, is_seen_by, is_witnessed, listed_id_traces,
+  lists_only, origin_of, reports_at, stays_faithful,
 }
 import ./features { Group, fits_all, group_by_feature, heeds_findings }
 import ./findings { Findings, FoundPlace, Meters, Person, Retraction, Site, as_read }
@@ -24,7 +24,10 @@ import ./rules {
   shows_no_more, two_people_saw, weaker_add_up,
 }
 import ./sightings { Sighting, history_of, is_history }
-import ./standing
+import ./standing {
+  history_shows_withdrawal, is_rated, is_taken_back, saw_opposite_later, stays_rated,
+  takes_known_rating,
+}
 import ./tracing { Traces, are_earliest, are_traced, begins, origins_never_meet, trace_origins }
 import ./verdicts { Claim }
 import ./weighing {
@@ -354,13 +357,14 @@ fn evidence_of(
 
   spec here = reports_at(group.members, reports)
   prove every at, piece in all { is_rated(piece, here) } by {
-    stays_rated(before[at], piece, here, here)
+    takes_known_rating(before[at], piece, history, group.members, reports)
   }
 
   prove every at, piece in all {
     lapses_truly(piece, all, group.site.place.kind, criteria, now)
   } by {
-    aged_by_rule(at, before, all, history, cutoff, group.site.place.kind, criteria, now)
+    history_shows_withdrawal(before[at], before, history, group.members, reports)
+    lapses_by_rule(at, before, all, history, cutoff, group.site.place.kind, criteria, now)
   }
 
   proof follows_own_history(all, history, here, criteria)

@@ -25,7 +25,7 @@ pub type Standing =
 pub data Evidence {
   condition: Condition,
   source: Source,
-  rating: Rating,  // as `is_rated` says for a witness, or else the best of those who passed it on
+  rating: Rating,  // a witness's own, or else the best of those who passed it on
   observed_at: Moment,
   standing: Standing = :current,
   // The ids of all the reports that were counted as this one source. They're shared and not copied,
@@ -62,7 +62,8 @@ pub fn Evidence.is_credible(self, criteria: Criteria) -> Bool {
   @source is not :altered(_) and criteria.weight_of(@rating) >= criteria.credible_weight
 }
 
-// `members` are the positions of the feature's reports.
+// `members` are the positions of the feature's reports. Each piece is left current, and each
+// witness has the rating that was entered, for standing.stet to bring up to date.
 pub fn gather(
   members: [Size],
   reports: [Report],
@@ -73,7 +74,6 @@ pub fn gather(
     are_traced(traces, reports),
     are_earliest(traces.roots, reports)
 
-  claim every piece in result { is_rated(piece, reports_at(members, reports)) }
   claim every piece in result { is_faithful(piece, reports, criteria) }
 
   // A claim has only one piece of evidence from each person, link or circle.
@@ -87,8 +87,15 @@ pub fn gather(
   claim every piece in result { lists_only(members, piece, reports) }
   claim result.sum(piece => piece.reports.size) == members.size
 
+  // Each witness is as of their latest firsthand report of that claim.
   claim every piece in result {
-    piece.standing == if is_taken_back(piece, result) { :withdrawn } else { :current }
+    piece.standing is :current and is_from_member(piece, members, reports)
+  }
+
+  claim every at in members {
+    if is_firsthand_at(at, reports) {
+      any piece in result { is_as_late(piece, reports[at]) }
+    }
   }
 
   var ledger = Ledger {}
@@ -101,7 +108,9 @@ pub fn gather(
     invariant every _, piece in ledger.entries { lists_only(members, piece, reports) }
     invariant every done in members[..count] {
       done < reports.size
-        and if reports[done].repeats.size == 0 { ledger.has_counted(reports[done]) }
+        and if reports[done].repeats.size == 0 {
+          ledger.has_counted(reports[done]) and ledger.has_witness(reports[done])
+        }
     }
 
     invariant ledger.report_count()
@@ -123,6 +132,10 @@ pub fn gather(
         and if i < count or reports[done].repeats.size == 0 { ledger.has_counted(reports[done]) }
     }
 
+    invariant every done in members {
+      if is_firsthand_at(done, reports) { ledger.has_witness(reports[done]) }
+    }
+
     invariant ledger.report_count()
       == count + members[count..].count(done => is_firsthand_at(done, reports))
 
@@ -136,90 +149,12 @@ pub fn gather(
     proof repost_is_faithful(before, ledger, at, root, source, reports, criteria)
   }
 
-  known = known_ratings(members, reports)
-  all = ledger.entries.map((key, evidence) => {
-    Evidence {
-      ..evidence,
-      rating: rating_of(key.1, evidence, known),
-      standing: if ledger.is_withdrawn(key.1, evidence) { :withdrawn } else { :current },
-    }
-  })
-
-  prove every at, entry in ledger.entries.entry_list() {
-    origin_of(all[at]) == entry.key.1
-      and all[at] == Evidence { ..entry.value, rating: all[at].rating, standing: all[at].standing }
-      and all[at].rating == rating_of(entry.key.1, entry.value, known)
-  }
-
-  prove every at, entry in ledger.entries.entry_list() {
-    is_faithful(all[at], reports, criteria)
-  } by {
-    stays_faithful(entry.value, all[at], reports, criteria)
-  }
-
-  prove every at, entry in ledger.entries.entry_list() {
-    is_rated(all[at], reports_at(members, reports))
-  } by {
-    takes_known_rating(entry.key.1, entry.value, all[at], known, members, reports)
-  }
-
-  prove every piece in all {
-    if piece.standing is :withdrawn { is_taken_back(piece, all) }
-  }
-
-  prove every piece in all {
-    if is_taken_back(piece, all) { piece.standing is :withdrawn }
-  }
-
-  all
-}
-
-// In a ledger, a witness's claim, time and rating are those of one of their firsthand reports.
-spec fn is_from_member(piece: Evidence, members: [Size], reports: [Report]) -> Bool {
-  :witness(name) = piece.source else return true
-  any at in members {
-    at < reports.size
-      and is_seen_by(name, reports[at])
-      and reports[at].condition == piece.condition
-      and reports[at].observed_at == piece.observed_at
-      and reports[at].rating == piece.rating
-  }
-}
-
-// The time and rating of each person's latest firsthand report that's rated A to E.
-type KnownRatings = Map<Origin, (Moment, Rating)>
-
-// Of two reports that are equally late, the first among the members counts, as for a witness.
-fn known_ratings(members: [Size], reports: [Report]) -> KnownRatings {
-  claim are_known(result, members, reports)
-
-  var known = KnownRatings()
-  for count, at in members {
-    invariant are_known(known, members[..count], reports)
-
-    report = reports[at]
-    if not report.is_firsthand() or report.rating is :f { continue }
-
-    rated = (report.observed_at, report.rating)
-    edit latest = known.get_or_insert(:person(name_key(report.source)), rated)
-    if report.observed_at > latest.0 { latest = rated }
-  }
-
-  known
-}
-
-// F only means that whoever entered a report didn't know the witness's rating.
-fn rating_of(origin: Origin, evidence: Evidence, known: KnownRatings) -> Rating {
-  if evidence.is_witness() and evidence.rating is :f and known.get(origin) is some((_, rating)) {
-    rating
-  } else {
-    evidence.rating
-  }
+  ledger.entries.values()
 }
 
 // The key allows a claim only one entry for each origin.
 type Ledger { entries: Map<(Condition, Origin), Evidence> = Map() }
-  claim every key, piece in @entries { piece.condition == key.0 }
+  claim every key, piece in @entries { piece.condition == key.0 and piece.standing is :current }
 
 // Someone who looks again is still one witness, and their latest look counts.
 fn Ledger.add_witness(edit self, report: Report) {
@@ -284,23 +219,6 @@ fn Ledger.likeliest_root(self, condition: Condition, choices: [Size], roots: [Ro
   likeliest else panic("every report has an origin")
 }
 
-fn Ledger.is_withdrawn(self, origin: Origin, evidence: Evidence) -> Bool {
-  claim result
-    == (evidence.source is :witness(_) and any key, later in @entries {
-      key.1 == origin
-        and later.source is :witness(_)
-        and contradicts(later.condition, evidence.condition)
-        and later.observed_at > evidence.observed_at
-    })
-
-  evidence.is_witness() and Condition.all.any(other => {
-    later = @entries.get((other, origin)) else return false
-    later.is_witness()
-      and contradicts(other, evidence.condition)
-      and later.observed_at > evidence.observed_at
-  })
-}
-
 fn hearsay_from(root: Root, reports: [Report]) -> Source {
   claim result is not :witness(_)
   claim if is_origin(root, reports) { origin_behind(result) == root.origin }
@@ -314,6 +232,26 @@ fn hearsay_from(root: Root, reports: [Report]) -> Source {
 
 pub spec fn reports_at(members: [Size], reports: [Report]) -> [Report] {
   members.filter(at => at < reports.size).map(at => reports[at])
+}
+
+// A witness's claim, time and rating are those of one of their firsthand reports.
+pub spec fn is_from_member(piece: Evidence, members: [Size], reports: [Report]) -> Bool {
+  :witness(name) = piece.source else return true
+  any at in members {
+    at < reports.size
+      and is_seen_by(name, reports[at])
+      and reports[at].condition == piece.condition
+      and reports[at].observed_at == piece.observed_at
+      and reports[at].rating == piece.rating
+  }
+}
+
+// Whether this is the report's witness, for the same claim, and is no older than the report.
+pub spec fn is_as_late(piece: Evidence, report: Report) -> Bool {
+  piece.source is :witness(name)
+    and is_seen_by(name, report)
+    and piece.condition == report.condition
+    and report.observed_at <= piece.observed_at
 }
 
 pub spec fn lists_only(members: [Size], piece: Evidence, reports: [Report]) -> Bool {
@@ -409,42 +347,6 @@ pub spec fn is_witnessed(piece: Evidence, reports: [Report]) -> Bool {
   }
 }
 
-// A witness has the rating of the report that dates them, or if that's F, their last known one.
-// `here` has all of the feature's reports.
-pub spec fn is_rated(piece: Evidence, here: [Report]) -> Bool {
-  opaque
-
-  :witness(name) = piece.source else return true
-  any own in here {
-    is_seen_by(name, own)
-      and own.condition == piece.condition
-      and own.observed_at == piece.observed_at
-      and if own.rating is :f {
-        is_last_known(piece.rating, name, here)
-      } else {
-        piece.rating == own.rating
-      }
-  }
-}
-
-// It's F only if all of the person's firsthand reports are. Otherwise it's that of the latest one
-// that isn't, whatever its claim.
-pub spec fn is_last_known(rating: Rating, name: Text, here: [Report]) -> Bool {
-  if rating is :f {
-    return every report in here { not rates(report, name) }
-  }
-
-  any latest in here {
-    rates(latest, name) and latest.rating == rating and every other in here {
-      if rates(other, name) { other.observed_at <= latest.observed_at }
-    }
-  }
-}
-
-pub spec fn rates(report: Report, name: Text) -> Bool {
-  is_seen_by(name, report) and report.rating is not :f
-}
-
 // Hearsay has the rating of someone who passed it on, and the time of a report from its origin.
 pub spec fn is_heard(piece: Evidence, reports: [Report]) -> Bool {
   (any report in reports {
@@ -453,14 +355,4 @@ pub spec fn is_heard(piece: Evidence, reports: [Report]) -> Bool {
     and any report in reports {
       traces_to(report.id, origin_of(piece), reports) and report.observed_at == piece.observed_at
     }
-}
-
-// Whether this is a witness who has since seen the opposite.
-pub spec fn is_taken_back(piece: Evidence, all: [Evidence]) -> Bool {
-  piece.source is :witness(_) and any later in all {
-    later.source is :witness(_)
-      and origin_of(later) == origin_of(piece)
-      and contradicts(later.condition, piece.condition)
-      and later.observed_at > piece.observed_at
-  }
 }

@@ -1,11 +1,15 @@
 import ./helpers { hour, repost, seen }
+import ./sightings { history_of }
+import ./standing { update }
 import ./tracing { trace_origins }
 
 // Each piece of evidence as a line, for reports that are all about one feature.
 fn lines(reports: [Report]) -> List<Text> {
   members = List<Size>.filled_by(reports.size, at => at)
-  gather(members, reports, trace_origins(reports), Criteria {}).map(evidence => {
-    Evidence { condition, source, rating, observed_at, standing, reports: ids } = evidence
+  var all = gather(members, reports, trace_origins(reports), Criteria {})
+  update(edit all, history_of(members, reports), hour(0), Criteria {})
+  all.map(evidence => {
+    Evidence { condition, source, rating, observed_at, standing: state, reports: ids } = evidence
     kind = match source {
       :witness(name) => "witness {name}"
       :link(link) => "link {link}"
@@ -13,7 +17,7 @@ fn lines(reports: [Report]) -> List<Text> {
       :altered(name) => "altered {name}"
     }
 
-    "{condition}, {kind}, {rating}, {(observed_at - hour(0)) / 1h}h, {standing}: {ids.join(" ")}"
+    "{condition}, {kind}, {rating}, {(observed_at - hour(0)) / 1h}h, {state}: {ids.join(" ")}"
   })
 }
 

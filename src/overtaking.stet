@@ -2,7 +2,7 @@
 // witness's latest word isn't enough, since it hides what they'd helped to overtake before.
 import ./criteria { Criteria, Weight }
 import ./reports { Condition, Rating, contradicts }
-import ./sightings { Sighting, is_in_order, last_known }
+import ./sightings { Sighting, is_in_order, last_known, rating_or }
 
 part proofs/overtaking
 
@@ -67,7 +67,7 @@ fn Panel.hear(edit self, at: Size, condition: Condition, history: [Sighting], cr
   sighting = history[at]
   @scales.add_blank()
   edit panelist = @people.get_or_insert(sighting.person, Panelist {})
-  if sighting.rating is not :f { panelist.known = sighting.rating }
+  panelist.known = rating_or(sighting.rating, panelist.known)
 
   if panelist.counted is some(earlier) and replaces(sighting, history[earlier]) {
     @scales.reweigh(earlier, 0)
@@ -77,14 +77,12 @@ fn Panel.hear(edit self, at: Size, condition: Condition, history: [Sighting], cr
   if sighting.condition == condition { panelist.counted = at }
 
   own = panelist.counted else return
-  rating = if history[own].rating is :f { panelist.known } else { history[own].rating }
-  @scales.reweigh(own, criteria.weight_of(rating))
+  @scales.reweigh(own, criteria.weight_of(rating_or(history[own].rating, panelist.known)))
 }
 
 // Both are one person's.
 fn replaces(next: Sighting, earlier: Sighting) -> Bool {
-  next.condition == earlier.condition
-    or (contradicts(next.condition, earlier.condition) and next.observed_at > earlier.observed_at)
+  next.condition == earlier.condition or next.withdraws(earlier.condition, earlier.observed_at)
 }
 
 // A weight for each sighting so far, and the totals of all but the first few.

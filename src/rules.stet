@@ -3,7 +3,7 @@
 import ./chains { leads_to }
 import ./confidence { Feature }
 import ./criteria { Criteria }
-import ./evidence { Evidence, is_faithful, is_rated, is_taken_back, origin_of }
+import ./evidence { Evidence, is_faithful, origin_of }
 import ./features { fits, fits_none, is_found, is_new }
 import ./findings { Retraction, Site }
 import ./neighbors { are_neighbors }
@@ -11,6 +11,7 @@ import ./overtaking { is_overtaken }
 import ./reports { Condition, Kind, Report, contradicts, key_of }
 import ./retractions { Retracted, has_fallen, is_listed_as_fallen }
 import ./sightings { Sighting, is_history }
+import ./standing { is_rated, is_taken_back }
 import ./verdicts { Claim }
 import ./weighing { are_different_people, is_credible_doubt, is_weaker_doubt, person_of }
 

@@ -27,6 +27,41 @@ pub fn history_of(members: [Size], reports: [Report]) -> List<Sighting> {
   history
 }
 
+// What one person has said in a history.
+pub data Witness {
+  known: Rating = :f,              // their latest rating from A to E, if any
+  latest: [Size?; 4] = [none; 4],  // the position of their latest sighting of each condition
+}
+
+// Each person in the history, by the key of their name.
+pub fn witnesses_in(history: [Sighting]) -> Map<Text, Witness> {
+  claim are_witnesses(result, history)
+
+  var witnesses = Map<Text, Witness>()
+  for at, sighting in history {
+    invariant are_witnesses(witnesses, history[..at])
+
+    edit witness = witnesses.get_or_insert(sighting.person, Witness {})
+    witness.known = rating_or(sighting.rating, witness.known)
+    witness.latest[Int(sighting.condition)] = at
+  }
+
+  witnesses
+}
+
+// The next two rules apply both to evidence as it is now, in standing.stet, and to witnesses as
+// they were at each earlier time, in overtaking.stet.
+
+// F only means that whoever entered a report didn't know the witness's rating.
+pub fn rating_or(entered: Rating, known: Rating) -> Rating {
+  if entered is :f { known } else { entered }
+}
+
+// Whether this takes back the same person's word that they saw the condition at that time.
+pub fn Sighting.withdraws(self, condition: Condition, observed_at: Moment) -> Bool {
+  contradicts(@condition, condition) and @observed_at > observed_at
+}
+
 // A history has just the firsthand reports among these, from the earliest to the latest.
 pub spec fn is_history(history: [Sighting], here: [Report]) -> Bool {
   opaque
@@ -46,7 +81,7 @@ pub spec fn is_in_order(history: [Sighting]) -> Bool {
   }
 }
 
-spec fn is_sighting_of(sighting: Sighting, report: Report) -> Bool {
+pub spec fn is_sighting_of(sighting: Sighting, report: Report) -> Bool {
   report.repeats.size == 0
     and key_of(report.source) == sighting.person
     and report.condition == sighting.condition
@@ -59,4 +94,24 @@ pub spec fn last_known(person: Text, so_far: [Sighting]) -> Rating {
   last = so_far.last() else return :f
   if last.person == person and last.rating is not :f { return last.rating }
   last_known(person, so_far[..so_far.size - 1])
+}
+
+pub spec fn are_witnesses(witnesses: Map<Text, Witness>, history: [Sighting]) -> Bool {
+  (every person: Text {
+    (witnesses.get(person)?.known else :f) == last_known(person, history)
+  })
+    and (every person, witness in witnesses {
+      every condition, latest in witness.latest {
+        if latest is some(at) {
+          at < history.size
+            and history[at].person == person
+            and Int(history[at].condition) == condition
+        }
+      }
+    })
+    and every at, sighting in history {
+      witnesses.get(sighting.person) is some(witness)
+        and witness.latest[Int(sighting.condition)] is some(latest)
+        and at <= latest
+    }
 }

@@ -1,12 +1,16 @@
-import ./evidence { Standing }
 import ./helpers { hearsay, hour, witness }
 
 // Each witness is another person, who has made one report.
 fn standings(take all: List<Evidence>, cutoff: Moment = hour(0)) -> List<Standing> {
+  for at, edit piece in all {
+    if piece.is_witness() { piece.source = :witness("{at}") }
+  }
+
   seen = all.filter(piece => piece.is_witness()).sorted_by(piece => piece.observed_at)
-  history = List.filled_by(seen.size, at => {
-    Evidence { condition, rating, observed_at, .. } = seen[at]
-    Sighting { person: "{at}", condition, rating, observed_at }
+  history = seen.map(piece => {
+    Evidence { condition, source, rating, observed_at, .. } = piece
+    :witness(person) = source else panic("it's a witness")
+    Sighting { person, condition, rating, observed_at }
   })
 
   update(edit all, history, cutoff, Criteria {})

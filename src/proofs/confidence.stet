@@ -39,7 +39,7 @@ spec fn is_sound(
   }
 }
 
-proof fn aged_by_rule(
+proof fn lapses_by_rule(
   at: Int,
   before: [Evidence],
   all: [Evidence],
@@ -51,14 +51,8 @@ proof fn aged_by_rule(
 ) {
   require 0 <= at < all.size, all.size == before.size
   require every time: Moment { (time >= cutoff) == is_recent(time, kind, criteria, now) }
-  require every piece in before {
-    piece.standing == if is_taken_back(piece, before) { :withdrawn } else { :current }
-  }
-
-  require every i, piece in before {
-    all[i]
-      == Evidence { ..piece, standing: standing.standing_after(piece, history, cutoff, criteria) }
-  }
+  require saw_opposite_later(before[at], history) == is_taken_back(before[at], before)
+  require every i, piece in before { all[i] == standing.updated(piece, history, cutoff, criteria) }
 
   claim lapses_truly(all[at], all, kind, criteria, now)
 }

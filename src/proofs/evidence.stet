@@ -1,7 +1,7 @@
 // What a ledger holds as reports are added to it, and why each addition keeps it faithful.
 part of evidence
 
-spec fn is_firsthand_at(at: Size, reports: [Report]) -> Bool {
+pub spec fn is_firsthand_at(at: Size, reports: [Report]) -> Bool {
   at < reports.size and reports[at].repeats.size == 0
 }
 
@@ -15,6 +15,12 @@ spec fn Ledger.is_faithful(self, reports: [Report], criteria: Criteria) -> Bool 
 
 spec fn Ledger.has_counted(self, report: Report) -> Bool {
   any _, piece in @entries { piece.reports.has(report.id) }
+}
+
+spec fn Ledger.has_witness(self, report: Report) -> Bool {
+  key_of(report.source) is some(person)
+    and @entries.get((report.condition, Origin.person(person))) is some(piece)
+    and is_as_late(piece, report)
 }
 
 spec fn changes_only(key: (Condition, Origin), before: Ledger, after: Ledger) -> Bool {
@@ -215,61 +221,6 @@ pub proof fn stays_faithful(was: Evidence, piece: Evidence, reports: [Report], c
   require is_faithful(was, reports, criteria)
 
   claim is_faithful(piece, reports, criteria)
-}
-
-spec fn is_rated_firsthand(at: Size, reports: [Report]) -> Bool {
-  is_firsthand_at(at, reports) and reports[at].rating is not :f
-}
-
-spec fn are_known(known: KnownRatings, members: [Size], reports: [Report]) -> Bool {
-  (every origin, latest in known {
-    any at in members {
-      is_rated_firsthand(at, reports)
-        and origin_behind(:witness(reports[at].source)) == origin
-        and latest == (reports[at].observed_at, reports[at].rating)
-    }
-  })
-    and every at in members {
-      if is_rated_firsthand(at, reports) {
-        key_of(reports[at].source) is some(key)
-          and known.get(Origin.person(key)) is some(latest)
-          and reports[at].observed_at <= latest.0
-      }
-    }
-}
-
-proof fn takes_known_rating(
-  origin: Origin,
-  was: Evidence,
-  piece: Evidence,
-  known: KnownRatings,
-  members: [Size],
-  reports: [Report],
-) {
-  require origin_of(was) == origin, is_from_member(was, members, reports)
-  require are_known(known, members, reports)
-  require piece
-    == Evidence { ..was, rating: rating_of(origin, was, known), standing: piece.standing }
-
-  claim is_rated(piece, reports_at(members, reports))
-
-  spec here = reports_at(members, reports)
-  prove every at in members {
-    if at < reports.size {
-      any report in here { identical(report, reports[at]) }
-    }
-  }
-
-  if was.source is :witness(name) and was.rating is :f {
-    prove is_last_known(piece.rating, name, here)
-  }
-}
-
-pub proof fn stays_rated(was: Evidence, piece: Evidence, one: [Report], other: [Report]) {
-  require piece == Evidence { ..was, standing: piece.standing }
-  require are_same_reports(one, other), is_rated(was, one)
-
-  claim is_rated(piece, other)
 }
 
 pub proof fn listed_id_traces(piece: Evidence, id: Text, reports: [Report], criteria: Criteria) {
