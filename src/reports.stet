@@ -103,10 +103,14 @@ pub fn Report.is_firsthand(self) -> Bool { @repeats.is_empty() }
 pub fn name_key(name: Str) -> Text {
   var plain = ""
   for char in visible(name).chars {
-    plain.push_char(if char.is_space() { ' ' } else if char is '‘' | '’' { '\'' } else { char })
+    if not char.is_space() {
+      plain.push_char(if char is '‘' | '’' { '\'' } else { char })
+    } else if not plain.ends_with(" ") {
+      plain.push(' ')
+    }
   }
 
-  key = unicode.name_key(plain.words().list().join(" "))
+  key = unicode.name_key(plain.trim())
 
   // Turkish pairs I with ı and İ with i, and other languages pair I with i, so all four are one.
   if key.is_ascii() { key } else { key.replace("ı", "i").replace("i\u{307}", "i") }
