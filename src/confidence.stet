@@ -10,7 +10,7 @@ import ./evidence {
 }
 import ./features { Group, fits_all, group_by_feature, heeds_findings }
 import ./findings { Findings, FoundPlace, Meters, Person, Retraction, Site, as_read }
-import ./neighbors { Neighbors, are_neighbors }
+import ./neighbors { Neighbors, is_listed_at, surrounds }
 import ./reports { Condition, Kind, Name, Place, Report, contradicts, name_key }
 import ./retractions {
   Retracted, Sifted, are_sifted, falls_under, has_fallen, is_listed_as_fallen, is_mentioned,
@@ -281,11 +281,11 @@ fn grade_all(
       identical(feature.site(), groups[done].site)
         and is_graded(feature, gathered[done], criteria)
         and every judged in feature.claims {
-          was_given_neighbors(judged, done, groups, gathered, criteria)
+          was_given_neighbors(judged, gathered[done], done, neighbors, criteria)
         }
     }
 
-    features.push(grade(at, neighbors, criteria))
+    features.push(grade(groups[at].site, gathered[at], at, neighbors, criteria))
   }
 
   prove every at, feature in features {
@@ -309,7 +309,7 @@ fn grade_all(
     feature => is_placed(feature, kept, reports, places, criteria),
   )
   prove every at, feature in unsorted { shows_neighbors(feature, features, criteria) } by {
-    neighbors_are_shown(at, unsorted, features, groups, gathered, criteria)
+    neighbors_are_shown(at, unsorted, features, neighbors, criteria)
   }
 
   proof permutation_all(features, unsorted, feature => shows_neighbors(feature, features, criteria))
@@ -377,51 +377,21 @@ fn cutoff_for(kind: Kind, criteria: Criteria, now: Moment) -> Moment {
   now - criteria.fresh_for(kind)
 }
 
-// What opposes a claim at the neighbors of the feature at this position.
-fn doubts_around(condition: Condition, at: Size, neighbors: Neighbors) -> List<Nearby> {
-  claim surrounds(
-    result, condition, at, neighbors.groups, neighbors.gathered, neighbors.same_feature_meters,
-  )
+// `all` is the feature's evidence, and `at` is its position among the neighbors.
+fn grade(
+  site: Site,
+  all: [Evidence],
+  at: Size,
+  neighbors: Neighbors,
+  criteria: Criteria,
+) -> Feature {
+  proved require all.all_distinct(piece => (piece.condition, origin_of(piece)))
 
-  neighbors.against(condition, at).flat_map(near => {
-    place = neighbors.groups[near.index].site.place
-    meters = near.meters.round().to_int() else panic("a distance is finite")
-    neighbors.gathered[near.index].filter_map(piece => if piece.opposes(condition) {
-      Nearby { place, meters, evidence: piece }
-    } else {
-      none
-    })
-  })
-}
+  claim identical(result.site(), site) and is_graded(result, all, criteria)
+  claim every judged in result.claims { was_given_neighbors(judged, all, at, neighbors, criteria) }
 
-fn judge_at(condition: Condition, at: Size, neighbors: Neighbors, criteria: Criteria) -> Claim {
-  proved require at < neighbors.groups.size,
-    neighbors.same_feature_meters == criteria.same_feature_meters
-
-  claim result.condition == condition and is_judged(result, neighbors.gathered[at], criteria)
-  claim result.verdict == verdicts.verdict_on(condition, neighbors.gathered[at], criteria)
-  claim was_given_neighbors(result, at, neighbors.groups, neighbors.gathered, criteria)
-
-  around = doubts_around(condition, at, neighbors)
-  fresh_for = criteria.fresh_for(neighbors.groups[at].site.place.kind)
-  verdicts.judge(condition, neighbors.gathered[at], around, fresh_for, criteria)
-}
-
-fn grade(at: Size, neighbors: Neighbors, criteria: Criteria) -> Feature {
-  proved require at < neighbors.groups.size,
-    neighbors.same_feature_meters == criteria.same_feature_meters
-  proved require neighbors.gathered[at].all_distinct(piece => (piece.condition, origin_of(piece)))
-
-  claim identical(result.site(), neighbors.groups[at].site)
-    and is_graded(result, neighbors.gathered[at], criteria)
-  claim every judged in result.claims {
-    was_given_neighbors(judged, at, neighbors.groups, neighbors.gathered, criteria)
-  }
-
-  site = neighbors.groups[at].site
-  all = neighbors.gathered[at]
   claimed = Condition.all.filter(condition => all.any(piece => piece.condition == condition))
-  claims = claimed.map(it => judge_at(it, at, neighbors, criteria))
+  claims = claimed.map(it => judge_at(it, site.place.kind, all, at, neighbors, criteria))
   prove every index, judged in claims {
     judged.condition == claimed[index] and is_judged(judged, all, criteria)
   }
@@ -437,4 +407,20 @@ fn grade(at: Size, neighbors: Neighbors, criteria: Criteria) -> Feature {
   prove claimed.all_distinct(it => it)
   proof counts_add_up(claims, all, criteria)
   Feature { place: site.place, claims, also: site.also, meters: site.meters }
+}
+
+fn judge_at(
+  condition: Condition,
+  kind: Kind,
+  all: [Evidence],
+  at: Size,
+  neighbors: Neighbors,
+  criteria: Criteria,
+) -> Claim {
+  claim result.condition == condition and is_judged(result, all, criteria)
+  claim result.verdict == verdicts.verdict_on(condition, all, criteria)
+  claim was_given_neighbors(result, all, at, neighbors, criteria)
+
+  around = neighbors.doubts_around(condition, at)
+  verdicts.judge(condition, all, around, criteria.fresh_for(kind), criteria)
 }

@@ -3,11 +3,12 @@
 // its group, so those two places are within three times the usual reach, plus their margins.
 import ./criteria { Positive }
 import ./discs { Disc, Discs }
+import ./doubts { Nearby }
 import ./evidence { Evidence }
 import ./features { Group, are_within, point_of, position_of }
 import ./findings { Site }
 import ./globe { Near, distance }
-import ./reports { Condition }
+import ./reports { Condition, Place }
 
 pub type Neighbors {
   pub readonly groups: [Group],
@@ -71,8 +72,23 @@ fn opponents_of(
   Discs.of(all, limit_for(margin, same_feature_meters))
 }
 
+// What opposes one of the claims of the group at this position, at each of its neighbors.
+pub fn Neighbors.doubts_around(self, condition: Condition, at: Size) -> List<Nearby> {
+  claim surrounds(result, condition, at, @groups, @gathered, @same_feature_meters)
+
+  @against(condition, at).flat_map(near => {
+    place = @groups[near.index].site.place
+    meters = near.meters.round().to_int() else panic("a distance is finite")
+    @gathered[near.index].filter_map(piece => if piece.opposes(condition) {
+      Nearby { place, meters, evidence: piece }
+    } else {
+      none
+    })
+  })
+}
+
 // The neighbors that oppose one of the claims of the group at this position, nearest first.
-pub fn Neighbors.against(self, condition: Condition, at: Size) -> List<Near> {
+fn Neighbors.against(self, condition: Condition, at: Size) -> List<Near> {
   require at < @groups.size
 
   claim every index, other in @groups {
@@ -178,6 +194,50 @@ pub spec fn are_neighbors(one: Site, other: Site, same_feature_meters: Int) -> B
   excess = max((one.meters else 0) - same_feature_meters, 0)
     + max((other.meters else 0) - same_feature_meters, 0)
   are_within(3.0 * F64(same_feature_meters) + F64(excess), one.place, other.place)
+}
+
+// `around` has all that opposes the condition at each neighbor of the group at this position, and
+// nothing from anywhere else.
+pub spec fn surrounds(
+  around: [Nearby],
+  condition: Condition,
+  at: Int,
+  groups: [Group],
+  gathered: [List<Evidence>],
+  usual: Int,
+) -> Bool {
+  opaque
+
+  gathered.size == groups.size
+    and (every index, all in gathered {
+      every piece in all {
+        if is_neighbor_of(index, at, groups, usual) and piece.opposes(condition) {
+          is_listed_at(groups[index].site.place, piece, around)
+        }
+      }
+    })
+    and every near in around { is_from_neighbor(near.evidence, at, groups, gathered, usual) }
+}
+
+spec fn is_neighbor_of(index: Int, at: Int, groups: [Group], usual: Int) -> Bool {
+  0 <= index < groups.size
+    and 0 <= at < groups.size
+    and index != at
+    and are_neighbors(groups[at].site, groups[index].site, usual)
+}
+
+spec fn is_from_neighbor(
+  piece: Evidence,
+  at: Int,
+  groups: [Group],
+  gathered: [List<Evidence>],
+  usual: Int,
+) -> Bool {
+  any index, all in gathered { is_neighbor_of(index, at, groups, usual) and all.has(piece) }
+}
+
+pub spec fn is_listed_at(place: Place, piece: Evidence, around: [Nearby]) -> Bool {
+  any near in around { near.evidence == piece and identical(near.place, place) }
 }
 
 // There's a disc for each group that opposes the condition, and each disc is a group's.

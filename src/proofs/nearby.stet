@@ -10,50 +10,6 @@ spec fn shows_neighbors(feature: Feature, features: [Feature], criteria: Criteri
   }
 }
 
-spec fn is_neighbor(index: Int, at: Int, groups: [Group], usual: Int) -> Bool {
-  0 <= index < groups.size
-    and 0 <= at < groups.size
-    and index != at
-    and are_neighbors(groups[at].site, groups[index].site, usual)
-}
-
-// `around` has all that opposes the condition at each neighbor of the group at this position, and
-// nothing from anywhere else.
-spec fn surrounds(
-  around: [Nearby],
-  condition: Condition,
-  at: Int,
-  groups: [Group],
-  gathered: [List<Evidence>],
-  usual: Int,
-) -> Bool {
-  opaque
-
-  gathered.size == groups.size
-    and (every index, all in gathered {
-      every piece in all {
-        if is_neighbor(index, at, groups, usual) and piece.opposes(condition) {
-          is_listed_at(groups[index].site.place, piece, around)
-        }
-      }
-    })
-    and every near in around { is_from_neighbor(near.evidence, at, groups, gathered, usual) }
-}
-
-spec fn is_from_neighbor(
-  piece: Evidence,
-  at: Int,
-  groups: [Group],
-  gathered: [List<Evidence>],
-  usual: Int,
-) -> Bool {
-  any index, all in gathered { is_neighbor(index, at, groups, usual) and all.has(piece) }
-}
-
-spec fn is_listed_at(place: Place, piece: Evidence, around: [Nearby]) -> Bool {
-  any near in around { near.evidence == piece and identical(near.place, place) }
-}
-
 spec fn has_nearby(judged: Claim, all: [Evidence], around: [Nearby], criteria: Criteria) -> Bool {
   opaque
 
@@ -62,16 +18,18 @@ spec fn has_nearby(judged: Claim, all: [Evidence], around: [Nearby], criteria: C
 
 spec fn was_given_neighbors(
   judged: Claim,
+  all: [Evidence],
   at: Int,
-  groups: [Group],
-  gathered: [List<Evidence>],
+  neighbors: Neighbors,
   criteria: Criteria,
 ) -> Bool {
   opaque
 
-  0 <= at < gathered.size and any around: List<Nearby> {
-    surrounds(around, judged.condition, at, groups, gathered, criteria.same_feature_meters)
-      and has_nearby(judged, gathered[at], around, criteria)
+  any around: List<Nearby> {
+    surrounds(
+      around, judged.condition, at, neighbors.groups, neighbors.gathered,
+      neighbors.same_feature_meters,
+    ) and has_nearby(judged, all, around, criteria)
   }
 }
 
@@ -99,20 +57,22 @@ proof fn neighbors_are_shown(
   at: Int,
   features: [Feature],
   sorted: [Feature],
-  groups: [Group],
-  gathered: [List<Evidence>],
+  neighbors: Neighbors,
   criteria: Criteria,
 ) {
+  spec groups = neighbors.groups
+  spec gathered = neighbors.gathered
+
   require 0 <= at < features.size,
     features.size == groups.size,
-    gathered.size == groups.size,
+    neighbors.same_feature_meters == criteria.same_feature_meters,
     is_permutation(sorted, features)
   require every index, feature in features {
     identical(feature.site(), groups[index].site) and is_graded(feature, gathered[index], criteria)
   }
 
   require every judged in features[at].claims {
-    was_given_neighbors(judged, at, groups, gathered, criteria)
+    was_given_neighbors(judged, gathered[at], at, neighbors, criteria)
   }
 
   claim shows_neighbors(features[at], sorted, criteria)
