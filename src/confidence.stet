@@ -1,42 +1,21 @@
 // The library's entry point. It reads no clock and no file, so the same arguments always give the
 // same assessment.
 import json { Json }
-import ./chains { are_same_reports, have_unique_ids, leads_in_any_order, leads_to }
+import ./chains { have_unique_ids }
 import ./criteria { Criteria }
-import ./doubts { Nearby, credible_against }
-import ./evidence {
-  Evidence, faithful_in_any_order, is_faithful, is_seen_by, is_witnessed, listed_id_traces,
-  lists_only, origin_of, reports_at, stays_faithful,
-}
-import ./features { Group, fits_all, group_by_feature, heeds_findings }
-import ./findings { Findings, FoundPlace, Meters, Person, Retraction, Site, as_read }
-import ./neighbors { Neighbors, is_listed_at, surrounds }
-import ./reports { Condition, Kind, Name, Place, Report, contradicts, name_key }
-import ./retractions {
-  Retracted, Sifted, are_sifted, falls_under, has_fallen, is_listed_as_fallen, is_mentioned,
-  lists_truly, sift,
-}
+import ./findings { Findings, Meters, Site, as_read }
+import ./grading { grade_all, keeps_rules }
+import ./reports { Name, Place, Report }
+import ./retractions { Retracted, Sifted, is_mentioned, lists_truly, sift }
 import ./rules {
-  are_close, comes_only_from, counts_origins_once, has_evidence, has_true_evidence,
-  has_true_overtaking, has_true_ratings, heeds_history, heeds_places, is_about, is_at_or_near,
-  is_consistent, is_recent, is_recent_firsthand, is_seconded, lapses_truly, lists, lists_each_once,
-  lists_nothing_fallen, report_count, share_origin, shows_contradictions, shows_nearby,
-  shows_no_more, two_people_saw, weaker_add_up,
+  counts_origins_once, has_true_evidence, has_true_overtaking, has_true_ratings, heeds_places,
+  is_consistent, lists_each_once, lists_nothing_fallen, shows_contradictions, shows_nearby,
+  shows_no_more, two_people_saw,
 }
-import ./sightings { Sighting, history_of, is_history }
-import ./standing {
-  history_shows_withdrawal, is_rated, is_taken_back, saw_opposite_later, stays_rated,
-  takes_known_rating,
-}
-import ./tracing { Traces, are_earliest, are_traced, begins, origins_never_meet, trace_origins }
 import ./verdicts { Claim }
-import ./weighing {
-  are_different_people, counted_weight, credible_nearby, follows_from_evidence, is_credible_doubt,
-  is_weaker_doubt, joint_weight, joint_weight_covers, one_person_falls_short, person_of,
-  weaker_doubts,
-}
+import ./weighing { follows_from_evidence }
 
-part proofs/confidence, proofs/findings, proofs/nearby
+part proofs/confidence
 
 pub data Assessment {
   as_of: Moment,
@@ -212,26 +191,6 @@ pub proof fn order_is_ignored(
   }
 }
 
-// The short list is given every credible, current contradiction at the feature, even one that's
-// only credible together with witnesses close by. `assess` claims what this requires.
-pub proof fn no_doubt_is_cut(
-  judged: Claim,
-  feature: Feature,
-  features: [Feature],
-  criteria: Criteria,
-) {
-  require shows_contradictions(judged, feature), shows_nearby(judged, feature, features, criteria)
-
-  claim every piece: Evidence {
-    must_show = is_credible_doubt(piece, judged.condition, criteria)
-      or (is_weaker_doubt(piece, judged.condition, criteria)
-        and weaker_add_up(judged.condition, feature, features, criteria))
-    if must_show and has_evidence(feature, piece) { credible_against(judged, criteria).has(piece) }
-  }
-
-  shown_weaker_add_up(judged, feature, features, criteria)
-}
-
 // Sorting means that no tie is ever broken by the order of entry.
 fn in_id_order(entered: [Report], now: Moment) -> List<Report> fails Refusal {
   claim succeeds
@@ -255,172 +214,4 @@ fn in_id_order(entered: [Report], now: Moment) -> List<Report> fails Refusal {
   }
 
   reports
-}
-
-// Only the reports at the positions in `kept` are graded, but the others still date origins.
-fn grade_all(
-  reports: [Report],
-  kept: [Size],
-  places: [FoundPlace],
-  criteria: Criteria,
-  now: Moment,
-) -> List<Feature> {
-  proved require have_unique_ids(reports)
-
-  claim every feature in result { keeps_rules(feature, reports, criteria, now) }
-  claim every feature in result { shows_neighbors(feature, result, criteria) }
-  claim lists_kept(result, kept, reports)
-  claim every feature in result { is_placed(feature, kept, reports, places, criteria) }
-
-  groups = group_by_feature(reports, kept, places, criteria.same_feature_meters)
-  gathered = gather_all(groups, reports, criteria, now)
-  neighbors = Neighbors.among(groups, gathered, criteria.same_feature_meters)
-  var features = List<Feature>()
-  for at in 0..groups.size {
-    invariant features.size == at and every done, feature in features {
-      identical(feature.site(), groups[done].site)
-        and is_graded(feature, gathered[done], criteria)
-        and every judged in feature.claims {
-          was_given_neighbors(judged, gathered[done], done, neighbors, criteria)
-        }
-    }
-
-    features.push(grade(groups[at].site, gathered[at], at, neighbors, criteria))
-  }
-
-  prove every at, feature in features {
-    keeps_rules(feature, reports, criteria, now) and lists_group(feature, groups[at], reports)
-  } by {
-    group_is_graded(feature, groups[at], gathered[at], reports, criteria, now)
-  }
-
-  prove every at, feature in features { is_placed(feature, kept, reports, places, criteria) } by {
-    group_is_placed(feature, groups[at], kept, reports, places, criteria)
-  }
-
-  proof none_is_lost(features, groups, kept, reports)
-
-  spec unsorted = features
-  features.sort_by(feature => (feature.place.name is none, name_key(feature.place.name else "")))
-  proof permutation_all(features, unsorted, feature => keeps_rules(feature, reports, criteria, now))
-  proof permutation_all(
-    features,
-    unsorted,
-    feature => is_placed(feature, kept, reports, places, criteria),
-  )
-  prove every at, feature in unsorted { shows_neighbors(feature, features, criteria) } by {
-    neighbors_are_shown(at, unsorted, features, neighbors, criteria)
-  }
-
-  proof permutation_all(features, unsorted, feature => shows_neighbors(feature, features, criteria))
-  features
-}
-
-fn gather_all(
-  groups: [Group],
-  reports: [Report],
-  criteria: Criteria,
-  now: Moment,
-) -> List<List<Evidence>> {
-  proved require have_unique_ids(reports)
-  proved require every group in groups { fits_all(group, reports, criteria.same_feature_meters) }
-
-  claim result.size == groups.size
-    and every at in 0..groups.size { is_gathered(result[at], groups[at], reports, criteria, now) }
-
-  traces = trace_origins(reports)
-  groups.map(group => evidence_of(group, reports, traces, criteria, now))
-}
-
-fn evidence_of(
-  group: Group,
-  reports: [Report],
-  traces: Traces,
-  criteria: Criteria,
-  now: Moment,
-) -> List<Evidence> {
-  proved require have_unique_ids(reports),
-    are_traced(traces, reports),
-    are_earliest(traces.roots, reports)
-  proved require fits_all(group, reports, criteria.same_feature_meters)
-
-  claim is_gathered(result, group, reports, criteria, now)
-
-  var all = evidence.gather(group.members, reports, traces, criteria)
-  history = history_of(group.members, reports)
-  cutoff = cutoff_for(group.site.place.kind, criteria, now)
-  spec before = all
-  standing.update(edit all, history, cutoff, criteria)
-  prove every at, piece in all { is_faithful(piece, reports, criteria) } by {
-    stays_faithful(before[at], piece, reports, criteria)
-  }
-
-  spec here = reports_at(group.members, reports)
-  prove every at, piece in all { is_rated(piece, here) } by {
-    takes_known_rating(before[at], piece, history, group.members, reports)
-  }
-
-  prove every at, piece in all {
-    lapses_truly(piece, all, group.site.place.kind, criteria, now)
-  } by {
-    history_shows_withdrawal(before[at], before, history, group.members, reports)
-    lapses_by_rule(at, before, all, history, cutoff, group.site.place.kind, criteria, now)
-  }
-
-  proof follows_own_history(all, history, here, criteria)
-  all
-}
-
-fn cutoff_for(kind: Kind, criteria: Criteria, now: Moment) -> Moment {
-  claim every time: Moment { (time >= result) == is_recent(time, kind, criteria, now) }
-
-  now - criteria.fresh_for(kind)
-}
-
-// `all` is the feature's evidence, and `at` is its position among the neighbors.
-fn grade(
-  site: Site,
-  all: [Evidence],
-  at: Size,
-  neighbors: Neighbors,
-  criteria: Criteria,
-) -> Feature {
-  proved require all.all_distinct(piece => (piece.condition, origin_of(piece)))
-
-  claim identical(result.site(), site) and is_graded(result, all, criteria)
-  claim every judged in result.claims { was_given_neighbors(judged, all, at, neighbors, criteria) }
-
-  claimed = Condition.all.filter(condition => all.any(piece => piece.condition == condition))
-  claims = claimed.map(it => judge_at(it, site.place.kind, all, at, neighbors, criteria))
-  prove every index, judged in claims {
-    judged.condition == claimed[index] and is_judged(judged, all, criteria)
-  }
-
-  prove every one in claims, other in claims {
-    if contradicts(one.condition, other.condition) {
-      one.verdict is :disputed | :stale or other.verdict is :disputed | :stale
-    }
-  } by {
-    verdicts.never_believes_both(one.condition, other.condition, all, criteria)
-  }
-
-  prove claimed.all_distinct(it => it)
-  proof counts_add_up(claims, all, criteria)
-  Feature { place: site.place, claims, also: site.also, meters: site.meters }
-}
-
-fn judge_at(
-  condition: Condition,
-  kind: Kind,
-  all: [Evidence],
-  at: Size,
-  neighbors: Neighbors,
-  criteria: Criteria,
-) -> Claim {
-  claim result.condition == condition and is_judged(result, all, criteria)
-  claim result.verdict == verdicts.verdict_on(condition, all, criteria)
-  claim was_given_neighbors(result, all, at, neighbors, criteria)
-
-  around = neighbors.doubts_around(condition, at)
-  verdicts.judge(condition, all, around, criteria.fresh_for(kind), criteria)
 }

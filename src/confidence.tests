@@ -1,7 +1,7 @@
 import tasks
 import ./helpers { hour, repost, road, seen }
-import ./reports { Rating }
-import ./verdicts { Verdict }
+import ./reports { Condition, Rating }
+import ./verdicts { Claim, Verdict }
 
 fn claims_at(now: Int, reports: [Report]) -> List<Claim> {
   assess(reports, Criteria {}, hour(now)).features.flat_map(feature => feature.claims)

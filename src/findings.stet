@@ -3,7 +3,7 @@ import json { Json }
 import ./jsonl { BadLine, Mistake }
 import ./reports { Id, Name, Place, Report, key_of, name_key, to_id }
 
-part proofs/people
+part proofs/findings
 
 // All of these names are one person's, who is called `source`.
 pub data Person { source: Name, also: List<Name> }

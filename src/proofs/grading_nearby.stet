@@ -1,7 +1,15 @@
 // Why a claim that's judged with its neighbors' doubts shows what the rules say it must.
-part of confidence
+part of grading
 
-spec fn shows_neighbors(feature: Feature, features: [Feature], criteria: Criteria) -> Bool {
+import ../doubts { Nearby }
+import ../neighbors { is_listed_at, surrounds }
+import ../rules { are_close, is_at_or_near, is_seconded, shows_no_more }
+import ../weighing {
+  are_different_people, credible_nearby, joint_weight, joint_weight_covers, one_person_falls_short,
+  person_of, weaker_doubts,
+}
+
+pub spec fn shows_neighbors(feature: Feature, features: [Feature], criteria: Criteria) -> Bool {
   opaque
 
   every judged in feature.claims {
