@@ -4,7 +4,7 @@ import json { Json }
 import ./chains { have_unique_ids }
 import ./criteria { Criteria }
 import ./findings { Findings, Meters, Site, as_read }
-import ./grading { grade_all, keeps_rules }
+import ./grading { grade_all }
 import ./reports { Name, Place, Report }
 import ./retractions { Retracted, Sifted, is_mentioned, lists_truly, sift }
 import ./rules {
@@ -153,21 +153,12 @@ pub fn assess(
   spec sorted = reports
   findings.rename_sources(edit reports)
   proof read_in_any_order(sorted, entered, findings.people)
+
   sifted = sift(reports, findings.retractions) catch e { fail :unknown_id(e.id) }
   Sifted { kept, retracted } = take sifted
+
   features = grade_all(reports, kept, findings.places, criteria, now)
-  prove every feature in features { keeps_rules(feature, read, criteria, now) } by {
-    rules_in_any_order(feature, reports, read, criteria, now)
-  }
-
-  prove every feature in features {
-    lists_nothing_fallen(feature, read, findings.retractions)
-      and heeds_places(feature, read, findings.places, criteria)
-  } by {
-    findings_are_followed(feature, kept, retracted, reports, read, findings, criteria)
-  }
-
-  proof all_are_listed(features, kept, retracted, reports, read, findings.retractions)
+  proof promises_are_kept(features, kept, retracted, reports, read, findings, criteria, now)
   Assessment { as_of: now, features, retracted }
 }
 

@@ -3,16 +3,14 @@ import ./chains { have_unique_ids }
 import ./confidence { Feature }
 import ./criteria { Criteria }
 import ./doubts { credible_against }
-import ./evidence { Evidence, is_faithful, origin_of, reports_at, stays_faithful }
+import ./evidence { Evidence, origin_of }
 import ./features { Group, fits_all, group_by_feature }
 import ./findings { FoundPlace, Site }
 import ./neighbors { Neighbors }
 import ./reports { Condition, Kind, Report, contradicts, name_key }
-import ./rules {
-  has_evidence, is_recent, lapses_truly, shows_contradictions, shows_nearby, weaker_add_up,
-}
+import ./rules { has_evidence, is_recent, shows_contradictions, shows_nearby, weaker_add_up }
 import ./sightings { history_of }
-import ./standing { history_shows_withdrawal, is_rated, takes_known_rating }
+import ./standing
 import ./tracing { Traces, are_earliest, are_traced, trace_origins }
 import ./verdicts { Claim }
 import ./weighing { is_credible_doubt, is_weaker_doubt }
@@ -37,44 +35,18 @@ pub fn grade_all(
   groups = group_by_feature(reports, kept, places, criteria.same_feature_meters)
   gathered = gather_all(groups, reports, criteria, now)
   neighbors = Neighbors.among(groups, gathered, criteria.same_feature_meters)
+
   var features = List<Feature>()
-  for at in 0..groups.size {
-    invariant features.size == at and every done, feature in features {
-      identical(feature.site(), groups[done].site)
-        and is_graded(feature, gathered[done], criteria)
-        and every judged in feature.claims {
-          was_given_neighbors(judged, gathered[done], done, neighbors, criteria)
-        }
-    }
+  for at, group in groups {
+    invariant features.size == at
+      and every done, feature in features { was_graded(feature, done, neighbors, criteria) }
 
-    features.push(grade(groups[at].site, gathered[at], at, neighbors, criteria))
+    features.push(grade(group.site, gathered[at], at, neighbors, criteria))
   }
-
-  prove every at, feature in features {
-    keeps_rules(feature, reports, criteria, now) and lists_group(feature, groups[at], reports)
-  } by {
-    group_is_graded(feature, groups[at], gathered[at], reports, criteria, now)
-  }
-
-  prove every at, feature in features { is_placed(feature, kept, reports, places, criteria) } by {
-    group_is_placed(feature, groups[at], kept, reports, places, criteria)
-  }
-
-  proof none_is_lost(features, groups, kept, reports)
 
   spec unsorted = features
   features.sort_by(feature => (feature.place.name is none, name_key(feature.place.name else "")))
-  proof permutation_all(features, unsorted, feature => keeps_rules(feature, reports, criteria, now))
-  proof permutation_all(
-    features,
-    unsorted,
-    feature => is_placed(feature, kept, reports, places, criteria),
-  )
-  prove every at, feature in unsorted { shows_neighbors(feature, features, criteria) } by {
-    neighbors_are_shown(at, unsorted, features, neighbors, criteria)
-  }
-
-  proof permutation_all(features, unsorted, feature => shows_neighbors(feature, features, criteria))
+  proof all_are_graded(features, unsorted, neighbors, kept, reports, places, criteria, now)
   features
 }
 
@@ -113,23 +85,7 @@ fn evidence_of(
   cutoff = cutoff_for(group.site.place.kind, criteria, now)
   spec before = all
   standing.update(edit all, history, cutoff, criteria)
-  prove every at, piece in all { is_faithful(piece, reports, criteria) } by {
-    stays_faithful(before[at], piece, reports, criteria)
-  }
-
-  spec here = reports_at(group.members, reports)
-  prove every at, piece in all { is_rated(piece, here) } by {
-    takes_known_rating(before[at], piece, history, group.members, reports)
-  }
-
-  prove every at, piece in all {
-    lapses_truly(piece, all, group.site.place.kind, criteria, now)
-  } by {
-    history_shows_withdrawal(before[at], before, history, group.members, reports)
-    lapses_by_rule(at, before, all, history, cutoff, group.site.place.kind, criteria, now)
-  }
-
-  proof follows_own_history(all, history, here, criteria)
+  proof update_is_sound(all, before, history, cutoff, group, reports, criteria, now)
   all
 }
 

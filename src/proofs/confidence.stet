@@ -4,7 +4,7 @@ part of confidence
 import ../chains { are_same_reports, leads_in_any_order }
 import ../evidence { Evidence, faithful_in_any_order, is_faithful }
 import ../findings { Person, Retraction }
-import ../grading { is_placed, lists_kept, same_history }
+import ../grading { is_placed, keeps_rules, lists_kept, same_history }
 import ../retractions { are_sifted }
 import ../rules { comes_only_from, is_about, lists }
 import ../standing { is_rated, stays_rated }
@@ -16,6 +16,41 @@ proof fn read_in_any_order(sorted: [Report], entered: [Report], people: [Person]
   spec other = as_read(entered, people)
   claim have_unique_ids(one) and are_same_reports(one, other) and one.size == other.size
   claim every id: Text { is_mentioned(id, one) == is_mentioned(id, entered) }
+}
+
+proof fn promises_are_kept(
+  features: [Feature],
+  kept: [Size],
+  retracted: [Retracted],
+  sorted: [Report],
+  read: [Report],
+  findings: Findings,
+  criteria: Criteria,
+  now: Moment,
+) {
+  require are_same_reports(sorted, read), sorted.size == read.size
+  require are_sifted(sorted.size, kept, retracted, sorted, findings.retractions),
+    lists_kept(features, kept, sorted)
+  require every feature in features {
+    keeps_rules(feature, sorted, criteria, now)
+      and is_placed(feature, kept, sorted, findings.places, criteria)
+  }
+
+  claim every feature in features { keeps_rules(feature, read, criteria, now) } by {
+    rules_in_any_order(feature, sorted, read, criteria, now)
+  }
+
+  claim every feature in features {
+    lists_nothing_fallen(feature, read, findings.retractions)
+      and heeds_places(feature, read, findings.places, criteria)
+  } by {
+    findings_are_followed(feature, kept, retracted, sorted, read, findings, criteria)
+  }
+
+  claim lists_each_once(features, retracted, read)
+  claim lists_truly(retracted, read, findings.retractions)
+
+  all_are_listed(features, kept, retracted, sorted, read, findings.retractions)
 }
 
 proof fn findings_are_followed(

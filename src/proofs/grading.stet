@@ -2,15 +2,21 @@
 part of grading
 
 import ../chains { are_same_reports, leads_to }
-import ../evidence { is_seen_by, is_witnessed, listed_id_traces, lists_only }
+import ../evidence {
+  is_as_late, is_faithful, is_firsthand_at, is_from_member, is_seen_by, is_witnessed,
+  listed_id_traces, lists_only, reports_at, stays_faithful,
+}
 import ../features { heeds_findings }
 import ../rules {
   comes_only_from, counts_origins_once, has_true_evidence, has_true_overtaking, has_true_ratings,
-  heeds_history, heeds_places, is_about, is_consistent, is_recent_firsthand, lists, report_count,
-  share_origin, two_people_saw,
+  heeds_history, heeds_places, is_about, is_consistent, is_recent_firsthand, lapses_truly, lists,
+  report_count, share_origin, two_people_saw,
 }
 import ../sightings { Sighting, is_history }
-import ../standing { is_taken_back, saw_opposite_later, stays_rated }
+import ../standing {
+  history_shows_withdrawal, is_rated, is_taken_back, saw_opposite_later, stays_rated,
+  takes_known_rating,
+}
 import ../tracing { begins, origins_never_meet }
 import ../weighing { counted_weight, follows_from_evidence }
 
@@ -49,6 +55,52 @@ spec fn is_sound(
     is_faithful(piece, reports, criteria)
       and is_about(site, piece, reports, criteria)
       and lapses_truly(piece, all, site.place.kind, criteria, now)
+  }
+}
+
+// `before` is the evidence as it was gathered, and `all` is the same after `standing.update`.
+proof fn update_is_sound(
+  all: [Evidence],
+  before: [Evidence],
+  history: List<Sighting>,
+  cutoff: Moment,
+  group: Group,
+  reports: [Report],
+  criteria: Criteria,
+  now: Moment,
+) {
+  spec here = reports_at(group.members, reports)
+  spec kind = group.site.place.kind
+
+  require is_history(history, here)
+  require every time: Moment { (time >= cutoff) == is_recent(time, kind, criteria, now) }
+  require all.size == before.size and every at, piece in before {
+    is_faithful(piece, reports, criteria)
+      and is_from_member(piece, group.members, reports)
+      and all[at] == standing.updated(piece, history, cutoff, criteria)
+  }
+
+  require every at in group.members {
+    if is_firsthand_at(at, reports) {
+      any piece in before { is_as_late(piece, reports[at]) }
+    }
+  }
+
+  claim every at, piece in all { is_faithful(piece, reports, criteria) } by {
+    stays_faithful(before[at], piece, reports, criteria)
+  }
+
+  claim every at, piece in all { is_rated(piece, here) } by {
+    takes_known_rating(before[at], piece, history, group.members, reports)
+  }
+
+  claim every at, piece in all { lapses_truly(piece, all, kind, criteria, now) } by {
+    history_shows_withdrawal(before[at], before, history, group.members, reports)
+    lapses_by_rule(at, before, all, history, cutoff, kind, criteria, now)
+  }
+
+  claim follows_history(all, here, criteria) by {
+    follows_own_history(all, history, here, criteria)
   }
 }
 
@@ -342,6 +394,76 @@ pub spec fn lists_kept(features: [Feature], kept: [Size], reports: [Report]) -> 
   features.sum(feature => report_count(feature)) == kept.size and every at in kept {
     at < reports.size and any feature in features { lists(feature, reports[at].id) }
   }
+}
+
+// Each feature in `unsorted` was graded from the group at the same position.
+proof fn all_are_graded(
+  features: [Feature],
+  unsorted: [Feature],
+  neighbors: Neighbors,
+  kept: [Size],
+  reports: [Report],
+  places: [Site],
+  criteria: Criteria,
+  now: Moment,
+) {
+  spec groups = neighbors.groups
+  spec gathered = neighbors.gathered
+
+  require have_unique_ids(reports),
+    is_permutation(features, unsorted),
+    unsorted.size == groups.size,
+    neighbors.same_feature_meters == criteria.same_feature_meters
+  require groups.sum(group => group.members.size) == kept.size
+  require every at in kept {
+    any group in groups { group.members.has(at) }
+  }
+
+  require every at, group in groups {
+    heeds_findings(group, reports, places, criteria.same_feature_meters)
+      and is_gathered(gathered[at], group, reports, criteria, now)
+      and every member in group.members { kept.has(member) }
+  }
+
+  require every at, feature in unsorted { was_graded(feature, at, neighbors, criteria) }
+
+  claim every feature in features { keeps_rules(feature, reports, criteria, now) }
+  claim every feature in features { shows_neighbors(feature, features, criteria) }
+  claim lists_kept(features, kept, reports)
+  claim every feature in features { is_placed(feature, kept, reports, places, criteria) }
+
+  prove every at, feature in unsorted {
+    keeps_rules(feature, reports, criteria, now) and lists_group(feature, groups[at], reports)
+  } by {
+    group_is_graded(feature, groups[at], gathered[at], reports, criteria, now)
+  }
+
+  prove every at, feature in unsorted { is_placed(feature, kept, reports, places, criteria) } by {
+    group_is_placed(feature, groups[at], kept, reports, places, criteria)
+  }
+
+  none_is_lost(unsorted, groups, kept, reports)
+
+  permutation_all(features, unsorted, feature => keeps_rules(feature, reports, criteria, now))
+  permutation_all(
+    features,
+    unsorted,
+    feature => is_placed(feature, kept, reports, places, criteria),
+  )
+  prove every at, feature in unsorted { shows_neighbors(feature, features, criteria) } by {
+    neighbors_are_shown(at, unsorted, features, neighbors, criteria)
+  }
+
+  permutation_all(features, unsorted, feature => shows_neighbors(feature, features, criteria))
+}
+
+spec fn was_graded(feature: Feature, at: Int, neighbors: Neighbors, criteria: Criteria) -> Bool {
+  0 <= at < neighbors.groups.size
+    and identical(feature.site(), neighbors.groups[at].site)
+    and is_graded(feature, neighbors.gathered[at], criteria)
+    and every judged in feature.claims {
+      was_given_neighbors(judged, neighbors.gathered[at], at, neighbors, criteria)
+    }
 }
 
 proof fn group_is_graded(
