@@ -123,16 +123,15 @@ fn best_fitting(
     near => groups[near.index].begun_by is not :finding and names_agree(keys[near.index], key)
   )
   if found is some(near) { fitting.push(near) }
-  best =
-    try fitting.min_by(near => (groups[near.index].begun_by is :repost, near.meters, near.index))
-  if groups[best.index].begun_by is not :finding { return best.index }
 
-  // Found places are the first groups, so this is any tie that includes one.
-  tied = fitting.filter(
-    near => near.meters == best.meters and groups[near.index].begun_by is not :repost
-  )
-  first = tied.min_by(near => (keys[near.index] is none, keys[near.index] else "", near.index))
-  first?.index else panic("the best is one of them")
+  // A tie that includes a found place goes to the first by name, and any other to the oldest group.
+  best = try fitting.min_by(near => {
+    name = keys[near.index]
+    by_name = if near.meters == found?.meters { (name is none, name else "") } else { (false, "") }
+    (groups[near.index].begun_by is :repost, near.meters, by_name, near.index)
+  })
+
+  best.index
 }
 
 // The groups of the place's kind that began within the grid's reach of it.
