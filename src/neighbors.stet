@@ -173,7 +173,10 @@ fn margin_of(site: Site, same_feature_meters: Int) -> Margin {
   max((site.meters else same_feature_meters) - same_feature_meters, 0)
 }
 
-// Similar margins share an index, since each one can have all of the groups.
+// Similar margins share an index, since each index can hold all of the groups. From 300 m, the
+// steps grow about fourfold up to the greatest reach, so a claim has at most four indexes. They
+// only affect speed: a wider step finds more groups, which `is_neighbor` then tests by their exact
+// margins.
 fn rounded_up(margin: Margin) -> Margin {
   match margin {
     0 => 0
