@@ -3,7 +3,7 @@ import json { Json }
 import ./criteria { Criteria, Weight }
 import ./evidence { Evidence, Source }
 import ./reports { Condition }
-import ./verdicts { Tally, Verdict, tally }
+import ./verdicts { Tally, Verdict, has_witness, tally }
 import ./weighing { counted_weight }
 
 part proofs/checks
@@ -41,8 +41,8 @@ pub fn next_check(
       :recheck(Recheck { before: since + fresh_for })
     }
     :likely => {
+      if has_witness(condition, all) { return :corroborate(Search { needs }) }
       current = all.filter(piece => piece.supports(condition))
-      if current.any(piece => piece.is_witness()) { return :corroborate(Search { needs }) }
       latest = current.max_by(piece => piece.observed_at) else panic("it isn't stale")
       :trace(Trace { source: latest.source, needs })
     }

@@ -12,11 +12,7 @@ import ./retractions { Retracted }
 import ./verdicts { Claim }
 
 pub fn text(assessment: Assessment) -> Text {
-  var out = "As of {when(assessment.as_of)}\n"
-  if assessment.features.is_empty() and assessment.retracted.is_empty() {
-    out.add("\nThere are no reports.\n")
-  }
-
+  var out = opening(assessment)
   for feature in assessment.features {
     out.add("\n{heading_of(feature.place)}\n")
     for judged in feature.claims { add_claim(edit out, judged) }
@@ -28,9 +24,8 @@ pub fn text(assessment: Assessment) -> Text {
 
 // A short list to read out, with one line for each claim. `criteria` are those of the assessment.
 pub fn brief(assessment: Assessment, criteria: Criteria) -> Text {
-  if assessment.features.is_empty() { return text(assessment) }
-
-  var out = "As of {when(assessment.as_of)}\n\n"
+  var out = opening(assessment)
+  if not assessment.features.is_empty() { out.add("\n") }
   for feature in assessment.features {
     heading = heading_of(feature.place)
     for judged in feature.claims {
@@ -44,9 +39,16 @@ pub fn brief(assessment: Assessment, criteria: Criteria) -> Text {
   out
 }
 
+// How both printouts begin.
+fn opening(assessment: Assessment) -> Text {
+  as_of = "As of {when(assessment.as_of)}\n"
+  is_empty = assessment.features.is_empty() and assessment.retracted.is_empty()
+  if is_empty { as_of + "\nThere are no reports.\n" } else { as_of }
+}
+
 fn summary(judged: Claim) -> Text {
   witnesses = judged.support.witnesses.with_noun("witness", "witnesses")
-  support = if judged.next_check is :trace(_) { "on hearsay alone" } else { witnesses }
+  support = if judged.is_on_hearsay_alone() { "on hearsay alone" } else { witnesses }
   "{judged.condition}, {judged.verdict.name.upper_ascii()}, {support}"
 }
 
@@ -91,7 +93,7 @@ fn add_claim(edit out: Text, judged: Claim) {
   sources = judged.supporting.size.with_noun("source", "sources")
   witnesses = judged.support.witnesses.with_noun("witness counts", "witnesses count")
   out.add("  {judged.condition}: {judged.verdict.name.upper_ascii()}")
-  if judged.next_check is :trace(_) { out.add(", on hearsay alone") }
+  if judged.is_on_hearsay_alone() { out.add(", on hearsay alone") }
   out.add(" ({reports}, {sources}; {witnesses}, weight {judged.support.weight})\n")
 
   for piece in judged.supporting { out.add("    for      {describe(piece)}\n") }

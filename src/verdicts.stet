@@ -28,6 +28,16 @@ pub data Claim {
 
 pub Claim is Json { condition as "claim" }
 
+// Whether it's likely, though no current witness says so.
+pub fn Claim.is_on_hearsay_alone(self) -> Bool {
+  @verdict is :likely and not has_witness(@condition, @supporting)
+}
+
+// Even a witness whose rating has no weight is more than hearsay.
+pub fn has_witness(condition: Condition, all: [Evidence]) -> Bool {
+  all.any(piece => piece.supports(condition) and piece.is_witness())
+}
+
 // The witnesses who count now, and their total weight.
 pub data Tally { witnesses: Int, weight: Int }
 
