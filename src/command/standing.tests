@@ -1,6 +1,6 @@
 // When evidence stops counting.
 import server/scenarios
-import ../main { entry, expect_brief, expect_graded }
+import ../main { entry, expect_brief, expect_graded, printout }
 
 // Ana and Ben saw the bridge open, and then Cy and Di saw it blocked.
 fn open_then_blocked() -> Text {
@@ -141,4 +141,30 @@ test "evidence counts for exactly the hours that the criteria give its kind" wit
 
   criteria = `{"fresh_hours": {"road": 6}, "weights": {"F": 2}}`
   expect_graded(input, expected, criteria)
+}
+
+test "a report that's entered late, but was observed earlier, can bring evidence back"
+    with scenarios {
+  input = entry("a", "Ana", "A", "open", "08T01:00")
+    + entry("c1", "Cy", "A", "blocked", "08T03:00")
+    + entry("d", "Di", "D", "blocked", "08T05:00")
+  late = entry("c2", "Cy", "A", "open", "08T04:00")
+
+  expect printout("", input).contains("seen by Ana (A), 2027-01-08T01:00:00Z, overtaken [a]")
+  expect printout("", input + late).contains("seen by Ana (A), 2027-01-08T01:00:00Z [a]")
+}
+
+// This is the one exception to the rule in NOTES.md that what's overtaken never counts again.
+test "an altered retelling gets its own date back when a roundup leaves it" with scenarios {
+  input = entry("b1", "Ben", "B", "blocked", "08T01:00")
+    + entry("a1", "Ana", "B", "blocked", "08T02:00")
+    + entry("c", "Cy", "B", "blocked", "08T03:00")
+    + entry("b2", "Ben", "B", "blocked", "08T06:00")
+    + entry("r", "Radio Sud", "A", "open", "08T07:00", repeats: `["a1", "b1"]`)
+    + entry("t", "Flo", "A", "open", "08T07:00", repeats: `["b2"]`)
+  agrees = entry("a2", "Ana", "B", "open", "08T08:00")
+
+  retelling = "altered from what Ben saw (passed on by A)"
+  expect printout("", input).contains("{retelling}, 2027-01-08T01:00:00Z, overtaken [r, t]")
+  expect printout("", input + agrees).contains("{retelling}, 2027-01-08T06:00:00Z [t]")
 }
