@@ -36,6 +36,7 @@ pub fn ever_confirmed_since(
 
     // Once sightings have overtaken all that's before them, only later ones can overtake more.
     while criteria.is_enough(panel.scales.witnesses, panel.scales.total) {
+      // Passing a sighting only leaves fewer that could have been enough before now.
       invariant no_more_were_enough(panel.scales.passed, at, condition, history, criteria)
 
       proof scales_tell(panel.scales, condition, history[..at + 1], criteria)

@@ -99,9 +99,7 @@ proof fn update_is_sound(
     lapses_by_rule(at, before, all, history, cutoff, kind, criteria, now)
   }
 
-  claim follows_history(all, here, criteria) by {
-    follows_own_history(all, history, here, criteria)
-  }
+  claim follows_history(all, here, criteria)
 }
 
 proof fn lapses_by_rule(
@@ -128,17 +126,6 @@ spec fn follows_history(all: [Evidence], here: [Report], criteria: Criteria) -> 
   any history: List<Sighting> {
     is_history(history, here) and every piece in all { heeds_history(piece, history, criteria) }
   }
-}
-
-proof fn follows_own_history(
-  all: [Evidence],
-  history: List<Sighting>,
-  here: [Report],
-  criteria: Criteria,
-) {
-  require is_history(history, here), every piece in all { heeds_history(piece, history, criteria) }
-
-  claim follows_history(all, here, criteria)
 }
 
 // The feature has a claim for each condition in `all`, as `judge` makes it.
@@ -444,17 +431,9 @@ proof fn all_are_graded(
 
   none_is_lost(unsorted, groups, kept, reports)
 
-  permutation_all(features, unsorted, feature => keeps_rules(feature, reports, criteria, now))
-  permutation_all(
-    features,
-    unsorted,
-    feature => is_placed(feature, kept, reports, places, criteria),
-  )
   prove every at, feature in unsorted { shows_neighbors(feature, features, criteria) } by {
     neighbors_are_shown(at, unsorted, features, neighbors, criteria)
   }
-
-  permutation_all(features, unsorted, feature => shows_neighbors(feature, features, criteria))
 }
 
 spec fn was_graded(feature: Feature, at: Int, neighbors: Neighbors, criteria: Criteria) -> Bool {
