@@ -1,6 +1,6 @@
 // Finds the nearest of the found places that a report fits.
 import ./criteria { Positive }
-import ./discs { Disc, Discs, is_cover }
+import ./discs { Disc, Discs }
 import ./features { fits, is_key_of, may_share_name, point_of, position_of }
 import ./findings { FoundPlace, Site }
 import ./globe { Near, distance }

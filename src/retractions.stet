@@ -1,5 +1,5 @@
 // Works out which reports fall with what's been retracted.
-import ./chains { follows_links, leads_in_one_step, leads_onward, leads_to, leads_to_itself }
+import ./chains { follows_links, leads_in_one_step, leads_to, leads_to_itself }
 import ./findings { Retraction, are_in_id_order }
 import ./reports { Id, Report }
 

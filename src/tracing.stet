@@ -4,7 +4,7 @@ import ./chains {
   are_same_reports, follows_links, have_unique_ids, leads_in_any_order, leads_in_one_step,
   leads_onward, leads_to, leads_to_itself,
 }
-import ./circles { are_circles, find_circles, is_closed, is_in_order, reaches }
+import ./circles { are_circles, find_circles, is_closed, is_in_order }
 import ./reports { Report, key_of, name_key }
 
 part proofs/tracing
