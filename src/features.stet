@@ -94,8 +94,6 @@ pub fn group_by_feature(
   groups
 }
 
-// A witnessed group comes before a nearer one that a repost began, or that repost could draw a
-// contradiction away from the witnesses, and so confirm their claim.
 // `key` is that of the place's name, and `keys` are those of the groups' names. `found` is the
 // nearest found place that it fits.
 fn best_fitting(
@@ -119,19 +117,40 @@ fn best_fitting(
 
   if key is not none and found is some(near) { return near.index }
 
-  var fitting = groups_near(place, groups, grid).filter(
-    near => groups[near.index].begun_by is not :finding and names_agree(keys[near.index], key)
-  )
-  if found is some(near) { fitting.push(near) }
+  var best = found
+  close = groups_near(place, groups, grid)
+  for count, near in close {
+    invariant if best is some(chosen) {
+      found?.index == chosen.index
+        or (chosen.index < groups.size and may_join(place, groups[chosen.index], grid.reach))
+    } else {
+      found is none
+        and every done in close[..count] { not may_join(place, groups[done.index], grid.reach) }
+    }
 
-  // A tie that includes a found place goes to the first by name, and any other to the oldest group.
-  best = try fitting.min_by(near => {
-    name = keys[near.index]
-    by_name = if near.meters == found?.meters { (name is none, name else "") } else { (false, "") }
-    (groups[near.index].begun_by is :repost, near.meters, by_name, near.index)
-  })
+    if groups[near.index].begun_by is :finding or not names_agree(keys[near.index], key) {
+      continue
+    }
 
-  best.index
+    if best is some(rival) and not is_better(near, rival, found, groups, keys) { continue }
+    best = near
+  }
+
+  best?.index
+}
+
+// A witnessed group comes before a nearer one that a repost began, or that repost could draw a
+// contradiction away from the witnesses, and so confirm their claim. A tie that includes the found
+// place goes to the first by name, with the unnamed last, and any other to the oldest group.
+fn is_better(one: Near, other: Near, found: Near?, groups: [Group], keys: [Text?]) -> Bool {
+  is_hearsay = groups[one.index].begun_by is :repost
+  if is_hearsay != (groups[other.index].begun_by is :repost) { return not is_hearsay }
+  if one.meters != other.meters { return one.meters < other.meters }
+  if one.meters != found?.meters { return one.index < other.index }
+
+  name = keys[one.index]
+  other_name = keys[other.index]
+  (name is none, name else "", one.index) < (other_name is none, other_name else "", other.index)
 }
 
 // The groups of the place's kind that began within the grid's reach of it.
