@@ -29,6 +29,9 @@ pub fn ever_confirmed_since(
     // The panel has each sighting's weight, as things stood after the last one.
     invariant panel.follows(condition, history[..at], criteria)
     invariant were_enough(panel.scales.passed, condition, history, criteria)
+
+    // It has passed every sighting that was ever enough with those after it, so the result is the
+    // latest such time.
     invariant no_more_were_enough(panel.scales.passed, at, condition, history, criteria)
 
     panel.hear(at, condition, history, criteria)
