@@ -128,7 +128,7 @@ fn best_fitting(
         and every done in close[..count] { not may_join(place, groups[done.index], grid.reach) }
     }
 
-    if groups[near.index].begun_by is :finding or not names_agree(keys[near.index], key) {
+    if not names_agree(keys[near.index], key) or groups[near.index].begun_by is :finding {
       continue
     }
 
